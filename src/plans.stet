@@ -1,0 +1,142 @@
+// A plan that keeps the rules. Whatever proposes the work, this module decides whether it stands,
+// and works out the figures that planners see.
+import ./pavement {
+  Condition, Money, Schedule, Segment, Year, condition_before, condition_in, untreated_condition,
+  years,
+}
+
+pub type Budget = Money where 0 <= it <= 1_000_000_000_000
+pub type Budgets = [Budget; years]
+
+pub data Entry { segment: Segment, schedule: Schedule }
+
+pub fn Entry.cents_in(self, year: Year) -> Int {
+  claim result == cost_of(self, year)
+
+  @segment.cents_for(@schedule[year] else return 0)
+}
+
+// Its part of the score, which is its area times the sum of its conditions.
+pub fn Entry.score(self) -> Int {
+  claim result == score_of(self)
+
+  after = @segment.project(@schedule).after
+  var points = 0
+  for year in 0..years {
+    invariant points == range_list(0, year).sum(done => condition_in(@segment, @schedule, done))
+
+    points += after[year]
+  }
+
+  @segment.area_m2 * points
+}
+
+pub fn Entry.untreated_score(self) -> Int {
+  claim result == untreated_score_of(self)
+
+  var points = 0
+  for year in 0..years {
+    invariant points == range_list(0, year).sum(done => untreated_condition(@segment, done))
+
+    points += @segment.untreated_in(year)
+  }
+
+  @segment.area_m2 * points
+}
+
+pub fn Entry.is_in_range(self) -> Bool {
+  claim result == keeps_ranges(self)
+
+  before = @segment.project(@schedule).before
+  for year in 0..years {
+    if @schedule[year] is some(treatment) and not treatment.is_allowed_at(before[year]) {
+      return false
+    }
+  }
+
+  true
+}
+
+pub type Plan {
+  pub readonly entries: List<Entry>,
+  pub readonly budgets: Budgets,
+  pub readonly spent_cents: [Int; years],
+  pub readonly score: Int,
+}
+  // Each year's work is paid for from that year's budget alone.
+  claim every year in 0..years { @spent_cents[year] == spending(@entries, year) }
+  claim every year in 0..years { spending(@entries, year) <= @budgets[year].units }
+  claim every entry in @entries { keeps_ranges(entry) }
+  claim @score == @entries.sum(entry => score_of(entry))
+  claim every entry in @entries { score_of(entry) >= untreated_score_of(entry) }
+
+pub type BrokenRule = over_budget | out_of_range | worse_than_no_work
+
+pub fn Plan.new(take entries: List<Entry>, budgets: Budgets) -> Plan {
+  claim succeeds == keeps_rules(old entries, budgets)
+  claim if succeeds {
+    identical(result.entries, old entries) and result.budgets == budgets
+  }
+
+  if not entries.all(entry => entry.is_in_range()) { fail BrokenRule.out_of_range }
+  if entries.any(entry => entry.score() < entry.untreated_score()) {
+    fail BrokenRule.worse_than_no_work
+  }
+
+  var spent_cents = [0; years]
+  for year in 0..years {
+    invariant every done in 0..year {
+      spent_cents[done] == spending(entries, done) <= budgets[done].units
+    }
+
+    spent_cents[year] = cents_within(entries, year, budgets[year]) else fail BrokenRule.over_budget
+  }
+
+  score = entries.sum(entry => entry.score())
+  Plan { entries, budgets, spent_cents, score }
+}
+
+// Returns the year's spending, or none if it's over the budget.
+fn cents_within(entries: [Entry], year: Year, budget: Budget) -> Int? {
+  claim (result is none) == (spending(entries, year) > budget.units)
+  claim if result is some(cents) { cents == spending(entries, year) }
+
+  total = entries.sum(entry => i128(entry.cents_in(year)))
+  if total > budget.units { none } else { Int(total) }
+}
+
+// ## The rules, as claims state them
+
+spec fn cost_of(entry: Entry, year: Int) -> Int {
+  if not (0 <= year < years) { return 0 }
+  treatment = entry.schedule[year] else return 0
+  treatment.cost_per_m2.units * entry.segment.area_m2
+}
+
+spec fn spending(entries: [Entry], year: Int) -> Int { entries.sum(entry => cost_of(entry, year)) }
+
+spec fn score_of(entry: Entry) -> Int {
+  entry.segment.area_m2
+    * range_list(0, years).sum(year => condition_in(entry.segment, entry.schedule, year))
+}
+
+spec fn untreated_score_of(entry: Entry) -> Int {
+  entry.segment.area_m2 * range_list(0, years).sum(year => untreated_condition(entry.segment, year))
+}
+
+spec fn keeps_ranges(entry: Entry) -> Bool {
+  every year in 0..years {
+    if entry.schedule[year] is some(treatment) {
+      treatment.min_condition
+        <= condition_before(entry.segment, entry.schedule, year)
+        <= treatment.max_condition
+    }
+  }
+}
+
+spec fn keeps_rules(entries: [Entry], budgets: Budgets) -> Bool {
+  (every year in 0..years { spending(entries, year) <= budgets[year].units })
+    and every entry in entries {
+      keeps_ranges(entry) and score_of(entry) >= untreated_score_of(entry)
+    }
+}

@@ -1,0 +1,42 @@
+import ./samples { overlay, rebuild, road, schedule, seal, treatment }
+
+fn overlaid_in(year: Year) -> Entry {
+  Entry { segment: road(100, 60, 5), schedule: schedule([(year, overlay())]) }
+}
+
+test "the score is each area times the sum of its conditions" {
+  untreated = Entry { segment: road(7, 20, 6), schedule: pavement.no_work() }
+  plan = Plan([overlaid_in(1), untreated], [2_000.00; years])
+  expect plan.score == 100 * (60 + 95 + 90 + 84 + 78 + 70 + 62 + 54 + 46 + 38) + 7 * (20 + 12 + 4)
+  expect plan.spent_cents == [0, 200_000, 0, 0, 0, 0, 0, 0, 0, 0]
+}
+
+test "a plan may not go a cent over, even if earlier years' money wasn't spent" {
+  expect Plan([overlaid_in(1), overlaid_in(1)], [4_000.00; years]).spent_cents[1] == 400_000
+  expect Plan([overlaid_in(1), overlaid_in(1)], [3_999.99; years]) fails :over_budget
+}
+
+test "a range is judged by the condition that earlier work has left" {
+  sealed = Entry { segment: road(1, 60, 5), schedule: schedule([(0, overlay()), (2, seal())]) }
+  expect Plan([sealed], [100.00; years]).spent_cents[2] == 250
+
+  rebuilt = Entry { ..sealed, schedule: schedule([(0, overlay()), (2, rebuild())]) }
+  expect Plan([rebuilt], [100.00; years]) fails :out_of_range
+  expect Plan([overlaid_in(3)], [2_000.00; years]) fails :out_of_range
+}
+
+test "work that leaves a segment worse off is refused" {
+  work = schedule([(0, treatment("grind", 1.00, 0, 100, 9))])
+  expect Plan(
+    [Entry { segment: road(1, 100, 0), schedule: work }],
+    [9.00; years],
+  ) fails :worse_than_no_work
+}
+
+test "the dearest work on the largest segments is over budget, and doesn't overflow" {
+  work = schedule([(0, treatment("gold", 1_000_000.00, 0, 100, 0))])
+  entries = List.filled(10_000, Entry { segment: road(10_000_000, 0, 0), schedule: work })
+  expect Plan(entries, [1_000_000_000_000.00; years]) fails :over_budget
+}
+
+test "an empty inventory has an empty plan" { expect Plan([], [0.00; years]).score == 0 }
