@@ -1,0 +1,106 @@
+// Dynamic programming for one road. Here money has a price in each year in place of a limit, so the
+// road's best schedule doesn't depend on the other roads. A schedule's *worth* is the sum of its
+// conditions less the price of what it spends, for each square metre.
+import ../pavement { Age, Area, Condition, Year, years }
+import ./problem { Choice, Choices, Problem, Road, next_age }
+
+// How many points of score a cent is worth in each year.
+pub type Prices = [F64; years]
+
+// The best choice in a year, and the worth of that year and the rest.
+pub data Step { choice: Choice, worth: F64 }
+
+// A step for each year, and then one for the end of the horizon.
+pub type Steps = [Step; years + 1]
+
+const nothing_left = Step { choice: none, worth: 0.0 }
+
+// A treatment that the year's budget could pay for, and the worth of applying it.
+pub data Offer { treatment: Size, min_condition: Condition, max_condition: Condition, worth: F64 }
+
+pub fn Offer.is_open_at(self, condition: Condition) -> Bool {
+  @min_condition <= condition <= @max_condition
+}
+
+// Once it's been treated, a road's future depends only on its curve, and on which treatments are
+// within the budgets at its size. So most roads on a curve can share this table.
+pub type Outlook {
+  curve: Size,
+  min_area: Int,
+  max_area: Int,
+  pub readonly offers: List<List<Offer>>,  // by year
+  pub readonly by_age: List<Steps>,
+}
+
+pub fn Outlook.new(task: Problem, prices: Prices, road: Road) -> Outlook {
+  curve = task.curves[road.curve]
+  var offers = List.filled(years, List<Offer>()), max_area = Int.max_value()
+  var by_age = List.filled(curve.conditions.size, [nothing_left; years + 1])
+  for year in reverse task.first_year..years {
+    for index, treatment in task.treatments {
+      cents = treatment.cost_per_m2.units
+      if road.area * cents > task.budgets[year] { continue }
+      if cents > 0 { max_area = min(max_area, task.budgets[year] / cents) }
+      later = by_age[next_age(curve, treatment.reset_age)][year + 1].worth
+      offers[year].push(Offer {
+        treatment: index,
+        min_condition: treatment.min_condition,
+        max_condition: treatment.max_condition,
+        worth: F64(curve.at(treatment.reset_age)) - prices[year] * F64(cents) + later,
+      })
+    }
+
+    for age, condition in curve.conditions {
+      later = by_age[next_age(curve, age)][year + 1].worth
+      by_age[age][year] = best_step(offers[year], condition, later)
+    }
+  }
+
+  Outlook { curve: road.curve, min_area: road.area, max_area, offers, by_age }
+}
+
+// `later` is the worth of the following years if the road is left alone, which wins a tie.
+fn best_step(offers: [Offer], condition: Condition, later: F64) -> Step {
+  var best = Step { choice: none, worth: F64(condition) + later }
+  for offer in offers {
+    if offer.worth > best.worth and offer.is_open_at(condition) {
+      best = Step { choice: offer.treatment, worth: offer.worth }
+    }
+  }
+
+  best
+}
+
+// The road's best step in each year, supposing that it has had no more work by then.
+pub fn Outlook.idle_steps(self, task: Problem, road: Road) -> Steps {
+  var steps = [nothing_left; years + 1]
+  for year in reverse task.first_year..years {
+    steps[year] = best_step(@offers[year], road.idle[year], steps[year + 1].worth)
+  }
+
+  steps
+}
+
+pub fn Outlook.best_choices(self, task: Problem, idle_steps: Steps) -> Choices {
+  curve = task.curves[@curve]
+  var choices: Choices = [none; years], age: Age? = none
+  for year in task.first_year..years {
+    choices[year] = if age is some(now) { @by_age[now][year].choice } else { idle_steps[year].choice }
+    if choices[year] is some(index) { age = task.treatments[index].reset_age }
+    age = age.map(now => next_age(curve, now))
+  }
+
+  choices
+}
+
+// Visits each road with its outlook. It's quickest if they're sorted by curve and then by area.
+pub fn each_road(task: Problem, prices: Prices, visit: fn(Size, Road, Outlook)) {
+  var outlook = Outlook(task, prices, task.roads.first() else return)
+  for index, road in task.roads {
+    if road.curve != outlook.curve or not (outlook.min_area <= road.area <= outlook.max_area) {
+      outlook = Outlook(task, prices, road)
+    }
+
+    visit(index, road, outlook)
+  }
+}

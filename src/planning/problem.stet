@@ -1,0 +1,46 @@
+// A planning problem, cut down to what the searches need.
+import arrays
+import ../pavement { Age, Area, Condition, Curve, Segment, Treatment, Year, years }
+import ../plans { Budgets }
+
+// A position in the problem's treatments, or none for no work.
+pub type Choice = Size?
+pub type Choices = [Choice; years]
+pub type Cents = [Int; years]
+
+// `idle` has its conditions if it gets no more work. `curve` is a position in the problem's curves.
+pub data Road { area: Area, curve: Size, idle: [Condition; years] }
+
+pub data Problem {
+  roads: List<Road>,
+  curves: List<Frozen<Curve>>,
+  treatments: List<Frozen<Treatment>>,
+  budgets: Cents,
+  first_year: Year = 0,  // Earlier years are settled.
+}
+
+pub fn Problem.new(
+  segments: [Segment],
+  treatments: [Frozen<Treatment>],
+  budgets: Budgets,
+) -> Problem {
+  var curves = List<Frozen<Curve>>(), roads = List<Road>()
+  for segment in segments {
+    known = curves.find(segment.curve)
+    if known is none { curves.push(segment.curve) }
+    roads.push(Road {
+      area: segment.area_m2,
+      curve: known else (curves.size - 1),
+      idle: segment.project(pavement.no_work()).after,
+    })
+  }
+
+  Problem { roads, curves, treatments, budgets: arrays.map(budgets, budget => budget.units) }
+}
+
+pub fn Problem.cost(self, road: Road, choice: Choice) -> Int {
+  road.area * @treatments[choice else return 0].cost_per_m2.units
+}
+
+// The age a year later. Ages past a curve's last point are all alike, so they count as that one.
+pub fn next_age(curve: Curve, age: Age) -> Age { min(age + 1, curve.conditions.size - 1) }
