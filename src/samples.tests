@@ -1,4 +1,5 @@
 // Curves, treatments and segments for the other tests.
+import random
 import ./pavement { Age, Area, Condition, Curve, Schedule, Segment, Treatment, UnitCost, Year }
 
 pub fn asphalt() -> Frozen<Curve> {
@@ -30,4 +31,25 @@ pub fn schedule(work: [(Year, Frozen<Treatment>)]) -> Schedule {
   var result = pavement.no_work()
   for (year, chosen) in work { result[year] = chosen }
   result
+}
+
+pub fn usual_treatments() -> List<Frozen<Treatment>> { [seal(), overlay(), rebuild()] }
+
+// Roads of two pavement types, of all ages and sizes, whose conditions are near their curves.
+pub fn county(size: Size, seed: Int) -> List<Segment> {
+  concrete = Frozen.of(Curve {
+    pavement_type: "concrete",
+    conditions: List.filled_by(35, age => 100 - age - age * age / 20),
+  })
+
+  var rng = random.new(seed), segments = List<Segment>()
+  for number in 0..size {
+    curve = if rng.chance(0.7) { asphalt() } else { concrete }
+    age = rng.below(curve.conditions.size)
+    condition = (curve.at(age) + rng.between(-10, 10)).clamp(0, 100)
+    area_m2 = rng.between(200, 5_000)
+    segments.push(Segment { name: "road {number}", area_m2, condition, age, curve })
+  }
+
+  segments
 }

@@ -1,6 +1,7 @@
 // Finds the yearly prices at which the roads, each planned alone, together spend about what the
 // budgets hold. This is Lagrangian relaxation.
 import ../pavement { years }
+import ./ellipsoid { Ellipsoid }
 import ./outlook { Prices }
 import ./problem { Problem }
 
@@ -8,30 +9,33 @@ import ./problem { Problem }
 // holds at any prices, and the best prices are those that make it lowest.
 pub data Priced { prices: Prices, bound: F64 }
 
-// A usual treatment gains some hundreds of points for some thousands of cents.
-pub const first_guess: Prices = [0.1; years]
+const max_rounds = 4_000
 
-// A round multiplies each price by up to e to the power of its step, which shrinks from first to
-// last.
-pub data Pace { rounds: Int, first_step: F64, last_step: F64 = 0.005 }
+// `tolerance` is how far the bound may be from its lowest, as a share of itself.
+pub fn find_prices(task: Problem, tolerance: F64) -> Priced {
+  var best = Priced { prices: [0.0; years], bound: bound_and_demand(task, [0.0; years]).0 }
 
-pub const from_afar = Pace { rounds: 300, first_step: 1.5 }
-pub const from_nearby = Pace { rounds: 60, first_step: 0.2 }
-
-pub fn find_prices(task: Problem, start: Prices, pace: Pace) -> Priced {
-  shrink = (pace.last_step / pace.first_step).pow(1.0 / F64(pace.rounds))
-  var prices = start, step = pace.first_step
-  var best = Priced { prices, bound: F64.infinity() }
-  for _ in 0..pace.rounds {
-    (bound, demand) = bound_and_demand(task, prices)
-    if bound < best.bound { best = Priced { prices, bound } }
-    for year in task.first_year..years {
-      budget = F64(task.budgets[year])
-      if demand[year] == budget { continue }
-      prices[year] *= (step * (demand[year] - budget) / max(demand[year], budget)).exp()
+  // The search is over what each open year's whole budget is worth, so that budgets of any size are
+  // on one scale. A bound includes those amounts, so they add up to less than this first one.
+  open = years - task.first_year
+  scales = List.filled_by(open, at => F64(max(task.budgets[task.first_year + at], 1)))
+  var region = Ellipsoid.ball(List.filled(open, best.bound / 20.0), best.bound)
+  for _ in 0..max_rounds {
+    if region.center.find_where(worth => worth < 0.0) is some(negative) {
+      slope = List.filled_by(open, at => if at == negative { -1.0 } else { 0.0 })
+      if region.cut(slope, -region.center[negative]) <= 0.0 { break }
+      continue
     }
 
-    step *= shrink
+    var prices = [0.0; years]
+    for at in 0..open { prices[task.first_year + at] = region.center[at] / scales[at] }
+    (bound, demand) = bound_and_demand(task, prices)
+    if bound < best.bound { best = Priced { prices, bound } }
+
+    slope = List.filled_by(open, at => {
+      (F64(task.budgets[task.first_year + at]) - demand[task.first_year + at]) / scales[at]
+    })
+    if region.cut(slope, bound - best.bound) <= tolerance * best.bound { break }
   }
 
   best

@@ -27,7 +27,7 @@ test "work moves to the year in which money is cheap" {
 
 test "work that no year's budget could pay for is left out of the bound" {
   untreated = 100 * (60 + 52 + 44 + 36 + 28 + 20 + 12 + 5 + 0 + 0)
-  bound = find_prices(one_road(1_999.99), first_guess, from_afar).bound
+  bound = find_prices(one_road(1_999.99), 0.000_001).bound
   expect (bound - F64(untreated)).abs() < 0.01
 }
 

@@ -1,0 +1,52 @@
+// Chooses the treatments for a whole network. The same input always gives the same plan.
+import arrays
+import ../pavement { Segment, Treatment, years }
+import ../plans { Budgets, Entry, Plan }
+import ./pricing
+import ./problem { Problem }
+import ./yearly
+
+// No plan within the same budgets scores more than `upper_bound`.
+pub data Solution { plan: Plan, upper_bound: Int }
+
+// This only fails if the search has a bug, and proposes work that breaks a rule.
+pub fn solve(
+  take segments: List<Segment>,
+  take treatments: List<Frozen<Treatment>>,
+  budgets: Budgets,
+) -> Solution {
+  // Similar roads can then share an outlook, and the cheaper treatment wins a tie.
+  segments.sort_by(segment => (segment.curve.pavement_type[..], segment.area_m2))
+  treatments.sort_by(treatment => treatment.cost_per_m2.units)
+  task = Problem(segments, treatments, budgets)
+
+  priced = pricing.find_prices(task, 0.000_01)
+  chosen = yearly.share_out(task, priced.prices)
+
+  var entries = List<Entry>()
+  for index, segment in take segments {
+    schedule = arrays.map(chosen[index], choice => choice.map(at => treatments[at]))
+    entries.push(without_waste(Entry { segment, schedule }))
+  }
+
+  Solution { plan: Plan(entries, budgets), upper_bound: round_bound(priced.bound) }
+}
+
+// Scores are whole numbers, so a bound rounds down, after an allowance for the floats' errors.
+fn round_bound(bound: F64) -> Int {
+  (bound * (1.0 + 1e-10)).floor().to_int() else panic("a bound is about as large as a score")
+}
+
+// Drops work that adds nothing, as when it prepared for a treatment that then wasn't funded.
+fn without_waste(take entry: Entry) -> Entry {
+  score = entry.score()
+  if score <= entry.untreated_score() { return Entry { ..entry, schedule: pavement.no_work() } }
+  for year in reverse 0..years {
+    if entry.schedule[year] is none { continue }
+    var fewer = copy entry
+    fewer.schedule[year] = none
+    if fewer.score() >= score and fewer.is_in_range() { return without_waste(fewer) }
+  }
+
+  entry
+}
