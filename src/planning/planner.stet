@@ -2,12 +2,15 @@
 import arrays
 import ../pavement { Segment, Treatment, years }
 import ../plans { Budgets, Entry, Plan }
+import ./joint
 import ./pricing
 import ./problem { Problem }
 import ./yearly
 
 // No plan within the same budgets scores more than `upper_bound`.
 pub data Solution { plan: Plan, upper_bound: Int }
+
+const full_width = 20_000
 
 // This only fails if the search has a bug, and proposes work that breaks a rule.
 pub fn solve(
@@ -21,7 +24,12 @@ pub fn solve(
   task = Problem(segments, treatments, budgets)
 
   priced = pricing.find_prices(task, 0.000_01)
-  chosen = yearly.share_out(task, priced.prices)
+  var chosen = yearly.share_out(task, priced.prices), upper_bound = round_bound(priced.bound)
+  if task.roads.size <= joint.max_roads {
+    found = joint.search(task, priced, task.score(chosen), full_width)
+    if found.better is some(better) { chosen = better }
+    if found.is_complete { upper_bound = task.score(chosen) }
+  }
 
   var entries = List<Entry>()
   for index, segment in take segments {
@@ -29,7 +37,7 @@ pub fn solve(
     entries.push(without_waste(Entry { segment, schedule }))
   }
 
-  Solution { plan: Plan(entries, budgets), upper_bound: round_bound(priced.bound) }
+  Solution { plan: Plan(entries, budgets), upper_bound }
 }
 
 // Scores are whole numbers, so a bound rounds down, after an allowance for the floats' errors.

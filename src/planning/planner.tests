@@ -1,4 +1,5 @@
-import ../pavement { Money }
+import random
+import ../pavement { Condition, Curve, Money }
 import ../samples { county, overlay, road, schedule, seal, treatment, usual_treatments }
 
 test "with no money, no treatments or no segments, no work is planned" {
@@ -28,4 +29,113 @@ test "a county's plan is within half a percent of the bound" {
   budget = Money.units(each(50, 300, 1_000) * 2_600 * 300)
   solution = solve(county(300, 1), usual_treatments(), [budget; years])
   expect solution.upper_bound * 995 / 1_000 <= solution.plan.score <= solution.upper_bound
+}
+
+test "a small network gets the best plan, where the best buy for each cent would block it" {
+  // The worst road gains most for each square metre, but the other two use the whole budget.
+  segments = [road(60, 40, 9), road(50, 45, 9), road(50, 45, 9)]
+  var budgets: Budgets = [0.00; years]
+  budgets[0] = 2_000.00
+  solution = solve(segments, [overlay()], budgets)
+  expect solution.plan.spent_cents[0] == 200_000 and solution.upper_bound == solution.plan.score
+}
+
+// ## A plain model
+// It's written from the spec, tries every schedule, and calls nothing of the planner's.
+
+data ModelRoad {
+  area: Int,
+  condition: Int,
+  age: Int,
+  curve: List<Int>,
+  is_treated: Bool = false,
+  lost: Int = 0,
+}
+
+fn ModelRoad.curve_now(self) -> Int { @curve[min(@age, @curve.size - 1)] }
+
+fn ModelRoad.now(self) -> Int {
+  if @is_treated { @curve_now() } else { max(@condition - @lost, 0) }
+}
+
+fn ModelRoad.a_year_on(self) -> ModelRoad {
+  older = ModelRoad { ..self, age: @age + 1 }
+  ModelRoad { ..older, lost: @lost + @curve_now() - older.curve_now() }
+}
+
+// The best score from the road `at` in the first of these years on, with `left` cents for that
+// year.
+fn best_score(
+  roads: [ModelRoad],
+  treatments: [Frozen<Treatment>],
+  budgets: [Money],
+  at: Size,
+  left: Int,
+) -> Int {
+  if at == roads.size {
+    score = roads.sum(each => each.area * each.now())
+    if budgets.size == 1 { return score }
+    older = roads.map(each => each.a_year_on())
+    return score + best_score(older, treatments, budgets[1..], 0, budgets[1].units)
+  }
+
+  var best = best_score(roads, treatments, budgets, at + 1, left)
+  for offered in treatments {
+    cost = roads[at].area * offered.cost_per_m2.units
+    if cost > left or not (offered.min_condition <= roads[at].now() <= offered.max_condition) {
+      continue
+    }
+
+    var treated = copy roads
+    treated[at] = ModelRoad { ..roads[at], age: offered.reset_age, is_treated: true }
+    best = max(best, best_score(treated, treatments, budgets, at + 1, left - cost))
+  }
+
+  best
+}
+
+fn random_curve(edit rng: random.Rng, name: Str) -> Frozen<Curve> {
+  conditions: List<Condition> = List.filled_by(rng.between(1, 12), _ => rng.below(101))
+  Frozen.of(Curve { pavement_type: name, conditions: conditions.sorted().reversed() })
+}
+
+// Four years have money, so that the model can try everything.
+test "a small network's score is the best that any schedule reaches" (seed: u32) {
+  var rng = random.new(seed), segments = List<Segment>(), treatments = List<Frozen<Treatment>>()
+  curves = [random_curve(edit rng, "a"), random_curve(edit rng, "b")]
+  for _ in 0..rng.between(1, 3) {
+    (area_m2, condition, age) = (rng.between(1, 9), rng.below(101), rng.below(8))
+    segments.push(Segment { name: "road", area_m2, condition, age, curve: curves[rng.below(2)] })
+  }
+
+  for _ in 0..rng.between(1, 3) {
+    (cost, low) = (Money.units(rng.between(1, 5)), rng.below(60))
+    treatments.push(treatment("work", cost, low, rng.between(low, 100), rng.below(6)))
+  }
+
+  var budgets: Budgets = [0.00; years]
+  for _ in 0..4 { budgets[rng.below(years)] = Money.units(rng.below(30)) }
+
+  roads = segments.map(each => ModelRoad {
+    area: each.area_m2,
+    condition: each.condition,
+    age: each.age,
+    curve: each.curve.conditions.map(condition => Int(condition)),
+  })
+
+  best = best_score(
+    roads,
+    treatments,
+    budgets.map(budget => Money.units(budget.units)),
+    0,
+    budgets[0].units,
+  )
+  solution = solve(segments, treatments, budgets)
+  expect solution.plan.score == best and solution.upper_bound == best
+
+  // A large network relies on the prices' bound, and on searches that begin from a poor plan.
+  task = Problem(segments, treatments, budgets)
+  priced = pricing.find_prices(task, 0.001)
+  expect round_bound(priced.bound) >= best
+  expect joint.search(task, priced, -1, full_width).better.map(chosen => task.score(chosen)) == best
 }

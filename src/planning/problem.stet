@@ -44,3 +44,22 @@ pub fn Problem.cost(self, road: Road, choice: Choice) -> Int {
 
 // The age a year later. Ages past a curve's last point are all alike, so they count as that one.
 pub fn next_age(curve: Curve, age: Age) -> Age { min(age + 1, curve.conditions.size - 1) }
+
+pub fn Problem.score(self, chosen: [Choices]) -> Int {
+  var total = 0
+  for index, road in @roads {
+    var treated = road
+    for year, choice in chosen[index] { treated = @after(treated, year, choice) }
+    total += road.area * treated.idle.sum()
+  }
+
+  total
+}
+
+// The road as it would go on after this choice.
+pub fn Problem.after(self, road: Road, year: Year, choice: Choice) -> Road {
+  reset_age = @treatments[choice else return road].reset_age
+  var idle = road.idle
+  for later in year..years { idle[later] = @curves[road.curve].at(reset_age + later - year) }
+  Road { ..road, idle }
+}

@@ -14,9 +14,7 @@ pub fn share_out(take task: Problem, first_prices: Prices) -> List<Choices> {
     if year > 0 { prices = pricing.find_prices(task, 0.000_1).prices }
     for index, choice in fill_budget(task, prices) {
       chosen[index][year] = choice
-      reset_age = task.treatments[choice else continue].reset_age
-      curve = task.curves[task.roads[index].curve]
-      for later in year..years { task.roads[index].idle[later] = curve.at(reset_age + later - year) }
+      task.roads[index] = task.after(task.roads[index], year, choice)
     }
   }
 
