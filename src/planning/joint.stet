@@ -104,7 +104,8 @@ fn Turn.extend(self, partials: [Partial], task: Problem, ahead: Outlook, idle_st
   take next.partials
 }
 
-fn Turn.keep(self, edit next: Frontier, task: Problem, take partial: Partial) {
+fn Turn.keep(self, edit next: Frontier, task: Problem, reached: Partial) {
+  var partial = reached
   unspent = task.budgets[@year] - partial.state.spent_this_year
   if unspent < 0 { return }
   if @at == task.roads.size - 1 {

@@ -2,6 +2,7 @@
 import arrays
 import ../pavement { Segment, Treatment, years }
 import ../plans { Budgets, Entry, Plan }
+import ./groups
 import ./joint
 import ./pricing
 import ./problem { Problem }
@@ -27,8 +28,11 @@ pub fn solve(
   var chosen = yearly.share_out(task, priced.prices), upper_bound = round_bound(priced.bound)
   if task.roads.size <= joint.max_roads {
     found = joint.search(task, priced, task.score(chosen), full_width)
-    if found.better is some(better) { chosen = better }
+    if found.better is some(better) { chosen = copy better }
     if found.is_complete { upper_bound = task.score(chosen) }
+  } else {
+    // It isn't worth searching on for the last hundredth of a percent.
+    groups.improve(task, edit chosen, good_enough: upper_bound - upper_bound / 10_000)
   }
 
   var entries = List<Entry>()

@@ -26,6 +26,7 @@ test "work that adds nothing is dropped" {
 }
 
 test "a county's plan is within half a percent of the bound" {
+  set_time_limit(120s)
   budget = Money.units(each(50, 300, 1_000) * 2_600 * 300)
   solution = solve(county(300, 1), usual_treatments(), [budget; years])
   expect solution.upper_bound * 995 / 1_000 <= solution.plan.score <= solution.upper_bound
@@ -38,6 +39,39 @@ test "a small network gets the best plan, where the best buy for each cent would
   budgets[0] = 2_000.00
   solution = solve(segments, [overlay()], budgets)
   expect solution.plan.spent_cents[0] == 200_000 and solution.upper_bound == solution.plan.score
+}
+
+// Sharing out the budgets by year alone leaves this one 4% short.
+test "a network that's too large to search whole is improved in groups" {
+  set_time_limit(120s)
+  solution = solve(county(30, 1), usual_treatments(), [234_000.00; years])
+  expect solution.upper_bound * 99 / 100 <= solution.plan.score <= solution.upper_bound
+}
+
+// A plan can't be made unless it keeps the rules, so this fails if the search ever breaks one.
+test "odd curves, treatments and budgets still get a plan" (seed: u32) {
+  var rng = random.new(seed), treatments = List<Frozen<Treatment>>()
+  curves = [random_curve(edit rng, "a"), random_curve(edit rng, "b")]
+  segments = List.filled_by(rng.between(15, 20), _ => Segment {
+    name: "road",
+    area_m2: rng.between(1, Int(10).pow(rng.below(8))),
+    condition: rng.below(101),
+    age: rng.below(12),
+    curve: curves[rng.below(2)],
+  })
+
+  for _ in 0..2 {
+    (cost, low) = (Money.units(rng.below(Int(10).pow(rng.below(9)))), rng.below(60))
+    treatments.push(treatment("work", cost, low, rng.between(low, 100), rng.below(6)))
+  }
+
+  var budgets: Budgets = [0.00; years]
+  for year in 0..years {
+    budgets[year] = Money.units(rng.below(Int(10).pow(rng.below(15))))
+  }
+
+  solution = solve(segments, treatments, budgets)
+  expect solution.plan.score <= solution.upper_bound
 }
 
 // ## A plain model
