@@ -1,10 +1,12 @@
 // Who is calling, and which rows they may reach. The whole department shares one inventory, and
 // only staff reach the accounts.
 
+import error
 import json { Json }
 import keys
 import sql { Row }
 import server/auth
+import server/db { Tx }
 import server/http { Staff }
 import server/tables
 
@@ -49,7 +51,43 @@ pub fn accounts_for_staff(staff: Staff<Text>) -> sql.Writable<Accounts, sql.Ever
   Accounts.whole().for_staff(staff)
 }
 
+// This has one row, which is only there to be locked.
+type Department {}
+Department is tables.Shared { name = "department" }
+
+// Planners' writes take turns, so what one has checked is still true when it commits.
+fn take_turn(edit tx: Tx) {
+  _ = tx.all<Int>("select id from {Department.rows()} for update")
+}
+
 pub type Curves {}
 Curves is tables.Shared { name = "curve" }
 
-pub fn curves() -> sql.Writable<Curves, sql.Everyone> { Curves.rows() }
+pub type Treatments {}
+Treatments is tables.Shared { name = "treatment" }
+
+pub type Segments {}
+Segments is tables.Shared { name = "segment" }
+
+pub fn curves() -> sql.Rows<Curves> { Curves.rows().read_only() }
+pub fn treatments() -> sql.Rows<Treatments> { Treatments.rows().read_only() }
+pub fn segments() -> sql.Rows<Segments> { Segments.rows().read_only() }
+
+pub data Inventory {
+  curves: sql.Writable<Curves, sql.Everyone>,
+  treatments: sql.Writable<Treatments, sql.Everyone>,
+  segments: sql.Writable<Segments, sql.Everyone>,
+}
+
+// The only way to write the inventory. `change` returns how many rows it changed, and so does this.
+pub fn change_inventory(
+  edit tx: Tx,
+  change: fn(edit Tx, Inventory) -> Int fails error.Error,
+) -> ignorable Int {
+  take_turn(edit tx)
+  change(edit tx, Inventory {
+    curves: Curves.rows(),
+    treatments: Treatments.rows(),
+    segments: Segments.rows(),
+  })
+}

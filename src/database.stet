@@ -33,5 +33,33 @@ pub Migrations is db.Schema {
           conditions int[] not null check (0 <= all (conditions) and 100 >= all (conditions)))
         """,
     ),
+    db.step(
+      "create_department",
+      "create table department (id int primary key); insert into department values (1)",
+    ),
+    db.step(
+      "create_treatment",
+      """
+        create table treatment (
+          name text primary key,
+          cost_per_m2 numeric(9, 2) not null check (cost_per_m2 >= 0),
+          min_condition int not null,
+          max_condition int not null,
+          reset_age int not null check (reset_age >= 0),
+          check (0 <= min_condition and min_condition <= max_condition and max_condition <= 100))
+        """,
+    ),
+    db.step(
+      "create_segment",
+      """
+        create table segment (
+          name text primary key,
+          pavement_type text not null references curve,
+          area_m2 int not null check (area_m2 > 0),
+          condition int not null check (condition between 0 and 100),
+          age int not null check (age >= 0));
+        create index segment_by_pavement_type on segment (pavement_type)
+        """,
+    ),
   ]
 }

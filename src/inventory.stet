@@ -1,24 +1,189 @@
 // The routes for the inventory: curves, treatments and segments.
+import error
 import json { Json }
-import server/db { Tx }
+import sql { Row }
+import server/db { Page, Tx }
 import server/http { SignedIn, WithSlashes }
+import server/owned
+import server/row
 import server/verbs { Verbs }
 import ./access
-import ./names
-import ./pavement { ConditionsByAge }
+import ./names { Name }
+import ./pavement { Age, Area, Condition, ConditionsByAge, UnitCost }
+
+// These keep the time that a plan takes to minutes.
+pub const max_curves = 50
+pub const max_treatments = 25
+pub const max_segments = 50_000
 
 pub fn add_routes(edit router: http.Router<Text>) {
+  router.read("GET /curves", list_curves)
   router.change("PUT /curves/:pavement_type*", put_curve)
+  router.change("DELETE /curves/:pavement_type*", delete_curve)
+
+  router.read("GET /treatments", list_treatments)
+  router.change("PUT /treatments/:name*", put_treatment)
+  router.change("DELETE /treatments/:name*", delete_treatment)
+
+  router.read("GET /segments", list_segments)
+  router.query("GET /segments/:name*", show_segment)
+  router.change("PUT /segments/:name*", put_segment)
+  router.change("DELETE /segments/:name*", delete_segment)
+  router.with(http.Options { max_body: 32 << 20, cpu: 5s }, large => {
+    large.change("POST /segments", put_segments)
+  })
+}
+
+type Paging = owned.Wanted<1_000>
+
+// Call this after a write. If it fails, the write is rolled back.
+pub fn check_quota<T: sql.Named>(edit tx: Tx, rows: sql.Rows<T>, most: Int) {
+  if row.required(tx.one<Int>("select count(*) from {rows}")) > most {
+    fail error.conflict("there can be at most {most} of these", code: "over_quota")
+  }
+}
+
+fn check_deleted(count: Int) {
+  if count == 0 { fail error.not_found() }
 }
 
 // ## Curves
 
 data CurveBody is Json { conditions: ConditionsByAge }
+data CurveRow is Json, Row { pavement_type: Text, conditions: ConditionsByAge }
+
+fn list_curves(_: SignedIn<Text>, paging: Paging) -> Page<CurveRow> {
+  db.page<CurveRow>(access.curves(), "pavement_type", paging.page())
+}
 
 fn put_curve(_: SignedIn<Text>, edit tx: Tx, pavement_type: WithSlashes, body: CurveBody) {
   name = names.from_path(pavement_type)
-  tx.execute("""
-    insert into {access.curves()} (pavement_type, conditions) values ({name}, {body.conditions}::int[])
+  access.change_inventory(edit tx, (same, tables) => same.execute_and_count("""
+    insert into {tables.curves} (pavement_type, conditions) values ({name}, {body.conditions}::int[])
     on conflict (pavement_type) do update set conditions = excluded.conditions
-    """)
+    where curve.conditions <> excluded.conditions
+    """))
+  check_quota(edit tx, access.curves(), max_curves)
+}
+
+fn delete_curve(_: SignedIn<Text>, edit tx: Tx, pavement_type: WithSlashes) {
+  name = names.from_path(pavement_type)
+  check_deleted(access.change_inventory(edit tx, (same, tables) => {
+    users =
+      same.all<Text>("select name from {tables.segments} where pavement_type = {name} limit 1")
+    if not users.is_empty() {
+      fail error.conflict("a segment has this curve", code: "curve_in_use")
+    }
+
+    same.execute_and_count("delete from {tables.curves} where pavement_type = {name}")
+  }))
+}
+
+// ## Treatments
+
+data TreatmentBody is Json {
+  cost_per_m2: UnitCost,
+  min_condition: Condition,
+  max_condition: Condition,
+  reset_age: Age,
+} where min_condition <= max_condition, "min_condition can't be above max_condition"
+
+data TreatmentRow is Json, Row {
+  name: Text,
+  cost_per_m2: UnitCost,
+  min_condition: Condition,
+  max_condition: Condition,
+  reset_age: Age,
+}
+
+fn list_treatments(_: SignedIn<Text>, paging: Paging) -> Page<TreatmentRow> {
+  db.page<TreatmentRow>(access.treatments(), "name", paging.page())
+}
+
+fn put_treatment(_: SignedIn<Text>, edit tx: Tx, name: WithSlashes, body: TreatmentBody) {
+  key = names.from_path(name)
+  access.change_inventory(edit tx, (same, tables) => same.execute_and_count("""
+    insert into {tables.treatments} (name, cost_per_m2, min_condition, max_condition, reset_age)
+    values ({key}, {body.cost_per_m2}, {body.min_condition}, {body.max_condition}, {body.reset_age})
+    on conflict (name) do update
+    set cost_per_m2 = excluded.cost_per_m2, min_condition = excluded.min_condition,
+      max_condition = excluded.max_condition, reset_age = excluded.reset_age
+    where treatment.* is distinct from excluded.*
+    """))
+  check_quota(edit tx, access.treatments(), max_treatments)
+}
+
+fn delete_treatment(_: SignedIn<Text>, edit tx: Tx, name: WithSlashes) {
+  key = names.from_path(name)
+  check_deleted(access.change_inventory(edit tx, (same, tables) => {
+    same.execute_and_count("delete from {tables.treatments} where name = {key}")
+  }))
+}
+
+// ## Segments
+
+data SegmentBody is Json { pavement_type: Name, area_m2: Area, condition: Condition, age: Age }
+
+data SegmentRow is Json, Row {
+  name: Name,
+  pavement_type: Name,
+  area_m2: Area,
+  condition: Condition,
+  age: Age,
+}
+
+data SegmentBatch is Json { segments: List<SegmentRow> }
+
+fn list_segments(_: SignedIn<Text>, paging: Paging) -> Page<SegmentRow> {
+  db.page<SegmentRow>(access.segments(), "name", paging.page())
+}
+
+fn show_segment(_: SignedIn<Text>, edit tx: Tx, name: WithSlashes) -> SegmentRow {
+  error.found(
+    tx.one<SegmentRow>("select * from {access.segments()} where name = {names.from_path(name)}")
+  )
+}
+
+fn put_segment(_: SignedIn<Text>, edit tx: Tx, name: WithSlashes, take body: SegmentBody) {
+  SegmentBody { pavement_type, area_m2, condition, age } = take body
+  save_segments(edit tx, [
+    SegmentRow { name: names.from_path(name), pavement_type, area_m2, condition, age },
+  ])
+}
+
+// Adds or replaces these segments, and leaves the others.
+fn put_segments(_: SignedIn<Text>, edit tx: Tx, batch: SegmentBatch) {
+  if Set.of(batch.segments.map(segment => copy segment.name)).size < batch.segments.size {
+    fail error.bad_request("two segments have the same name", code: "duplicate_name")
+  }
+
+  save_segments(edit tx, batch.segments)
+}
+
+fn save_segments(edit tx: Tx, segments: [SegmentRow]) {
+  access.change_inventory(edit tx, (same, tables) => {
+    known = Set.of(same.all<Text>("select pavement_type from {tables.curves}"))
+    if segments.find_where(segment => not known.has(segment.pavement_type)) is some(at) {
+      fail error.bad_request(
+        "the pavement type at position {at} has no curve",
+        code: "unknown_pavement_type",
+      )
+    }
+
+    same.insert_all(tables.segments, segments, on_conflict: """
+      (name) do update
+      set pavement_type = excluded.pavement_type, area_m2 = excluded.area_m2,
+        condition = excluded.condition, age = excluded.age
+      where segment.* is distinct from excluded.*
+      """)
+  })
+
+  check_quota(edit tx, access.segments(), max_segments)
+}
+
+fn delete_segment(_: SignedIn<Text>, edit tx: Tx, name: WithSlashes) {
+  key = names.from_path(name)
+  check_deleted(access.change_inventory(edit tx, (same, tables) => {
+    same.execute_and_count("delete from {tables.segments} where name = {key}")
+  }))
 }

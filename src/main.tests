@@ -1,6 +1,7 @@
 // These tests run the real server beside an empty database, on a simulated network and clock.
 import json
 import keys { FakeKeys }
+import tasks
 import server/db { Schema }
 import server/scenarios { TestClient, anonymous, as_user }
 import server/test_db
@@ -48,5 +49,89 @@ test "a curve stays between 0 and 100, and never rises" {
 
     expect admin().put("/curves/AC%2FPCC", `{"conditions":[100,100,0]}`).status() == 204
     expect test_db.rows("select pavement_type from curve") == [[some("AC/PCC")]]
+  })
+}
+
+const seal: Str = `{"cost_per_m2":2.50,"min_condition":70,"max_condition":85,"reset_age":2}`
+const overlay: Str = `{"cost_per_m2":20.00,"min_condition":40,"max_condition":70,"reset_age":1}`
+const main_street: Str = `{"pavement_type":"asphalt","area_m2":100,"condition":60,"age":5}`
+
+// One curve, one treatment and one segment, which costs 2,000 to treat.
+fn add_inventory(planner: TestClient) {
+  expect planner.put("/curves/asphalt", asphalt).status() == 204
+  expect planner.put("/treatments/overlay", overlay).status() == 204
+  expect planner.put("/segments/Main%20St", main_street).status() == 204
+}
+
+test "planners share an inventory, whose items can be replaced and deleted" {
+  with_server(() => {
+    (ann, bo) = (add_planner("ann"), add_planner("bo"))
+    add_inventory(ann)
+    expect bo.put("/treatments/overlay", seal).status() == 204
+    expect ann.get("/treatments").json_at("items")
+      == `[{"name":"overlay","cost_per_m2":2.50,"min_condition":70,"max_condition":85,"reset_age":2}]`
+    expect bo.get("/curves").int_at("items.0.conditions.1") == 95
+    expect bo.get("/segments/Main%20St").int_at("area_m2") == 100
+
+    expect bo.delete("/curves/asphalt").text_at("code") == "curve_in_use"
+    for path in ["/segments/Main%20St", "/treatments/overlay", "/curves/asphalt"] {
+      expect bo.delete(path).status() == 204 and bo.delete(path).status() == 404
+    }
+  })
+}
+
+test "treatments and segments that make no sense are refused" {
+  with_server(() => {
+    add_inventory(admin())
+    for (good, bad) in [
+      ("2.50", "-1"),
+      ("2.50", "2.505"),
+      ("70", "86"),
+      ("85", "101"),
+      (":2}", ":-1}"),
+    ] {
+      expect admin().put("/treatments/seal", seal.replace(good, bad)).status() == 400
+    }
+
+    for (good, bad) in [
+      ("100", "0"),
+      ("60", "101"),
+      ("60", "-1"),
+      (":5", ":101"),
+      ("asphalt", "dirt"),
+    ] {
+      expect admin().put("/segments/new", main_street.replace(good, bad)).status() == 400
+    }
+
+    expect admin().put("/segments/a%0Ab", main_street).status() == 400
+    expect admin().get("/segments").int_at("items.size") == 1
+  })
+}
+
+fn batch(names: [Text]) -> Text {
+  items = names.map(name => "\{\"name\":{json.quote(name)},{main_street[1..]}")
+  "\{\"segments\":[{items.join(",")}]}"
+}
+
+test "a batch of segments is saved whole or not at all, and is listed in pages" {
+  with_server(() => {
+    add_inventory(admin())
+    expect admin().post("/segments", batch(["A", "A"])).text_at("code") == "duplicate_name"
+    expect admin().post("/segments", batch(["A", ".."])).status() == 400
+    expect admin().post("/segments", batch(["B", "C", "Main St"])).status() == 204
+
+    first = admin().get("/segments?limit=2")
+    expect first.text_at("items.0.name") == "B"
+    expect admin().get("/segments?after={first.text_at("next")}").text_at("items.0.name")
+      == "Main St"
+  })
+}
+
+test "planners who add treatments at once can't pass the quota" {
+  with_server(() => {
+    for number in 2..inventory.max_treatments { _ = admin().put("/treatments/{number}", seal) }
+    statuses = tasks.map_index(5, i => admin().put("/treatments/new{i}", seal).status())
+    expect statuses.sorted() == [204, 204, 409, 409, 409]
+    expect admin().put("/treatments/2", overlay).status() == 204
   })
 }
