@@ -69,9 +69,38 @@ Treatments is tables.Shared { name = "treatment" }
 pub type Segments {}
 Segments is tables.Shared { name = "segment" }
 
+pub type Scenarios {}
+Scenarios is tables.Shared { name = "scenario" }
+
+pub type Plans {}
+Plans is tables.Shared { name = "plan" }
+
 pub fn curves() -> sql.Rows<Curves> { Curves.rows().read_only() }
 pub fn treatments() -> sql.Rows<Treatments> { Treatments.rows().read_only() }
 pub fn segments() -> sql.Rows<Segments> { Segments.rows().read_only() }
+
+pub fn scenarios() -> sql.Rows<Scenarios> { Scenarios.rows().read_only() }
+
+// The plans that were made for their scenarios and the inventory as they are now.
+pub fn current_plans() -> sql.Rows<Plans> {
+  Plans.rows()
+    .where("(scenario_id, revision) in (select s.id, s.revision from {scenarios()} s)")
+    .read_only()
+}
+
+pub fn scenarios_to_change(edit tx: Tx) -> sql.Writable<Scenarios, sql.Everyone> {
+  take_turn(edit tx)
+  Scenarios.rows()
+}
+
+// The job locks just the scenario that it's working on. package.stet lets only it call these.
+pub fn scenarios_for_job() -> sql.Writable<Scenarios, sql.Everyone> { Scenarios.rows() }
+pub fn plans_for_job() -> sql.Writable<Plans, sql.Everyone> { Plans.rows() }
+
+// Ends a scenario's plan, and asks for a new one.
+pub fn plan_again(after: Duration) -> sql.Assign<Scenarios, sql.Everyone> {
+  "revision = revision + 1, status = 'waiting', attempts = 0, due_at = now() + {after}"
+}
 
 pub data Inventory {
   curves: sql.Writable<Curves, sql.Everyone>,
@@ -80,14 +109,21 @@ pub data Inventory {
 }
 
 // The only way to write the inventory. `change` returns how many rows it changed, and so does this.
+// Any change ends every plan. New ones wait a moment, since edits tend to come in runs.
 pub fn change_inventory(
   edit tx: Tx,
   change: fn(edit Tx, Inventory) -> Int fails error.Error,
 ) -> ignorable Int {
   take_turn(edit tx)
-  change(edit tx, Inventory {
+  count = change(edit tx, Inventory {
     curves: Curves.rows(),
     treatments: Treatments.rows(),
     segments: Segments.rows(),
   })
+
+  if count > 0 {
+    tx.execute("update {Scenarios.rows()} set {plan_again(after: 2s)} where true")
+  }
+
+  count
 }

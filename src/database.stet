@@ -61,5 +61,25 @@ pub Migrations is db.Schema {
         create index segment_by_pavement_type on segment (pavement_type)
         """,
     ),
+    // A revision goes up whenever the budgets or the inventory change. A plan only counts while it
+    // has its scenario's revision.
+    db.step(
+      "create_scenario",
+      """
+        create table scenario (
+          id bigserial primary key,
+          name text not null unique,
+          budgets numeric(15, 2)[] not null check (cardinality(budgets) = 10 and 0 <= all (budgets)),
+          revision bigint not null default 1,
+          status text not null default 'waiting',
+          attempts int not null default 0,
+          due_at timestamptz default now());
+        create index scenario_due on scenario (due_at, id) where due_at is not null;
+        create table plan (
+          scenario_id bigint primary key references scenario on delete cascade,
+          revision bigint not null,
+          contents text not null)
+        """,
+    ),
   ]
 }

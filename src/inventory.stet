@@ -9,7 +9,7 @@ import server/row
 import server/verbs { Verbs }
 import ./access
 import ./names { Name }
-import ./pavement { Age, Area, Condition, ConditionsByAge, UnitCost }
+import ./pavement { Age, Area, Condition, ConditionsByAge, Curve, Segment, Treatment, UnitCost }
 
 // These keep the time that a plan takes to minutes.
 pub const max_curves = 50
@@ -50,10 +50,9 @@ fn check_deleted(count: Int) {
 // ## Curves
 
 data CurveBody is Json { conditions: ConditionsByAge }
-data CurveRow is Json, Row { pavement_type: Text, conditions: ConditionsByAge }
 
-fn list_curves(_: SignedIn<Text>, paging: Paging) -> Page<CurveRow> {
-  db.page<CurveRow>(access.curves(), "pavement_type", paging.page())
+fn list_curves(_: SignedIn<Text>, paging: Paging) -> Page<Curve> {
+  db.page<Curve>(access.curves(), "pavement_type", paging.page())
 }
 
 fn put_curve(_: SignedIn<Text>, edit tx: Tx, pavement_type: WithSlashes, body: CurveBody) {
@@ -88,16 +87,8 @@ data TreatmentBody is Json {
   reset_age: Age,
 } where min_condition <= max_condition, "min_condition can't be above max_condition"
 
-data TreatmentRow is Json, Row {
-  name: Text,
-  cost_per_m2: UnitCost,
-  min_condition: Condition,
-  max_condition: Condition,
-  reset_age: Age,
-}
-
-fn list_treatments(_: SignedIn<Text>, paging: Paging) -> Page<TreatmentRow> {
-  db.page<TreatmentRow>(access.treatments(), "name", paging.page())
+fn list_treatments(_: SignedIn<Text>, paging: Paging) -> Page<Treatment> {
+  db.page<Treatment>(access.treatments(), "name", paging.page())
 }
 
 fn put_treatment(_: SignedIn<Text>, edit tx: Tx, name: WithSlashes, body: TreatmentBody) {
@@ -186,4 +177,29 @@ fn delete_segment(_: SignedIn<Text>, edit tx: Tx, name: WithSlashes) {
   check_deleted(access.change_inventory(edit tx, (same, tables) => {
     same.execute_and_count("delete from {tables.segments} where name = {key}")
   }))
+}
+
+// ## The whole inventory
+
+// Both lists are in order of name.
+pub data Network { segments: List<Segment>, treatments: List<Frozen<Treatment>> }
+
+// `tx` has to be a snapshot, so that the three tables agree.
+pub fn load(edit tx: Tx) -> Network {
+  var curves = Map<Text, Frozen<Curve>>()
+  for curve in tx.all<Curve>("select * from {access.curves()}") {
+    curves[curve.pavement_type] = Frozen.of(curve)
+  }
+
+  treatments = tx.all<Treatment>("select * from {access.treatments()} order by name")
+  rows = tx.all<SegmentRow>("select * from {access.segments()} order by name")
+  segments = rows.map(each => Segment {
+    name: each.name,
+    area_m2: each.area_m2,
+    condition: each.condition,
+    age: each.age,
+    curve: curves.get(each.pavement_type) else panic("a foreign key keeps each segment's curve"),
+  })
+
+  Network { segments, treatments: treatments.map(treatment => Frozen.of(treatment)) }
 }

@@ -10,12 +10,16 @@ import server/db { Db, Tx }
 import server/http
 import ./access { Role }
 import ./accounts
+import ./budgeting
 import ./database
 import ./inventory
+import ./plan_job
 
 fn add_routes(edit router: http.Router<Text>) {
   accounts.add_routes(edit router)
   inventory.add_routes(edit router)
+  budgeting.add_routes(edit router)
+  router.background(plan_job.run)
   router.health("/healthz", () => true)
 }
 

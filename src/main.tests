@@ -1,9 +1,10 @@
 // These tests run the real server beside an empty database, on a simulated network and clock.
 import json
 import keys { FakeKeys }
+import sql
 import tasks
 import server/db { Schema }
-import server/scenarios { TestClient, anonymous, as_user }
+import server/scenarios { TestClient, anonymous, as_user, becomes_true, kill, set_peer, start }
 import server/test_db
 
 with scenarios
@@ -133,5 +134,93 @@ test "planners who add treatments at once can't pass the quota" {
     statuses = tasks.map_index(5, i => admin().put("/treatments/new{i}", seal).status())
     expect statuses.sorted() == [204, 204, 409, 409, 409]
     expect admin().put("/treatments/2", overlay).status() == 204
+  })
+}
+
+// A scenario that has this much in its first year, and nothing after.
+fn first_year_only(amount: Str) -> Text { "\{\"budgets\":[{amount},0,0,0,0,0,0,0,0,0]}" }
+
+fn status_of(name: Str) -> Text {
+  items = json.parse(admin().get("/scenarios").body).root().at("items").items()
+  for item in items {
+    if item.at("name").text() == name { return copy item.at("status").text() }
+  }
+
+  "missing"
+}
+
+fn add_scenario(name: Str, body: Str) {
+  expect admin().put("/scenarios/{name}", body).status() == 200
+  await_plan(name)
+}
+
+fn await_plan(name: Str) { expect becomes_true(2m, () => status_of(name) == "ready") }
+
+test "a scenario has ten budgets, none of them negative" {
+  with_server(() => {
+    for amounts in ["-0.01", "1,1", "0.001", "1000000000000.01"] {
+      expect admin().put("/scenarios/base", first_year_only(amounts)).status() == 400
+    }
+
+    expect admin().put("/scenarios/base", `{"budgets":[1]}`).status() == 400
+    add_scenario("base", first_year_only("1000000000000"))
+    expect admin().delete("/scenarios/base").status() == 204
+    expect admin().delete("/scenarios/base").status() == 404
+    expect test_db.rows("select revision from plan").is_empty()
+  })
+}
+
+test "a plan is kept until something that it depends on changes" {
+  with_server(() => {
+    add_inventory(admin())
+    add_scenario("base", first_year_only("2000"))
+
+    add_inventory(admin())
+    add_scenario("other", first_year_only("1"))
+    expect admin().delete("/segments/nowhere").status() == 404
+    expect admin().put("/scenarios/base", first_year_only("2000.00")).text_at("status") == "ready"
+    expect test_db.rows("select revision from scenario") == [[some("1")], [some("1")]]
+
+    for (method, path, body) in [
+      ("PUT", "/curves/asphalt", asphalt.replace("95", "96")),
+      ("PUT", "/treatments/overlay", overlay.replace("20.00", "19.99")),
+      ("PUT", "/segments/Main%20St", main_street.replace(":5", ":6")),
+      ("POST", "/segments", batch(["A"])),
+      ("DELETE", "/segments/A", ""),
+      ("DELETE", "/treatments/overlay", ""),
+    ] {
+      expect admin().call(method, path, body).status() == 204
+      expect status_of("base") == "waiting" and status_of("other") == "waiting"
+      await_plan("base")
+    }
+  })
+}
+
+fn await_running(name: Str) {
+  expect becomes_true(1m, () => {
+    test_db.rows("select status from scenario where name = {name}") == [[some("running")]]
+  })
+}
+
+test "a plan that a crash cut short is started again" {
+  with_server(() => {
+    add_inventory(admin())
+    _ = admin().put("/scenarios/base", first_year_only("2000"))
+    set_peer("sql", :slow(200ms))
+    await_running("base")
+    kill()
+    set_peer("sql", :ok)
+    start([])
+    await_plan("base")
+    expect test_db.rows("select attempts from scenario") == [[some("2")]]
+  })
+}
+
+test "a plan that keeps failing is given up, until its scenario is saved again" {
+  worn_out: Sql =
+    "insert into scenario (name, budgets, attempts) values ('base', array_fill(0, array[10]), 5)"
+  test_db.run(main, database.Migrations.steps, inserts: [worn_out], () => {
+    expect becomes_true(1m, () => status_of("base") == "failed")
+    add_scenario("base", first_year_only("0"))
   })
 }

@@ -1,6 +1,9 @@
 // Pavement, and how its condition changes over the years. Years count from 0 here, and from 1 in
 // the API.
 
+import json { Json }
+import sql { Row }
+
 pub const years = 10
 pub const max_age = 100
 
@@ -20,7 +23,7 @@ fn never_rises(conditions: [Condition]) -> Bool {
   every age in 1..conditions.size { conditions[age] <= conditions[age - 1] }
 }
 
-pub data Curve { pavement_type: Text, conditions: ConditionsByAge }
+pub data Curve is Json, Row { pavement_type: Text, conditions: ConditionsByAge }
 
 // Past its last point, a curve stays level.
 pub fn Curve.at(self, age: Size) -> Condition {
@@ -29,7 +32,7 @@ pub fn Curve.at(self, age: Size) -> Condition {
   @conditions[min(age, @conditions.size - 1)]
 }
 
-pub data Treatment {
+pub data Treatment is Json, Row {
   name: Text,
   cost_per_m2: UnitCost,
   min_condition: Condition,

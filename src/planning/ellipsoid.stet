@@ -6,7 +6,12 @@ pub type Ellipsoid { pub readonly center: List<F64>, axes: List<List<F64>> }
 
 pub fn Ellipsoid.ball(take center: List<F64>, radius: F64) -> Ellipsoid {
   size = center.size
-  axes = List.filled_by(size, row => List.filled_by(size, column => if row == column { radius } else { 0.0 }))
+  axes = List.filled_by(size, row => List.filled_by(size, column => if row == column {
+    radius
+  } else {
+    0.0
+  }))
+
   Ellipsoid { center, axes }
 }
 
@@ -34,7 +39,8 @@ pub fn Ellipsoid.cut(edit self, slope: [F64], depth: F64) -> F64 {
     for column in 0..size { shift += @axes[row][column] * direction[column] }
     @center[row] -= shift * (1.0 + n * share) / (n + 1.0)
     for column in 0..size {
-      @axes[row][column] = across * @axes[row][column] + (along - across) * shift * direction[column]
+      @axes[row][column] =
+        across * @axes[row][column] + (along - across) * shift * direction[column]
     }
   }
 

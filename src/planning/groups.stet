@@ -21,16 +21,20 @@ pub fn improve(task: Problem, edit chosen: List<Choices>, good_enough: Int) {
     if score >= good_enough { return }
     members = rng.sample(everyone, joint.max_roads)
     var budgets = unspent
-    for index in members { add_costs(edit budgets, task, task.roads[index], chosen[index], 1) }
+    for index in members {
+      add_costs(edit budgets, task, task.roads[index], chosen[index], 1)
+    }
+
     group = Problem {
       roads: members.map(index => task.roads[index]),
-      curves: task.curves,
-      treatments: task.treatments,
+      curves: copy task.curves,
+      treatments: copy task.treatments,
       budgets,
     }
 
     to_beat = group.score(members.map(index => chosen[index]))
-    better = joint.search(group, pricing.find_prices(group, 0.01), to_beat, width).better else continue
+    better =
+      joint.search(group, pricing.find_prices(group, 0.01), to_beat, width).better else continue
     score += group.score(better) - to_beat
     unspent = budgets
     for at, index in members {

@@ -30,13 +30,15 @@ pub fn search(task: Problem, priced: Priced, to_beat: Int, width: Size) -> Found
 
   outlooks = task.roads.map(road => Outlook(task, priced.prices, road))
   idle_steps = List.filled_by(task.roads.size, at => outlooks[at].idle_steps(task, task.roads[at]))
-  var partials: List<Partial> = [Partial {
-    state: State { ages: [untreated; max_roads], spent_this_year: 0 },
-    score: 0,
-    spent: 0,
-    bound: priced.bound,
-    link: Link { parent: 0, choice: none },
-  }]
+  var partials: List<Partial> = [
+    Partial {
+      state: State { ages: [untreated; max_roads], spent_this_year: 0 },
+      score: 0,
+      spent: 0,
+      bound: priced.bound,
+      link: Link { parent: 0, choice: none },
+    },
+  ]
 
   var links = List<List<Link>>(), is_complete = true
   for year in 0..years {
@@ -65,7 +67,13 @@ pub fn search(task: Problem, priced: Priced, to_beat: Int, width: Size) -> Found
 // The decision for the road `at` in one year.
 data Turn { year: Year, at: Size, price: F64, least_bound: F64 }
 
-fn Turn.extend(self, partials: [Partial], task: Problem, ahead: Outlook, idle_steps: Steps) -> List<Partial> {
+fn Turn.extend(
+  self,
+  partials: [Partial],
+  task: Problem,
+  ahead: Outlook,
+  idle_steps: Steps,
+) -> List<Partial> {
   road = task.roads[@at]
   curve = task.curves[road.curve]
   var next = Frontier {}
@@ -73,6 +81,7 @@ fn Turn.extend(self, partials: [Partial], task: Problem, ahead: Outlook, idle_st
     age = partial.state.ages[@at]
     steps = if age == untreated { idle_steps } else { ahead.by_age[age] }
     condition = if age == untreated { road.idle[@year] } else { curve.at(age) }
+
     // The bound counted on the road's best step, and falls by whatever a choice gives up.
     others_bound = partial.bound - F64(road.area) * steps[@year].worth
 

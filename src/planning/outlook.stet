@@ -85,7 +85,12 @@ pub fn Outlook.best_choices(self, task: Problem, idle_steps: Steps) -> Choices {
   curve = task.curves[@curve]
   var choices: Choices = [none; years], age: Age? = none
   for year in task.first_year..years {
-    choices[year] = if age is some(now) { @by_age[now][year].choice } else { idle_steps[year].choice }
+    choices[year] = if age is some(now) {
+      @by_age[now][year].choice
+    } else {
+      idle_steps[year].choice
+    }
+
     if choices[year] is some(index) { age = task.treatments[index].reset_age }
     age = age.map(now => next_age(curve, now))
   }

@@ -1,6 +1,6 @@
 // Chooses the treatments for a whole network. The same input always gives the same plan.
 import arrays
-import ../pavement { Segment, Treatment, years }
+import ../pavement { Segment, Treatment, Year, years }
 import ../plans { Budgets, Entry, Plan }
 import ./groups
 import ./joint
@@ -51,14 +51,18 @@ fn round_bound(bound: F64) -> Int {
 
 // Drops work that adds nothing, as when it prepared for a treatment that then wasn't funded.
 fn without_waste(take entry: Entry) -> Entry {
-  score = entry.score()
-  if score <= entry.untreated_score() { return Entry { ..entry, schedule: pavement.no_work() } }
+  if entry.score() <= entry.untreated_score() { entry.schedule = pavement.no_work() }
+  while wasted_year(entry) is some(year) { entry.schedule[year] = none }
+  entry
+}
+
+fn wasted_year(entry: Entry) -> Year? {
   for year in reverse 0..years {
     if entry.schedule[year] is none { continue }
     var fewer = copy entry
     fewer.schedule[year] = none
-    if fewer.score() >= score and fewer.is_in_range() { return without_waste(fewer) }
+    if fewer.score() >= entry.score() and fewer.is_in_range() { return year }
   }
 
-  entry
+  none
 }

@@ -28,13 +28,17 @@ pub fn find_prices(task: Problem, tolerance: F64) -> Priced {
     }
 
     var prices = [0.0; years]
-    for at in 0..open { prices[task.first_year + at] = region.center[at] / scales[at] }
+    for at in 0..open {
+      prices[task.first_year + at] = region.center[at] / scales[at]
+    }
+
     (bound, demand) = bound_and_demand(task, prices)
     if bound < best.bound { best = Priced { prices, bound } }
 
     slope = List.filled_by(open, at => {
       (F64(task.budgets[task.first_year + at]) - demand[task.first_year + at]) / scales[at]
     })
+
     if region.cut(slope, bound - best.bound) <= tolerance * best.bound { break }
   }
 

@@ -60,6 +60,9 @@ pub fn Problem.score(self, chosen: [Choices]) -> Int {
 pub fn Problem.after(self, road: Road, year: Year, choice: Choice) -> Road {
   reset_age = @treatments[choice else return road].reset_age
   var idle = road.idle
-  for later in year..years { idle[later] = @curves[road.curve].at(reset_age + later - year) }
+  for later in year..years {
+    idle[later] = @curves[road.curve].at(reset_age + later - year)
+  }
+
   Road { ..road, idle }
 }

@@ -31,7 +31,8 @@ fn fill_budget(task: Problem, prices: Prices) -> List<Choice> {
   })
 
   upgrades.sort_by(upgrade => -upgrade.gain_per_cent)
-  var choices: List<Choice> = List.filled(task.roads.size, none), left = task.budgets[task.first_year]
+  var choices: List<Choice> = List.filled(task.roads.size, none)
+  var left = task.budgets[task.first_year]
   for upgrade in upgrades {
     road = task.roads[upgrade.road]
     extra = task.cost(road, upgrade.treatment) - task.cost(road, choices[upgrade.road])
@@ -47,8 +48,15 @@ fn fill_budget(task: Problem, prices: Prices) -> List<Choice> {
 // Anything smaller is rounding error.
 const least_gain = 0.000_001
 
-// Climbs from no work to the treatment that gains most, always by the best gain for each extra cent.
-fn upgrades_for(task: Problem, prices: Prices, index: Size, road: Road, ahead: Outlook) -> List<Upgrade> {
+// Climbs from no work to the treatment that gains most, always by the best gain for each extra
+// cent.
+fn upgrades_for(
+  task: Problem,
+  prices: Prices,
+  index: Size,
+  road: Road,
+  ahead: Outlook,
+) -> List<Upgrade> {
   year = task.first_year
   var upgrades = List<Upgrade>(), cents = 0.0
   var points = F64(road.idle[year]) + ahead.idle_steps(task, road)[year + 1].worth
@@ -56,11 +64,16 @@ fn upgrades_for(task: Problem, prices: Prices, index: Size, road: Road, ahead: O
     var best: Upgrade? = none, next_cents = cents, next_points = points
     for offer in ahead.offers[year] {
       offer_cents = F64(task.treatments[offer.treatment].cost_per_m2.units)
+
       // This year's budget is a real limit, so its price is given back.
       offer_points = offer.worth + prices[year] * offer_cents
       if offer_points < points + least_gain or not offer.is_open_at(road.idle[year]) { continue }
-      gain_per_cent =
-        if offer_cents <= cents { F64.infinity() } else { (offer_points - points) / (offer_cents - cents) }
+      gain_per_cent = if offer_cents <= cents {
+        F64.infinity()
+      } else {
+        (offer_points - points) / (offer_cents - cents)
+      }
+
       if gain_per_cent > (best?.gain_per_cent else 0.0) {
         best = Upgrade { road: index, treatment: offer.treatment, gain_per_cent }
         (next_cents, next_points) = (offer_cents, offer_points)

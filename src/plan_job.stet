@@ -1,0 +1,101 @@
+// Makes plans in the background. Any copy of the server may take a scenario that's due, and if that
+// copy dies, another starts it again.
+import cores
+import error
+import json
+import sql { Row }
+import tasks
+import server/db { Tx }
+import server/jobs
+import server/jobs_sql
+import ./access
+import ./inventory
+import ./planning/planner
+import ./plans { Budgets }
+import ./saved_plans { SavedPlan }
+
+// A restart uses up an attempt too.
+pub const max_attempts = 5
+
+pub fn run() {
+  options = jobs.Options {
+    max_concurrent: 2,
+    try_timeout: 2h,
+    limits: tasks.Limits { cpu: :total(1h) },
+  }
+
+  jobs_sql.run_due(
+    "plans",
+    () => access.scenarios_for_job().where("due_at is not null"),
+    "due_at",
+    once_per: "revision",
+    begin,
+    job => make_plan(job.value),
+    save,
+    options,
+  )
+}
+
+data Wanted is Row { id: Int, revision: Int, budgets: Budgets, attempts: Int }
+
+// `contents` is none if the work was stopped.
+data Outcome { revision: Int, contents: Text? }
+
+fn begin(edit tx: Tx, wanted: Wanted, _was_cut_short: Bool) -> Wanted? {
+  rows = access.scenarios_for_job()
+  if wanted.attempts >= max_attempts {
+    tx.execute("update {rows} set status = 'failed', due_at = null where id = {wanted.id}")
+    return none
+  }
+
+  tx.execute("update {rows} set status = 'running', attempts = attempts + 1 where id = {wanted.id}")
+  wanted
+}
+
+// The inventory may have changed since `begin`, but then so has the revision, and nothing is saved.
+fn make_plan(wanted: Wanted) -> Outcome {
+  network = db.snapshot(tx => inventory.load(edit tx))
+  contents = tasks.cancel_when(
+    () => cores.compute(() => {
+      solution = planner.solve(
+        copy network.segments,
+        copy network.treatments,
+        wanted.budgets,
+      ) catch broken {
+        fail error.other("the planner's work broke a rule: {broken}")
+      }
+
+      json.encode(SavedPlan.of(solution, network.treatments))
+    }),
+    () => wait_until_outdated(wanted),
+  )
+
+  Outcome { revision: wanted.revision, contents }
+}
+
+// This only saves time, so it carries on if the database can't be asked.
+fn wait_until_outdated(wanted: Wanted) {
+  while tasks.sleep(2s) is :woke {
+    revision = db.one<Int>(
+      "select revision from {access.scenarios()} where id = {wanted.id}"
+    ) catch _ {
+      continue
+    }
+
+    if revision != some(wanted.revision) { return }
+  }
+}
+
+fn save(edit tx: Tx, found: Wanted?, outcome: Outcome) {
+  scenario = found else return
+  if scenario.revision != outcome.revision { return }  // The change has made it due again.
+  contents = outcome.contents else fail error.unavailable("the plan was stopped before it was done")
+  tx.execute("""
+    insert into {access.plans_for_job()} (scenario_id, revision, contents)
+    values ({scenario.id}, {scenario.revision}, {contents})
+    on conflict (scenario_id) do update set revision = excluded.revision, contents = excluded.contents
+    """)
+  tx.execute(
+    "update {access.scenarios_for_job()} set status = 'ready', due_at = null where id = {scenario.id}"
+  )
+}
