@@ -1,4 +1,5 @@
 // The routes for budget scenarios. Saving one asks for its plan, which plan_job.stet makes.
+import error
 import json { Json }
 import sql { Row }
 import server/db { Page, Tx }
@@ -56,4 +57,8 @@ fn put(_: SignedIn<Text>, edit tx: Tx, name: WithSlashes, body: ScenarioBody) ->
 fn delete(_: SignedIn<Text>, edit tx: Tx, name: WithSlashes) {
   rows = access.scenarios_to_change(edit tx)
   tx.must_change("delete from {rows} where name = {names.from_path(name)}")
+}
+
+pub fn find(edit tx: Tx, name: Str) -> Scenario {
+  error.found(tx.one<Scenario>("select * from {access.scenarios()} where name = {name}"))
 }

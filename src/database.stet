@@ -1,4 +1,5 @@
 // The tables.
+import server/cached
 import server/db
 import server/idempotency_sql
 import server/jobs_sql
@@ -81,5 +82,6 @@ pub Migrations is db.Schema {
           contents text not null)
         """,
     ),
+    cached.create_table,
   ]
 }

@@ -14,11 +14,13 @@ import ./budgeting
 import ./database
 import ./inventory
 import ./plan_job
+import ./reports
 
 fn add_routes(edit router: http.Router<Text>) {
   accounts.add_routes(edit router)
   inventory.add_routes(edit router)
   budgeting.add_routes(edit router)
+  reports.add_routes(edit router)
   router.background(plan_job.run)
   router.health("/healthz", () => true)
 }
@@ -40,6 +42,7 @@ fn main() {
 
   // Writes take turns by a lock in access.stet, so they needn't be serializable.
   var opened = db.open_from_settings(db.all_read_committed())
+  opened.track_changes()
   opened.migrate<database.Migrations>()
 
   // Up to four cores serve requests. They share what's created above, and the database's

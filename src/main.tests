@@ -6,6 +6,7 @@ import tasks
 import server/db { Schema }
 import server/scenarios { TestClient, anonymous, as_user, becomes_true, kill, set_peer, start }
 import server/test_db
+import ./summary { Summary }
 
 with scenarios
 
@@ -140,14 +141,7 @@ test "planners who add treatments at once can't pass the quota" {
 // A scenario that has this much in its first year, and nothing after.
 fn first_year_only(amount: Str) -> Text { "\{\"budgets\":[{amount},0,0,0,0,0,0,0,0,0]}" }
 
-fn status_of(name: Str) -> Text {
-  items = json.parse(admin().get("/scenarios").body).root().at("items").items()
-  for item in items {
-    if item.at("name").text() == name { return copy item.at("status").text() }
-  }
-
-  "missing"
-}
+fn status_of(name: Str) -> Text { admin().get("/scenarios/{name}").text_at("status") }
 
 fn add_scenario(name: Str, body: Str) {
   expect admin().put("/scenarios/{name}", body).status() == 200
@@ -222,5 +216,89 @@ test "a plan that keeps failing is given up, until its scenario is saved again" 
   test_db.run(main, database.Migrations.steps, inserts: [worn_out], () => {
     expect becomes_true(1m, () => status_of("base") == "failed")
     add_scenario("base", first_year_only("0"))
+  })
+}
+
+const untreated_score = 100 * (60 + 52 + 44 + 36 + 28 + 20 + 12 + 5 + 0 + 0)
+const overlaid_score = 100 * (95 + 90 + 84 + 78 + 70 + 62 + 54 + 46 + 38 + 30)
+
+test "scenarios are compared side by side, in the order asked for" {
+  with_server(() => {
+    add_inventory(admin())
+    add_scenario("full", first_year_only("2000"))
+    add_scenario("lean", first_year_only("1999.99"))
+    both = admin().get("/comparison?scenario=lean&scenario=full")
+    expect both.int_at("scenarios.0.plan.score") == untreated_score
+    expect both.json_at("scenarios.1") == admin().get("/scenarios/full").body
+
+    plan = json.decode<Summary>(both.json_at("scenarios.1.plan"))
+    expect plan.score == overlaid_score and plan.upper_bound == overlaid_score
+    expect plan.untreated_score == untreated_score and plan.mean_condition == 64.70
+    expect both.json_at("scenarios.1.plan.years.0")
+      == `{"year":1,"spent":2000.00,"segments_treated":1,"mean_condition":95.00}`
+    expect both.json_at("scenarios.1.plan.years.9")
+      == `{"year":10,"spent":0.00,"segments_treated":0,"mean_condition":30.00}`
+
+    expect admin().get("/scenarios").text_at("items.1.name") == "lean"
+    expect admin().get("/comparison?scenario=lean&scenario=none").status() == 404
+    expect admin().get("/comparison").status() == 400
+  })
+}
+
+test "an outdated plan is never shown, though it was cached" {
+  with_server(() => {
+    add_inventory(admin())
+    add_scenario("base", first_year_only("2000"))
+    _ = admin().put("/segments/Main%20St", main_street.replace("100", "50"))
+    expect not admin().get("/scenarios/base").contains("score")
+    await_plan("base")
+    expect admin().get("/scenarios/base").int_at("plan.score") == overlaid_score / 2
+
+    add_scenario("base", first_year_only("999"))
+    expect admin().get("/scenarios/base").int_at("plan.score") == untreated_score / 2
+
+    _ = admin().delete("/scenarios/base")
+    add_scenario("base", first_year_only("1000"))
+    expect admin().get("/scenarios/base").int_at("plan.score") == overlaid_score / 2
+  })
+}
+
+test "a plan that was under way when its scenario changed is dropped" {
+  with_server(() => {
+    add_inventory(admin())
+    _ = admin().put("/scenarios/base", first_year_only("2000"))
+    set_peer("sql", :slow(200ms))
+    await_running("base")
+    expect admin().put("/scenarios/base", first_year_only("5")).status() == 200
+    set_peer("sql", :ok)
+    await_plan("base")
+    expect admin().get("/scenarios/base").int_at("plan.score") == untreated_score
+  })
+}
+
+test "when planners and the job act at once, the plan is for the final inventory" {
+  set_time_limit(5m)
+  with_server(() => {
+    add_inventory(admin())
+    simulate(only: [], () => {
+      _ = tasks.all(
+        () => admin().put("/scenarios/base", first_year_only("2000")),
+        () => admin().put("/segments/Main%20St", main_street.replace("100", "50")),
+        () => admin().put("/treatments/overlay", overlay.replace("20.00", "40.00")),
+      )
+      await_plan("base")
+    })
+
+    shown = admin().get("/scenarios/base")
+    expect shown.int_at("plan.score") == overlaid_score / 2
+    expect shown.json_at("plan.years.0.spent") == "2000.00"
+  })
+}
+
+test "an empty inventory has a plan, with no mean condition" {
+  with_server(() => {
+    add_scenario("base", first_year_only("5"))
+    shown = admin().get("/scenarios/base")
+    expect shown.int_at("plan.score") == 0 and not shown.contains("mean_condition")
   })
 }

@@ -1,0 +1,60 @@
+// The routes that show plans, alone or side by side.
+import error
+import json { Json }
+import server/cached
+import server/db { Tx }
+import server/http { SignedIn, WithSlashes }
+import server/verbs { Verbs }
+import ./budgeting { Status }
+import ./names { Name }
+import ./plans { Budgets }
+import ./saved_plans
+import ./summary { Summary }
+
+pub fn add_routes(edit router: http.Router<Text>) {
+  // These project the whole inventory.
+  router.with(http.Options { cpu: 60s, time_limit: 2m }, heavy => {
+    heavy.query("GET /scenarios/:name*", show)
+    heavy.query("GET /comparison", compare)
+  })
+}
+
+// Every change that ends a plan gives its scenario a new revision, and so a new key.
+data PlanSummary is Json { scenario_id: Int, revision: Int, budgets: Budgets }
+
+PlanSummary is cached.Question<Text> {
+  name = "plan_summaries"
+  ttl = 24h
+  ends_at_changes = false
+
+  fn answer(self, _: Text, edit tx: Tx) -> Summary {
+    solution = saved_plans.load(edit tx, @scenario_id, @budgets)
+      else fail error.other("a scenario that's ready has no plan")
+    Summary.of(solution.plan, solution.upper_bound)
+  }
+}
+
+data Report is Json { name: Text, budgets: Budgets, status: Status, plan: Summary? }
+
+fn report(edit tx: Tx, name: Str) -> Report {
+  scenario = budgeting.find(edit tx, name)
+  question = PlanSummary { scenario_id: scenario.id, revision: scenario.revision, budgets: scenario.budgets }
+  plan = if scenario.status == :ready { some(cached.get(edit tx, Text("department"), question)) } else { none }
+  Report { name: scenario.name, budgets: scenario.budgets, status: scenario.status, plan }
+}
+
+fn show(_: SignedIn<Text>, edit tx: Tx, name: WithSlashes) -> Report {
+  report(edit tx, names.from_path(name))
+}
+
+data Compared is http.Query { scenario: List<Name> = [] }
+data Comparison is Json { scenarios: List<Report> }
+
+// They're read at one moment, so all of the plans shown are for the same inventory.
+fn compare(_: SignedIn<Text>, edit tx: Tx, wanted: Compared) -> Comparison {
+  if not (1 <= wanted.scenario.size <= budgeting.max_scenarios) {
+    fail error.bad_request("name 1 to 100 scenarios, as in ?scenario=a&scenario=b")
+  }
+
+  Comparison { scenarios: wanted.scenario.map(name => report(edit tx, name)) }
+}
