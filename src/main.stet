@@ -12,6 +12,7 @@ import ./access { Role }
 import ./accounts
 import ./budgeting
 import ./database
+import ./downloads
 import ./inventory
 import ./plan_job
 import ./reports
@@ -21,6 +22,7 @@ fn add_routes(edit router: http.Router<Text>) {
   inventory.add_routes(edit router)
   budgeting.add_routes(edit router)
   reports.add_routes(edit router)
+  downloads.add_routes(edit router)
   router.background(plan_job.run)
   router.health("/healthz", () => true)
 }

@@ -1,10 +1,14 @@
 // These tests run the real server beside an empty database, on a simulated network and clock.
+import csv
 import json
 import keys { FakeKeys }
 import sql
 import tasks
+import server/access_test { Customer }
 import server/db { Schema }
-import server/scenarios { TestClient, anonymous, as_user, becomes_true, kill, set_peer, start }
+import server/scenarios {
+  TestClient, anonymous, as_user, becomes_true, kill, set_peer, start, wait,
+}
 import server/test_db
 import ./summary { Summary }
 
@@ -301,4 +305,68 @@ test "an empty inventory has a plan, with no mean condition" {
     shown = admin().get("/scenarios/base")
     expect shown.int_at("plan.score") == 0 and not shown.contains("mean_condition")
   })
+}
+
+// The rows after the header, each with its cells joined by "|".
+fn sheet_at(path: Str) -> List<Text> {
+  reply = admin().get(path)
+  expect reply.header("content-type") == "text/csv; charset=utf-8"
+  csv.rows(reply.body, ',')[1..].map(cells => cells.join("|"))
+}
+
+test "each year's work is downloaded, and so are the conditions" {
+  with_server(() => {
+    add_inventory(admin())
+    _ = admin().put("/treatments/seal", seal)
+    add_scenario("a%2Fb", `{"budgets":[2000,0,0,0,0,250,0,0,0,0]}`)
+    expect sheet_at("/scenarios/a%2Fb/years/1/work.csv")
+      == ["Main St|asphalt|100|overlay|2000.00|60|95"]
+    expect sheet_at("/scenarios/a%2Fb/years/2/work.csv").is_empty()
+    expect sheet_at("/scenarios/a%2Fb/conditions.csv")
+      == ["Main St|100|95|90|84|78|70|62|54|46|38|30"]
+    for year in [0, 11] {
+      expect admin().get("/scenarios/a%2Fb/years/{year}/work.csv").status() == 404
+    }
+
+    // A year earlier, the road is still good enough to seal.
+    add_scenario("a%2Fb", `{"budgets":[2000,0,0,0,250,0,0,0,0,0]}`)
+    expect sheet_at("/scenarios/a%2Fb/years/5/work.csv")
+      == ["Main St|asphalt|100|seal|250.00|70|90"]
+    expect sheet_at("/scenarios/a%2Fb/conditions.csv")
+      == ["Main St|100|95|90|84|78|90|84|78|70|62|54"]
+  })
+}
+
+test "outdated work isn't downloaded, and a spreadsheet can't run a name" {
+  with_server(() => {
+    add_inventory(admin())
+    add_scenario("base", first_year_only("4000"))
+    _ = admin().post("/segments", batch([`=1+1,"x"`]))
+    expect admin().get("/scenarios/base/years/1/work.csv").text_at("code") == "plan_not_ready"
+    expect admin().get("/scenarios/base/conditions.csv").status() == 409
+    await_plan("base")
+    expect sheet_at("/scenarios/base/years/1/work.csv")[0].starts_with(`'=1+1,"x"|`)
+  })
+}
+
+fn set_up_planner(name: Str) -> Customer {
+  planner = add_planner(name)
+  add_inventory(planner)
+  _ = planner.post("/segments", batch([name]))
+  _ = planner.put("/scenarios/base", first_year_only("2000"))
+  wait(5s)  // Each set-up has to send the same requests, so this can't poll.
+  for path in [
+    "/scenarios/base/years/1/work.csv", "/scenarios/base/conditions.csv",
+    "/comparison?scenario=base",
+  ] {
+    _ = planner.get(path)
+  }
+
+  Customer { people: [planner], staff: [admin()], staff_only: ["/accounts/*"] }
+}
+
+// This finds each route by itself, including any that are added later.
+test "no route lets a stranger in, and only staff reach the accounts" {
+  set_time_limit(5m)
+  access_test.run(with_server, set_up_planner, [:shared("/*")])
 }

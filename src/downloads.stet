@@ -1,0 +1,66 @@
+// A plan's work and conditions, as CSV.
+import csv
+import error
+import server/db { Tx }
+import server/http { SignedIn, WithSlashes }
+import server/sheets
+import server/verbs { Verbs }
+import ./budgeting
+import ./names
+import ./pavement { Money, years }
+import ./plans { Plan }
+import ./saved_plans
+
+pub fn add_routes(edit router: http.Router<Text>) {
+  router.with(http.Options { cpu: 10s }, heavy => {
+    heavy.query("GET /scenarios/:name*/years/:year/work.csv", download_work)
+    heavy.query("GET /scenarios/:name*/conditions.csv", download_conditions)
+  })
+}
+
+fn ready_plan(edit tx: Tx, name: WithSlashes) -> Plan {
+  scenario = budgeting.find(edit tx, names.from_path(name))
+  solution = saved_plans.load(edit tx, scenario.id, scenario.budgets)
+    else fail error.conflict("this scenario's plan isn't ready", code: "plan_not_ready")
+  solution.plan
+}
+
+type YearNumber = Int where 1 <= it <= years
+
+fn download_work(_: SignedIn<Text>, edit tx: Tx, name: WithSlashes, year: YearNumber) -> http.Response {
+  var sheet = csv.Writer.for_people(',', [:words, :words, :general, :words])
+  sheet.write_row(["segment", "pavement_type", "area_m2", "treatment", "cost", "condition_before", "condition_after"])
+  for entry in ready_plan(edit tx, name).entries {
+    treatment = entry.schedule[year - 1] else continue
+    projection = entry.segment.project(entry.schedule)
+    sheet.write_row([
+      entry.segment.name,
+      entry.segment.curve.pavement_type,
+      "{entry.segment.area_m2}",
+      treatment.name,
+      Money.units(entry.cents_in(year - 1)).text(),
+      "{projection.before[year - 1]}",
+      "{projection.after[year - 1]}",
+    ])
+  }
+
+  sheets.download("work-year-{year}.csv", sheet)
+}
+
+// Every segment's condition in every year, from which anyone can work out the score.
+fn download_conditions(_: SignedIn<Text>, edit tx: Tx, name: WithSlashes) -> http.Response {
+  var sheet = csv.Writer.for_people(',', [:words])
+  sheet.write_cell("segment")
+  sheet.write_cell("area_m2")
+  for year in 1..=years { sheet.write_cell("year_{year}") }
+  sheet.end_row()
+
+  for entry in ready_plan(edit tx, name).entries {
+    sheet.write_cell(entry.segment.name)
+    sheet.write_cell("{entry.segment.area_m2}")
+    for condition in entry.segment.project(entry.schedule).after { sheet.write_cell("{condition}") }
+    sheet.end_row()
+  }
+
+  sheets.download("conditions.csv", sheet)
+}
