@@ -1,13 +1,14 @@
 // A plan's work and conditions, as CSV.
 import csv
 import error
+import serving
 import server/db { Tx }
 import server/http { SignedIn, WithSlashes }
 import server/sheets
 import server/verbs { Verbs }
 import ./budgeting
 import ./names
-import ./pavement { Money, years }
+import ./pavement { Money, Year, years }
 import ./plans { Plan }
 import ./saved_plans
 
@@ -27,40 +28,58 @@ fn ready_plan(edit tx: Tx, name: WithSlashes) -> Plan {
 
 type YearNumber = Int where 1 <= it <= years
 
-fn download_work(_: SignedIn<Text>, edit tx: Tx, name: WithSlashes, year: YearNumber) -> http.Response {
+fn download_work(
+  _: SignedIn<Text>,
+  edit tx: Tx,
+  name: WithSlashes,
+  year: YearNumber,
+) -> http.Response {
+  plan = ready_plan(edit tx, name)
+  sheets.download("work-year-{year}.csv", serving.yielding(() => work_sheet(plan, year - 1)))
+}
+
+fn work_sheet(plan: Plan, year: Year) -> csv.Writer {
   var sheet = csv.Writer.for_people(',', [:words, :words, :general, :words])
-  sheet.write_row(["segment", "pavement_type", "area_m2", "treatment", "cost", "condition_before", "condition_after"])
-  for entry in ready_plan(edit tx, name).entries {
-    treatment = entry.schedule[year - 1] else continue
+  sheet.write_row([
+    "segment", "pavement_type", "area_m2", "treatment", "cost", "condition_before",
+    "condition_after",
+  ])
+  for entry in plan.entries {
+    treatment = entry.schedule[year] else continue
     projection = entry.segment.project(entry.schedule)
     sheet.write_row([
       entry.segment.name,
       entry.segment.curve.pavement_type,
       "{entry.segment.area_m2}",
       treatment.name,
-      Money.units(entry.cents_in(year - 1)).text(),
-      "{projection.before[year - 1]}",
-      "{projection.after[year - 1]}",
+      Money.units(entry.cents_in(year)).text(),
+      "{projection.before[year]}",
+      "{projection.after[year]}",
     ])
   }
 
-  sheets.download("work-year-{year}.csv", sheet)
+  sheet
+}
+
+fn download_conditions(_: SignedIn<Text>, edit tx: Tx, name: WithSlashes) -> http.Response {
+  plan = ready_plan(edit tx, name)
+  sheets.download("conditions.csv", serving.yielding(() => conditions_sheet(plan)))
 }
 
 // Every segment's condition in every year, from which anyone can work out the score.
-fn download_conditions(_: SignedIn<Text>, edit tx: Tx, name: WithSlashes) -> http.Response {
+fn conditions_sheet(plan: Plan) -> csv.Writer {
   var sheet = csv.Writer.for_people(',', [:words])
   sheet.write_cell("segment")
   sheet.write_cell("area_m2")
   for year in 1..=years { sheet.write_cell("year_{year}") }
   sheet.end_row()
 
-  for entry in ready_plan(edit tx, name).entries {
+  for entry in plan.entries {
     sheet.write_cell(entry.segment.name)
     sheet.write_cell("{entry.segment.area_m2}")
     for condition in entry.segment.project(entry.schedule).after { sheet.write_cell("{condition}") }
     sheet.end_row()
   }
 
-  sheets.download("conditions.csv", sheet)
+  sheet
 }

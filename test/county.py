@@ -1,0 +1,156 @@
+#!/usr/bin/env python3
+"""Plans the largest inventory on the built server, and checks the downloads against the spec.
+
+It needs PROGRAM, PORT, URL and an empty database in DATABASE_URL. With HARDEST=1 it also uses the
+most curves and treatments and the longest names, which takes many minutes.
+"""
+import csv, io, json, os, random, subprocess, time, urllib.error, urllib.parse, urllib.request
+from decimal import Decimal
+
+HARDEST = os.environ.get("HARDEST") == "1"
+TOKEN = "a token that's only for this test"
+rng = random.Random(1)
+
+
+def call(method, path, body=None):
+    headers = {"Authorization": f"Bearer {TOKEN}", "Content-Type": "application/json"}
+    data = None if body is None else json.dumps(body, ensure_ascii=False).encode()
+    request = urllib.request.Request(os.environ["URL"] + urllib.parse.quote(path, "/?=&"), data, headers, method=method)
+    try:
+        with urllib.request.urlopen(request, timeout=120) as reply:
+            return reply.status, reply.read().decode("utf-8-sig")
+    except urllib.error.HTTPError as refusal:
+        return refusal.code, refusal.read().decode()
+
+
+def ok(method, path, body=None):
+    status, text = call(method, path, body)
+    assert status < 300, (method, path, status, text)
+    return text
+
+
+def timed(label, action):
+    start = time.monotonic()
+    result = action()
+    print(f"{label}: {time.monotonic() - start:.2f} s", flush=True)
+    return result
+
+
+def wait_for(what, seconds, condition):
+    deadline = time.monotonic() + seconds
+    while not condition():
+        assert time.monotonic() < deadline, f"gave up waiting for {what}"
+        time.sleep(0.1)
+
+
+def is_up():
+    try:
+        return call("GET", "/healthz")[0] == 200
+    except OSError:
+        return False
+
+
+def status():
+    return json.loads(ok("GET", "/scenarios"))["items"][0]["status"]
+
+
+def named(word, number):
+    name = f"{word} {number}"
+    return name.ljust(100, "\U0001F6E3") if HARDEST else name
+
+
+def make_inventory():
+    curves = {
+        named("type", n): [max(0, round(100 - (age / (1.5 + n / 20)) ** 1.7)) for age in range(101)]
+        for n in range(50 if HARDEST else 3)
+    }
+    kinds = [(2.5, 70, 90, 3), (20, 40, 70, 1), (80, 0, 45, 0)]
+    if HARDEST:
+        kinds = [(3 + n * 3, max(0, 70 - n * 5), 99 - n, 12 - n // 2) for n in range(25)]
+    fields = ["cost_per_m2", "min_condition", "max_condition", "reset_age"]
+    treatments = {named("work", n): dict(zip(fields, kind)) for n, kind in enumerate(kinds)}
+    segments = []
+    for n in range(50_000):
+        pavement_type, age = rng.choice(list(curves)), rng.randrange(25)
+        segments.append({
+            "name": named("road", n),
+            "pavement_type": pavement_type,
+            # Where budgets rule out different work for different sizes, roads share the least.
+            "area_m2": round(10 ** rng.uniform(4, 7)) if HARDEST else rng.randint(200, 5000),
+            "condition": min(100, max(0, curves[pavement_type][age] + rng.randint(-10, 10))),
+            "age": age,
+        })
+    return curves, treatments, segments
+
+
+def sheet(path):
+    return list(csv.DictReader(io.StringIO(ok("GET", path), newline="")))
+
+
+def check_plan(curves, treatments, segments, budgets):
+    plan = json.loads(timed("summary", lambda: ok("GET", "/scenarios/base")), parse_float=Decimal)["plan"]
+    timed("comparison", lambda: ok("GET", "/comparison?" + "&".join(["scenario=base"] * 100)))
+    projected = {row["segment"]: row for row in timed("conditions", lambda: sheet("/scenarios/base/conditions.csv"))}
+    work = timed("ten years' work", lambda: [sheet(f"/scenarios/base/years/{n}/work.csv") for n in range(1, 11)])
+    work_by_segment = [{row["segment"]: row for row in rows} for rows in work]
+
+    score, spent = 0, [0] * 10
+    for segment in segments:
+        curve, age, condition = curves[segment["pavement_type"]], segment["age"], segment["condition"]
+        for year in range(10):
+            if row := work_by_segment[year].get(segment["name"]):
+                treatment = treatments[row["treatment"]]
+                assert treatment["min_condition"] <= condition <= treatment["max_condition"], row
+                assert Decimal(row["cost"]) == Decimal(str(treatment["cost_per_m2"])) * segment["area_m2"], row
+                spent[year] += Decimal(row["cost"])
+                age = treatment["reset_age"]
+                condition = curve[age]
+            assert 0 <= condition <= 100 and int(projected[segment["name"]][f"year_{year + 1}"]) == condition
+            score += segment["area_m2"] * condition
+            condition = max(0, condition - (curve[age] - curve[age + 1]))
+            age += 1
+
+    assert score == plan["score"]
+    for year, shown in enumerate(plan["years"]):
+        assert shown["spent"] == spent[year] <= budgets[year] and shown["segments_treated"] == len(work[year])
+    gain, most = score - plan["untreated_score"], plan["upper_bound"] - plan["untreated_score"]
+    print(f"the plan gains {gain / most:.4%} of the most that any could")
+    assert 0.99 * most <= gain <= most
+
+
+def run():
+    wait_for("the server", 60, is_up)
+    curves, treatments, segments = make_inventory()
+    for name, conditions in curves.items():
+        ok("PUT", f"/curves/{name}", {"conditions": conditions})
+    for name, treatment in treatments.items():
+        ok("PUT", f"/treatments/{name}", treatment)
+    timed("import", lambda: ok("POST", "/segments", {"segments": segments}))
+    assert call("POST", "/segments", {"segments": [{**segments[0], "name": "one too many"}]})[0] == 409
+
+    # The inventory changes while the first plan is being made.
+    budgets = [(20_000_000 if HARDEST else 1_000_000_000) + 1_000_000 * year for year in range(10)]
+    ok("PUT", "/scenarios/base", {"budgets": budgets})
+    wait_for("the job to start", 30, lambda: status() == "running")
+    time.sleep(1)
+    segments[0]["area_m2"] += 1
+    ok("POST", "/segments", {"segments": segments[:1]})
+    assert call("GET", "/scenarios/base/years/1/work.csv")[0] == 409
+    wait_for("the job to start again", 30, lambda: status() == "running")
+    timed("plan", lambda: wait_for("the plan", 3600 if HARDEST else 240, lambda: status() == "ready"))
+    check_plan(curves, treatments, segments, budgets)
+
+    timed("the same import", lambda: ok("POST", "/segments", {"segments": segments}))
+    assert status() == "ready"
+
+
+with open("server.log", "w") as log:
+    server = subprocess.Popen([os.environ["PROGRAM"]], env={**os.environ, "ADMIN_TOKEN": TOKEN}, stderr=log)
+try:
+    run()
+except Exception:
+    print(open("server.log").read()[-3000:])
+    raise
+finally:
+    server.kill()
+    server.wait()
