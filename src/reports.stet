@@ -38,8 +38,18 @@ data Report is Json { name: Text, budgets: Budgets, status: Status, plan: Summar
 
 fn report(edit tx: Tx, name: Str) -> Report {
   scenario = budgeting.find(edit tx, name)
-  question = PlanSummary { scenario_id: scenario.id, revision: scenario.revision, budgets: scenario.budgets }
-  plan = if scenario.status == :ready { some(cached.get(edit tx, Text("department"), question)) } else { none }
+  question = PlanSummary {
+    scenario_id: scenario.id,
+    revision: scenario.revision,
+    budgets: scenario.budgets,
+  }
+
+  plan = if scenario.status == :ready {
+    some(cached.get(edit tx, Text("department"), question))
+  } else {
+    none
+  }
+
   Report { name: scenario.name, budgets: scenario.budgets, status: scenario.status, plan }
 }
 

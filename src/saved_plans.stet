@@ -1,6 +1,5 @@
 // A plan as it's kept in the database. Only the choices are kept, and every figure is worked out
 // again from them.
-import arrays
 import error
 import json { Json }
 import server/db { Tx }
@@ -22,9 +21,11 @@ pub fn SavedPlan.of(solution: Solution, treatments: [Frozen<Treatment>]) -> Save
   var work = List<SavedWork>()
   for entry in solution.plan.entries {
     if entry.schedule.all(choice => choice is none) { continue }
-    positions = arrays.map(entry.schedule, choice => choice.map(treatment => {
-      names.find(treatment.name) else panic("a plan only uses the inventory's treatments")
-    }))
+    var positions: [Int?; years] = [none; years]
+    for year, choice in entry.schedule {
+      treatment = choice else continue
+      positions[year] = names.find(treatment.name) else panic("a plan only uses these treatments")
+    }
 
     work.push(SavedWork { segment: entry.segment.name, treatments: positions })
   }
@@ -34,7 +35,9 @@ pub fn SavedPlan.of(solution: Solution, treatments: [Frozen<Treatment>]) -> Save
 
 // Returns the scenario's plan, unless it has none that's up to date. `tx` has to be a snapshot.
 pub fn load(edit tx: Tx, scenario_id: Int, budgets: Budgets) -> Solution? {
-  contents = try tx.one<Text>("select contents from {access.current_plans()} where scenario_id = {scenario_id}")
+  contents = try tx.one<Text>(
+    "select contents from {access.current_plans()} where scenario_id = {scenario_id}"
+  )
   saved = json.decode<SavedPlan>(contents) catch _ { fail damaged() }
   Solution { plan: saved.restore(inventory.load(edit tx), budgets), upper_bound: saved.upper_bound }
 }
@@ -62,4 +65,6 @@ fn SavedPlan.restore(self, network: Network, budgets: Budgets) -> Plan {
 }
 
 // This takes a change to the tables from outside the server.
-fn damaged() -> error.Error { error.other("a saved plan doesn't fit the inventory or its budgets") }
+fn damaged() -> error.Error {
+  error.other("a saved plan doesn't fit the inventory or its budgets")
+}

@@ -6,7 +6,12 @@ import ./plans { Plan }
 pub type Mean = Decimal(2)
 
 // A mean is weighted by area, so an empty inventory has none.
-pub data YearSummary is Json { year: Int, spent: Money, segments_treated: Int, mean_condition: Mean? }
+pub data YearSummary is Json {
+  year: Int,
+  spent: Money,
+  segments_treated: Int,
+  mean_condition: Mean?,
+}
 
 pub data Summary is Json {
   score: Int,

@@ -1,5 +1,4 @@
 // Chooses the treatments for a whole network. The same input always gives the same plan.
-import arrays
 import ../pavement { Segment, Treatment, Year, years }
 import ../plans { Budgets, Entry, Plan }
 import ./groups
@@ -37,7 +36,8 @@ pub fn solve(
 
   var entries = List<Entry>()
   for index, segment in take segments {
-    schedule = arrays.map(chosen[index], choice => choice.map(at => treatments[at]))
+    var schedule = pavement.no_work()
+    for year, choice in chosen[index] { schedule[year] = treatments[choice else continue] }
     entries.push(without_waste(Entry { segment, schedule }))
   }
 

@@ -1,5 +1,4 @@
 // A planning problem, cut down to what the searches need.
-import arrays
 import ../pavement { Age, Area, Condition, Curve, Segment, Treatment, Year, years }
 import ../plans { Budgets }
 
@@ -35,7 +34,9 @@ pub fn Problem.new(
     })
   }
 
-  Problem { roads, curves, treatments, budgets: arrays.map(budgets, budget => budget.units) }
+  var cents = [0; years]
+  for year, budget in budgets { cents[year] = budget.units }
+  Problem { roads, curves, treatments, budgets: cents }
 }
 
 pub fn Problem.cost(self, road: Road, choice: Choice) -> Int {
