@@ -29,7 +29,9 @@ pub fn add_routes(edit router: http.Router<Text>) {
   router.query("GET /segments/:name*", show_segment)
   router.change("PUT /segments/:name*", put_segment)
   router.change("DELETE /segments/:name*", delete_segment)
-  router.with(http.Options { max_body: 32 << 20, cpu: 5s }, large => {
+
+  // A whole inventory fits, even with the longest names.
+  router.with(http.Options { max_body: 64 << 20, cpu: 10s }, large => {
     large.change("POST /segments", put_segments)
   })
 }
