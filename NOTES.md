@@ -12,3 +12,15 @@
 4. A plan's reported score equals the projection recomputed from its chosen treatments.
 5. Nobody is shown a plan that was made for an earlier inventory, curve, treatment or budget.
 6. No segment is worse off over the ten years than if it had been left alone.
+
+## Other rules
+- Work is done as a year opens, at most once a year on a segment. The condition before it has to be in the treatment's range, ends included, and the condition after it counts for that year. Year 1 opens with the measured condition.
+- Any treatment may be used on any pavement type.
+- A curve has 1 to 101 points, never rises, and stays level after its last point. One that a segment uses can't be deleted.
+- Conditions, ages (0 to 100) and areas (1 to 10,000,000 m²) are whole numbers. Money has two decimal places, up to 1,000,000 a square metre and 1,000,000,000,000 a year.
+- A segment is treated whole or not at all, and a plan has no treatment that could be dropped without lowering its score or putting later work out of range.
+- The same inventory and budgets always give the same plan.
+- Saving something unchanged keeps the plans. After a real change to the inventory, new plans wait two seconds for more changes.
+- A plan is `failed` after five attempts, counting those that a restart cut short. Saving its scenario again, or changing the inventory, starts over.
+- Everyone who's signed in shares one inventory and one set of scenarios, and may change them.
+- There can be 50 curves, 25 treatments, 50,000 segments and 100 scenarios. A name has 1 to 100 printable characters, and isn't `.` or `..`. In a path, its slashes are written as %2F.

@@ -1,3 +1,58 @@
 # Pavement treatment budget
 
-An HTTP service on Postgres that plans ten years of pavement treatments under yearly budgets.
+An HTTP service on Postgres for a county road department. It projects each pavement segment's condition along its deterioration curve, and chooses ten years of treatments that get the most area-weighted condition out of a budget for each year. Planners compare budget scenarios side by side, and download each year's work as CSV.
+
+## Running it
+
+Postgres 14 or later has to be installed. This serves it at http://127.0.0.1:8080, on a development database:
+
+    export ADMIN_TOKEN=$(openssl rand -hex 16)
+    stet run
+
+`stet release` builds it for production, where it needs ADMIN_TOKEN and DATABASE_URL, and reads HOST, PORT and HOSTS. Several copies can share a database.
+
+    api() { path=$1; shift; curl -s "127.0.0.1:8080$path" -H "Authorization: Bearer $ADMIN_TOKEN" "$@"; }
+    api /curves/asphalt -X PUT --json '{"conditions": [100, 95, 90, 84, 78, 70, 62, 54, 46, 38, 30]}'
+    api /treatments/overlay -X PUT --json '{"cost_per_m2": 20, "min_condition": 40, "max_condition": 70, "reset_age": 1}'
+    api /segments/Main%20St -X PUT --json '{"pavement_type": "asphalt", "area_m2": 100, "condition": 60, "age": 5}'
+    api /scenarios/full -X PUT --json '{"budgets": [2000, 2000, 2000, 2000, 2000, 2000, 2000, 2000, 2000, 2000]}'
+    api /scenarios/late -X PUT --json '{"budgets": [0, 0, 2000, 0, 0, 0, 0, 0, 0, 0]}'
+    sleep 2
+    api '/comparison?scenario=full&scenario=late'
+    api /scenarios/late/years/3/work.csv
+
+## Routes
+
+Every route but `/healthz` needs a bearer token. Things go by name, and PUT adds or replaces one. A list has `items`, and a `next` to pass as `?after=` if there are more.
+
+| Route | What it does |
+|-|-|
+| `GET /curves`, `PUT` or `DELETE /curves/:pavement_type` | `conditions` has the condition at age 0, 1, 2 and so on |
+| `GET /treatments`, `PUT` or `DELETE /treatments/:name` | The treatments that a plan may use |
+| `GET /segments`, `GET`, `PUT` or `DELETE /segments/:name` | The segments |
+| `POST /segments` | Adds or replaces many, all or none: `{"segments": [{"name": …, …}]}` |
+| `GET /scenarios`, `PUT` or `DELETE /scenarios/:name` | Ten yearly `budgets`. Saving one starts its plan in the background |
+| `GET /scenarios/:name` | Its `status` (`waiting`, `running`, `ready` or `failed`), and once it's ready, its `plan` |
+| `GET /comparison?scenario=a&scenario=b` | The same, for several scenarios at one moment |
+| `GET /scenarios/:name/years/:year/work.csv` | The work in one year, from 1 to 10. It's 409 until the plan is ready |
+| `GET /scenarios/:name/conditions.csv` | Every segment's projected condition in every year |
+| `POST /accounts`, `POST /accounts/:id/token` | Staff add an account, `{"name": "ann", "role": "planner"}` or `"staff"`, and get it a token, which ends its last one |
+
+A plan's `score` is the sum, over segments and years, of area times condition. `untreated_score` is the score with no work, and no plan within the same budgets can beat `upper_bound`. If the score equals that, the plan is the best possible. `years` has each year's spending, number of segments treated and mean condition. A plan is reused until the inventory or its budgets change, and then it's made again without being asked.
+
+## How a plan is chosen
+
+The code is in src/planning. Dynamic programming finds each segment's best schedule when money has a price in each year, and the prices are adjusted until the segments together ask for about the budgets. Each year's budget then goes to the work that gains most at those prices. A second dynamic program searches up to 16 segments together under the real budgets, which is all of a small network, or many groups from a larger one.
+
+In trials, networks of up to 8 segments got the best plan. Those of 12 to 30 came within about 2% of the bound, those of hundreds within 0.5%, and those of thousands typically within 0.01%. 50,000 segments typically took 3 to 20 seconds, and the hardest inventory that the quotas allow (slow/hardest.sh) took under ten minutes and 200 MB.
+
+## What's proved and what's tested
+
+**Proved,** for every input:
+- A projection follows the curve from each treatment's reset age, stays between 0 and 100, and never rises without work.
+- The check that every plan goes through accepts it exactly when no year spends more than its own budget, each treatment is within its range, and no segment is worse off than with no work.
+- The score and the yearly spending in a plan's summary are those recomputed from its chosen treatments.
+
+**Checked on every call:** the search itself isn't proved. Its work goes through that check before it's saved, and again whenever it's read from the database.
+
+**Only tested:** that the search always finds a plan, how good that is, and `upper_bound` (against trying every schedule on small networks); the other figures in a summary; saving, loading and caching plans; the inventory; the CSV files (recomputed independently for 50,000 segments by test/county.py); that an outdated plan is never shown; and sign-in.
