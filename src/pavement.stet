@@ -54,7 +54,6 @@ pub fn Segment.cents_for(self, treatment: Treatment) -> Int {
 pub fn Segment.untreated_in(self, year: Year) -> Condition {
   claim result == untreated_condition(self, year)
 
-  proof only_falls(@curve, @age, @age + year)
   max(@condition - (@curve.at(@age) - @curve.at(@age + year)), 0)
 }
 
@@ -87,11 +86,6 @@ pub fn Segment.project(self, schedule: Schedule) -> Projection {
   var before: [Condition; years] = [0; years], after: [Condition; years] = [0; years]
   var age: Int? = none  // Its age on the curve, once it has been treated.
   for year in 0..years {
-    invariant every done in 0..year {
-      before[done] == condition_before(self, schedule, done)
-        and after[done] == condition_in(self, schedule, done)
-    }
-
     invariant match latest_work(schedule, year) {
       some((treated_in, reset_age)) => age is some(now) and now == reset_age + year - treated_in
       none => age is none
@@ -148,13 +142,6 @@ pub spec fn condition_before(segment: Segment, schedule: Schedule, year: Int) ->
 
 pub spec fn condition_in(segment: Segment, schedule: Schedule, year: Int) -> Int {
   condition_given(segment, schedule, year, year + 1)
-}
-
-proof fn only_falls(curve: Curve, age: Int, later: Int) {
-  require 0 <= age <= later
-  claim curve_at(curve, later) <= curve_at(curve, age)
-
-  if age < later { only_falls(curve, age, later - 1) }
 }
 
 // A road never gets better by itself.

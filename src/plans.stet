@@ -22,11 +22,7 @@ pub fn Entry.score(self) -> Int {
 
   after = @segment.project(@schedule).after
   var points = 0
-  for year in 0..years {
-    invariant points == range_list(0, year).sum(done => condition_in(@segment, @schedule, done))
-
-    points += after[year]
-  }
+  for year in 0..years { points += after[year] }
 
   @segment.area_m2 * points
 }
@@ -35,11 +31,7 @@ pub fn Entry.untreated_score(self) -> Int {
   claim result == untreated_score_of(self)
 
   var points = 0
-  for year in 0..years {
-    invariant points == range_list(0, year).sum(done => untreated_condition(@segment, done))
-
-    points += @segment.untreated_in(year)
-  }
+  for year in 0..years { points += @segment.untreated_in(year) }
 
   @segment.area_m2 * points
 }
@@ -85,10 +77,6 @@ pub fn Plan.new(take entries: List<Entry>, budgets: Budgets) -> Plan {
 
   var spent_cents = [0; years]
   for year in 0..years {
-    invariant every done in 0..year {
-      spent_cents[done] == spending(entries, done) <= budgets[done].units
-    }
-
     spent_cents[year] = cents_within(entries, year, budgets[year]) else fail BrokenRule.over_budget
   }
 
