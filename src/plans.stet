@@ -104,11 +104,13 @@ spec fn cost_of(entry: Entry, year: Int) -> Int {
 spec fn spending(entries: [Entry], year: Int) -> Int { entries.sum(entry => cost_of(entry, year)) }
 
 spec fn score_of(entry: Entry) -> Int {
+  claim 0 <= result <= 100 * years * entry.segment.area_m2
+
   entry.segment.area_m2
     * range_list(0, years).sum(year => condition_in(entry.segment, entry.schedule, year))
 }
 
-spec fn untreated_score_of(entry: Entry) -> Int {
+pub spec fn untreated_score_of(entry: Entry) -> Int {
   entry.segment.area_m2 * range_list(0, years).sum(year => untreated_condition(entry.segment, year))
 }
 

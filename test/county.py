@@ -5,7 +5,7 @@ It needs PROGRAM, PORT, URL and an empty database in DATABASE_URL. With HARDEST=
 most curves and treatments and the longest names, which takes many minutes.
 """
 import csv, io, json, os, random, subprocess, time, urllib.error, urllib.parse, urllib.request
-from decimal import Decimal
+from decimal import ROUND_HALF_UP, Decimal
 
 HARDEST = os.environ.get("HARDEST") == "1"
 TOKEN = "a token that's only for this test"
@@ -87,6 +87,10 @@ def sheet(path):
     return list(csv.DictReader(io.StringIO(ok("GET", path), newline="")))
 
 
+def mean(points, weight):
+    return (Decimal(points) / weight).quantize(Decimal("0.01"), ROUND_HALF_UP)
+
+
 def check_plan(curves, treatments, segments, budgets):
     plan = json.loads(timed("summary", lambda: ok("GET", "/scenarios/base")), parse_float=Decimal)["plan"]
     timed("comparison", lambda: ok("GET", "/comparison?" + "&".join(["scenario=base"] * 100)))
@@ -94,9 +98,10 @@ def check_plan(curves, treatments, segments, budgets):
     work = timed("ten years' work", lambda: [sheet(f"/scenarios/base/years/{n}/work.csv") for n in range(1, 11)])
     work_by_segment = [{row["segment"]: row for row in rows} for rows in work]
 
-    score, spent = 0, [0] * 10
+    points, spent, untreated_score = [0] * 10, [0] * 10, 0
     for segment in segments:
         curve, age, condition = curves[segment["pavement_type"]], segment["age"], segment["condition"]
+        untreated_score += segment["area_m2"] * sum(max(0, condition - curve[age] + later) for later in curve[age:age + 10])
         for year in range(10):
             if row := work_by_segment[year].get(segment["name"]):
                 treatment = treatments[row["treatment"]]
@@ -104,15 +109,19 @@ def check_plan(curves, treatments, segments, budgets):
                 assert Decimal(row["cost"]) == Decimal(str(treatment["cost_per_m2"])) * segment["area_m2"], row
                 spent[year] += Decimal(row["cost"])
                 age = treatment["reset_age"]
+                assert (int(row["condition_before"]), int(row["condition_after"])) == (condition, curve[age]), row
                 condition = curve[age]
             assert 0 <= condition <= 100 and int(projected[segment["name"]][f"year_{year + 1}"]) == condition
-            score += segment["area_m2"] * condition
+            points[year] += segment["area_m2"] * condition
             condition = max(0, condition - (curve[age] - curve[age + 1]))
             age += 1
 
-    assert score == plan["score"]
+    score, area = sum(points), sum(segment["area_m2"] for segment in segments)
+    assert score == plan["score"] and untreated_score == plan["untreated_score"]
+    assert plan["mean_condition"] == mean(score, area * 10)
     for year, shown in enumerate(plan["years"]):
         assert shown["spent"] == spent[year] <= budgets[year] and shown["segments_treated"] == len(work[year])
+        assert shown["mean_condition"] == mean(points[year], area)
     gain, most = score - plan["untreated_score"], plan["upper_bound"] - plan["untreated_score"]
     print(f"the plan gains {gain / most:.4%} of the most that any could")
     assert 0.99 * most <= gain <= most
