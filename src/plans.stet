@@ -103,7 +103,7 @@ spec fn cost_of(entry: Entry, year: Int) -> Int {
 
 spec fn spending(entries: [Entry], year: Int) -> Int { entries.sum(entry => cost_of(entry, year)) }
 
-spec fn score_of(entry: Entry) -> Int {
+pub spec fn score_of(entry: Entry) -> Int {
   claim 0 <= result <= 100 * years * entry.segment.area_m2
 
   entry.segment.area_m2
@@ -114,7 +114,7 @@ pub spec fn untreated_score_of(entry: Entry) -> Int {
   entry.segment.area_m2 * range_list(0, years).sum(year => untreated_condition(entry.segment, year))
 }
 
-spec fn keeps_ranges(entry: Entry) -> Bool {
+pub spec fn keeps_ranges(entry: Entry) -> Bool {
   every year in 0..years {
     if entry.schedule[year] is some(treatment) {
       treatment.min_condition

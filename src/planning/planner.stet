@@ -1,6 +1,6 @@
 // Chooses the treatments for a whole network. The same input always gives the same plan.
 import ../pavement { Segment, Treatment, Year, years }
-import ../plans { Budgets, Entry, Plan }
+import ../plans { Budgets, Entry, Plan, keeps_ranges, score_of }
 import ./groups
 import ./joint
 import ./pricing
@@ -18,6 +18,20 @@ pub fn solve(
   take treatments: List<Frozen<Treatment>>,
   budgets: Budgets,
 ) -> Solution {
+  // Whatever the search proposes, the plan is for this inventory and these budgets.
+  claim if succeeds { result.plan.budgets == budgets }
+  claim if succeeds {
+    is_permutation(result.plan.entries.map(entry => entry.segment), old segments)
+  }
+
+  claim if succeeds {
+    every entry in result.plan.entries { uses_only(entry, old treatments) }
+  }
+
+  claim if succeeds {
+    every entry in result.plan.entries { has_no_waste(entry) }
+  }
+
   // Similar roads can then share an outlook, and the cheaper treatment wins a tie.
   segments.sort_by(segment => (segment.curve.pavement_type[..], segment.area_m2))
   treatments.sort_by(treatment => treatment.cost_per_m2.units)
@@ -36,6 +50,8 @@ pub fn solve(
 
   var entries = List<Entry>()
   for index, segment in take segments {
+    invariant every entry in entries { uses_only(entry, treatments) }
+
     var schedule = pavement.no_work()
     for year, choice in chosen[index] { schedule[year] = treatments[choice else continue] }
     entries.push(without_waste(Entry { segment, schedule }))
@@ -51,12 +67,20 @@ fn round_bound(bound: F64) -> Int {
 
 // Drops work that adds nothing, as when it prepared for a treatment that then wasn't funded.
 fn without_waste(take entry: Entry) -> Entry {
+  claim has_no_waste(result)
+  claim result.segment == old entry.segment
+  claim every year in 0..years {
+    result.schedule[year] is none or result.schedule[year] == old entry.schedule[year]
+  }
+
   if entry.score() <= entry.untreated_score() { entry.schedule = pavement.no_work() }
   while wasted_year(entry) is some(year) { entry.schedule[year] = none }
   entry
 }
 
 fn wasted_year(entry: Entry) -> Year? {
+  claim if result is some(year) { can_drop(entry, year) } else { has_no_waste(entry) }
+
   for year in reverse 0..years {
     if entry.schedule[year] is none { continue }
     var fewer = copy entry
@@ -65,4 +89,22 @@ fn wasted_year(entry: Entry) -> Year? {
   }
 
   none
+}
+
+// ## The rules, as claims state them
+
+pub spec fn uses_only(entry: Entry, treatments: [Frozen<Treatment>]) -> Bool {
+  every year in 0..years {
+    if entry.schedule[year] is some(treatment) { treatments.has(treatment) }
+  }
+}
+
+spec fn has_no_waste(entry: Entry) -> Bool {
+  every year in 0..years { not can_drop(entry, year) }
+}
+
+spec fn can_drop(entry: Entry, year: Year) -> Bool {
+  var rest = entry
+  rest.schedule[year] = none
+  entry.schedule[year] is not none and score_of(rest) >= score_of(entry) and keeps_ranges(rest)
 }

@@ -1,5 +1,5 @@
 import random
-import ../pavement { Condition, Curve, Money }
+import ../pavement { Condition, Curve, Money, Schedule }
 import ../samples { county, overlay, road, schedule, seal, treatment, usual_treatments }
 
 test "with no money, no treatments or no segments, no work is planned" {
@@ -49,7 +49,7 @@ test "a network that's too large to search whole is improved in groups" {
 }
 
 // A plan can't be made unless it keeps the rules, so this fails if the search ever breaks one.
-test "odd curves, treatments and budgets still get a plan" (seed: u32) {
+test "odd curves, treatments and budgets still get a plan, with no waste" (seed: u32) {
   var rng = random.new(seed), treatments = List<Frozen<Treatment>>()
   curves = [random_curve(edit rng, "a"), random_curve(edit rng, "b")]
   segments = List.filled_by(rng.between(15, 20), _ => Segment {
@@ -72,6 +72,7 @@ test "odd curves, treatments and budgets still get a plan" (seed: u32) {
 
   solution = solve(segments, treatments, budgets)
   expect solution.plan.score <= solution.upper_bound
+  for entry in solution.plan.entries { expect_no_waste(entry) }
 }
 
 // ## A plain model
@@ -86,6 +87,15 @@ data ModelRoad {
   lost: Int = 0,
 }
 
+fn ModelRoad.of(segment: Segment) -> ModelRoad {
+  ModelRoad {
+    area: segment.area_m2,
+    condition: segment.condition,
+    age: segment.age,
+    curve: segment.curve.conditions.map(condition => Int(condition)),
+  }
+}
+
 fn ModelRoad.curve_now(self) -> Int { @curve[min(@age, @curve.size - 1)] }
 
 fn ModelRoad.now(self) -> Int {
@@ -95,6 +105,22 @@ fn ModelRoad.now(self) -> Int {
 fn ModelRoad.a_year_on(self) -> ModelRoad {
   older = ModelRoad { ..self, age: @age + 1 }
   ModelRoad { ..older, lost: @lost + @curve_now() - older.curve_now() }
+}
+
+// The road's score with this work, or none if any of it is out of range.
+fn ModelRoad.score_with(self, work: Schedule) -> Int? {
+  var aging = copy self, score = 0
+  for choice in work {
+    if choice is some(chosen) {
+      if not (chosen.min_condition <= aging.now() <= chosen.max_condition) { return none }
+      aging = ModelRoad { ..aging, age: chosen.reset_age, is_treated: true }
+    }
+
+    score += aging.area * aging.now()
+    aging = aging.a_year_on()
+  }
+
+  score
 }
 
 // The best score from the road `at` in the first of these years on, with `left` cents for that
@@ -150,13 +176,7 @@ test "a small network's score is the best that any schedule reaches" (seed: u32)
   var budgets: Budgets = [0.00; years]
   for _ in 0..4 { budgets[rng.below(years)] = Money.units(rng.below(30)) }
 
-  roads = segments.map(each => ModelRoad {
-    area: each.area_m2,
-    condition: each.condition,
-    age: each.age,
-    curve: each.curve.conditions.map(condition => Int(condition)),
-  })
-
+  roads = segments.map(each => ModelRoad.of(each))
   best = best_score(
     roads,
     treatments,
@@ -172,4 +192,33 @@ test "a small network's score is the best that any schedule reaches" (seed: u32)
   priced = pricing.find_prices(task, 0.001)
   expect round_bound(priced.bound) >= best
   expect joint.search(task, priced, -1, full_width).better.map(chosen => task.score(chosen)) == best
+}
+
+// ## Waste
+
+fn expect_no_waste(entry: Entry) {
+  model = ModelRoad.of(entry.segment)
+  score = model.score_with(entry.schedule) else panic("the work is in range")
+  for year, choice in entry.schedule {
+    if choice is none { continue }
+    var rest = copy entry.schedule
+    rest[year] = none
+    if model.score_with(rest) is some(reached) { expect reached < score }
+  }
+}
+
+// The search seldom proposes waste, so this draws the work itself.
+test "whatever work is proposed, none that could be dropped is kept" (seed: u32) {
+  var rng = random.new(seed), work = pavement.no_work()
+  segment = Segment { ..road(1, rng.below(101), rng.below(8)), curve: random_curve(edit rng, "a") }
+  model = ModelRoad.of(segment)
+  for year in 0..years {
+    low = rng.below(60)
+    work[year] = treatment("work", 1.00, low, rng.between(low, 100), rng.below(8))
+    if model.score_with(work) is none { work[year] = none }
+  }
+
+  kept = without_waste(Entry { segment, schedule: work })
+  expect_no_waste(kept)
+  expect (model.score_with(kept.schedule) else -1) >= (model.score_with(work) else 0)
 }
