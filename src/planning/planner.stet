@@ -1,4 +1,5 @@
-// Chooses the treatments for a whole network. The same input always gives the same plan.
+// Chooses the treatments for a whole network. The same inventory and budgets always give the same
+// plan, so `solve` may not read a clock or draw a fresh seed.
 import ../pavement { Segment, Treatment, Year, years }
 import ../plans { Budgets, Entry, Plan, keeps_ranges, score_of }
 import ./groups
@@ -17,7 +18,7 @@ pub fn solve(
   take segments: List<Segment>,
   take treatments: List<Frozen<Treatment>>,
   budgets: Budgets,
-) -> Solution {
+) -> Solution uses nothing {
   // Whatever the search proposes, the plan is for this inventory and these budgets.
   claim if succeeds { result.plan.budgets == budgets }
   claim if succeeds {
@@ -32,9 +33,10 @@ pub fn solve(
     every entry in result.plan.entries { has_no_waste(entry) }
   }
 
-  // Similar roads can then share an outlook, and the cheaper treatment wins a tie.
-  segments.sort_by(segment => (segment.curve.pavement_type[..], segment.area_m2))
-  treatments.sort_by(treatment => treatment.cost_per_m2.units)
+  // Similar roads can then share an outlook, and the cheaper treatment wins a tie. Names settle the
+  // rest, so that the order in which the rows were read doesn't matter.
+  segments.sort_by(segment => (segment.curve.pavement_type[..], segment.area_m2, segment.name[..]))
+  treatments.sort_by(treatment => (treatment.cost_per_m2.units, treatment.name[..]))
   task = Problem(segments, treatments, budgets)
 
   priced = pricing.find_prices(task, 0.000_01)

@@ -222,3 +222,41 @@ test "whatever work is proposed, none that could be dropped is kept" (seed: u32)
   expect_no_waste(kept)
   expect (model.score_with(kept.schedule) else -1) >= (model.score_with(work) else 0)
 }
+
+// ## Drawn networks
+
+data Drawn { segments: List<Segment>, treatments: List<Frozen<Treatment>>, budgets: Budgets }
+
+// Areas and costs come from so few values that many tie, and some treatments are free.
+fn draw_network(edit rng: random.Rng, size: Size) -> Drawn {
+  curves = [random_curve(edit rng, "a"), random_curve(edit rng, "b")]
+  segments = List.filled_by(size, number => Segment {
+    name: "road {number}",
+    area_m2: rng.between(1, 3),
+    condition: rng.below(101),
+    age: rng.below(8),
+    curve: curves[rng.below(2)],
+  })
+
+  treatments = List.filled_by(3, number => {
+    (cost, low) = (Money.units(rng.below(4)), rng.below(60))
+    treatment("work {number}", cost, low, rng.between(low, 100), rng.below(6))
+  })
+
+  var budgets: Budgets = [0.00; years]
+  for year in 0..years { budgets[year] = Money.units(rng.below(8)) }
+  Drawn { segments, treatments, budgets }
+}
+
+fn Drawn.solve(self) -> Solution { solve(copy @segments, copy @treatments, @budgets) }
+
+// Databases differ in how they sort names, so the order of the rows mustn't decide a tie.
+test "the same inventory and budgets give the same plan, in any order" (seed: u32) {
+  var rng = random.new(seed)
+  var network = draw_network(edit rng, if rng.chance(0.1) { 17 } else { rng.between(2, 6) })
+  first = network.solve()
+  rng.shuffle(edit network.segments)
+  rng.shuffle(edit network.treatments)
+  again = network.solve()
+  expect again.plan.entries == first.plan.entries and again.upper_bound == first.upper_bound
+}
