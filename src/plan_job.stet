@@ -2,7 +2,6 @@
 // copy dies, another starts it again.
 import cores
 import error
-import json
 import sql { Row }
 import tasks
 import server/db { Tx }
@@ -12,7 +11,7 @@ import ./access
 import ./inventory
 import ./planning/planner
 import ./plans { Budgets }
-import ./saved_plans { SavedPlan }
+import ./saved_plans
 
 // A restart uses up an attempt too.
 pub const max_attempts = 5
@@ -65,7 +64,7 @@ fn make_plan(wanted: Wanted) -> Outcome {
         fail error.other("the planner's work broke a rule: {broken}")
       }
 
-      json.encode(SavedPlan.of(solution, network.treatments))
+      saved_plans.encode(solution, network)
     }),
     () => wait_until_outdated(wanted),
   )

@@ -1,12 +1,14 @@
 // A plan as it's kept in the database. Only the choices are kept, and every figure is worked out
 // again from them.
+part proofs/saved_plans
+
 import error
 import json { Json }
 import server/db { Tx }
 import ./access
 import ./inventory { Network }
-import ./pavement { Schedule, Treatment, years }
-import ./planning/planner { Solution }
+import ./pavement { Schedule, Segment, Treatment, years }
+import ./planning/planner { Solution, uses_only }
 import ./plans { Budgets, Entry, Plan }
 
 // Each year's treatment is a position in the saved plan's `treatments`.
@@ -16,21 +18,23 @@ data SavedWork { segment: Text, treatments: [Int?; years] }
 pub data SavedPlan { treatments: List<Text>, work: List<SavedWork>, upper_bound: Int }
 pub SavedPlan is Json { is_saved = true }
 
-pub fn SavedPlan.of(solution: Solution, treatments: [Frozen<Treatment>]) -> SavedPlan {
-  names = treatments.map(treatment => copy treatment.name)
-  var work = List<SavedWork>()
-  for entry in solution.plan.entries {
-    if entry.schedule.all(choice => choice is none) { continue }
-    var positions: [Int?; years] = [none; years]
-    for year, choice in entry.schedule {
-      treatment = choice else continue
-      positions[year] = names.find(treatment.name) else panic("a plan only uses these treatments")
-    }
+pub fn encode(solution: Solution, network: Network) -> Text {
+  proved require is_for(solution.plan, network)
 
-    work.push(SavedWork { segment: entry.segment.name, treatments: positions })
+  json.encode(SavedPlan.of(solution, network.treatments))
+}
+
+fn decode(contents: Str, network: Network, budgets: Budgets) -> Solution {
+  saved = json.decode<SavedPlan>(contents) catch _ { fail damaged() }
+  Solution { plan: saved.restore(network, budgets), upper_bound: saved.upper_bound }
+}
+
+// What was saved is accepted on loading, and gives each segment the same work.
+pub proof fn reads_back(solution: Solution, network: Network) {
+  require is_for(solution.plan, network), has_unique_names(network)
+  claim if encode(solution, network) returns contents {
+    is_same(decode(contents, network, solution.plan.budgets), solution)
   }
-
-  SavedPlan { treatments: names, work, upper_bound: solution.upper_bound }
 }
 
 // Returns the scenario's plan, unless it has none that's up to date. `tx` has to be a snapshot.
@@ -38,33 +42,168 @@ pub fn load(edit tx: Tx, scenario_id: Int, budgets: Budgets) -> Solution? {
   contents = try tx.one<Text>(
     "select contents from {access.current_plans()} where scenario_id = {scenario_id}"
   )
-  saved = json.decode<SavedPlan>(contents) catch _ { fail damaged() }
-  Solution { plan: saved.restore(inventory.load(edit tx), budgets), upper_bound: saved.upper_bound }
+  decode(contents, inventory.load(edit tx), budgets)
+}
+
+fn SavedPlan.of(solution: Solution, treatments: [Frozen<Treatment>]) -> SavedPlan {
+  claim result.upper_bound == solution.upper_bound
+  claim lists_names(result.treatments, treatments)
+  claim if treatments.all_distinct(treatment => treatment.name)
+      and every entry in solution.plan.entries { uses_only(entry, treatments) } {
+    records(result.work, solution.plan.entries, treatments)
+  }
+
+  names = treatments.map(treatment => copy treatment.name)
+  var work = List<SavedWork>()
+  for at, entry in solution.plan.entries {
+    invariant if treatments.all_distinct(treatment => treatment.name)
+        and every each in solution.plan.entries { uses_only(each, treatments) } {
+      records(work, solution.plan.entries[..at], treatments)
+    }
+
+    if entry.schedule.all(choice => choice is none) { continue }
+    work.push(SavedWork.of(entry, treatments))
+  }
+
+  SavedPlan { treatments: names, work, upper_bound: solution.upper_bound }
+}
+
+fn SavedWork.of(entry: Entry, treatments: [Frozen<Treatment>]) -> SavedWork {
+  claim if treatments.all_distinct(treatment => treatment.name) and uses_only(entry, treatments) {
+    stands_for(result, entry, treatments)
+  }
+
+  var positions: [Int?; years] = [none; years]
+  for year, choice in entry.schedule {
+    chosen = choice else continue
+    positions[year] = treatments.find_where(treatment => treatment.name == chosen.name)
+      else panic("a plan only uses these treatments")
+  }
+
+  SavedWork { segment: entry.segment.name, treatments: positions }
 }
 
 fn SavedPlan.restore(self, network: Network, budgets: Budgets) -> Plan {
-  treatments = @treatments.map(name => {
-    copy network.treatments.first_where(treatment => treatment.name == name) else fail damaged()
-  })
-
-  var schedules = Map<Text, Schedule>()
-  for work in @work {
-    edit schedule = schedules.get_or_insert(work.segment, pavement.no_work())
-    for year, position in work.treatments {
-      schedule[year] = treatments.get(position else continue) else fail damaged()
+  claim every plan: Plan {
+    if holds(self, plan, network) and plan.budgets == budgets {
+      succeeds and is_permutation(result.entries, plan.entries) and result.score == plan.score
     }
   }
 
-  entries = network.segments.map(segment => Entry {
-    segment,
-    schedule: schedules.swap_remove(segment.name) else pavement.no_work(),
-  })
+  treatments = find_treatments(@treatments, network.treatments)
+  entries = find_entries(@work, network.segments, treatments)
+  prove every plan: Plan {
+    if holds(self, plan, network) and plan.budgets == budgets {
+      is_permutation(entries, plan.entries) and plans.keeps_rules(entries, budgets)
+    }
+  } by {
+    same_work(@work, plan.entries, entries, network)
+    plans.order_is_ignored(plan, entries)
+  }
+
+  Plan(entries, budgets) catch _ { fail damaged() }
+}
+
+fn find_treatments(names: [Text], known: [Frozen<Treatment>]) -> List<Frozen<Treatment>> {
+  claim if lists_names(names, known) and known.all_distinct(treatment => treatment.name) {
+    succeeds and identical(result, known)
+  }
+
+  names.map(name => copy known.first_where(treatment => treatment.name == name) else fail damaged())
+}
+
+fn find_entries(
+  saved: [SavedWork],
+  segments: [Segment],
+  treatments: [Frozen<Treatment>],
+) -> List<Entry> {
+  claim succeeds == every work in saved {
+    fits(work, treatments) and any segment in segments { segment.name == work.segment }
+  }
+
+  claim if succeeds {
+    result.size == segments.size
+      and every at in 0..segments.size { identical(result[at].segment, segments[at]) }
+  }
+
+  claim if succeeds and segments.all_distinct(segment => segment.name) {
+    every entry in result { comes_from(entry, saved, treatments) }
+  }
+
+  var schedules = Map<Text, Schedule>()
+  for at, work in saved {
+    invariant every done in saved[..at] { fits(done, treatments) and schedules.has(done.segment) }
+    invariant every name, schedule in schedules {
+      any done in saved[..at] {
+        done.segment == name and has_schedule(done, schedule, treatments)
+      }
+    }
+
+    schedules[work.segment] = work.schedule(treatments)
+  }
+
+  spec all_schedules = schedules
+  var entries = List<Entry>()
+  for at, segment in segments {
+    invariant entries.size == at
+    invariant every i in 0..at { identical(entries[i].segment, segments[i]) }
+    invariant every name: Text {
+      schedules.get(name)
+        == if segments[..at].any(done => done.name == name) {
+          none
+        } else {
+          all_schedules.get(name)
+        }
+    }
+
+    invariant if segments.all_distinct(each => each.name) {
+      every entry in entries {
+        entry.schedule == (all_schedules.get(entry.segment.name) else pavement.no_work())
+      }
+    }
+
+    entries.push(Entry {
+      segment,
+      schedule: schedules.swap_remove(segment.name) else pavement.no_work(),
+    })
+  }
 
   if not schedules.is_empty() { fail damaged() }
-  Plan(entries, budgets) catch _ { fail damaged() }
+  entries
+}
+
+fn SavedWork.schedule(self, treatments: [Frozen<Treatment>]) -> Schedule {
+  claim succeeds == fits(self, treatments)
+  claim if succeeds { has_schedule(self, result, treatments) }
+
+  var schedule = pavement.no_work()
+  for year, position in @treatments {
+    schedule[year] = treatments.get(position else continue) else fail damaged()
+  }
+
+  schedule
 }
 
 // This takes a change to the tables from outside the server.
 fn damaged() -> error.Error {
   error.other("a saved plan doesn't fit the inventory or its budgets")
+}
+
+// ## The round trip, as claims state it
+
+spec fn is_same(loaded: Solution, saved: Solution) -> Bool {
+  is_permutation(loaded.plan.entries, saved.plan.entries)
+    and loaded.plan.score == saved.plan.score
+    and loaded.upper_bound == saved.upper_bound
+}
+
+// The tables' primary keys see to this.
+spec fn has_unique_names(network: Network) -> Bool {
+  network.segments.all_distinct(segment => segment.name)
+    and network.treatments.all_distinct(treatment => treatment.name)
+}
+
+spec fn is_for(plan: Plan, network: Network) -> Bool {
+  is_permutation(plan.entries.map(entry => entry.segment), network.segments)
+    and every entry in plan.entries { uses_only(entry, network.treatments) }
 }
