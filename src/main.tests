@@ -5,7 +5,7 @@ import keys { FakeKeys }
 import sql
 import tasks
 import server/access_test { Customer }
-import server/db { Schema }
+import server/db { Db, Schema }
 import server/scenarios {
   TestClient, anonymous, as_user, becomes_true, kill, set_peer, start, wait,
 }
@@ -346,6 +346,30 @@ test "outdated work isn't downloaded, and a spreadsheet can't run a name" {
     expect admin().get("/scenarios/base/conditions.csv").status() == 409
     await_plan("base")
     expect sheet_at("/scenarios/base/years/1/work.csv")[0].starts_with(`'=1+1,"x"|`)
+  })
+}
+
+// Does what no route would, as another program could.
+fn write_directly(statement: Sql) {
+  with db.Pool = db.new_pool(), Db = test_db.of_scene() { _ = db.execute(db.unchecked(statement)) }
+}
+
+test "a plan that has lost some of its work isn't shown with a lower score" {
+  with_server(() => {
+    add_inventory(admin())
+    _ = admin().post("/segments", batch(["A"]))
+    add_scenario("base", first_year_only("4000"))
+    write_directly("update plan set contents = (contents::jsonb #- '\{work,0}')::text")
+
+    // The summary that was cached is still right, until a restart.
+    expect admin().get("/scenarios/base").int_at("plan.score") == 2 * overlaid_score
+    kill()
+    start([])
+    for path in [
+      "/scenarios/base", "/scenarios/base/years/1/work.csv", "/scenarios/base/conditions.csv",
+    ] {
+      expect admin().get(path).status() == 500
+    }
   })
 }
 

@@ -1,5 +1,5 @@
-// A plan as it's kept in the database. Only the choices are kept, and every figure is worked out
-// again from them.
+// A plan as it's kept in the database. Every figure that's shown is worked out again from its
+// choices.
 part proofs/saved_plans
 
 import error
@@ -14,9 +14,17 @@ import ./plans { Budgets, Entry, Plan }
 // Each year's treatment is a position in the saved plan's `treatments`.
 data SavedWork { segment: Text, treatments: [Int?; years] }
 
-// Segments that get no work are left out.
-pub data SavedPlan { treatments: List<Text>, work: List<SavedWork>, upper_bound: Int }
-pub SavedPlan is Json { is_saved = true }
+// Segments that get no work are left out, so it takes `score` to notice work that has been lost.
+// The first release didn't save that. One that changes how a score is worked out has to end the
+// saved plans.
+data SavedPlan {
+  treatments: List<Text>,
+  work: List<SavedWork>,
+  upper_bound: Int,
+  score: Int? = none,
+}
+
+SavedPlan is Json { is_saved = true }
 
 pub fn encode(solution: Solution, network: Network) -> Text {
   proved require is_for(solution.plan, network)
@@ -26,7 +34,9 @@ pub fn encode(solution: Solution, network: Network) -> Text {
 
 fn decode(contents: Str, network: Network, budgets: Budgets) -> Solution {
   saved = json.decode<SavedPlan>(contents) catch _ { fail damaged() }
-  Solution { plan: saved.restore(network, budgets), upper_bound: saved.upper_bound }
+  plan = saved.restore(network, budgets)
+  if saved.score is some(score) and score != plan.score { fail damaged() }
+  Solution { plan, upper_bound: saved.upper_bound }
 }
 
 // What was saved is accepted on loading, and gives each segment the same work.
@@ -46,7 +56,7 @@ pub fn load(edit tx: Tx, scenario_id: Int, budgets: Budgets) -> Solution? {
 }
 
 fn SavedPlan.of(solution: Solution, treatments: [Frozen<Treatment>]) -> SavedPlan {
-  claim result.upper_bound == solution.upper_bound
+  claim result.upper_bound == solution.upper_bound and result.score == solution.plan.score
   claim lists_names(result.treatments, treatments)
   claim if treatments.all_distinct(treatment => treatment.name)
       and every entry in solution.plan.entries { uses_only(entry, treatments) } {
@@ -65,7 +75,12 @@ fn SavedPlan.of(solution: Solution, treatments: [Frozen<Treatment>]) -> SavedPla
     work.push(SavedWork.of(entry, treatments))
   }
 
-  SavedPlan { treatments: names, work, upper_bound: solution.upper_bound }
+  SavedPlan {
+    treatments: names,
+    work,
+    upper_bound: solution.upper_bound,
+    score: solution.plan.score,
+  }
 }
 
 fn SavedWork.of(entry: Entry, treatments: [Frozen<Treatment>]) -> SavedWork {
