@@ -11,6 +11,8 @@ import ./yearly
 // No plan within the same budgets scores more than `upper_bound`.
 pub data Solution { plan: Plan, upper_bound: Int }
 
+// The search of a small network is cut short if a step has more states than this. That can happen
+// with as few as six roads.
 const full_width = 20_000
 
 // This only fails if the search has a bug, and proposes work that breaks a rule.
@@ -18,6 +20,7 @@ pub fn solve(
   take segments: List<Segment>,
   take treatments: List<Frozen<Treatment>>,
   budgets: Budgets,
+  width: Size = full_width,
 ) -> Solution uses nothing {
   // Whatever the search proposes, the plan is for this inventory and these budgets.
   claim if succeeds { result.plan.budgets == budgets }
@@ -42,7 +45,7 @@ pub fn solve(
   priced = pricing.find_prices(task, 0.000_01)
   var chosen = yearly.share_out(task, priced.prices), upper_bound = round_bound(priced.bound)
   if task.roads.size <= joint.max_roads {
-    found = joint.search(task, priced, task.score(chosen), full_width)
+    found = joint.search(task, priced, task.score(chosen), width)
     if found.better is some(better) { chosen = copy better }
     if found.is_complete { upper_bound = task.score(chosen) }
   } else {

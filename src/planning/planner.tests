@@ -187,6 +187,10 @@ test "a small network's score is the best that any schedule reaches" (seed: u32)
   solution = solve(segments, treatments, budgets)
   expect solution.plan.score == best and solution.upper_bound == best
 
+  // The tests of larger networks rely on this quicker model.
+  network = Drawn { segments, treatments, budgets }
+  expect network.best_by_years() == best and network.best_by_roads() == best
+
   // A large network relies on the prices' bound, and on searches that begin from a poor plan.
   task = Problem(segments, treatments, budgets)
   priced = pricing.find_prices(task, 0.001)
@@ -227,28 +231,36 @@ test "whatever work is proposed, none that could be dropped is kept" (seed: u32)
 
 data Drawn { segments: List<Segment>, treatments: List<Frozen<Treatment>>, budgets: Budgets }
 
-// Areas and costs come from so few values that many tie, and some treatments are free.
-fn draw_network(edit rng: random.Rng, size: Size) -> Drawn {
+// Areas and costs come from so few values that many tie, and some treatments are free. Their units
+// are the smallest or about the largest allowed, where the floats' errors are greatest.
+fn draw_network(edit rng: random.Rng, size: Size, funded_years: Size = years) -> Drawn {
+  area_unit = if rng.chance(0.5) { 1 } else { 3_333_333 }
+  cost_unit = if rng.chance(0.5) { 1 } else { 3_999_999 }
   curves = [random_curve(edit rng, "a"), random_curve(edit rng, "b")]
   segments = List.filled_by(size, number => Segment {
     name: "road {number}",
-    area_m2: rng.between(1, 3),
+    area_m2: area_unit * rng.between(1, 3),
     condition: rng.below(101),
     age: rng.below(8),
     curve: curves[rng.below(2)],
   })
 
   treatments = List.filled_by(3, number => {
-    (cost, low) = (Money.units(rng.below(4)), rng.below(60))
+    (cost, low) = (Money.units(cost_unit * rng.below(4)), rng.below(60))
     treatment("work {number}", cost, low, rng.between(low, 100), rng.below(6))
   })
 
   var budgets: Budgets = [0.00; years]
-  for year in 0..years { budgets[year] = Money.units(rng.below(8)) }
+  for year in rng.sample(List.filled_by(years, year => year), funded_years) {
+    budgets[year] = Money.units(area_unit * cost_unit * rng.between(1, 7))
+  }
+
   Drawn { segments, treatments, budgets }
 }
 
-fn Drawn.solve(self) -> Solution { solve(copy @segments, copy @treatments, @budgets) }
+fn Drawn.solve(self, width: Size = full_width) -> Solution {
+  solve(copy @segments, copy @treatments, @budgets, width)
+}
 
 // Databases differ in how they sort names, so the order of the rows mustn't decide a tie.
 test "the same inventory and budgets give the same plan, in any order" (seed: u32) {
@@ -259,4 +271,103 @@ test "the same inventory and budgets give the same plan, in any order" (seed: u3
   rng.shuffle(edit network.treatments)
   again = network.solve()
   expect again.plan.entries == first.plan.entries and again.upper_bound == first.upper_bound
+}
+
+// ## The true best of a larger network
+// This model decides one road in one year at a time, and merges the ways to reach a position. It
+// has no prices and no bounds, and drops nothing else.
+
+// A road has an age from its first treatment until its last year has been decided.
+data Position { ages: List<Int?>, cents_left: List<Int> }
+
+// This suits a few roads, however many years have money.
+fn Drawn.best_by_years(self) -> Int {
+  size = @segments.size
+  @best_in_order(List.filled_by(size * years, turn => (turn % size, turn / size)))
+}
+
+// This suits many roads, if few years have money.
+fn Drawn.best_by_roads(self) -> Int {
+  @best_in_order(List.filled_by(@segments.size * years, turn => (turn / years, turn % years)))
+}
+
+fn Drawn.best_in_order(self, turns: [(Int, Int)]) -> Int {
+  var untreated = @segments.map(each => ModelRoad.of(each))
+  start = Position {
+    ages: List.filled(@segments.size, none),
+    cents_left: @budgets.map(budget => budget.units),
+  }
+
+  var scores = Map.of_pairs([(start, 0)])
+  for (at, year) in turns {
+    model = untreated[at]
+    last_age = model.curve.size - 1
+    var next = Map<Position, Int>()
+    for position, score in scores {
+      before = if position.ages[at] is some(age) { model.curve[age] } else { model.now() }
+      choices = [(position.ages[at], 0)]
+        + @treatments
+          .filter(offered => offered.min_condition <= before <= offered.max_condition)
+          .map(
+            offered => (
+              some(min(offered.reset_age, last_age)),
+              model.area * offered.cost_per_m2.units,
+            )
+          )
+      for (age, cost) in choices {
+        if cost > position.cents_left[year] { continue }
+        var moved = copy position
+        moved.ages[at] = if year == years - 1 {
+          none
+        } else {
+          age.map(now => min(now + 1, last_age))
+        }
+
+        moved.cents_left[year] = if at == @segments.size - 1 {
+          0
+        } else {
+          moved.cents_left[year] - cost
+        }
+
+        reached = score + model.area * (age.map(now => model.curve[now]) else before)
+        edit best = next.get_or_insert(moved, reached)
+        best = max(best, reached)
+      }
+    }
+
+    scores = next
+    untreated[at] = model.a_year_on()
+  }
+
+  scores.values().max() else panic("it's always possible to do nothing")
+}
+
+fn expect_honest(solution: Solution, best: Int) {
+  expect solution.plan.score <= best <= solution.upper_bound
+}
+
+test "four segments with money in every year get the best plan" (seed: u32) {
+  var rng = random.new(seed)
+  network = draw_network(edit rng, 4)
+  best = network.best_by_years()
+  solution = network.solve()
+  expect solution.plan.score == best and solution.upper_bound == best
+
+  // So narrow a search is cut short, as a larger network's is at the full width.
+  expect_honest(network.solve(width: rng.between(1, 4)), best)
+}
+
+test "no plan beats the bound of a search that was cut short" (seed: u32) {
+  var rng = random.new(seed)
+  network = draw_network(edit rng, rng.between(5, joint.max_roads), funded_years: 3)
+  expect_honest(network.solve(width: rng.between(1, 20)), network.best_by_roads())
+}
+
+test "no plan beats the bound of a network that's searched in groups" (seed: u32) {
+  var rng = random.new(seed)
+  var network = draw_network(edit rng, joint.max_roads + rng.between(1, 8), funded_years: 2)
+
+  // Beside a huge road, the rest gain so little that the search stops before it finds the best.
+  if rng.chance(0.5) { network.segments.push(road(10_000_000, 100, 100)) }
+  expect_honest(network.solve(), network.best_by_roads())
 }
