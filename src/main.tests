@@ -10,6 +10,7 @@ import server/scenarios {
   TestClient, anonymous, as_user, becomes_true, kill, set_peer, start, wait,
 }
 import server/test_db
+import ./office { Change, Office, Slot, View }
 import ./summary { Summary }
 
 with scenarios
@@ -393,4 +394,86 @@ fn set_up_planner(name: Str) -> Customer {
 test "no route lets a stranger in, and only staff reach the accounts" {
   set_time_limit(5m)
   access_test.run(with_server, set_up_planner, [:shared("/*")])
+}
+
+// ## The server against a model
+
+fn make(edit model: Office, change: Change) { expect change.send(admin()) == model.apply(change) }
+
+// This doesn't ask for the plans, so their summaries aren't cached yet.
+fn settle(edit model: Office) {
+  wait(5s)
+  model.settle()
+}
+
+fn open_office() -> Office {
+  var model = Office {}
+  for slot in Slot.all { make(edit model, :put_curve(slot, 0)) }
+  for slot in Slot.all { make(edit model, :put_treatment(slot, 0)) }
+  make(edit model, :import_segments(0))
+  for slot in Slot.all { make(edit model, :put_scenario(slot, Int(slot))) }
+  settle(edit model)
+  model
+}
+
+fn expect_shown(model: Office, views: [View]) {
+  for view in views { expect model.allows(view, admin().get(view.path())) }
+}
+
+const usual_views: List<View> = [
+  :summary(:a),
+  :comparison,
+  :work(:a, 0),
+  :work(:b, 2),
+  :conditions(:b),
+]
+
+type Action = change(Change) | change_and_settle(Change) | pause | restart
+type Actions = List<Action> where it.size <= 8
+
+test "whatever is changed, a plan that's shown is for what's saved now" (actions: Actions) {
+  with_server(() => {
+    var model = open_office()
+    expect_shown(model, usual_views)
+    for action in actions {
+      match action {
+        :change(change) => make(edit model, change)
+        :change_and_settle(change) => {
+          make(edit model, change)
+          expect_shown(model, usual_views)
+          settle(edit model)
+        }
+        :pause => wait(1s)
+        :restart => {
+          kill()
+          start([])
+        }
+      }
+
+      expect_shown(model, usual_views)
+    }
+
+    settle(edit model)
+    expect_shown(model, usual_views)
+  })
+}
+
+test "a change to any one field reaches the plans" {
+  with_server(() => {
+    var model = open_office()
+    version = each(1, 2, 3, 4)
+    for change in [
+      Change.put_segment(:a, version),
+      :put_treatment(:a, version),
+      :put_scenario(:a, version),
+      :put_curve(:a, version),
+    ] {
+      expect_shown(model, usual_views)
+      make(edit model, change)
+      expect_shown(model, usual_views)
+      settle(edit model)
+    }
+
+    expect_shown(model, usual_views)
+  })
 }

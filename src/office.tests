@@ -1,0 +1,234 @@
+// A model of what the department has saved, and of what it may be shown. It has no revisions, no
+// job and no cache, and plans afresh each time that it's asked.
+import csv
+import json
+import server/scenarios { Reply, TestClient }
+import ./pavement { Curve, Money, Segment, Treatment }
+import ./planning/planner { Solution }
+import ./plans { Budgets }
+import ./samples { asphalt, overlay, road, seal }
+import ./summary { Summary }
+
+// There are two names for each kind of thing, so that changes often meet.
+pub type Slot = a | b
+
+// Version 0 is the plain one, and each other differs from it in one field.
+pub type Version = Int where 0 <= it <= 4
+
+pub type Change =
+  | put_curve(Slot, Version)
+  | put_treatment(Slot, Version)
+  | delete_treatment(Slot)
+  | put_segment(Slot, Version)
+  | import_segments(Version)
+  | delete_segment(Slot)
+  | put_scenario(Slot, Version)
+  | delete_scenario(Slot)
+
+fn curve(slot: Slot, version: Version) -> Curve {
+  conditions: List<pavement.Condition> =
+    asphalt().conditions.map(condition => max(condition - version - 5 * Int(slot), 0))
+  Curve { pavement_type: slot.name, conditions }
+}
+
+fn treatment(slot: Slot, version: Version) -> Treatment {
+  var work = Treatment { ..if slot == :a { overlay() } else { seal() }, name: slot.name }
+  match version {
+    1 => work.cost_per_m2 = 1.25
+    2 => work.min_condition = 61
+    3 => work.max_condition = 100
+    4 => work.reset_age = 0
+    else => {}
+  }
+
+  work
+}
+
+data SegmentBody is json.Json {
+  pavement_type: Slot = :a,
+  area_m2: pavement.Area = 100,
+  condition: pavement.Condition = 60,
+  age: pavement.Age = 5,
+}
+
+fn segment(version: Version) -> SegmentBody {
+  match version {
+    1 => SegmentBody { area_m2: 50 }
+    2 => SegmentBody { condition: 75 }
+    3 => SegmentBody { age: 1 }
+    4 => SegmentBody { pavement_type: :b }
+    else => SegmentBody {}
+  }
+}
+
+fn budgets(version: Version) -> Budgets {
+  var amounts: Budgets = [2_000.00, 0.00, 2_000.00, 0.00, 250.00, 0.00, 0.00, 0.00, 0.00, 250.00]
+  match version {
+    1 => amounts[0] = 4_000.00
+    2 => amounts[0] = 1_999.99
+    3 => amounts[2] = 0.00
+    4 => amounts[9] = 2_000.00
+    else => {}
+  }
+
+  amounts
+}
+
+// Returns the reply's status.
+pub fn Change.send(self, planner: TestClient) -> Int {
+  reply = match self {
+    :put_curve(slot, version) => planner.put(
+      "/curves/{slot.name}",
+      json.object().put("conditions", curve(slot, version).conditions).finish(),
+    )
+    :put_treatment(slot, version) => planner.put(
+      "/treatments/{slot.name}",
+      json.encode(treatment(slot, version)).replace(`"name":"` + slot.name + `",`, ""),
+    )
+    :delete_treatment(slot) => planner.delete("/treatments/{slot.name}")
+    :put_segment(slot, version) =>
+      planner.put("/segments/{slot.name}", json.encode(segment(version)))
+    :import_segments(version) => {
+      fields = json.encode(segment(version))[1..]
+      planner.post(
+        "/segments",
+        `{"segments":[{"name":"b",` + fields + `,{"name":"a",` + fields + "]}",
+      )
+    }
+    :delete_segment(slot) => planner.delete("/segments/{slot.name}")
+    :put_scenario(slot, version) =>
+      planner.put("/scenarios/{slot.name}", json.object().put("budgets", budgets(version)).finish())
+    :delete_scenario(slot) => planner.delete("/scenarios/{slot.name}")
+  }
+
+  reply.status()
+}
+
+// The version of each thing that's saved.
+pub data Office {
+  curves: Map<Slot, Version> = Map(),
+  treatments: Map<Slot, Version> = Map(),
+  segments: Map<Slot, Version> = Map(),
+  scenarios: Map<Slot, Version> = Map(),
+  planned: Set<Slot> = Set(),  // The scenarios whose plans have to be ready.
+}
+
+// Returns the status that the change should get.
+pub fn Office.apply(edit self, change: Change) -> ignorable Int {
+  before = copy self
+  match change {
+    :put_curve(slot, version) => @curves[slot] = version
+    :put_treatment(slot, version) => @treatments[slot] = version
+    :delete_treatment(slot) => if @treatments.swap_remove(slot) is none { return 404 }
+    :put_segment(slot, version) => @segments[slot] = version
+    :import_segments(version) => for slot in Slot.all { @segments[slot] = version }
+    :delete_segment(slot) => if @segments.swap_remove(slot) is none { return 404 }
+    :put_scenario(slot, version) => {
+      if @scenarios.get(slot) != version { @planned.swap_remove(slot) }
+      @scenarios[slot] = version
+      return 200
+    }
+    :delete_scenario(slot) => {
+      @planned.swap_remove(slot)
+      return if @scenarios.swap_remove(slot) is none { 404 } else { 204 }
+    }
+  }
+
+  if self != before { @planned.clear() }
+  204
+}
+
+// The job has had time to make every plan.
+pub fn Office.settle(edit self) { @planned = Set.of(@scenarios.keys()) }
+
+fn Office.solve(self, amounts: Budgets) -> Solution {
+  segments = @segments.map((slot, version) => {
+    body = segment(version)
+    Segment {
+      ..road(body.area_m2, body.condition, body.age),
+      name: slot.name,
+      curve: Frozen.of(curve(body.pavement_type, @curves[body.pavement_type])),
+    }
+  })
+
+  treatments = @treatments.map((slot, version) => Frozen.of(treatment(slot, version)))
+  planner.solve(segments, treatments, amounts) catch broken { panic("{broken}") }
+}
+
+// ## What may be shown
+
+pub type View = summary(Slot) | comparison | work(Slot, year: pavement.Year) | conditions(Slot)
+
+pub fn View.path(self) -> Text {
+  match self {
+    :summary(slot) => "/scenarios/{slot.name}"
+    :comparison => "/comparison?scenario=a&scenario=b"
+    :work(slot, year) => "/scenarios/{slot.name}/years/{year + 1}/work.csv"
+    :conditions(slot) => "/scenarios/{slot.name}/conditions.csv"
+  }
+}
+
+// A reply has the plan for just this inventory and these budgets, or says that there's none yet.
+pub fn Office.allows(self, view: View, reply: Reply) -> Bool {
+  slots: List<Slot> = match view {
+    :summary(slot) | :work(slot, _) | :conditions(slot) => [slot]
+    :comparison => [:a, :b]
+  }
+
+  if not slots.all(slot => @scenarios.has(slot)) { return reply.status() == 404 }
+  if reply.status() != 200 {
+    return view is :work(_, _) | :conditions(_)
+      and reply.status() == 409
+      and not @planned.has(slots[0])
+  }
+
+  match view {
+    :summary(slot) => @allows_report(slot, reply.body)
+    :comparison => slots.all(slot => @allows_report(slot, reply.json_at("scenarios.{Int(slot)}")))
+    :work(slot, year) => rows_in(reply) == @work_rows(slot, year)
+    :conditions(slot) => rows_in(reply) == @condition_rows(slot)
+  }
+}
+
+fn Office.allows_report(self, slot: Slot, report: Str) -> Bool {
+  amounts = budgets(@scenarios[slot])
+  opening = json.object().put("name", slot.name).put("budgets", amounts)
+  for status in ["waiting", "running"] {
+    if report == (copy opening).put("status", status).finish() { return not @planned.has(slot) }
+  }
+
+  solution = @solve(amounts)
+  report
+    == opening
+      .put("status", "ready")
+      .put("plan", Summary.of(solution.plan, solution.upper_bound))
+      .finish()
+}
+
+fn rows_in(reply: Reply) -> List<Text> {
+  rows = csv.rows(reply.body, ',') catch problem { panic("{problem}") }
+  rows[1..].map(cells => cells.join("|"))
+}
+
+fn Office.work_rows(self, slot: Slot, year: pavement.Year) -> List<Text> {
+  var rows = List<Text>()
+  for entry in @solve(budgets(@scenarios[slot])).plan.entries {
+    work = entry.schedule[year] else continue
+    (area, projection) = (entry.segment.area_m2, entry.segment.project(entry.schedule))
+    cost = Money.units(area * work.cost_per_m2.units)
+    rows.push(
+      "{entry.segment.name}|{entry.segment.curve.pavement_type}|{area}|{work.name}|{cost}|{projection.before[year]}|{projection.after[year]}"
+    )
+  }
+
+  rows.sorted()
+}
+
+fn Office.condition_rows(self, slot: Slot) -> List<Text> {
+  @solve(budgets(@scenarios[slot])).plan.entries
+    .map(entry => {
+      conditions = entry.segment.project(entry.schedule).after.map(condition => "{condition}")
+      "{entry.segment.name}|{entry.segment.area_m2}|{conditions.join("|")}"
+    })
+    .sorted()
+}
