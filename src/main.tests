@@ -398,7 +398,9 @@ test "no route lets a stranger in, and only staff reach the accounts" {
 
 // ## The server against a model
 
-fn make(edit model: Office, change: Change) { expect change.send(admin()) == model.apply(change) }
+fn make(edit model: Office, change: Change) {
+  expect change.send(admin()).status() == model.apply(change)
+}
 
 // This doesn't ask for the plans, so their summaries aren't cached yet.
 fn settle(edit model: Office) {
@@ -474,6 +476,126 @@ test "a change to any one field reaches the plans" {
       settle(edit model)
     }
 
+    expect_shown(model, usual_views)
+  })
+}
+
+// ## Reading while changes are made
+
+// One planner reads while another makes the change and then reads. The first may be shown the plan
+// from before or after, but not a mix of them. The second may not be shown the earlier one. Returns
+// whether the first read had ended when the change was answered.
+fn race(
+  edit model: Office,
+  change: Change,
+  view: View,
+  change_after: Duration = 0s,
+  read_after: Duration = 0s,
+) -> Bool {
+  before = copy model
+  expected = model.apply(change)
+  ((status, changed_at, afterwards), (meanwhile, read_at)) = tasks.all(
+    () => {
+      wait(change_after)
+      (change.send(admin()).status(), Clock.monotonic(), admin().get(view.path()))
+    },
+    () => {
+      wait(read_after)
+      (admin().get(view.path()), Clock.monotonic())
+    },
+  )
+
+  expect status == expected and model.allows(view, afterwards)
+  expect before.allows(view, meanwhile) or model.allows(view, meanwhile)
+  read_at < changed_at
+}
+
+fn each_view() -> View {
+  each(View.summary(:a), :comparison, :work(:a, 0), :conditions(:a))
+}
+
+// With statements this slow, waiting as much longer moves a change past one more of them.
+const round_trip = 20ms
+
+test "a change between any two of a reader's statements doesn't mix two plans" {
+  set_time_limit(2m)
+  with_server(() => {
+    var model = open_office()
+    view = each_view()
+    set_peer("sql", :slow(round_trip))
+    var lead = 0
+    loop {
+      change = Change.put_segment(:a, (lead + 1) % 2)
+      was_read_first =
+        race(edit model, change, view, round_trip * lead, read_after: round_trip * 12)
+      settle(edit model)
+      if was_read_first { break }
+      lead += 1
+    }
+
+    expect lead > 10  // So the first changes came ahead of the read.
+    expect_shown(model, usual_views)
+  })
+}
+
+test "a change between any two of the job's statements doesn't leave its plan to be shown" {
+  set_time_limit(2m)
+  with_server(() => {
+    var model = open_office()
+    changes_budgets = each(false, true)
+    set_peer("sql", :slow(round_trip))
+    var statuses = Set<Text>()
+    for lead in 0..36 {
+      version = (lead + 1) % 2
+      make(edit model, :put_curve(:a, version))  // The job starts about two seconds after this.
+      wait(1.6s + round_trip * lead)
+      statuses.add(test_db.rows("select status from scenario where name = 'a'")[0][0] else "")
+      make(
+        edit model,
+        if changes_budgets { :put_scenario(:a, version) } else { :put_segment(:a, version) },
+      )
+
+      wait(1s)  // The first job has ended by now.
+      expect_shown(model, [:comparison, :work(:a, 0)])
+      settle(edit model)
+      expect_shown(model, [:comparison])
+    }
+
+    expect statuses == Set.of(["waiting", "running", "ready"])  // So the changes span the job.
+  })
+}
+
+test "in any order, nobody reads a plan that a change has ended" {
+  set_time_limit(5m)
+  with_server(() => {
+    var model = open_office()
+    view = each_view()
+    change = each(Change.put_segment(:a, 1), :put_scenario(:a, 1), :delete_scenario(:a))
+    _ = simulate(only: [], () => race(edit model, change, view))
+    settle(edit model)
+    expect_shown(model, [view])
+  })
+}
+
+test "whatever fails during a change, the plan that's shown is for what was saved" {
+  set_time_limit(5m)
+  with_server(() => {
+    var model = open_office()
+    before = copy model
+    change = Change.put_segment(:a, 1)
+    model.apply(change)
+    was_answered = simulate(() => {
+      reply = change.send(admin())
+      wait(3s)  // The job runs in this time.
+      reply.end is :status(204)
+    })
+
+    is_saved = admin().get("/segments/a").int_at("area_m2") == 50
+    expect is_saved or not was_answered
+    if not is_saved { model = before }
+    expect_shown(model, usual_views)
+    for slot in Slot.all { await_plan(slot.name) }
+    model.settle()
     expect_shown(model, usual_views)
   })
 }

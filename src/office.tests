@@ -74,9 +74,8 @@ fn budgets(version: Version) -> Budgets {
   amounts
 }
 
-// Returns the reply's status.
-pub fn Change.send(self, planner: TestClient) -> Int {
-  reply = match self {
+pub fn Change.send(self, planner: TestClient) -> Reply {
+  match self {
     :put_curve(slot, version) => planner.put(
       "/curves/{slot.name}",
       json.object().put("conditions", curve(slot, version).conditions).finish(),
@@ -100,8 +99,6 @@ pub fn Change.send(self, planner: TestClient) -> Int {
       planner.put("/scenarios/{slot.name}", json.object().put("budgets", budgets(version)).finish())
     :delete_scenario(slot) => planner.delete("/scenarios/{slot.name}")
   }
-
-  reply.status()
 }
 
 // The version of each thing that's saved.
