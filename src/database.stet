@@ -1,6 +1,7 @@
 // The tables.
 import server/cached
 import server/db
+import server/db_rules
 import server/idempotency_sql
 import server/jobs_sql
 
@@ -83,5 +84,11 @@ pub Migrations is db.Schema {
         """,
     ),
     cached.create_table,
+    // A write that broke this would leave an old plan, or a cached summary, looking current.
+    db_rules.on_update(
+      "new_budgets_get_a_new_revision",
+      "scenario",
+      "new.revision > old.revision or (new.revision = old.revision and new.budgets = old.budgets)",
+    ),
   ]
 }

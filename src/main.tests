@@ -355,6 +355,15 @@ fn write_directly(statement: Sql) {
   with db.Pool = db.new_pool(), Db = test_db.of_scene() { _ = db.execute(db.unchecked(statement)) }
 }
 
+test "the database refuses new budgets under an old revision, and a revision that goes back" {
+  with_server(() => {
+    add_scenario("base", first_year_only("5"))
+    expect write_directly("update scenario set budgets[10] = 1") fails _
+    write_directly("update scenario set budgets[10] = 1, revision = 2, status = 'waiting'")
+    expect write_directly("update scenario set revision = 1") fails _
+  })
+}
+
 test "a plan that has lost some of its work isn't shown with a lower score" {
   with_server(() => {
     add_inventory(admin())
