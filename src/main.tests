@@ -115,6 +115,14 @@ test "treatments and segments that make no sense are refused" {
   })
 }
 
+test "a name may have 100 characters, however many bytes they take" {
+  with_server(() => {
+    longest = "%F0%9F%9B%A3".repeat(100)
+    expect admin().put("/treatments/{longest}", seal).status() == 204
+    expect admin().put("/treatments/{longest}a", seal).text_at("code") == "bad_name"
+  })
+}
+
 fn batch(names: [Text]) -> Text {
   items = names.map(name => "\{\"name\":{json.quote(name)},{main_street[1..]}")
   "\{\"segments\":[{items.join(",")}]}"
@@ -140,6 +148,25 @@ test "planners who add treatments at once can't pass the quota" {
     statuses = tasks.map_index(5, i => admin().put("/treatments/new{i}", seal).status())
     expect statuses.sorted() == [204, 204, 409, 409, 409]
     expect admin().put("/treatments/2", overlay).status() == 204
+  })
+}
+
+test "curves and scenarios stop at their quotas, and can still be replaced" {
+  full: List<Sql> = [
+    "insert into curve select n, array[9] from generate_series(2, 50) n",
+    "insert into scenario (name, budgets, status, due_at) select n, array_fill(0, array[10]), 'failed', null from generate_series(2, 100) n",
+  ]
+
+  test_db.run(main, database.Migrations.steps, inserts: full, () => {
+    for (kind, body, saved) in [
+      ("curves", Text(asphalt), 204),
+      ("scenarios", first_year_only("5"), 200),
+    ] {
+      expect admin().put("/{kind}/last", body).status() == saved
+      expect admin().put("/{kind}/extra", body).text_at("code") == "over_quota"
+      expect admin().delete("/{kind}/extra").status() == 404
+      expect admin().put("/{kind}/2", body).status() == saved
+    }
   })
 }
 
@@ -221,6 +248,20 @@ test "a plan that keeps failing is given up, until its scenario is saved again" 
   test_db.run(main, database.Migrations.steps, inserts: [worn_out], () => {
     expect becomes_true(1m, () => status_of("base") == "failed")
     add_scenario("base", first_year_only("0"))
+  })
+}
+
+test "a change to the inventory starts a failed plan over, after two quiet seconds" {
+  failed: Sql = "insert into scenario (name, budgets, attempts, status, due_at) values ('base', array_fill(0, array[10]), 5, 'failed', null)"
+  test_db.run(main, database.Migrations.steps, inserts: [failed], () => {
+    for name in ["a", "b", "c"] {
+      expect admin().put("/treatments/{name}", seal).status() == 204
+      wait(1.5s)
+      expect status_of("base") == "waiting"
+    }
+
+    wait(2s)
+    expect status_of("base") == "ready"
   })
 }
 
@@ -547,11 +588,13 @@ test "a change between any two of a reader's statements doesn't mix two plans" {
   })
 }
 
+type Interruption = segment | budgets | new_scenario
+
 test "a change between any two of the job's statements doesn't leave its plan to be shown" {
   set_time_limit(2m)
   with_server(() => {
     var model = open_office()
-    changes_budgets = each(false, true)
+    kind = each(Interruption.all)
     set_peer("sql", :slow(round_trip))
     var statuses = Set<Text>()
     for lead in 0..36 {
@@ -559,9 +602,10 @@ test "a change between any two of the job's statements doesn't leave its plan to
       make(edit model, :put_curve(:a, version))  // The job starts about two seconds after this.
       wait(1.6s + round_trip * lead)
       statuses.add(test_db.rows("select status from scenario where name = 'a'")[0][0] else "")
+      if kind == :new_scenario { make(edit model, :delete_scenario(:a)) }
       make(
         edit model,
-        if changes_budgets { :put_scenario(:a, version) } else { :put_segment(:a, version) },
+        if kind == :segment { :put_segment(:a, version) } else { :put_scenario(:a, version) },
       )
 
       wait(1s)  // The first job has ended by now.

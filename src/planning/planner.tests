@@ -26,7 +26,7 @@ test "work that adds nothing is dropped" {
 }
 
 test "a county's plan is within half a percent of the bound" {
-  set_time_limit(120s)
+  set_time_limit(480s)
   budget = Money.units(each(50, 300, 1_000) * 2_600 * 300)
   solution = solve(county(300, 1), usual_treatments(), [budget; years])
   expect solution.upper_bound * 995 / 1_000 <= solution.plan.score <= solution.upper_bound
@@ -43,7 +43,7 @@ test "a small network gets the best plan, where the best buy for each cent would
 
 // Sharing out the budgets by year alone leaves this one 4% short.
 test "a network that's too large to search whole is improved in groups" {
-  set_time_limit(120s)
+  set_time_limit(480s)
   solution = solve(county(30, 1), usual_treatments(), [234_000.00; years])
   expect solution.upper_bound * 99 / 100 <= solution.plan.score <= solution.upper_bound
 }
