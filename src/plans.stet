@@ -130,10 +130,3 @@ pub spec fn keeps_rules(entries: [Entry], budgets: Budgets) -> Bool {
       keeps_ranges(entry) and score_of(entry) >= untreated_score_of(entry)
     }
 }
-
-// The order of a plan's entries changes neither its score nor whether it keeps the rules.
-pub proof fn order_is_ignored(plan: Plan, entries: [Entry]) {
-  require is_permutation(entries, plan.entries)
-  claim keeps_rules(entries, plan.budgets)
-  claim entries.sum(entry => score_of(entry)) == plan.score
-}

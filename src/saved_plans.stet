@@ -65,12 +65,7 @@ fn SavedPlan.of(solution: Solution, treatments: [Frozen<Treatment>]) -> SavedPla
 
   names = treatments.map(treatment => copy treatment.name)
   var work = List<SavedWork>()
-  for at, entry in solution.plan.entries {
-    invariant if treatments.all_distinct(treatment => treatment.name)
-        and every each in solution.plan.entries { uses_only(each, treatments) } {
-      records(work, solution.plan.entries[..at], treatments)
-    }
-
+  for entry in solution.plan.entries {
     if entry.schedule.all(choice => choice is none) { continue }
     work.push(SavedWork.of(entry, treatments))
   }
@@ -113,7 +108,6 @@ fn SavedPlan.restore(self, network: Network, budgets: Budgets) -> Plan {
     }
   } by {
     same_work(@work, plan.entries, entries, network)
-    plans.order_is_ignored(plan, entries)
   }
 
   Plan(entries, budgets) catch _ { fail damaged() }
@@ -161,7 +155,6 @@ fn find_entries(
   var entries = List<Entry>()
   for at, segment in segments {
     invariant entries.size == at
-    invariant every i in 0..at { identical(entries[i].segment, segments[i]) }
     invariant every name: Text {
       schedules.get(name)
         == if segments[..at].any(done => done.name == name) {
@@ -169,12 +162,6 @@ fn find_entries(
         } else {
           all_schedules.get(name)
         }
-    }
-
-    invariant if segments.all_distinct(each => each.name) {
-      every entry in entries {
-        entry.schedule == (all_schedules.get(entry.segment.name) else pavement.no_work())
-      }
     }
 
     entries.push(Entry {

@@ -63,22 +63,8 @@ proof fn same_work(saved: [SavedWork], before: [Entry], after: [Entry], network:
   claim is_permutation(after, before)
 
   segments = before.map(entry => entry.segment)
-  permutation_distinct(segments, network.segments, segment => segment.name)
-  permutation_has_same_items(segments, network.segments)
   permutation_map(segments, network.segments, segment => entry_for(segment, before))
   prove before.all_distinct(entry => entry.segment.name)
-  prove every entry in before { identical(entry_for(entry.segment, before), entry) }
   prove identical(segments.map(segment => entry_for(segment, before)), before)
-  prove every entry in after {
-    any other in before { identical(other.segment, entry.segment) }
-  }
-
-  prove every entry in after {
-    every other in before {
-      if identical(other.segment, entry.segment) { identical(other, entry) }
-    }
-  }
-
-  prove every entry in after { identical(entry_for(entry.segment, before), entry) }
   prove identical(network.segments.map(segment => entry_for(segment, before)), after)
 }
