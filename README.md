@@ -42,17 +42,40 @@ A plan's `score` is the sum, over segments and years, of area times condition. `
 
 ## How a plan is chosen
 
-The code is in src/planning. Dynamic programming finds each segment's best schedule when money has a price in each year, and the prices are adjusted until the segments together ask for about the budgets. Each year's budget then goes to the work that gains most at those prices. A second dynamic program searches up to 16 segments together under the real budgets, which is all of a small network, or many groups from a larger one.
+The code is in src/planning. Dynamic programming finds each segment's best schedule when money has a price in each year, and the prices are adjusted until the segments together ask for about the budgets. Each year's budget then goes to the work that gains most at those prices. A second dynamic program searches up to 16 segments together under the real budgets, which is all of a small network, or many groups from a larger one. It's cut short when there are too many possibilities, so even a small network may not get the best plan.
 
-In trials, networks of up to 8 segments got the best plan. Those of 12 to 30 came within about 2% of the bound, those of hundreds within 0.5%, and those of thousands typically within 0.01%. 50,000 segments typically took 3 to 20 seconds, and the hardest inventory that the quotas allow (slow/hardest.sh) took under ten minutes and 200 MB.
+No distance from `upper_bound` is promised. This is how far under it the scores ended in trials on drawn networks, and others may do worse:
+
+| Segments | Trials | Typically | At worst |
+|-|-|-|-|
+| 2 to 5 | 800 | 0 | 0 |
+| 6 and 8 | 400 | 0 | 3% |
+| 12 to 30 | 560 | under 0.5% | 7.3% |
+| 100 and 300 | 32 | under 0.3% | 0.7% |
+| 1,000 and 3,000 | 40 | under 0.01% | 0.03% |
+
+50,000 segments typically took 3 to 20 seconds, and the hardest inventory that the quotas allow (slow/hardest.sh) took 9 to 15 minutes, and under 200 MB.
 
 ## What's proved and what's tested
 
 **Proved,** for every input:
 - A projection follows the curve from each treatment's reset age, stays between 0 and 100, and never rises without work.
 - The check that every plan goes through accepts it exactly when no year spends more than its own budget, each treatment is within its range, and no segment is worse off than with no work.
-- The score and the yearly spending in a plan's summary are those recomputed from its chosen treatments.
+- A plan is for exactly the segments and budgets that the planner was given, and uses only the given treatments. None of its work could be dropped singly without lowering the score or putting later work out of range.
+- The text that's saved for a plan reads back, against the same inventory and budgets, with the same work on each segment and the same score and `upper_bound`. This relies on names being unique, which the tables' keys see to.
+- A summary's score, untreated score, yearly spending, counts of segments treated and mean conditions are those recomputed from the plan's treatments.
 
-**Checked on every call:** the search itself isn't proved. Its work goes through that check before it's saved, and again whenever it's read from the database.
+The proofs are about values in memory, and calls that don't panic. They stop short of the SQL, the job, the cache and the replies.
 
-**Only tested:** that the search always finds a plan, how good that is, and `upper_bound` (against trying every schedule on small networks); the other figures in a summary; saving, loading and caching plans; the inventory; the CSV files (recomputed independently for 50,000 segments by test/county.py); that an outdated plan is never shown; and sign-in.
+**Checked at run time:**
+- The search itself isn't proved. Its work goes through that check before it's saved, and again whenever it's read from the database.
+- A plan that's read is refused unless it has the score it was saved with, which catches lost work. Plans that the first release saved have no score to compare.
+- Postgres refuses a change to a scenario's budgets that doesn't end its plan.
+
+**Only tested:**
+- That the search always finds a plan, and how good that is. Drawn networks of up to 4 segments get the true best.
+- That no plan beats `upper_bound`. It's compared with the true best for 4 segments with ten funded years, and for up to 25 with two or three, including searches that are cut short.
+- That the same inventory and budgets give the same plan, in any order. The compiler checks that the planner reads no clock and draws no fresh seed.
+- That an outdated plan is never shown, and that the job, Postgres and the cache pass on the plan that was made. Summaries, comparisons and CSV files are compared with a model after drawn changes and restarts, while a change lands between a reader's or the job's statements, and after simulated failures.
+- The CSV files, which test/county.py also recomputes independently for 50,000 segments.
+- The inventory, the quotas and sign-in.
