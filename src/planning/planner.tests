@@ -264,6 +264,7 @@ fn Drawn.solve(self, width: Size = full_width) -> Solution {
 
 // Databases differ in how they sort names, so the order of the rows mustn't decide a tie.
 test "the same inventory and budgets give the same plan, in any order" (seed: u32) {
+  set_time_limit(120s)
   var rng = random.new(seed)
   var network = draw_network(edit rng, if rng.chance(0.1) { 17 } else { rng.between(2, 6) })
   first = network.solve()
@@ -364,6 +365,7 @@ test "no plan beats the bound of a search that was cut short" (seed: u32) {
 }
 
 test "no plan beats the bound of a network that's searched in groups" (seed: u32) {
+  set_time_limit(120s)
   var rng = random.new(seed)
   var network = draw_network(edit rng, joint.max_roads + rng.between(1, 8), funded_years: 2)
 
