@@ -41,6 +41,16 @@ test "a small network gets the best plan, where the best buy for each cent would
   expect solution.plan.spent_cents[0] == 200_000 and solution.upper_bound == solution.plan.score
 }
 
+// Sealing gains more for each cent, but any of it leaves too little for the highway.
+test "many small jobs don't block a large one that gains far more" {
+  highway = road(12_000, 10, 13)
+  var budgets: Budgets = [0.00; years]
+  budgets[0] = 960_000.00
+  plan = solve(List.filled(20, road(100, 80, 4)) + [highway], usual_treatments(), budgets).plan
+  expect plan.spent_cents[0] == 96_000_000
+  expect plan.score == 12_000 * 717 + 20 * 100 * 445
+}
+
 // Sharing out the budgets by year alone leaves this one 4% short.
 test "a network that's too large to search whole is improved in groups" {
   set_time_limit(480s)
