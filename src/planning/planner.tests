@@ -383,3 +383,48 @@ test "no plan beats the bound of a network that's searched in groups" (seed: u32
   if rng.chance(0.5) { network.segments.push(road(10_000_000, 100, 100)) }
   expect_honest(network.solve(), network.best_by_roads())
 }
+
+// ## Large jobs among small ones
+
+// Many streets and a few highways, any of which may need most of the one year's budget.
+fn draw_streets_and_highways(edit rng: random.Rng) -> Drawn {
+  curve = random_curve(edit rng, "a")
+  highways = rng.between(1, 3)
+  segments = List.filled_by(highways + rng.between(5, 20), number => Segment {
+    name: "road {number}",
+    area_m2: if number < highways { rng.between(30, 40) } else { 1 },
+    condition: rng.below(101),
+    age: rng.below(8),
+    curve,
+  })
+
+  treatments = List.filled_by(3, number => {
+    (cost, low) = (Money.units(rng.between(1, 3)), rng.below(60))
+    treatment("work {number}", cost, low, rng.between(low, 100), rng.below(6))
+  })
+
+  var budgets: Budgets = [0.00; years]
+  budgets[rng.below(years)] = Money.units(rng.between(30, 40) * rng.between(1, 3))
+  Drawn { segments, treatments, budgets }
+}
+
+// Returns what the budget gains as it's first shared out, and the most that it could. In a large
+// network, groups seldom hold the roads that matter, so a plan can't count on them to mend this.
+fn first_and_best_gain(seed: Int) -> (Int, Int) {
+  var rng = random.new(seed)
+  network = draw_streets_and_highways(edit rng)
+  task = Problem(network.segments, network.treatments, network.budgets)
+  untreated = task.score(List.filled(task.roads.size, [none; years]))
+  chosen = yearly.share_out(copy task, pricing.find_prices(task, 0.001).prices)
+  (task.score(chosen) - untreated, network.best_by_roads() - untreated)
+}
+
+test "one year's money always gains at least half of what it could" (seed: u32) {
+  (gain, most) = first_and_best_gain(seed)
+  expect gain <= most <= 2 * gain
+}
+
+test "over many networks, one year's money gains 99% of what it could" {
+  gains = List.filled_by(200, seed => first_and_best_gain(seed))
+  expect 100 * gains.sum(pair => pair.0) >= 99 * gains.sum(pair => pair.1)
+}
