@@ -21,9 +21,17 @@ pub fn share_out(take task: Problem, first_prices: Prices) -> List<Choices> {
   chosen
 }
 
-// A move to a better treatment for a road, and what it gains for each extra cent.
-data Upgrade { road: Size, treatment: Size, gain_per_cent: F64 }
+// A move to a better treatment for a road, and what it gains for each extra cent. `gain` is what
+// the whole road gains by that treatment, over having none this year.
+data Upgrade { road: Size, treatment: Size, gain_per_cent: F64, gain: F64 }
 
+// How many blocked upgrades are tried in a round, and how many rounds there can be.
+const max_blocked = 16
+const max_rounds = 16
+
+// Going by gain for each cent lets a few small jobs block one that needs most of the budget. So
+// this also tries buying a blocked upgrade first, for as long as that helps. Either the plain order
+// or its first blocked upgrade gains at least half of the most that the budget could.
 fn fill_budget(task: Problem, prices: Prices) -> List<Choice> {
   var upgrades = List<Upgrade>()
   outlook.each_road(task, prices, (index, road, ahead) => {
@@ -31,18 +39,56 @@ fn fill_budget(task: Problem, prices: Prices) -> List<Choice> {
   })
 
   upgrades.sort_by(upgrade => -upgrade.gain_per_cent)
-  var choices: List<Choice> = List.filled(task.roads.size, none)
-  var left = task.budgets[task.first_year]
-  for upgrade in upgrades {
-    road = task.roads[upgrade.road]
-    extra = task.cost(road, upgrade.treatment) - task.cost(road, choices[upgrade.road])
-    if 0 <= extra <= left {
-      choices[upgrade.road] = upgrade.treatment
-      left -= extra
+  var best = Spending(task, [], upgrades)
+  for _ in 0..max_rounds {
+    last = copy best
+    for blocked in last.blocked {
+      tried = Spending(task, (copy last.first) + [blocked], upgrades)
+      if tried.gain > best.gain { best = tried }
     }
+
+    // It isn't worth another round for a hundredth of a percent.
+    if best.gain <= last.gain * 1.000_1 { break }
   }
 
-  choices
+  best.bought.map(upgrade => upgrade?.treatment)
+}
+
+// A way to spend one year's budget.
+type Spending {
+  first: List<Upgrade>,
+  bought: List<Upgrade?>,  // by road
+  cents_left: Int,
+  gain: F64 = 0.0,
+  blocked: List<Upgrade> = [],  // The earliest upgrades that there wasn't enough left for.
+}
+
+// Buys what it can of `first`, and then of `rest`.
+fn Spending.new(task: Problem, first: [Upgrade], rest: [Upgrade]) -> Spending {
+  var spending = Spending {
+    first: copy first,
+    bought: List.filled(task.roads.size, none),
+    cents_left: task.budgets[task.first_year],
+  }
+
+  for upgrade in first { spending.consider(task, upgrade) }
+  for upgrade in rest { spending.consider(task, upgrade) }
+  spending
+}
+
+fn Spending.consider(edit self, task: Problem, upgrade: Upgrade) {
+  (road, held) = (task.roads[upgrade.road], @bought[upgrade.road])
+  extra_gain = upgrade.gain - (held?.gain else 0.0)
+  if extra_gain <= 0.0 { return }
+
+  extra_cents = task.cost(road, upgrade.treatment) - task.cost(road, held?.treatment)
+  if extra_cents <= @cents_left {
+    @bought[upgrade.road] = upgrade
+    @cents_left -= extra_cents
+    @gain += extra_gain
+  } else if @blocked.size < max_blocked {
+    @blocked.push(upgrade)
+  }
 }
 
 // Anything smaller is rounding error.
@@ -58,8 +104,8 @@ fn upgrades_for(
   ahead: Outlook,
 ) -> List<Upgrade> {
   year = task.first_year
-  var upgrades = List<Upgrade>(), cents = 0.0
-  var points = F64(road.idle[year]) + ahead.idle_steps(task, road)[year + 1].worth
+  idle_points = F64(road.idle[year]) + ahead.idle_steps(task, road)[year + 1].worth
+  var upgrades = List<Upgrade>(), cents = 0.0, points = idle_points
   loop {
     var best: Upgrade? = none, next_cents = cents, next_points = points
     for offer in ahead.offers[year] {
@@ -75,7 +121,8 @@ fn upgrades_for(
       }
 
       if gain_per_cent > (best?.gain_per_cent else 0.0) {
-        best = Upgrade { road: index, treatment: offer.treatment, gain_per_cent }
+        gain = F64(road.area) * (offer_points - idle_points)
+        best = Upgrade { road: index, treatment: offer.treatment, gain_per_cent, gain }
         (next_cents, next_points) = (offer_cents, offer_points)
       }
     }
