@@ -142,6 +142,14 @@ test "a batch of segments is saved whole or not at all, and is listed in pages" 
   })
 }
 
+test "an import can't add a segment that nobody could delete" {
+  with_server(() => {
+    add_inventory(admin())
+    expect admin().delete("/segments/Elm%20St%2F.").text_at("code") == "odd_path"
+    expect admin().post("/segments", batch(["Elm St/."])).status() == 400
+  })
+}
+
 test "planners who add treatments at once can't pass the quota" {
   with_server(() => {
     for number in 2..inventory.max_treatments { _ = admin().put("/treatments/{number}", seal) }
