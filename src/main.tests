@@ -150,6 +150,37 @@ test "an import can't add a segment that nobody could delete" {
   })
 }
 
+// An import and a path take the same names, and a segment that either adds can be shown and
+// deleted.
+fn expect_reachable_or_refused(name: Text) {
+  path = "/segments/{name.percent_encode()}"
+  is_imported = admin().post("/segments", batch([copy name])).status() == 204
+  if is_imported {
+    expect admin().get(path).text_at("name") == name and admin().delete(path).status() == 204
+  }
+
+  expect (admin().put(path, main_street).status() == 204) == is_imported
+}
+
+test "a short name of the characters that paths treat specially is reachable, or refused" {
+  set_time_limit(2m)
+  with_server(() => {
+    add_inventory(admin())
+    pieces = ["", "a", ".", "/", "\\", ";", "%2e", "\u{fffd}"]
+    first = each(pieces)
+    for second in pieces {
+      for third in pieces { expect_reachable_or_refused("{first}{second}{third}") }
+    }
+  })
+}
+
+test "any name is reachable, or refused" (name: Text) {
+  with_server(() => {
+    add_inventory(admin())
+    expect_reachable_or_refused(name)
+  })
+}
+
 test "planners who add treatments at once can't pass the quota" {
   with_server(() => {
     for number in 2..inventory.max_treatments { _ = admin().put("/treatments/{number}", seal) }
