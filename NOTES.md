@@ -26,4 +26,5 @@
 - A plan is `failed` after five attempts, counting those that a restart cut short. Saving its scenario again, or changing the inventory, starts over.
 - A saved plan that no longer fits the inventory, or no longer has the score it was saved with, gets a 500 until its budgets or the inventory change. That takes a write to the tables from outside the server.
 - Everyone who's signed in shares one inventory and one set of scenarios, and may change them.
-- There can be 50 curves, 25 treatments, 50,000 segments and 100 scenarios. A name has 1 to 100 printable characters, and isn't `.` or `..`. In a path, its slashes are written as %2F.
+- There can be 50 curves, 25 treatments, 50,000 segments and 100 scenarios.
+- A name has 1 to 100 printable characters, and has to work in a path, where its slashes are written as %2F. So no part of it between `/`, `\` or `;` is `.` or `..`, and it isn't just U+FFFD. A segment that's already saved under such a name is still planned, and can only be deleted in SQL.

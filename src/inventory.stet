@@ -117,7 +117,7 @@ fn delete_treatment(_: SignedIn<Text>, edit tx: Tx, name: WithSlashes) {
 
 data SegmentBody is Json { pavement_type: Name, area_m2: Area, condition: Condition, age: Age }
 
-data SegmentRow is Json, Row {
+data NewSegment is Json, Row {
   name: Name,
   pavement_type: Name,
   area_m2: Area,
@@ -125,7 +125,16 @@ data SegmentRow is Json, Row {
   age: Age,
 }
 
-data SegmentBatch is Json { segments: List<SegmentRow> }
+data SegmentBatch is Json { segments: List<NewSegment> }
+
+// A saved name may be older than the rules for names, and mustn't stop the inventory being read.
+data SegmentRow is Json, Row {
+  name: Text,
+  pavement_type: Text,
+  area_m2: Area,
+  condition: Condition,
+  age: Age,
+}
 
 fn list_segments(_: SignedIn<Text>, paging: Paging) -> Page<SegmentRow> {
   db.page<SegmentRow>(access.segments(), "name", paging.page())
@@ -140,7 +149,7 @@ fn show_segment(_: SignedIn<Text>, edit tx: Tx, name: WithSlashes) -> SegmentRow
 fn put_segment(_: SignedIn<Text>, edit tx: Tx, name: WithSlashes, take body: SegmentBody) {
   SegmentBody { pavement_type, area_m2, condition, age } = take body
   save_segments(edit tx, [
-    SegmentRow { name: names.from_path(name), pavement_type, area_m2, condition, age },
+    NewSegment { name: names.from_path(name), pavement_type, area_m2, condition, age },
   ])
 }
 
@@ -153,7 +162,7 @@ fn put_segments(_: SignedIn<Text>, edit tx: Tx, batch: SegmentBatch) {
   save_segments(edit tx, batch.segments)
 }
 
-fn save_segments(edit tx: Tx, segments: [SegmentRow]) {
+fn save_segments(edit tx: Tx, segments: [NewSegment]) {
   access.change_inventory(edit tx, (same, tables) => {
     known = Set.of(same.all<Text>("select pavement_type from {tables.curves}"))
     if segments.find_where(segment => not known.has(segment.pavement_type)) is some(at) {

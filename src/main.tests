@@ -181,6 +181,16 @@ test "any name is reachable, or refused" (name: Text) {
   })
 }
 
+test "a segment that was saved under a name that's now refused is still listed and planned" {
+  with_server(() => {
+    add_inventory(admin())
+    write_directly("insert into segment values ('Elm St/.', 'asphalt', 100, 60, 5)")
+    add_scenario("base", first_year_only("4000"))
+    expect admin().get("/segments").text_at("items.0.name") == "Elm St/."
+    expect admin().get("/scenarios/base").int_at("plan.score") == 2 * overlaid_score
+  })
+}
+
 test "planners who add treatments at once can't pass the quota" {
   with_server(() => {
     for number in 2..inventory.max_treatments { _ = admin().put("/treatments/{number}", seal) }
