@@ -200,6 +200,17 @@ test "planners who add treatments at once can't pass the quota" {
   })
 }
 
+// Other planners' changes would have to wait while its rows were written and rolled back.
+test "an import that could never fit is refused without any rows being written" {
+  set_time_limit(2m)
+  with_server(() => {
+    add_inventory(admin())
+    write_directly("alter table segment add constraint no_writes check (false) not valid")
+    too_many = batch(List.filled_by(50_001, number => "{number}"))
+    expect admin().post("/segments", too_many).text_at("code") == "over_quota"
+  })
+}
+
 test "curves and scenarios stop at their quotas, and can still be replaced" {
   full: List<Sql> = [
     "insert into curve select n, array[9] from generate_series(2, 50) n",
