@@ -163,6 +163,9 @@ fn put_segments(_: SignedIn<Text>, edit tx: Tx, batch: SegmentBatch) {
 }
 
 fn save_segments(edit tx: Tx, segments: [NewSegment]) {
+  // Every other change waits for this one.
+  proved require segments.size <= max_segments
+
   access.change_inventory(edit tx, (same, tables) => {
     known = Set.of(same.all<Text>("select pavement_type from {tables.curves}"))
     if segments.find_where(segment => not known.has(segment.pavement_type)) is some(at) {
