@@ -30,7 +30,7 @@ pub fn add_routes(edit router: http.Router<Text>) {
   router.change("PUT /segments/:name*", put_segment)
   router.change("DELETE /segments/:name*", delete_segment)
 
-  // A whole inventory fits, even with the longest names.
+  // A whole inventory fits, even with the longest names, if they're sent as UTF-8 and not escaped.
   router.with(http.Options { max_body: 64 << 20, cpu: 10s }, large => {
     large.change("POST /segments", put_segments)
   })
@@ -40,9 +40,11 @@ type Paging = owned.Wanted<1_000>
 
 // Call this after a write. If it fails, the write is rolled back.
 pub fn check_quota<T: sql.Named>(edit tx: Tx, rows: sql.Rows<T>, most: Int) {
-  if row.required(tx.one<Int>("select count(*) from {rows}")) > most {
-    fail error.conflict("there can be at most {most} of these", code: "over_quota")
-  }
+  if row.required(tx.one<Int>("select count(*) from {rows}")) > most { fail over_quota(most) }
+}
+
+fn over_quota(most: Int) -> error.Error {
+  error.conflict("there can be at most {most} of these", code: "over_quota")
 }
 
 fn check_deleted(count: Int) {
@@ -155,6 +157,7 @@ fn put_segment(_: SignedIn<Text>, edit tx: Tx, name: WithSlashes, take body: Seg
 
 // Adds or replaces these segments, and leaves the others.
 fn put_segments(_: SignedIn<Text>, edit tx: Tx, batch: SegmentBatch) {
+  if batch.segments.size > max_segments { fail over_quota(max_segments) }
   if Set.of(batch.segments.map(segment => copy segment.name)).size < batch.segments.size {
     fail error.bad_request("two segments have the same name", code: "duplicate_name")
   }
