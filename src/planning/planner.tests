@@ -428,3 +428,13 @@ test "over many networks, one year's money gains 99% of what it could" {
   gains = List.filled_by(200, seed => first_and_best_gain(seed))
   expect 100 * gains.sum(pair => pair.0) >= 99 * gains.sum(pair => pair.1)
 }
+
+test "over ten years, the budgets do no worse than rebuilding one highway in each" {
+  segments = List.filled(40, road(100, 80, 4)) + List.filled(years, road(12_000, 10, 13))
+  task = Problem(segments, usual_treatments(), [960_000.00; years])
+  var by_hand: List<problem.Choices> = List.filled(segments.size, [none; years])
+  for year in 0..years { by_hand[40 + year][year] = 2 }
+
+  chosen = yearly.share_out(copy task, pricing.find_prices(task, 0.000_01).prices)
+  expect task.score(chosen) >= task.score(by_hand)
+}
