@@ -42,7 +42,7 @@ A plan's `score` is the sum, over segments and years, of area times condition. `
 
 ## How a plan is chosen
 
-The code is in src/planning. Dynamic programming finds each segment's best schedule when money has a price in each year, and the prices are adjusted until the segments together ask for about the budgets. Each year's budget then goes to the work that gains most at those prices. A second dynamic program searches up to 16 segments together under the real budgets, which is all of a small network, or many groups from a larger one. It's cut short when there are too many possibilities, so even a small network may not get the best plan.
+The code is in src/planning. Dynamic programming finds each segment's best schedule when money has a price in each year, and the prices are adjusted until the segments together ask for about the budgets. Each year's budget then goes to the work that gains most for each cent at those prices, unless it's better to start with a large job that this would shut out. A second dynamic program searches up to 16 segments together under the real budgets, which is all of a small network, or many groups from a larger one. It's cut short when there are too many possibilities, so even a small network may not get the best plan.
 
 No distance from `upper_bound` is promised. This is how far under it the scores ended in trials on drawn networks, and others may do worse:
 
@@ -53,8 +53,11 @@ No distance from `upper_bound` is promised. This is how far under it the scores 
 | 12 to 30 | 560 | under 0.5% | 7.3% |
 | 100 and 300 | 32 | under 0.3% | 0.7% |
 | 1,000 and 3,000 | 40 | under 0.01% | 0.03% |
+| 30 to 400, and up to 12 highways whose work can take a whole year's budget | 200 | under 0.2% | 25% |
 
-50,000 segments typically took 3 to 20 seconds, and the hardest inventory that the quotas allow (slow/hardest.sh) took 9 to 15 minutes, and under 200 MB.
+A wide gap needn't mean a poor plan, since the bound can count on treating part of a segment. But a scenario with slightly more money can score slightly less, so only trust a difference between two scenarios if one's score is above the other's bound.
+
+50,000 segments typically took 3 to 20 seconds, and the hardest inventory that the quotas allow (slow/hardest.sh) took 9 to 15 minutes, and under 200 MB. Each download holds the whole inventory, so with the longest names, ten at once took 1.4 GB. If memory is short, some get 503 or 507.
 
 ## What's proved and what's tested
 
@@ -73,9 +76,9 @@ The proofs are about values in memory, and calls that don't panic. They stop sho
 - Postgres refuses a change to a scenario's budgets that doesn't end its plan.
 
 **Only tested:**
-- That the search always finds a plan, and how good that is. Drawn networks of up to 4 segments get the true best.
+- That the search always finds a plan, and how good that is. The claims would allow a plan with no work. Drawn networks of up to 4 segments get the true best. Drawn mixes of streets and highways, with money in one year, each get at least half of the best gain over no work, and 99% of it together.
 - That no plan beats `upper_bound`. It's compared with the true best for 4 segments with ten funded years, and for up to 25 with two or three, including searches that are cut short.
 - That the same inventory and budgets give the same plan, in any order. The compiler checks that the planner reads no clock and draws no fresh seed.
-- That an outdated plan is never shown, and that the job, Postgres and the cache pass on the plan that was made. Summaries, comparisons and CSV files are compared with a model after drawn changes and restarts, while a change lands between a reader's or the job's statements, and after simulated failures.
+- That an outdated plan is never shown after a change through the API, and that the job, Postgres and the cache pass on the plan that was made. Summaries, comparisons and CSV files are compared with a model after drawn changes and restarts, while a change lands between a reader's or the job's statements, and after simulated failures.
 - The CSV files, which test/county.py also recomputes independently for 50,000 segments.
-- The inventory, the quotas and sign-in.
+- The inventory, the quotas and sign-in, and that any segment that can be imported can be shown and deleted.
