@@ -1,12 +1,7 @@
 # Notes
 
 ## Open questions about the spec
-- **Must a plan be the very best one?** With ten yearly budgets that's a ten-way knapsack problem, which can't be solved exactly for a whole county. So the search has a limit, which even six segments can reach. Every plan comes with a score that no plan can beat, so a planner can see how much might be missing. Only a plan that reaches it is known to be the best.
-- **May a scenario with more money score less?** It can, since each is searched alone. With 40 segments, 1% more in every year scored 0.02% less. The alternative is to start from the plans of scenarios with less money, but a plan would then depend on which others exist.
-- **What if a segment's measured condition isn't on its curve?** Until it's first treated, it starts from the measured condition, and loses as many points each year as its curve does at that age, stopping at 0.
-- **May a treatment lower a segment's condition?** It does if its range takes in conditions above the curve's at its reset age. The range is the spec's only rule, so that's allowed, but only as part of work that leaves the segment better off over the ten years.
-- **Will anything else write the inventory's tables?** The server assumes not. A change made in SQL doesn't end the plans, so one that leaves a plan's work valid, such as a lower price, goes unnoticed. The alternative is a trigger that ends them.
-- **How should someone who leaves lose access?** Staff can only replace their token, by the id from when the account was added. Accounts can't be listed or removed, and any member of staff can get any account's token, so one who leaves may have kept a way in.
+None.
 
 ## Rules that must always hold
 1. No year's spending exceeds that year's budget, and unspent money doesn't carry over.
@@ -16,8 +11,17 @@
 5. Nobody is shown a plan that was made for an earlier inventory, curve, treatment or budget.
 6. No segment is worse off over the ten years than if it had been left alone.
 7. A plan is shown with the work that was saved, or not at all.
+8. A plan doesn't depend on which other scenarios exist.
+9. Once an account's removal or `DELETE /tokens` has answered, no token that it ended is accepted again, by any copy of the server, or after a restart.
+10. Someone who knows only handed-out tokens has none that works once `DELETE /tokens` has answered, even if they were asking for new ones at that very moment.
+11. ADMIN_TOKEN always gets in as staff.
 
 ## Other rules
+- A plan needn't be the very best. A good one is enough, with a score that no plan can beat.
+- A scenario with more money may score slightly less, since each is searched alone.
+- Until it's first treated, a segment starts from its measured condition, even if that's off its curve, and loses as many points each year as the curve does at that age, stopping at 0. So one that's older than its curve's last point never falls.
+- A treatment may lower a segment's condition, if its range takes in conditions above the curve's at its reset age. Rule 6 still applies.
+- Only the server writes the tables. No trigger ends the plans after a change that's made in SQL.
 - Work is done as a year opens, at most once a year on a segment. The condition before it has to be in the treatment's range, ends included, and the condition after it counts for that year. Year 1 opens with the measured condition.
 - Any treatment may be used on any pavement type.
 - A curve has 1 to 101 points, never rises, and stays level after its last point. One that a segment uses can't be deleted.
@@ -29,7 +33,11 @@
 - A plan is `failed` after five attempts, counting those that a restart cut short. It stays `running` between attempts. Saving its scenario again, or changing the inventory, starts over.
 - A saved plan that no longer fits the inventory, or no longer has the score it was saved with, gets a 500 until its budgets or the inventory change. That takes a write to the tables from outside the server.
 - Everyone who's signed in shares one inventory and one set of scenarios, and may change them.
-- A new token for the first account, which is the admin's, doesn't end ADMIN_TOKEN.
+- Only staff list accounts, remove them and end all tokens. None of those changes the inventory, a scenario or a plan, or shows a token or its hash.
+- Staff may remove their own account, but nobody may remove the first, which is the admin's. An id is never used again.
+- ADMIN_TOKEN isn't a handed-out token. Neither a new token for the first account nor `DELETE /tokens` ends it, and `has_token` doesn't count it.
+- A change that's under way when its token is ended or replaced is either saved before that answers, or gets 401.
+- `DELETE /tokens` ends the tokens every time, even if it repeats an `idempotency-key`.
 - In a CSV file, a name that a spreadsheet would run or change, such as `=1` or `007`, has a `'` before it.
 - There can be 50 curves, 25 treatments, 50,000 segments and 100 scenarios. An import can be 64 MiB.
 - A name has 1 to 100 printable characters, and has to work in a path, where its slashes are written as %2F. So no part of it between `/`, `\` or `;` is `.` or `..`, and it isn't just U+FFFD. A segment that's already saved under such a name is still planned, and can only be deleted in SQL.
