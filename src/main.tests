@@ -29,11 +29,24 @@ fn with_token(name: Str, token: Str) -> TestClient {
 
 fn admin() -> TestClient { with_token("admin", admin_token) }
 
-fn add_planner(name: Str) -> TestClient {
-  body = json.object().text("name", name).text("role", "planner").finish()
-  id = admin().post("/accounts", body).int_at("id")
-  with_token(name, admin().post("/accounts/{id}/token", "").text_at("token"))
+fn new_account(name: Str, role: Role) -> Text {
+  json.object().text("name", name).text("role", role.name).finish()
 }
+
+fn add_account(staff: TestClient, name: Str, role: Role) -> Int {
+  staff.post("/accounts", new_account(name, role)).int_at("id")
+}
+
+// Returns a client who has the account's new token.
+fn get_token(staff: TestClient, id: Int) -> TestClient {
+  with_token("account {id}", staff.post("/accounts/{id}/token", "").text_at("token"))
+}
+
+fn add_person(name: Str, role: Role) -> TestClient {
+  TestClient { ..get_token(admin(), add_account(admin(), name, role)), name }
+}
+
+fn add_planner(name: Str) -> TestClient { add_person(name, :planner) }
 
 const asphalt: Str = `{"conditions":[100,95,90,84,78,70,62,54,46,38,30,22,15,10]}`
 
@@ -504,6 +517,30 @@ fn set_up_planner(name: Str) -> Customer {
 test "no route lets a stranger in, and only staff reach the accounts" {
   set_time_limit(5m)
   access_test.run(with_server, set_up_planner, [:shared("/*")])
+}
+
+// ## Taking access away
+
+data Account is json.Json { id: Int, name: Text, role: Text, has_token: Bool }
+
+// Each account is one line, such as "2 ann planner true". A field that's not in Account fails it.
+fn listed_accounts() -> List<Text> {
+  json.decode_strict<List<Account>>(admin().get("/accounts").json_at("items"))
+    .map(each => "{each.id} {each.name} {each.role} {each.has_token}")
+}
+
+test "accounts are listed in pages by rising id, with whether each has a token" {
+  with_server(() => {
+    _ = (add_planner("ann"), add_person("bob", :staff))
+    expect listed_accounts() == ["1 admin staff false", "2 ann planner true", "3 bob staff true"]
+
+    for id in 4..=11 { expect add_account(admin(), "same name", :planner) == id }
+    _ = get_token(admin(), 1)
+    first = admin().get("/accounts?limit=9")
+    expect first.json_at("items.0") == `{"id":1,"name":"admin","role":"staff","has_token":true}`
+    rest = admin().get("/accounts?after={first.text_at("next")}")
+    expect json.decode<List<Account>>(rest.json_at("items")).map(each => each.id) == [10, 11]
+  })
 }
 
 // ## The server against a model
