@@ -1,4 +1,5 @@
-// Staff add accounts, and hand out their tokens.
+// Staff add and remove accounts, and hand out their tokens.
+import error
 import json { Json }
 import sql { Row }
 import server/auth
@@ -12,6 +13,7 @@ import ./access { Role }
 pub fn add_routes(edit router: http.Router<Text>) {
   router.read("GET /accounts", list)
   router.change("POST /accounts", add_account)
+  router.change("DELETE /accounts/:id", remove_account)
 
   // A token is never stored, so a retry can't be sent the same one. It gets a new one.
   router.change("POST /accounts/:id/token", replace_token, key: :ignored)
@@ -34,6 +36,15 @@ fn add_account(staff: Staff<Text>, edit tx: Tx, new: NewAccount) -> Created<Adde
     insert into {access.accounts_for_staff(staff)} (name, role) values ({new.name}, {new.role})
     returning *
     """)))
+}
+
+// Its token goes with its row, and its id came from a sequence, so that isn't used again.
+fn remove_account(staff: Staff<Text>, edit tx: Tx, id: Int) {
+  if id == access.admin_id {
+    fail error.conflict("the admin's account can't be removed", code: "admin_account")
+  }
+
+  tx.must_change("delete from {access.accounts_for_staff(staff)} where id = {id}")
 }
 
 // The account's last token stops working. `must_change` fails with 404 if no row matches.

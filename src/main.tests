@@ -543,6 +543,57 @@ test "accounts are listed in pages by rising id, with whether each has a token" 
   })
 }
 
+fn works(holder: TestClient) -> Bool { holder.get("/segments").status() == 200 }
+fn is_shut_out(holder: TestClient) -> Bool { holder.get("/segments").status() == 401 }
+
+fn restart() {
+  kill()
+  start([])
+}
+
+// Every row of the inventory, the scenarios and the plans.
+fn departments_work() -> List<List<Text?>> {
+  test_db.rows("""
+    select curve::text from curve union select treatment::text from treatment
+    union select segment::text from segment union select scenario::text from scenario
+    union select plan::text from plan order by 1
+    """)
+}
+
+test "removing an account ends its token for good, and leaves its work and other people's tokens" {
+  with_server(() => {
+    (ann, bob) = (add_planner("ann"), add_person("bob", :staff))
+    add_inventory(ann)
+    expect ann.put("/scenarios/full", first_year_only("2000")).status() == 200
+    await_plan("full")
+    before = departments_work()
+
+    expect bob.delete("/accounts/2").status() == 204
+    expect is_shut_out(ann) and works(bob) and departments_work() == before
+    restart()
+    expect is_shut_out(ann) and works(bob)
+    for id in ["2", "4", "0", "-1", "9223372036854775807", "ann"] {
+      expect bob.delete("/accounts/{id}").status() == 404
+    }
+  })
+}
+
+test "staff may remove their own account but not the admin's, and an id isn't used again" {
+  with_server(() => {
+    bob = add_person("bob", :staff)
+    as_admin = get_token(bob, 1)
+    for staff in [admin(), copy bob, copy as_admin] {
+      refusal = staff.delete("/accounts/1")
+      expect refusal.status() == 409 and refusal.text_at("code") == "admin_account"
+    }
+
+    expect bob.delete("/accounts/2").status() == 204
+    expect is_shut_out(bob) and works(as_admin)
+    restart()
+    expect add_account(admin(), "bob", :staff) > 2
+  })
+}
+
 // ## The server against a model
 
 fn make(edit model: Office, change: Change) {
