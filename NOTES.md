@@ -36,7 +36,7 @@ None.
 - Only staff list accounts, remove them and end all tokens. None of those changes the inventory, a scenario or a plan, or shows a token or its hash.
 - Staff may remove their own account, but nobody may remove the first, which is the admin's. An id is never used again.
 - ADMIN_TOKEN isn't a handed-out token. Neither a new token for the first account nor `DELETE /tokens` ends it, and `has_token` doesn't count it.
-- A change that's under way when its token is ended or replaced is either saved before that answers, or gets 401.
+- A change that's under way when its token is ended or replaced is either saved before that answers, or refused. A read that has already signed in may finish.
 - `DELETE /tokens` ends the tokens every time, even if it repeats an `idempotency-key`.
 - In a CSV file, a name that a spreadsheet would run or change, such as `=1` or `007`, has a `'` before it.
 - There can be 50 curves, 25 treatments, 50,000 segments and 100 scenarios. An import can be 64 MiB.

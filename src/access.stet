@@ -7,7 +7,8 @@ import keys
 import sql { Row }
 import server/auth
 import server/db { Tx }
-import server/http { Staff }
+import server/http { SignedIn, Staff }
+import server/row
 import server/tables
 
 // ## Callers
@@ -20,22 +21,39 @@ pub Role is Row
 // The first migration adds this account, which is staff.
 pub const admin_id = 1
 
+// `token_hash` is that of the token that they signed in with, or none for ADMIN_TOKEN.
+pub type Caller { account_id: Int, token_hash: [u8; 32]? }
+
+fn Caller.account(self) -> Text { "{@account_id}" }
+
 data TokenOwner is Row { id: Int, role: Role }
 
 // The admin's token is a setting. Every other is stored, as its hash.
-pub fn sign_in(request: http.SignInRequest, admin_token: keys.Key) -> auth.SignIn<Text> {
+pub fn sign_in(request: http.SignInRequest, admin_token: keys.Key) -> auth.SignIn<Caller> {
   proof = auth.verify_key("ADMIN_TOKEN", request.bearer(), admin_token) catch e {
     return auth.key_unavailable(e)
   }
 
   if proof is not none {
-    return auth.by_proof_lookup(proof, _ => :found("{admin_id}", Int(Role.staff)))
+    admin = Caller { account_id: admin_id, token_hash: none }
+    return auth.by_proof_lookup_with_id(proof, _ => :found(admin, Int(Role.staff)), Caller.account)
   }
 
-  auth.by_hash(request.bearer(), hash => {
+  auth.by_hash_with_id(request.bearer(), hash => {
     owner = Accounts.whole().find_by_token<TokenOwner>("token_hash", hash) else return :unknown
-    :found("{owner.id}", Int(owner.role))
-  })
+    :found(Caller { account_id: owner.id, token_hash: hash }, Int(owner.role))
+  }, Caller.account)
+}
+
+// A token can be ended after `sign_in` has accepted it. This refuses the change if it has been, and
+// otherwise makes whoever would end it wait for the commit. Call it after taking a turn, so that
+// they don't also wait for a queue of the caller's changes.
+fn hold_token(edit tx: Tx, caller: SignedIn<Caller>) {
+  hash = caller.id.token_hash else return
+  own = Accounts.writable(caller.owner())
+  if tx.one<Int>("select id from {own} where token_hash = {hash} for share") is none {
+    fail error.new(401, "sign in to do this")
+  }
 }
 
 // ## Tables
@@ -47,8 +65,20 @@ Accounts is tables.OfMember {
   member_column = "id"
 }
 
-pub fn accounts_for_staff(staff: Staff<Text>) -> sql.Writable<Accounts, sql.Everyone> {
-  Accounts.whole().for_staff(staff)
+pub fn accounts_for_staff(staff: Staff<Caller>) -> sql.Rows<Accounts> {
+  Accounts.whole().for_staff(staff).read_only()
+}
+
+// Changes to accounts take turns, by locking the admin's, which is never removed. So one that ends
+// tokens sees all that were handed out before it, and whoever held them can't get more after it.
+pub fn accounts_to_change(
+  edit tx: Tx,
+  staff: Staff<Caller>,
+) -> sql.Writable<Accounts, sql.Everyone> {
+  rows = Accounts.whole().for_staff(staff)
+  _ = row.required(tx.one<Int>("select id from {rows} where id = {admin_id} for update"))
+  hold_token(edit tx, http.caller_of_staff(staff))
+  rows
 }
 
 // This has one row, which is only there to be locked.
@@ -56,8 +86,9 @@ type Department {}
 Department is tables.Shared { name = "department" }
 
 // Planners' writes take turns, so what one has checked is still true when it commits.
-fn take_turn(edit tx: Tx) {
+fn take_turn(edit tx: Tx, caller: SignedIn<Caller>) {
   _ = tx.all<Int>("select id from {Department.rows()} for update")
+  hold_token(edit tx, caller)
 }
 
 pub type Curves {}
@@ -88,8 +119,11 @@ pub fn current_plans() -> sql.Rows<Plans> {
     .read_only()
 }
 
-pub fn scenarios_to_change(edit tx: Tx) -> sql.Writable<Scenarios, sql.Everyone> {
-  take_turn(edit tx)
+pub fn scenarios_to_change(
+  edit tx: Tx,
+  caller: SignedIn<Caller>,
+) -> sql.Writable<Scenarios, sql.Everyone> {
+  take_turn(edit tx, caller)
   Scenarios.rows()
 }
 
@@ -112,9 +146,10 @@ pub data Inventory {
 // Any change ends every plan. New ones wait a moment, since edits tend to come in runs.
 pub fn change_inventory(
   edit tx: Tx,
+  caller: SignedIn<Caller>,
   change: fn(edit Tx, Inventory) -> Int fails error.Error,
 ) -> ignorable Int {
-  take_turn(edit tx)
+  take_turn(edit tx, caller)
   count = change(edit tx, Inventory {
     curves: Curves.rows(),
     treatments: Treatments.rows(),

@@ -8,9 +8,9 @@ import server/http { Created, Staff }
 import server/owned
 import server/row
 import server/verbs { Verbs }
-import ./access { Role }
+import ./access { Caller, Role }
 
-pub fn add_routes(edit router: http.Router<Text>) {
+pub fn add_routes(edit router: http.Router<Caller>) {
   router.read("GET /accounts", list)
   router.change("POST /accounts", add_account)
   router.change("DELETE /accounts/:id", remove_account)
@@ -21,7 +21,7 @@ pub fn add_routes(edit router: http.Router<Text>) {
 
 data Listed is Json, Row { id: Int, name: Text, role: Role, has_token: Bool }
 
-fn list(staff: Staff<Text>, paging: owned.Wanted<1_000>) -> Page<Listed> {
+fn list(staff: Staff<Caller>, paging: owned.Wanted<1_000>) -> Page<Listed> {
   rows: sql.Rows<Listed> = "select id, name, role, token_hash is not null as has_token from {access.accounts_for_staff(staff)}"
   db.page<Listed>(rows, "id", paging.page())
 }
@@ -31,27 +31,31 @@ type Name = Text where 1 <= it.char_count() <= 100
 data NewAccount is Json { name: Name, role: Role }
 data Added is Json, Row { id: Int }
 
-fn add_account(staff: Staff<Text>, edit tx: Tx, new: NewAccount) -> Created<Added> {
-  Created(row.required(tx.execute_one<Added>("""
-    insert into {access.accounts_for_staff(staff)} (name, role) values ({new.name}, {new.role})
-    returning *
-    """)))
+fn add_account(staff: Staff<Caller>, edit tx: Tx, new: NewAccount) -> Created<Added> {
+  rows = access.accounts_to_change(edit tx, staff)
+  Created(
+    row.required(
+      tx.execute_one<Added>(
+        "insert into {rows} (name, role) values ({new.name}, {new.role}) returning *"
+      )
+    )
+  )
 }
 
 // Its token goes with its row, and its id came from a sequence, so that isn't used again.
-fn remove_account(staff: Staff<Text>, edit tx: Tx, id: Int) {
+fn remove_account(staff: Staff<Caller>, edit tx: Tx, id: Int) {
+  rows = access.accounts_to_change(edit tx, staff)
   if id == access.admin_id {
     fail error.conflict("the admin's account can't be removed", code: "admin_account")
   }
 
-  tx.must_change("delete from {access.accounts_for_staff(staff)} where id = {id}")
+  tx.must_change("delete from {rows} where id = {id}")
 }
 
 // The account's last token stops working. `must_change` fails with 404 if no row matches.
-fn replace_token(staff: Staff<Text>, edit tx: Tx, id: Int) -> http.Response {
+fn replace_token(staff: Staff<Caller>, edit tx: Tx, id: Int) -> http.Response {
+  rows = access.accounts_to_change(edit tx, staff)
   token = auth.new_token()
-  tx.must_change(
-    "update {access.accounts_for_staff(staff)} set token_hash = {token.hash} where id = {id}"
-  )
+  tx.must_change("update {rows} set token_hash = {token.hash} where id = {id}")
   http.json_with_token(201, "token", token)
 }

@@ -6,14 +6,14 @@ import server/db { Page, Tx }
 import server/http { SignedIn, WithSlashes }
 import server/owned
 import server/verbs { Verbs }
-import ./access
+import ./access { Caller }
 import ./inventory
 import ./names
 import ./plans { Budgets }
 
 pub const max_scenarios = 100
 
-pub fn add_routes(edit router: http.Router<Text>) {
+pub fn add_routes(edit router: http.Router<Caller>) {
   router.read("GET /scenarios", list)
   router.change("PUT /scenarios/:name*", put)
   router.change("DELETE /scenarios/:name*", delete)
@@ -27,7 +27,7 @@ pub data Scenario is Row { id: Int, name: Text, budgets: Budgets, revision: Int,
 
 data Listed is Json, Row { name: Text, budgets: Budgets, status: Status }
 
-fn list(_: SignedIn<Text>, paging: owned.Wanted<100>) -> Page<Listed> {
+fn list(_: SignedIn<Caller>, paging: owned.Wanted<100>) -> Page<Listed> {
   db.page<Listed>(access.scenarios(), "name", paging.page())
 }
 
@@ -35,9 +35,9 @@ data ScenarioBody is Json { budgets: Budgets }
 data Saved is Json { status: Status }
 
 // Saving the same budgets keeps the plan, or tries again for one that failed.
-fn put(_: SignedIn<Text>, edit tx: Tx, name: WithSlashes, body: ScenarioBody) -> Saved {
+fn put(caller: SignedIn<Caller>, edit tx: Tx, name: WithSlashes, body: ScenarioBody) -> Saved {
   key = names.from_path(name)
-  rows = access.scenarios_to_change(edit tx)
+  rows = access.scenarios_to_change(edit tx, caller)
   if tx.one<Scenario>("select * from {rows} where name = {key}") is some(saved) {
     if saved.budgets == body.budgets and saved.status != :failed {
       return Saved { status: saved.status }
@@ -54,8 +54,8 @@ fn put(_: SignedIn<Text>, edit tx: Tx, name: WithSlashes, body: ScenarioBody) ->
   Saved { status: :waiting }
 }
 
-fn delete(_: SignedIn<Text>, edit tx: Tx, name: WithSlashes) {
-  rows = access.scenarios_to_change(edit tx)
+fn delete(caller: SignedIn<Caller>, edit tx: Tx, name: WithSlashes) {
+  rows = access.scenarios_to_change(edit tx, caller)
   tx.must_change("delete from {rows} where name = {names.from_path(name)}")
 }
 

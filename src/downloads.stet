@@ -6,13 +6,14 @@ import server/db { Tx }
 import server/http { SignedIn, WithSlashes }
 import server/sheets
 import server/verbs { Verbs }
+import ./access { Caller }
 import ./budgeting
 import ./names
 import ./pavement { Money, Year, years }
 import ./plans { Plan }
 import ./saved_plans
 
-pub fn add_routes(edit router: http.Router<Text>) {
+pub fn add_routes(edit router: http.Router<Caller>) {
   router.with(http.Options { cpu: 10s }, heavy => {
     heavy.query("GET /scenarios/:name*/years/:year/work.csv", download_work)
     heavy.query("GET /scenarios/:name*/conditions.csv", download_conditions)
@@ -29,7 +30,7 @@ fn ready_plan(edit tx: Tx, name: WithSlashes) -> Plan {
 type YearNumber = Int where 1 <= it <= years
 
 fn download_work(
-  _: SignedIn<Text>,
+  _: SignedIn<Caller>,
   edit tx: Tx,
   name: WithSlashes,
   year: YearNumber,
@@ -61,7 +62,7 @@ fn work_sheet(plan: Plan, year: Year) -> csv.Writer {
   sheet
 }
 
-fn download_conditions(_: SignedIn<Text>, edit tx: Tx, name: WithSlashes) -> http.Response {
+fn download_conditions(_: SignedIn<Caller>, edit tx: Tx, name: WithSlashes) -> http.Response {
   plan = ready_plan(edit tx, name)
   sheets.download("conditions.csv", serving.yielding(() => conditions_sheet(plan)))
 }

@@ -7,7 +7,7 @@ import server/http { SignedIn, WithSlashes }
 import server/owned
 import server/row
 import server/verbs { Verbs }
-import ./access
+import ./access { Caller }
 import ./names { Name }
 import ./pavement { Age, Area, Condition, ConditionsByAge, Curve, Segment, Treatment, UnitCost }
 
@@ -16,7 +16,7 @@ pub const max_curves = 50
 pub const max_treatments = 25
 pub const max_segments = 50_000
 
-pub fn add_routes(edit router: http.Router<Text>) {
+pub fn add_routes(edit router: http.Router<Caller>) {
   router.read("GET /curves", list_curves)
   router.change("PUT /curves/:pavement_type*", put_curve)
   router.change("DELETE /curves/:pavement_type*", delete_curve)
@@ -55,13 +55,13 @@ fn check_deleted(count: Int) {
 
 data CurveBody is Json { conditions: ConditionsByAge }
 
-fn list_curves(_: SignedIn<Text>, paging: Paging) -> Page<Curve> {
+fn list_curves(_: SignedIn<Caller>, paging: Paging) -> Page<Curve> {
   db.page<Curve>(access.curves(), "pavement_type", paging.page())
 }
 
-fn put_curve(_: SignedIn<Text>, edit tx: Tx, pavement_type: WithSlashes, body: CurveBody) {
+fn put_curve(caller: SignedIn<Caller>, edit tx: Tx, pavement_type: WithSlashes, body: CurveBody) {
   name = names.from_path(pavement_type)
-  access.change_inventory(edit tx, (same, tables) => same.execute_and_count("""
+  access.change_inventory(edit tx, caller, (same, tables) => same.execute_and_count("""
     insert into {tables.curves} (pavement_type, conditions) values ({name}, {body.conditions}::int[])
     on conflict (pavement_type) do update set conditions = excluded.conditions
     where curve.conditions <> excluded.conditions
@@ -69,9 +69,9 @@ fn put_curve(_: SignedIn<Text>, edit tx: Tx, pavement_type: WithSlashes, body: C
   check_quota(edit tx, access.curves(), max_curves)
 }
 
-fn delete_curve(_: SignedIn<Text>, edit tx: Tx, pavement_type: WithSlashes) {
+fn delete_curve(caller: SignedIn<Caller>, edit tx: Tx, pavement_type: WithSlashes) {
   name = names.from_path(pavement_type)
-  check_deleted(access.change_inventory(edit tx, (same, tables) => {
+  check_deleted(access.change_inventory(edit tx, caller, (same, tables) => {
     users =
       same.all<Text>("select name from {tables.segments} where pavement_type = {name} limit 1")
     if not users.is_empty() {
@@ -91,13 +91,13 @@ data TreatmentBody is Json {
   reset_age: Age,
 } where min_condition <= max_condition, "min_condition can't be above max_condition"
 
-fn list_treatments(_: SignedIn<Text>, paging: Paging) -> Page<Treatment> {
+fn list_treatments(_: SignedIn<Caller>, paging: Paging) -> Page<Treatment> {
   db.page<Treatment>(access.treatments(), "name", paging.page())
 }
 
-fn put_treatment(_: SignedIn<Text>, edit tx: Tx, name: WithSlashes, body: TreatmentBody) {
+fn put_treatment(caller: SignedIn<Caller>, edit tx: Tx, name: WithSlashes, body: TreatmentBody) {
   key = names.from_path(name)
-  access.change_inventory(edit tx, (same, tables) => same.execute_and_count("""
+  access.change_inventory(edit tx, caller, (same, tables) => same.execute_and_count("""
     insert into {tables.treatments} (name, cost_per_m2, min_condition, max_condition, reset_age)
     values ({key}, {body.cost_per_m2}, {body.min_condition}, {body.max_condition}, {body.reset_age})
     on conflict (name) do update
@@ -108,9 +108,9 @@ fn put_treatment(_: SignedIn<Text>, edit tx: Tx, name: WithSlashes, body: Treatm
   check_quota(edit tx, access.treatments(), max_treatments)
 }
 
-fn delete_treatment(_: SignedIn<Text>, edit tx: Tx, name: WithSlashes) {
+fn delete_treatment(caller: SignedIn<Caller>, edit tx: Tx, name: WithSlashes) {
   key = names.from_path(name)
-  check_deleted(access.change_inventory(edit tx, (same, tables) => {
+  check_deleted(access.change_inventory(edit tx, caller, (same, tables) => {
     same.execute_and_count("delete from {tables.treatments} where name = {key}")
   }))
 }
@@ -138,38 +138,38 @@ data SegmentRow is Json, Row {
   age: Age,
 }
 
-fn list_segments(_: SignedIn<Text>, paging: Paging) -> Page<SegmentRow> {
+fn list_segments(_: SignedIn<Caller>, paging: Paging) -> Page<SegmentRow> {
   db.page<SegmentRow>(access.segments(), "name", paging.page())
 }
 
-fn show_segment(_: SignedIn<Text>, edit tx: Tx, name: WithSlashes) -> SegmentRow {
+fn show_segment(_: SignedIn<Caller>, edit tx: Tx, name: WithSlashes) -> SegmentRow {
   error.found(
     tx.one<SegmentRow>("select * from {access.segments()} where name = {names.from_path(name)}")
   )
 }
 
-fn put_segment(_: SignedIn<Text>, edit tx: Tx, name: WithSlashes, take body: SegmentBody) {
+fn put_segment(caller: SignedIn<Caller>, edit tx: Tx, name: WithSlashes, take body: SegmentBody) {
   SegmentBody { pavement_type, area_m2, condition, age } = take body
-  save_segments(edit tx, [
+  save_segments(edit tx, caller, [
     NewSegment { name: names.from_path(name), pavement_type, area_m2, condition, age },
   ])
 }
 
 // Adds or replaces these segments, and leaves the others.
-fn put_segments(_: SignedIn<Text>, edit tx: Tx, batch: SegmentBatch) {
+fn put_segments(caller: SignedIn<Caller>, edit tx: Tx, batch: SegmentBatch) {
   if batch.segments.size > max_segments { fail over_quota(max_segments) }
   if Set.of(batch.segments.map(segment => copy segment.name)).size < batch.segments.size {
     fail error.bad_request("two segments have the same name", code: "duplicate_name")
   }
 
-  save_segments(edit tx, batch.segments)
+  save_segments(edit tx, caller, batch.segments)
 }
 
-fn save_segments(edit tx: Tx, segments: [NewSegment]) {
+fn save_segments(edit tx: Tx, caller: SignedIn<Caller>, segments: [NewSegment]) {
   // Every other change waits for this one.
   proved require segments.size <= max_segments
 
-  access.change_inventory(edit tx, (same, tables) => {
+  access.change_inventory(edit tx, caller, (same, tables) => {
     known = Set.of(same.all<Text>("select pavement_type from {tables.curves}"))
     if segments.find_where(segment => not known.has(segment.pavement_type)) is some(at) {
       fail error.bad_request(
@@ -189,9 +189,9 @@ fn save_segments(edit tx: Tx, segments: [NewSegment]) {
   check_quota(edit tx, access.segments(), max_segments)
 }
 
-fn delete_segment(_: SignedIn<Text>, edit tx: Tx, name: WithSlashes) {
+fn delete_segment(caller: SignedIn<Caller>, edit tx: Tx, name: WithSlashes) {
   key = names.from_path(name)
-  check_deleted(access.change_inventory(edit tx, (same, tables) => {
+  check_deleted(access.change_inventory(edit tx, caller, (same, tables) => {
     same.execute_and_count("delete from {tables.segments} where name = {key}")
   }))
 }

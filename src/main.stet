@@ -8,7 +8,7 @@ import system
 import server/config
 import server/db { Db, Tx }
 import server/http
-import ./access { Role }
+import ./access { Caller, Role }
 import ./accounts
 import ./budgeting
 import ./database
@@ -17,7 +17,7 @@ import ./inventory
 import ./plan_job
 import ./reports
 
-fn add_routes(edit router: http.Router<Text>) {
+fn add_routes(edit router: http.Router<Caller>) {
   accounts.add_routes(edit router)
   inventory.add_routes(edit router)
   budgeting.add_routes(edit router)

@@ -594,6 +594,85 @@ test "staff may remove their own account but not the admin's, and an id isn't us
   })
 }
 
+fn accounts_and_work() -> List<List<Text?>> {
+  test_db.rows("select account::text from account order by id") + departments_work()
+}
+
+// The server signs a caller in as soon as it has the headers, and then waits for the body.
+test "a change that signed in just before its token was ended is refused, and saves nothing" {
+  with_server(() => {
+    add_inventory(admin())
+    _ = (add_planner("ann"), admin().put("/curves/unused", asphalt))
+    add_scenario("base", first_year_only("2000"))
+    (ending, path_end) = each(("DELETE", ""), ("POST", "/token"))
+    for (method, path, body) in [
+      ("POST", "/accounts", new_account("spare", :staff)),
+      ("POST", "/accounts/1/token", "\{}"),
+      ("DELETE", "/accounts/2", "\{}"),
+      ("PUT", "/curves/new", Text(asphalt)),
+      ("DELETE", "/curves/unused", "\{}"),
+      ("PUT", "/treatments/seal", Text(seal)),
+      ("DELETE", "/treatments/overlay", "\{}"),
+      ("PUT", "/segments/new", Text(main_street)),
+      ("POST", "/segments", batch(["A"])),
+      ("DELETE", "/segments/Main%20St", "\{}"),
+      ("PUT", "/scenarios/base", first_year_only("5")),
+      ("DELETE", "/scenarios/base", "\{}"),
+    ] {
+      id = add_account(admin(), "bob", :staff)
+      bob = get_token(admin(), id)
+      (reply, when_ended) = tasks.all(
+        () => bob.with_slow_body(1s).call(method, path, body),
+        () => {
+          wait(200ms)
+          expect admin().call(ending, "/accounts/{id}{path_end}", "").status() < 300
+          accounts_and_work()
+        },
+      )
+
+      expect reply.status() == 401 and accounts_and_work() == when_ended
+      expect reply.body == bob.get("/segments").body
+      expect reply.header("www-authenticate").starts_with("Bearer")
+    }
+  })
+}
+
+fn saved_names() -> List<List<Text?>> {
+  test_db.rows("select pavement_type from curve union select name from scenario order by 1")
+}
+
+test "a removal between any two of a change's statements doesn't answer before that's saved" {
+  set_time_limit(2m)
+  with_server(() => {
+    path = each("/curves/", "/scenarios/")
+    body = if path == "/curves/" { Text(asphalt) } else { first_year_only("5") }
+    set_peer("sql", :slow(round_trip))
+    var outcomes = Set<Bool>()
+    for lead in 0..16 {
+      id = add_account(admin(), "ann", :planner)
+      ann = get_token(admin(), id)
+      (reply, when_removed) = tasks.all(
+        () => {
+          wait(round_trip * 8)
+          ann.put("{path}{lead}", body)
+        },
+        () => {
+          wait(round_trip * lead)
+          expect admin().delete("/accounts/{id}").status() == 204
+          saved_names()
+        },
+      )
+
+      is_saved = when_removed.has([some("{lead}")])
+      expect saved_names() == when_removed
+      expect if is_saved { reply.status() < 300 } else { reply.status() == 401 }
+      outcomes.add(is_saved)
+    }
+
+    expect outcomes.size == 2  // So the removals span the change.
+  })
+}
+
 // ## The server against a model
 
 fn make(edit model: Office, change: Change) {

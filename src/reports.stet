@@ -5,13 +5,14 @@ import server/cached
 import server/db { Tx }
 import server/http { SignedIn, WithSlashes }
 import server/verbs { Verbs }
+import ./access { Caller }
 import ./budgeting { Status }
 import ./names { Name }
 import ./plans { Budgets }
 import ./saved_plans
 import ./summary { Summary }
 
-pub fn add_routes(edit router: http.Router<Text>) {
+pub fn add_routes(edit router: http.Router<Caller>) {
   // These project the whole inventory.
   router.with(http.Options { cpu: 60s, time_limit: 2m }, heavy => {
     heavy.query("GET /scenarios/:name*", show)
@@ -53,7 +54,7 @@ fn report(edit tx: Tx, name: Str) -> Report {
   Report { name: scenario.name, budgets: scenario.budgets, status: scenario.status, plan }
 }
 
-fn show(_: SignedIn<Text>, edit tx: Tx, name: WithSlashes) -> Report {
+fn show(_: SignedIn<Caller>, edit tx: Tx, name: WithSlashes) -> Report {
   report(edit tx, names.from_path(name))
 }
 
@@ -61,7 +62,7 @@ data Compared is http.Query { scenario: List<Name> = [] }
 data Comparison is Json { scenarios: List<Report> }
 
 // They're read at one moment, so all of the plans shown are for the same inventory.
-fn compare(_: SignedIn<Text>, edit tx: Tx, wanted: Compared) -> Comparison {
+fn compare(_: SignedIn<Caller>, edit tx: Tx, wanted: Compared) -> Comparison {
   if not (1 <= wanted.scenario.size <= budgeting.max_scenarios) {
     fail error.bad_request("name 1 to 100 scenarios, as in ?scenario=a&scenario=b")
   }
