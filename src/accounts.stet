@@ -1,4 +1,4 @@
-// Staff add and remove accounts, and hand out their tokens.
+// Staff add and remove accounts, and hand out and end their tokens.
 import error
 import json { Json }
 import sql { Row }
@@ -17,6 +17,9 @@ pub fn add_routes(edit router: http.Router<Caller>) {
 
   // A token is never stored, so a retry can't be sent the same one. It gets a new one.
   router.change("POST /accounts/:id/token", replace_token, key: :ignored)
+
+  // A repeat that was only sent the first reply would leave newer tokens working.
+  router.change("DELETE /tokens", end_tokens, key: :ignored)
 }
 
 data Listed is Json, Row { id: Int, name: Text, role: Role, has_token: Bool }
@@ -58,4 +61,10 @@ fn replace_token(staff: Staff<Caller>, edit tx: Tx, id: Int) -> http.Response {
   token = auth.new_token()
   tx.must_change("update {rows} set token_hash = {token.hash} where id = {id}")
   http.json_with_token(201, "token", token)
+}
+
+// ADMIN_TOKEN isn't stored, so it keeps working.
+fn end_tokens(staff: Staff<Caller>, edit tx: Tx) {
+  rows = access.accounts_to_change(edit tx, staff)
+  tx.execute("update {rows} set token_hash = null where token_hash is not null")
 }

@@ -7,7 +7,7 @@ import tasks
 import server/access_test { Customer }
 import server/db { Db, Schema }
 import server/scenarios {
-  TestClient, anonymous, as_user, becomes_true, kill, set_peer, start, wait,
+  Reply, TestClient, anonymous, as_user, becomes_true, kill, set_peer, start, wait,
 }
 import server/test_db
 import ./office { Change, Office, Slot, View }
@@ -510,7 +510,7 @@ fn set_up_planner(name: Str) -> Customer {
     _ = planner.get(path)
   }
 
-  Customer { people: [planner], staff: [admin()], staff_only: ["/accounts/*"] }
+  Customer { people: [planner], staff: [admin()], staff_only: ["/accounts/*", "/tokens"] }
 }
 
 // This finds each route by itself, including any that are added later.
@@ -594,6 +594,71 @@ test "staff may remove their own account but not the admin's, and an id isn't us
   })
 }
 
+// Adds README.md's example, and waits for its plans.
+fn add_example() {
+  curve = `{"conditions": [100, 95, 90, 84, 78, 70, 62, 54, 46, 38, 30]}`
+  add_inventory(admin())
+  expect admin().put("/curves/asphalt", curve).status() == 204
+  add_scenario("full", `{"budgets": [2000, 2000, 2000, 2000, 2000, 2000, 2000, 2000, 2000, 2000]}`)
+  add_scenario("late", `{"budgets": [0, 0, 2000, 0, 0, 0, 0, 0, 0, 0]}`)
+}
+
+test "a planner leaves, and then a member of staff who has kept other ways in" {
+  with_server(() => {
+    (ann, bob) = (add_planner("ann"), add_person("bob", :staff))
+    for (method, path) in [("GET", "/accounts"), ("DELETE", "/accounts/3"), ("DELETE", "/tokens")] {
+      expect ann.call(method, path, "").status() == 403
+      expect anonymous().call(method, path, "").status() == 401
+    }
+
+    expect works(ann) and works(bob)
+    add_example()
+    (work, full) = (departments_work(), admin().get("/scenarios/full").body)
+    expect admin().delete("/accounts/2").status() == 204 and is_shut_out(ann)
+    expect admin().delete("/accounts/2").status() == 404
+    expect admin().post("/accounts/2/token", "").status() == 404
+
+    spare_id = add_account(bob, "spare", :staff)
+    (spare, as_admin) = (get_token(bob, spare_id), get_token(bob, 1))
+    expect bob.delete("/accounts/3").status() == 204 and is_shut_out(bob)
+    expect listed_accounts() == ["1 admin staff true", "4 spare staff true"]
+
+    expect spare.delete("/tokens").status() == 204
+    expect is_shut_out(spare) and is_shut_out(as_admin)
+    restart()
+    expect is_shut_out(spare) and is_shut_out(as_admin)
+    expect listed_accounts() == ["1 admin staff false", "4 spare staff false"]
+    expect admin().delete("/tokens").status() == 204
+
+    renewed = get_token(admin(), spare_id)
+    expect works(renewed) and is_shut_out(spare)
+    expect renewed.delete("/accounts/{spare_id}").status() == 204 and is_shut_out(renewed)
+    expect add_account(admin(), "new", :planner) > spare_id
+    expect departments_work() == work and admin().get("/scenarios/full").body == full
+  })
+}
+
+test "tokens are ended even if the request repeats an idempotency key" {
+  with_server(() => {
+    for name in ["ann", "bo"] {
+      holder = add_planner(name)
+      expect admin().with_header("idempotency-key", "same").delete("/tokens").status() == 204
+      expect is_shut_out(holder)
+    }
+  })
+}
+
+// The ways to end an account's token.
+type Ending = removal | replacement | all_tokens
+
+fn Ending.send(self, id: Int) -> Reply {
+  match self {
+    :removal => admin().delete("/accounts/{id}")
+    :replacement => admin().post("/accounts/{id}/token", "")
+    :all_tokens => admin().delete("/tokens")
+  }
+}
+
 fn accounts_and_work() -> List<List<Text?>> {
   test_db.rows("select account::text from account order by id") + departments_work()
 }
@@ -604,11 +669,12 @@ test "a change that signed in just before its token was ended is refused, and sa
     add_inventory(admin())
     _ = (add_planner("ann"), admin().put("/curves/unused", asphalt))
     add_scenario("base", first_year_only("2000"))
-    (ending, path_end) = each(("DELETE", ""), ("POST", "/token"))
+    ending = each(Ending.all)
     for (method, path, body) in [
       ("POST", "/accounts", new_account("spare", :staff)),
       ("POST", "/accounts/1/token", "\{}"),
       ("DELETE", "/accounts/2", "\{}"),
+      ("DELETE", "/tokens", "\{}"),
       ("PUT", "/curves/new", Text(asphalt)),
       ("DELETE", "/curves/unused", "\{}"),
       ("PUT", "/treatments/seal", Text(seal)),
@@ -625,7 +691,7 @@ test "a change that signed in just before its token was ended is refused, and sa
         () => bob.with_slow_body(1s).call(method, path, body),
         () => {
           wait(200ms)
-          expect admin().call(ending, "/accounts/{id}{path_end}", "").status() < 300
+          expect ending.send(id).status() < 300
           accounts_and_work()
         },
       )
