@@ -739,6 +739,92 @@ test "a removal between any two of a change's statements doesn't answer before t
   })
 }
 
+// A member of staff asks for each account's token in turn, always with her newest, until she's
+// refused. Returns all that she has had.
+fn hop(take first: TestClient, ids: [Int]) -> List<TestClient> {
+  var held: List<TestClient> = [first]
+  for id in ids {
+    reply = held[held.size - 1].post("/accounts/{id}/token", "")
+    if reply.status() == 401 { break }
+    held.push(with_token("account {id}", reply.text_at("token")))
+  }
+
+  held
+}
+
+// Eve, who is account 2, hops while the admin ends all tokens. Returns how many she got.
+fn end_tokens_during(ids: [Int], hop_after: Duration = 0s, end_after: Duration = 0s) -> Int {
+  eve = get_token(admin(), 2)
+  (held, status) = tasks.all(
+    () => {
+      wait(hop_after)
+      hop(copy eve, ids)
+    },
+    () => {
+      wait(end_after)
+      admin().delete("/tokens").status()
+    },
+  )
+
+  expect status == 204 and held.all(holder => is_shut_out(holder))
+  expect listed_accounts().all(line => line.ends_with("false"))
+  held.size - 1
+}
+
+// Eve goes for her own token, or for those of accounts that have none: a spare and the admin's.
+fn each_escape() -> List<Int> {
+  for name in ["eve", "spare"] { _ = add_account(admin(), name, :staff) }
+  each([2, 2], [3, 1], [1, 3])
+}
+
+test "wherever ending all tokens falls among someone's requests for more, she's left with none" {
+  set_time_limit(2m)
+  with_server(() => {
+    ids = each_escape()
+    set_peer("sql", :slow(round_trip))
+    var counts = Set<Int>()
+    for lead in 0..24 {
+      counts.add(end_tokens_during(ids, hop_after: round_trip * 6, end_after: round_trip * lead))
+    }
+
+    expect counts == Set.of([0, 1, 2])  // So the endings span her requests.
+  })
+}
+
+test "in any order, someone who is asking for tokens as all are ended is left with none" {
+  set_time_limit(5m)
+  with_server(() => {
+    ids = each_escape()
+    _ = simulate(only: [], () => end_tokens_during(ids))
+  })
+}
+
+test "when two staff remove each other at once, just one is removed" {
+  set_time_limit(2m)
+  with_server(() => {
+    (bob, eve) = (add_person("bob", :staff), add_person("eve", :staff))
+    set_peer("sql", :slow(round_trip))
+    statuses = simulate(only: [], () => {
+      tasks.all(() => bob.delete("/accounts/3").status(), () => eve.delete("/accounts/2").status())
+    })
+
+    expect statuses == if works(bob) { (204, 401) } else { (401, 204) }
+    expect works(bob) != works(eve)
+  })
+}
+
+test "whatever fails, a token stays ended once that has been answered, and ADMIN_TOKEN gets in" {
+  set_time_limit(5m)
+  with_server(() => {
+    bob = add_person("bob", :staff)
+    ending = each(Ending.removal, :all_tokens)
+    was_answered = simulate(() => ending.send(2).end is :status(204))
+    is_ended = not listed_accounts().has("2 bob staff true")
+    expect is_ended or not was_answered
+    expect if is_ended { is_shut_out(bob) } else { works(bob) }
+  })
+}
+
 // ## The server against a model
 
 fn make(edit model: Office, change: Change) {
