@@ -21,6 +21,8 @@ Postgres 14 or later has to be installed. This serves it at http://127.0.0.1:808
     api '/comparison?scenario=full&scenario=late'
     api /scenarios/late/years/3/work.csv
 
+Carry each curve on to the age where the pavement really stops getting worse. A segment that's older than its curve's last point never falls, which flatters the network. The curve above ends at age 10, so a segment that's 75 at age 15 stays 75 for all ten years.
+
 ## Routes
 
 Every route but `/healthz` needs a bearer token. Things go by name, and PUT adds or replaces one. A list has `items`, and a `next` to pass as `?after=` if there are more.
@@ -37,8 +39,24 @@ Every route but `/healthz` needs a bearer token. Things go by name, and PUT adds
 | `GET /scenarios/:name/years/:year/work.csv` | The work in one year, from 1 to 10. It's 409 until the plan is ready |
 | `GET /scenarios/:name/conditions.csv` | Every segment's projected condition in every year |
 | `POST /accounts`, `POST /accounts/:id/token` | Staff add an account, `{"name": "ann", "role": "planner"}` or `"staff"`, and get it a token, which ends its last one |
+| `GET /accounts` | Staff list the accounts by rising `id`, with each one's `name`, `role` and `has_token`, which says whether a token that was handed out for it still works |
+| `DELETE /accounts/:id` | Staff remove an account, even their own, and end its token. The admin's, which is 1, gets 409 `admin_account` |
+| `DELETE /tokens` | Staff end every token that was handed out, including their own. The accounts stay, and ADMIN_TOKEN keeps working |
 
 A plan's `score` is the sum, over segments and years, of area times condition. `untreated_score` is the score with no work, and no plan within the same budgets can beat `upper_bound`. If the score equals that, the plan is the best possible. `years` has each year's spending, number of segments treated and mean condition. A plan is reused until the inventory or its budgets change, and then it's made again without being asked.
+
+## When someone leaves
+
+**A planner:** find their id with `GET /accounts`, and call `DELETE /accounts/:id`.
+
+**A member of staff** may know other people's tokens, and may have added accounts. Do these in order, with ADMIN_TOKEN, since it's the only one that works after step 2:
+
+1. If they knew ADMIN_TOKEN, change it and restart every copy of the server. Until then they can get new tokens with it.
+2. Call `DELETE /tokens`.
+3. Go through every page of `GET /accounts`, and remove their account and any that you can't vouch for. Two accounts can have the same name.
+4. Give each person who stays a new token, with `POST /accounts/:id/token`.
+
+None of this changes the inventory, a scenario or a plan. If you're upgrading from a release without these routes, stop its copies first, since they'd finish a request whose token had just been ended.
 
 ## How a plan is chosen
 
@@ -81,4 +99,5 @@ The proofs are about values in memory, and calls that don't panic. They stop sho
 - That the same inventory and budgets give the same plan, in any order. The compiler checks that the planner reads no clock and draws no fresh seed.
 - That an outdated plan is never shown after a change through the API, and that the job, Postgres and the cache pass on the plan that was made. Summaries, comparisons and CSV files are compared with a model after drawn changes and restarts, while a change lands between a reader's or the job's statements, and after simulated failures.
 - The CSV files, which test/county.py also recomputes independently for 50,000 segments.
+- That an ended token stays ended, that a change which was under way saves nothing afterward, that nobody keeps a token by asking for more during `DELETE /tokens`, and that ADMIN_TOKEN still gets in. These are tried with the ending between a request's statements, after restarts and simulated failures, and by test/leavers.py on two real copies.
 - The inventory, the quotas and sign-in, and that any segment that can be imported can be shown and deleted.
