@@ -44,7 +44,17 @@ pub fn Treatment.is_allowed_at(self, condition: Condition) -> Bool {
   @min_condition <= condition <= @max_condition
 }
 
-pub data Segment { name: Text, area_m2: Area, condition: Condition, age: Age, curve: Frozen<Curve> }
+// `committed` and `is_held` are what the scenario that's being planned has decided for it: the jobs
+// that have to be done, and the years that can't have any work.
+pub data Segment {
+  name: Text,
+  area_m2: Area,
+  condition: Condition,
+  age: Age,
+  curve: Frozen<Curve>,
+  committed: Schedule = [none; years],
+  is_held: [Bool; years] = [false; years],
+}
 
 pub fn Segment.cents_for(self, treatment: Treatment) -> Int {
   @area_m2 * treatment.cost_per_m2.units

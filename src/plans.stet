@@ -49,6 +49,17 @@ pub fn Entry.is_in_range(self) -> Bool {
   true
 }
 
+fn Entry.is_as_decided(self) -> Bool {
+  claim result == keeps_decisions(self)
+
+  for year, choice in @schedule {
+    if @segment.committed[year] is not none and choice != @segment.committed[year] { return false }
+    if @segment.is_held[year] and choice is not none { return false }
+  }
+
+  true
+}
+
 pub type Plan {
   pub readonly entries: List<Entry>,
   pub readonly budgets: Budgets,
@@ -59,10 +70,11 @@ pub type Plan {
   claim every year in 0..years { @spent_cents[year] == spending(@entries, year) }
   claim every year in 0..years { spending(@entries, year) <= @budgets[year].units }
   claim every entry in @entries { keeps_ranges(entry) }
+  claim every entry in @entries { keeps_decisions(entry) }
   claim @score == @entries.sum(entry => score_of(entry))
   claim every entry in @entries { score_of(entry) >= untreated_score_of(entry) }
 
-pub type BrokenRule = over_budget | out_of_range | worse_than_no_work
+pub type BrokenRule = over_budget | out_of_range | worse_than_no_work | not_as_decided
 
 pub fn Plan.new(take entries: List<Entry>, budgets: Budgets) -> Plan {
   claim succeeds == keeps_rules(old entries, budgets)
@@ -70,6 +82,7 @@ pub fn Plan.new(take entries: List<Entry>, budgets: Budgets) -> Plan {
     identical(result.entries, old entries) and result.budgets == budgets
   }
 
+  if not entries.all(entry => entry.is_as_decided()) { fail BrokenRule.not_as_decided }
   if not entries.all(entry => entry.is_in_range()) { fail BrokenRule.out_of_range }
   if entries.any(entry => entry.score() < entry.untreated_score()) {
     fail BrokenRule.worse_than_no_work
@@ -124,9 +137,19 @@ pub spec fn keeps_ranges(entry: Entry) -> Bool {
   }
 }
 
+// Every committed job is done in its year, and there's no work within a hold.
+pub spec fn keeps_decisions(entry: Entry) -> Bool {
+  every year in 0..years {
+    (if entry.segment.committed[year] is some(job) { entry.schedule[year] == job })
+      and if entry.segment.is_held[year] { entry.schedule[year] is none }
+  }
+}
+
 pub spec fn keeps_rules(entries: [Entry], budgets: Budgets) -> Bool {
   (every year in 0..years { spending(entries, year) <= budgets[year].units })
     and every entry in entries {
-      keeps_ranges(entry) and score_of(entry) >= untreated_score_of(entry)
+      keeps_ranges(entry)
+        and keeps_decisions(entry)
+        and score_of(entry) >= untreated_score_of(entry)
     }
 }

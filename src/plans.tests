@@ -33,6 +33,26 @@ test "work that leaves a segment worse off is refused" {
   ) fails :worse_than_no_work
 }
 
+test "a committed job has to be done, in its year and with its treatment" {
+  promised = Segment { ..road(100, 60, 5), committed: schedule([(1, overlay())]) }
+  more = Entry { segment: promised, schedule: schedule([(1, overlay()), (3, seal())]) }
+  expect Plan([more], [2_000.00; years]).spent_cents[..4] == [0, 200_000, 0, 25_000]
+  expect Plan([more], [1_999.99; years]) fails :over_budget
+
+  other = treatment("inlay", 20.00, 40, 70, 1)
+  for work in [pavement.no_work(), schedule([(0, overlay())]), schedule([(1, other)])] {
+    expect Plan([Entry { ..more, schedule: work }], [2_000.00; years]) fails :not_as_decided
+  }
+}
+
+test "there's no work within a hold" {
+  var entry = overlaid_in(1)
+  entry.segment.is_held = [true; years]
+  expect Plan([entry], [2_000.00; years]) fails :not_as_decided
+  entry.segment.is_held[1] = false
+  expect Plan([entry], [2_000.00; years]).spent_cents[1] == 200_000
+}
+
 test "the dearest work on the largest segments is over budget, and doesn't overflow" {
   work = schedule([(0, treatment("gold", 1_000_000.00, 0, 100, 0))])
   entries = List.filled(10_000, Entry { segment: road(10_000_000, 0, 0), schedule: work })
