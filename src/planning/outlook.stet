@@ -2,7 +2,7 @@
 // road's best schedule doesn't depend on the other roads. A schedule's *worth* is the sum of its
 // conditions less the price of what it spends, for each square metre.
 import ../pavement { Age, Area, Condition, Year, years }
-import ./problem { Choice, Choices, Problem, Road, next_age }
+import ./problem { Choice, Choices, Problem, Road, Terms, next_age }
 
 // How many points of score a cent is worth in each year.
 pub type Prices = [F64; years]
@@ -22,10 +22,11 @@ pub fn Offer.is_open_at(self, condition: Condition) -> Bool {
   @min_condition <= condition <= @max_condition
 }
 
-// Once it's been treated, a road's future depends only on its curve, and on which treatments are
-// within the budgets at its size. So most roads on a curve can share this table.
+// Once it's been treated, a road's future depends only on its curve, its terms, and which
+// treatments are within the budgets at its size. So most roads on a curve can share this table.
 pub type Outlook {
   curve: Size,
+  terms: Terms,
   min_area: Int,
   max_area: Int,
   pub readonly offers: List<List<Offer>>,  // by year
@@ -39,7 +40,7 @@ pub fn Outlook.new(task: Problem, prices: Prices, road: Road) -> Outlook {
   for year in reverse task.first_year..years {
     for index, treatment in task.treatments {
       cents = treatment.cost_per_m2.units
-      if road.area * cents > task.budgets[year] { continue }
+      if road.terms[year] != :open or road.area * cents > task.budgets[year] { continue }
       if cents > 0 { max_area = min(max_area, task.budgets[year] / cents) }
       later = by_age[next_age(curve, treatment.reset_age)][year + 1].worth
       offers[year].push(Offer {
@@ -56,7 +57,7 @@ pub fn Outlook.new(task: Problem, prices: Prices, road: Road) -> Outlook {
     }
   }
 
-  Outlook { curve: road.curve, min_area: road.area, max_area, offers, by_age }
+  Outlook { curve: road.curve, terms: road.terms, min_area: road.area, max_area, offers, by_age }
 }
 
 // `later` is the worth of the following years if the road is left alone, which wins a tie.
@@ -98,14 +99,15 @@ pub fn Outlook.best_choices(self, task: Problem, idle_steps: Steps) -> Choices {
   choices
 }
 
-// Visits each road with its outlook. It's quickest if they're sorted by curve and then by area.
+fn Outlook.suits(self, road: Road) -> Bool {
+  road.curve == @curve and road.terms == @terms and @min_area <= road.area <= @max_area
+}
+
+// Visits each road with its outlook. It's quickest if they're sorted by curve, terms and then area.
 pub fn each_road(task: Problem, prices: Prices, visit: fn(Size, Road, Outlook)) {
   var outlook = Outlook(task, prices, task.roads.first() else return)
   for index, road in task.roads {
-    if road.curve != outlook.curve or not (outlook.min_area <= road.area <= outlook.max_area) {
-      outlook = Outlook(task, prices, road)
-    }
-
+    if not outlook.suits(road) { outlook = Outlook(task, prices, road) }
     visit(index, road, outlook)
   }
 }

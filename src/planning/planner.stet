@@ -38,7 +38,14 @@ pub fn solve(
 
   // Similar roads can then share an outlook, and the cheaper treatment wins a tie. Names settle the
   // rest, so that the order in which the rows were read doesn't matter.
-  segments.sort_by(segment => (segment.curve.pavement_type[..], segment.area_m2, segment.name[..]))
+  segments.sort_by(
+    segment => (
+      segment.curve.pavement_type[..],
+      problem.sort_key(problem.terms_of(segment)),
+      segment.area_m2,
+      segment.name[..],
+    )
+  )
   treatments.sort_by(treatment => (treatment.cost_per_m2.units, treatment.name[..]))
   task = Problem(segments, treatments, budgets)
 

@@ -318,6 +318,7 @@ fn Drawn.best_in_order(self, turns: [(Int, Int)]) -> Int {
       before = if position.ages[at] is some(age) { model.curve[age] } else { model.now() }
       choices = [(position.ages[at], 0)]
         + @treatments
+          .filter(_ => not @segments[at].is_held[year])
           .filter(offered => offered.min_condition <= before <= offered.max_condition)
           .map(
             offered => (
@@ -437,4 +438,52 @@ test "over ten years, the budgets do no worse than rebuilding one highway in eac
 
   chosen = yearly.share_out(copy task, pricing.find_prices(task, 0.000_01).prices)
   expect task.score(chosen) >= task.score(by_hand)
+}
+
+// ## Work that's already decided
+
+fn held(take segment: Segment, from: Year, to: Year) -> Segment {
+  for year in from..=to { segment.is_held[year] = true }
+  segment
+}
+
+test "work waits for the end of a hold, and the bound knows that it has to" {
+  solution = solve([held(road(100, 60, 5), 0, 1)], [overlay()], [2_000.00; years])
+  expect solution.plan.spent_cents[..3] == [0, 0, 200_000]
+
+  // These are too many to search whole, so the bound is from the prices.
+  shut = solve(List.filled(20, held(road(100, 60, 5), 0, 2)), [overlay()], [2_000.00; years])
+  expect shut.plan.spent_cents == [0; years] and shut.upper_bound == shut.plan.score
+}
+
+// Holds some of the segments for some years.
+fn Drawn.decide(edit self, edit rng: random.Rng) {
+  for edit segment in @segments {
+    for _ in 0..rng.below(3) {
+      from = rng.below(years)
+      segment = held(copy segment, from, rng.between(from, min(from + 3, years - 1)))
+    }
+  }
+}
+
+test "four segments get the best plan that keeps what's decided" (seed: u32) {
+  var rng = random.new(seed)
+  var network = draw_network(edit rng, 4)
+  network.decide(edit rng)
+  best = network.best_by_years()
+  solution = network.solve()
+  expect solution.plan.score == best and solution.upper_bound == best
+  expect_honest(network.solve(width: rng.between(1, 4)), best)
+
+  // A large network relies on the prices' bound.
+  task = Problem(network.segments, network.treatments, network.budgets)
+  expect round_bound(pricing.find_prices(task, 0.001).bound) >= best
+}
+
+test "no plan that keeps what's decided beats the bound of a larger network" (seed: u32) {
+  set_time_limit(120s)
+  var rng = random.new(seed)
+  var network = draw_network(edit rng, rng.between(5, joint.max_roads + 8), funded_years: 2)
+  network.decide(edit rng)
+  expect_honest(network.solve(width: rng.between(1, 20)), network.best_by_roads())
 }

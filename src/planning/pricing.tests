@@ -1,3 +1,4 @@
+import ../pavement { Segment }
 import ../samples { overlay, rebuild, road, seal }
 import ./outlook { Outlook }
 import ./problem { Choices }
@@ -32,7 +33,16 @@ test "work that no year's budget could pay for is left out of the bound" {
 }
 
 test "roads that share an outlook get the bound that they'd get apart" {
-  segments = [road(10, 60, 5), road(50, 30, 9), road(100, 60, 5), road(101, 60, 5), road(20, 9, 9)]
+  held = Segment { ..road(10, 60, 5), is_held: [true; years] }
+  segments = [
+    road(10, 60, 5),
+    road(50, 30, 9),
+    road(100, 60, 5),
+    road(101, 60, 5),
+    road(20, 9, 9),
+    held,
+    road(10, 60, 5),
+  ]
   task = Problem(segments, [seal(), overlay(), rebuild()], [2_000.00; years])
   apart =
     task.roads.map(each => bound_and_demand(Problem { ..task, roads: [each] }, [0.0; years]).0)

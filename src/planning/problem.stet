@@ -1,4 +1,5 @@
 // A planning problem, cut down to what the searches need.
+import arrays
 import ../pavement { Age, Area, Condition, Curve, Segment, Treatment, Year, years }
 import ../plans { Budgets }
 
@@ -7,8 +8,24 @@ pub type Choice = Size?
 pub type Choices = [Choice; years]
 pub type Cents = [Int; years]
 
+// What's already decided for a road in one year. Work can only be added in a year that's open.
+pub type Term = open | held
+pub type Terms = [Term; years]
+
+pub fn terms_of(segment: Segment) -> Terms {
+  arrays.map(segment.is_held, is_held => if is_held { Term.held } else { :open })
+}
+
+// Sorting by this brings equal terms together.
+pub fn sort_key(terms: Terms) -> [Int; years] {
+  arrays.map(terms, term => match term {
+    :open => 0
+    :held => 1
+  })
+}
+
 // `idle` has its conditions if it gets no more work. `curve` is a position in the problem's curves.
-pub data Road { area: Area, curve: Size, idle: [Condition; years] }
+pub data Road { area: Area, curve: Size, idle: [Condition; years], terms: Terms }
 
 pub data Problem {
   roads: List<Road>,
@@ -31,6 +48,7 @@ pub fn Problem.new(
       area: segment.area_m2,
       curve: known else (curves.size - 1),
       idle: segment.project(pavement.no_work()).after,
+      terms: terms_of(segment),
     })
   }
 
