@@ -10,6 +10,11 @@ pub type Budgets = [Budget; years]
 
 pub data Entry { segment: Segment, schedule: Schedule }
 
+// The segment with its committed jobs, and no other work.
+pub fn Entry.as_committed(segment: Segment) -> Entry {
+  Entry { segment, schedule: segment.committed }
+}
+
 pub fn Entry.cents_in(self, year: Year) -> Int {
   claim result == cost_of(self, year)
 

@@ -2,7 +2,7 @@
 // at a time. Money doesn't carry over, so all that matters about the past is each road's age and
 // what's been spent this year, and of the ways to reach such a state only the best is kept.
 import ../pavement { Year, years }
-import ./outlook { Outlook, Steps }
+import ./outlook { Offer, Outlook, Steps }
 import ./pricing { Priced }
 import ./problem { Choice, Choices, Problem, next_age }
 
@@ -85,6 +85,18 @@ fn Turn.extend(
     // The bound counted on the road's best step, and falls by whatever a choice gives up.
     others_bound = partial.bound - F64(road.area) * steps[@year].worth
 
+    if ahead.jobs[@year] is some(job) {
+      if job.is_open_at(condition) {
+        @keep(
+          edit next,
+          task,
+          @treat(task, partial, Link { parent, choice: none }, job, others_bound),
+        )
+      }
+
+      continue
+    }
+
     var left_alone = Partial { ..partial, link: Link { parent, choice: none } }
     var later = idle_steps[@year + 1].worth
     if age != untreated {
@@ -98,19 +110,34 @@ fn Turn.extend(
 
     for offer in ahead.offers[@year] {
       if not offer.is_open_at(condition) { continue }
-      reset_age = task.treatments[offer.treatment].reset_age
-      cost = task.cost(road, offer.treatment)
-      var treated = Partial { ..partial, link: Link { parent, choice: offer.treatment } }
-      treated.state.ages[@at] = u8(next_age(curve, reset_age))
-      treated.state.spent_this_year += cost
-      treated.spent += cost
-      treated.score += road.area * curve.at(reset_age)
-      treated.bound = others_bound + F64(road.area) * offer.worth
-      @keep(edit next, task, treated)
+      link = Link { parent, choice: offer.treatment }
+      @keep(edit next, task, @treat(task, partial, link, offer, others_bound))
     }
   }
 
   take next.partials
+}
+
+// Extends a partial plan by a job, or by the work that `link` chooses.
+fn Turn.treat(
+  self,
+  task: Problem,
+  partial: Partial,
+  link: Link,
+  work: Offer,
+  others_bound: F64,
+) -> Partial {
+  road = task.roads[@at]
+  curve = task.curves[road.curve]
+  reset_age = task.treatments[work.treatment].reset_age
+  cost = task.cost(road, link.choice)
+  var treated = Partial { ..partial, link }
+  treated.state.ages[@at] = u8(next_age(curve, reset_age))
+  treated.state.spent_this_year += cost
+  treated.spent += cost
+  treated.score += road.area * curve.at(reset_age)
+  treated.bound = others_bound + F64(road.area) * work.worth
+  treated
 }
 
 fn Turn.keep(self, edit next: Frontier, task: Problem, reached: Partial) {

@@ -8,14 +8,15 @@ import ./pricing
 import ./problem { Problem }
 import ./yearly
 
-// No plan within the same budgets scores more than `upper_bound`.
+// No plan within the same budgets, jobs and holds scores more than `upper_bound`.
 pub data Solution { plan: Plan, upper_bound: Int }
 
 // The search of a small network is cut short if a step has more states than this. That can happen
 // with as few as six roads.
 const full_width = 20_000
 
-// This only fails if the search has a bug, and proposes work that breaks a rule.
+// The segments' committed jobs have to keep the rules by themselves. This then only fails if the
+// search has a bug, and proposes work that breaks one.
 pub fn solve(
   take segments: List<Segment>,
   take treatments: List<Frozen<Treatment>>,
@@ -38,15 +39,15 @@ pub fn solve(
 
   // Similar roads can then share an outlook, and the cheaper treatment wins a tie. Names settle the
   // rest, so that the order in which the rows were read doesn't matter.
+  treatments.sort_by(treatment => (treatment.cost_per_m2.units, treatment.name[..]))
   segments.sort_by(
     segment => (
       segment.curve.pavement_type[..],
-      problem.sort_key(problem.terms_of(segment)),
+      problem.sort_key(problem.terms_of(segment, treatments)),
       segment.area_m2,
       segment.name[..],
     )
   )
-  treatments.sort_by(treatment => (treatment.cost_per_m2.units, treatment.name[..]))
   task = Problem(segments, treatments, budgets)
 
   priced = pricing.find_prices(task, 0.000_01)
@@ -65,7 +66,10 @@ pub fn solve(
     invariant every entry in entries { uses_only(entry, treatments) }
 
     var schedule = pavement.no_work()
-    for year, choice in chosen[index] { schedule[year] = treatments[choice else continue] }
+    for year, choice in chosen[index] {
+      schedule[year] = treatments[choice else task.roads[index].job_in(year) else continue]
+    }
+
     entries.push(without_waste(Entry { segment, schedule }))
   }
 
@@ -77,7 +81,7 @@ fn round_bound(bound: F64) -> Int {
   (bound * (1.0 + 1e-10)).floor().to_int() else panic("a bound is about as large as a score")
 }
 
-// Drops work that adds nothing, as when it prepared for a treatment that then wasn't funded.
+// Drops added work that gains nothing, as when it prepared for a treatment that then wasn't funded.
 fn without_waste(take entry: Entry) -> Entry {
   claim has_no_waste(result)
   claim result.segment == old entry.segment
@@ -85,7 +89,12 @@ fn without_waste(take entry: Entry) -> Entry {
     result.schedule[year] is none or result.schedule[year] == old entry.schedule[year]
   }
 
-  if entry.score() <= entry.untreated_score() { entry.schedule = pavement.no_work() }
+  if entry.score() <= Entry.as_committed(entry.segment).score() {
+    for year in 0..years {
+      if entry.segment.committed[year] is none { entry.schedule[year] = none }
+    }
+  }
+
   while wasted_year(entry) is some(year) { entry.schedule[year] = none }
   entry
 }
@@ -94,7 +103,7 @@ fn wasted_year(entry: Entry) -> Year? {
   claim if result is some(year) { can_drop(entry, year) } else { has_no_waste(entry) }
 
   for year in reverse 0..years {
-    if entry.schedule[year] is none { continue }
+    if entry.schedule[year] is none or entry.segment.committed[year] is not none { continue }
     var fewer = copy entry
     fewer.schedule[year] = none
     if fewer.score() >= entry.score() and fewer.is_in_range() { return year }
@@ -118,5 +127,8 @@ spec fn has_no_waste(entry: Entry) -> Bool {
 spec fn can_drop(entry: Entry, year: Year) -> Bool {
   var rest = entry
   rest.schedule[year] = none
-  entry.schedule[year] is not none and score_of(rest) >= score_of(entry) and keeps_ranges(rest)
+  entry.schedule[year] is not none
+    and entry.segment.committed[year] is none
+    and score_of(rest) >= score_of(entry)
+    and keeps_ranges(rest)
 }

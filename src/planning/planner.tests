@@ -214,7 +214,7 @@ fn expect_no_waste(entry: Entry) {
   model = ModelRoad.of(entry.segment)
   score = model.score_with(entry.schedule) else panic("the work is in range")
   for year, choice in entry.schedule {
-    if choice is none { continue }
+    if choice is none or entry.segment.committed[year] is not none { continue }
     var rest = copy entry.schedule
     rest[year] = none
     if model.score_with(rest) is some(reached) { expect reached < score }
@@ -306,26 +306,29 @@ fn Drawn.best_in_order(self, turns: [(Int, Int)]) -> Int {
   var untreated = @segments.map(each => ModelRoad.of(each))
   start = Position {
     ages: List.filled(@segments.size, none),
-    cents_left: @budgets.map(budget => budget.units),
+    cents_left: List.filled_by(years, year => {
+      // The jobs are paid for first, so that no position is kept that can't afford them.
+      @budgets[year].units
+        - @segments.sum(each => each.area_m2 * (each.committed[year]?.cost_per_m2.units else 0))
+    }),
   }
 
   var scores = Map.of_pairs([(start, 0)])
   for (at, year) in turns {
     model = untreated[at]
-    last_age = model.curve.size - 1
+    (last_age, job) = (model.curve.size - 1, @segments[at].committed[year])
     var next = Map<Position, Int>()
     for position, score in scores {
       before = if position.ages[at] is some(age) { model.curve[age] } else { model.now() }
-      choices = [(position.ages[at], 0)]
-        + @treatments
-          .filter(_ => not @segments[at].is_held[year])
-          .filter(offered => offered.min_condition <= before <= offered.max_condition)
-          .map(
-            offered => (
-              some(min(offered.reset_age, last_age)),
-              model.area * offered.cost_per_m2.units,
-            )
-          )
+      var choices = List<(Int?, Int)>()
+      if job is none { choices.push((position.ages[at], 0)) }
+      for offered in @treatments {
+        if @segments[at].is_held[year] or (job is not none and job != offered) { continue }
+        if not (offered.min_condition <= before <= offered.max_condition) { continue }
+        cost = if job is none { model.area * offered.cost_per_m2.units } else { 0 }
+        choices.push((min(offered.reset_age, last_age), cost))
+      }
+
       for (age, cost) in choices {
         if cost > position.cents_left[year] { continue }
         var moved = copy position
@@ -351,7 +354,7 @@ fn Drawn.best_in_order(self, turns: [(Int, Int)]) -> Int {
     untreated[at] = model.a_year_on()
   }
 
-  scores.values().max() else panic("it's always possible to do nothing")
+  scores.values().max() else panic("it's always possible to add nothing")
 }
 
 fn expect_honest(solution: Solution, best: Int) {
@@ -456,12 +459,51 @@ test "work waits for the end of a hold, and the bound knows that it has to" {
   expect shut.plan.spent_cents == [0; years] and shut.upper_bound == shut.plan.score
 }
 
-// Holds some of the segments for some years.
+fn promised(take segment: Segment, year: Year, job: Frozen<Treatment>) -> Segment {
+  segment.committed[year] = job
+  segment
+}
+
+test "a job is paid for first, even if it gains nothing" {
+  patch = treatment("patch", 5.00, 50, 70, 5)
+  var budgets: Budgets = [0.00; years]
+  budgets[0] = each(2_000.00, 2_499.99, 2_500.00)
+  segments = [promised(road(100, 70, 5), 0, patch), road(100, 60, 5)]
+  plan = solve(segments, [overlay(), patch], budgets).plan
+  expect plan.entries.any(entry => entry.schedule == schedule([(0, patch)]))
+  expect plan.spent_cents[0] == if budgets[0] == 2_500.00 { 250_000 } else { 100_000 }
+}
+
+// With 20 roads, the network isn't searched whole.
+test "work is added before and after a job, so long as the job stays in range" {
+  (count, patch) = (each(1, 20), treatment("patch", 5.00, 50, 70, 5))
+  var budgets: Budgets = [0.00; years]
+  for year in [0, 2, 8] { budgets[year] = Money.units(count * 200_000) }
+  segments = List.filled(count, promised(road(100, 60, 5), 2, overlay()))
+  for entry in solve(segments, [overlay(), patch], budgets).plan.entries {
+    expect entry.schedule == schedule([(0, patch), (2, overlay()), (8, overlay())])
+  }
+}
+
+// Holds some of the segments for some years, and commits jobs that keep the rules by themselves.
+// Their cost is added to the budgets, so the same years have money to spare.
 fn Drawn.decide(edit self, edit rng: random.Rng) {
   for edit segment in @segments {
     for _ in 0..rng.below(3) {
       from = rng.below(years)
       segment = held(copy segment, from, rng.between(from, min(from + 3, years - 1)))
+    }
+
+    model = ModelRoad.of(segment)
+    untreated = model.score_with(pavement.no_work()) else panic("no work is out of range")
+    for _ in 0..rng.below(6) {
+      (year, job) = (rng.below(years), @treatments[rng.below(@treatments.size)])
+      if segment.is_held[year] or segment.committed[year] is not none { continue }
+      tried = promised(copy segment, year, job)
+      budget = plans.Budget.of(@budgets[year] + job.cost_per_m2 * segment.area_m2) else continue
+      if model.score_with(tried.committed) is some(score) and score >= untreated {
+        (segment, @budgets[year]) = (tried, budget)
+      }
     }
   }
 }
@@ -485,5 +527,7 @@ test "no plan that keeps what's decided beats the bound of a larger network" (se
   var rng = random.new(seed)
   var network = draw_network(edit rng, rng.between(5, joint.max_roads + 8), funded_years: 2)
   network.decide(edit rng)
-  expect_honest(network.solve(width: rng.between(1, 20)), network.best_by_roads())
+  solution = network.solve(width: rng.between(1, 20))
+  expect_honest(solution, network.best_by_roads())
+  for entry in solution.plan.entries { expect_no_waste(entry) }
 }

@@ -3,17 +3,26 @@ import arrays
 import ../pavement { Age, Area, Condition, Curve, Segment, Treatment, Year, years }
 import ../plans { Budgets }
 
-// A position in the problem's treatments, or none for no work.
+// The work that's added in a year, as a position in the problem's treatments. A road's jobs are
+// done without being chosen.
 pub type Choice = Size?
 pub type Choices = [Choice; years]
 pub type Cents = [Int; years]
 
-// What's already decided for a road in one year. Work can only be added in a year that's open.
-pub type Term = open | held
+// What's already decided for a road in one year. Work can only be added in a year that's open. A
+// job has a position in the problem's treatments.
+pub type Term = open | held | job(u8)
 pub type Terms = [Term; years]
 
-pub fn terms_of(segment: Segment) -> Terms {
-  arrays.map(segment.is_held, is_held => if is_held { Term.held } else { :open })
+pub fn terms_of(segment: Segment, treatments: [Frozen<Treatment>]) -> Terms {
+  var terms: Terms = [:open; years]
+  for year, job in segment.committed {
+    if segment.is_held[year] { terms[year] = :held }
+    at = treatments.find(job else continue) else panic("a job uses one of the treatments")
+    terms[year] = :job(u8(at))
+  }
+
+  terms
 }
 
 // Sorting by this brings equal terms together.
@@ -21,17 +30,33 @@ pub fn sort_key(terms: Terms) -> [Int; years] {
   arrays.map(terms, term => match term {
     :open => 0
     :held => 1
+    :job(treatment) => 2 + Int(treatment)
   })
 }
 
-// `idle` has its conditions if it gets no more work. `curve` is a position in the problem's curves.
+// `idle` has its conditions if it gets no more work, not even its jobs. `curve` is a position in
+// the problem's curves.
 pub data Road { area: Area, curve: Size, idle: [Condition; years], terms: Terms }
 
+pub fn Road.job_in(self, year: Year) -> Size? {
+  if @terms[year] is :job(treatment) { treatment } else { none }
+}
+
+// The year and the treatment of its first job after `year`.
+pub fn Road.job_after(self, year: Year) -> (Year, Size)? {
+  for later in year + 1..years {
+    if @job_in(later) is some(treatment) { return (later, treatment) }
+  }
+
+  none
+}
+
+// If no work is added, every job is in range. The searches rely on that, and keep it true.
 pub data Problem {
   roads: List<Road>,
   curves: List<Frozen<Curve>>,
   treatments: List<Frozen<Treatment>>,
-  budgets: Cents,
+  budgets: Cents,        // What's left once the jobs are paid for.
   first_year: Year = 0,  // Earlier years are settled.
 }
 
@@ -48,12 +73,16 @@ pub fn Problem.new(
       area: segment.area_m2,
       curve: known else (curves.size - 1),
       idle: segment.project(pavement.no_work()).after,
-      terms: terms_of(segment),
+      terms: terms_of(segment, treatments),
     })
   }
 
   var cents = [0; years]
   for year, budget in budgets { cents[year] = budget.units }
+  for segment in segments {
+    for year, job in segment.committed { cents[year] -= segment.cents_for(job else continue) }
+  }
+
   Problem { roads, curves, treatments, budgets: cents }
 }
 
@@ -75,9 +104,9 @@ pub fn Problem.score(self, chosen: [Choices]) -> Int {
   total
 }
 
-// The road as it would go on after this choice.
+// The road as it would go on after this choice, or after the year's job.
 pub fn Problem.after(self, road: Road, year: Year, choice: Choice) -> Road {
-  reset_age = @treatments[choice else return road].reset_age
+  reset_age = @treatments[choice else road.job_in(year) else return road].reset_age
   var idle = road.idle
   for later in year..years {
     idle[later] = @curves[road.curve].at(reset_age + later - year)

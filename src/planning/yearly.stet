@@ -114,6 +114,11 @@ fn upgrades_for(
       // This year's budget is a real limit, so its price is given back.
       offer_points = offer.worth + prices[year] * offer_cents
       if offer_points < points + least_gain or not offer.is_open_at(road.idle[year]) { continue }
+      if road.job_after(year) is some((due, job)) {
+        condition = task.after(road, year, offer.treatment).idle[due]
+        if not task.treatments[job].is_allowed_at(condition) { continue }
+      }
+
       gain_per_cent = if offer_cents <= cents {
         F64.infinity()
       } else {
