@@ -485,6 +485,19 @@ test "work is added before and after a job, so long as the job stays in range" {
   }
 }
 
+// Left alone, these roads stay at 70. After an overlay in the first year, they'd fall too far to be
+// sealed in the last, unless they had another.
+test "work that would put a job out of range is bought only with the work that brings it back" {
+  rescues = each(0, 7, 20)
+  var budgets: Budgets = [0.00; years]
+  (budgets[0], budgets[5], budgets[9]) = (40_000.00, Money.units(rescues * 200_000), 5_000.00)
+  task =
+    Problem(List.filled(20, promised(road(100, 70, 100), 9, seal())), [seal(), overlay()], budgets)
+  chosen = yearly.share_out(copy task, [0.0; years])
+  expect chosen.count(choices => choices[0] is not none) == rescues
+  expect chosen.all(choices => choices[0] == choices[5])
+}
+
 // Holds some of the segments for some years, and commits jobs that keep the rules by themselves.
 // Their cost is added to the budgets, so the same years have money to spare.
 fn Drawn.decide(edit self, edit rng: random.Rng) {
@@ -530,4 +543,23 @@ test "no plan that keeps what's decided beats the bound of a larger network" (se
   solution = network.solve(width: rng.between(1, 20))
   expect_honest(solution, network.best_by_roads())
   for entry in solution.plan.entries { expect_no_waste(entry) }
+}
+
+// The later searches could hide a fault in this one, by replacing its work.
+test "sharing out the budgets keeps the jobs in range and paid for" (seed: u32) {
+  var rng = random.new(seed)
+  var network = draw_network(edit rng, rng.between(1, 12))
+  network.decide(edit rng)
+  task = Problem(network.segments, network.treatments, network.budgets)
+  var entries = network.segments.map(segment => Entry.as_committed(segment))
+  for at, choices in yearly.share_out(copy task, pricing.find_prices(task, 0.001).prices) {
+    for year, choice in choices {
+      entries[at].schedule[year] = network.treatments[choice else continue]
+    }
+
+    expect entries[at].is_in_range()
+    entries[at] = without_waste(copy entries[at])
+  }
+
+  _ = Plan(entries, network.budgets)
 }

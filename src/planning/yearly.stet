@@ -1,9 +1,9 @@
 // Shares out the budgets one year at a time. Each year's money goes to the work that gains most for
 // each cent, where a gain includes what the road's outlook says about the later years.
-import ../pavement { years }
+import ../pavement { Year, years }
 import ./outlook { Outlook, Prices }
 import ./pricing
-import ./problem { Choice, Choices, Problem, Road }
+import ./problem { Cents, Choices, Problem, Road, next_age }
 
 // Returns each road's choices, which are within the budgets and the treatments' ranges.
 pub fn share_out(take task: Problem, first_prices: Prices) -> List<Choices> {
@@ -12,9 +12,17 @@ pub fn share_out(take task: Problem, first_prices: Prices) -> List<Choices> {
     // What was bought so far isn't quite what the old prices foresaw.
     task.first_year = year
     if year > 0 { prices = pricing.find_prices(task, 0.000_1).prices }
-    for index, choice in fill_budget(task, prices) {
-      chosen[index][year] = choice
-      task.roads[index] = task.after(task.roads[index], year, choice)
+    for index, bought in fill_budget(task, prices) {
+      task.roads[index] = task.after(task.roads[index], year, bought?.treatment)
+      upgrade = bought else continue
+      chosen[index][year] = upgrade.treatment
+
+      // A job depends on this work, so from here on it's a job too.
+      for (later, treatment) in upgrade.follow_up {
+        chosen[index][later] = treatment
+        task.roads[index].terms[later] = :job(u8(treatment))
+        task.budgets[later] -= task.cost(task.roads[index], treatment)
+      }
     }
   }
 
@@ -22,8 +30,21 @@ pub fn share_out(take task: Problem, first_prices: Prices) -> List<Choices> {
 }
 
 // A move to a better treatment for a road, and what it gains for each extra cent. `gain` is what
-// the whole road gains by that treatment, over having none this year.
-data Upgrade { road: Size, treatment: Size, gain_per_cent: F64, gain: F64 }
+// the whole road gains by that treatment, over having none this year. If the treatment would put
+// a job out of range, it's only bought together with the `follow_up` that brings it back.
+data Upgrade {
+  road: Size,
+  treatment: Size,
+  follow_up: List<(Year, Size)>,
+  gain_per_cent: F64,
+  gain: F64,
+}
+
+fn Upgrade.add_costs(self, edit cents: Cents, task: Problem, sign: Int) {
+  road = task.roads[@road]
+  cents[task.first_year] += sign * task.cost(road, @treatment)
+  for (year, treatment) in @follow_up { cents[year] += sign * task.cost(road, treatment) }
+}
 
 // How many blocked upgrades are tried in a round, and how many rounds there can be.
 const max_blocked = 16
@@ -32,7 +53,7 @@ const max_rounds = 16
 // Going by gain for each cent lets a few small jobs block one that needs most of the budget. So
 // this also tries buying a blocked upgrade first, for as long as that helps. Either the plain order
 // or its first blocked upgrade gains at least half of the most that the budget could.
-fn fill_budget(task: Problem, prices: Prices) -> List<Choice> {
+fn fill_budget(task: Problem, prices: Prices) -> List<Upgrade?> {
   var upgrades = List<Upgrade>()
   outlook.each_road(task, prices, (index, road, ahead) => {
     upgrades.append(upgrades_for(task, prices, index, road, ahead))
@@ -51,14 +72,14 @@ fn fill_budget(task: Problem, prices: Prices) -> List<Choice> {
     if best.gain <= last.gain * 1.000_1 { break }
   }
 
-  best.bought.map(upgrade => upgrade?.treatment)
+  take best.bought
 }
 
 // A way to spend one year's budget.
 type Spending {
   first: List<Upgrade>,
   bought: List<Upgrade?>,  // by road
-  cents_left: Int,
+  cents_left: Cents,
   gain: F64 = 0.0,
   blocked: List<Upgrade> = [],  // The earliest upgrades that there wasn't enough left for.
 }
@@ -68,7 +89,7 @@ fn Spending.new(task: Problem, first: [Upgrade], rest: [Upgrade]) -> Spending {
   var spending = Spending {
     first: copy first,
     bought: List.filled(task.roads.size, none),
-    cents_left: task.budgets[task.first_year],
+    cents_left: task.budgets,
   }
 
   for upgrade in first { spending.consider(task, upgrade) }
@@ -77,14 +98,16 @@ fn Spending.new(task: Problem, first: [Upgrade], rest: [Upgrade]) -> Spending {
 }
 
 fn Spending.consider(edit self, task: Problem, upgrade: Upgrade) {
-  (road, held) = (task.roads[upgrade.road], @bought[upgrade.road])
+  held = @bought[upgrade.road]
   extra_gain = upgrade.gain - (held?.gain else 0.0)
   if extra_gain <= 0.0 { return }
 
-  extra_cents = task.cost(road, upgrade.treatment) - task.cost(road, held?.treatment)
-  if extra_cents <= @cents_left {
+  var left = @cents_left
+  if held is some(replaced) { replaced.add_costs(edit left, task, 1) }
+  upgrade.add_costs(edit left, task, -1)
+  if left.all(cents => cents >= 0) {
     @bought[upgrade.road] = upgrade
-    @cents_left -= extra_cents
+    @cents_left = left
     @gain += extra_gain
   } else if @blocked.size < max_blocked {
     @blocked.push(upgrade)
@@ -114,11 +137,6 @@ fn upgrades_for(
       // This year's budget is a real limit, so its price is given back.
       offer_points = offer.worth + prices[year] * offer_cents
       if offer_points < points + least_gain or not offer.is_open_at(road.idle[year]) { continue }
-      if road.job_after(year) is some((due, job)) {
-        condition = task.after(road, year, offer.treatment).idle[due]
-        if not task.treatments[job].is_allowed_at(condition) { continue }
-      }
-
       gain_per_cent = if offer_cents <= cents {
         F64.infinity()
       } else {
@@ -127,7 +145,8 @@ fn upgrades_for(
 
       if gain_per_cent > (best?.gain_per_cent else 0.0) {
         gain = F64(road.area) * (offer_points - idle_points)
-        best = Upgrade { road: index, treatment: offer.treatment, gain_per_cent, gain }
+        follow_up = follow_up_for(task, road, ahead, offer.treatment)
+        best = Upgrade { road: index, treatment: offer.treatment, follow_up, gain_per_cent, gain }
         (next_cents, next_points) = (offer_cents, offer_points)
       }
     }
@@ -135,4 +154,22 @@ fn upgrades_for(
     upgrades.push(best else return upgrades)
     (cents, points) = (next_cents, next_points)
   }
+}
+
+// As much of the outlook's work after this year's treatment as the road's next job needs, to be in
+// range. That's usually none.
+fn follow_up_for(task: Problem, road: Road, ahead: Outlook, treatment: Size) -> List<(Year, Size)> {
+  (due, job) = road.job_after(task.first_year) else return []
+  var work = List<(Year, Size)>(), treated = task.after(road, task.first_year, treatment)
+  var age = task.treatments[treatment].reset_age
+  for year in task.first_year + 1..due {
+    if task.treatments[job].is_allowed_at(treated.idle[due]) { break }
+    age = next_age(task.curves[road.curve], age)
+    next = ahead.by_age[age][year].choice else continue
+    work.push((year, next))
+    treated = task.after(treated, year, next)
+    age = task.treatments[next].reset_age
+  }
+
+  work
 }
