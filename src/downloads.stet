@@ -9,7 +9,7 @@ import server/verbs { Verbs }
 import ./access { Caller }
 import ./budgeting
 import ./names
-import ./pavement { Money, Year, years }
+import ./pavement { Money, Year, YearNumber, years }
 import ./plans { Plan }
 import ./saved_plans
 
@@ -26,8 +26,6 @@ fn ready_plan(edit tx: Tx, name: WithSlashes) -> Plan {
     else fail error.conflict("this scenario's plan isn't ready", code: "plan_not_ready")
   solution.plan
 }
-
-type YearNumber = Int where 1 <= it <= years
 
 fn download_work(
   _: SignedIn<Caller>,

@@ -8,6 +8,7 @@ pub const years = 10
 pub const max_age = 100
 
 pub type Year = Int where 0 <= it < years
+pub type YearNumber = Int where 1 <= it <= years
 pub type Condition = Int where 0 <= it <= 100
 pub type Age = Int where 0 <= it <= max_age
 pub type Area = Int where 1 <= it <= 10_000_000

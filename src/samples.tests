@@ -1,6 +1,10 @@
 // Curves, treatments and segments for the other tests.
 import random
-import ./pavement { Age, Area, Condition, Curve, Schedule, Segment, Treatment, UnitCost, Year }
+import ./decided { Hold, Job }
+import ./names { Name }
+import ./pavement {
+  Age, Area, Condition, Curve, Schedule, Segment, Treatment, UnitCost, Year, YearNumber,
+}
 
 pub fn asphalt() -> Frozen<Curve> {
   Frozen.of(Curve {
@@ -31,6 +35,14 @@ pub fn schedule(work: [(Year, Frozen<Treatment>)]) -> Schedule {
   var result = pavement.no_work()
   for (year, chosen) in work { result[year] = chosen }
   result
+}
+
+pub fn job(segment: Name, year: YearNumber, work: Name) -> Job {
+  Job { segment, year, treatment: work }
+}
+
+pub fn hold(segment: Name, from_year: YearNumber, to_year: YearNumber) -> Hold {
+  Hold { segment, from_year, to_year }
 }
 
 pub fn usual_treatments() -> List<Frozen<Treatment>> { [seal(), overlay(), rebuild()] }
