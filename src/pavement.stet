@@ -61,6 +61,10 @@ pub fn Segment.cents_for(self, treatment: Treatment) -> Int {
   @area_m2 * treatment.cost_per_m2.units
 }
 
+pub fn Segment.committed_cents_in(self, year: Year) -> Int {
+  @cents_for(@committed[year] else return 0)
+}
+
 // A measured condition is seldom on the curve, so it falls from where it is, at the curve's pace.
 pub fn Segment.untreated_in(self, year: Year) -> Condition {
   claim result == untreated_condition(self, year)

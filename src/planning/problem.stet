@@ -78,9 +78,8 @@ pub fn Problem.new(
   }
 
   var cents = [0; years]
-  for year, budget in budgets { cents[year] = budget.units }
-  for segment in segments {
-    for year, job in segment.committed { cents[year] -= segment.cents_for(job else continue) }
+  for year, budget in budgets {
+    cents[year] = budget.units - segments.sum(segment => segment.committed_cents_in(year))
   }
 
   Problem { roads, curves, treatments, budgets: cents }
