@@ -7,6 +7,8 @@ import server/http { SignedIn, WithSlashes }
 import server/owned
 import server/verbs { Verbs }
 import ./access { Caller }
+import ./conflicts { Verdict }
+import ./decided { Decided }
 import ./inventory
 import ./names
 import ./plans { Budgets }
@@ -15,43 +17,75 @@ pub const max_scenarios = 100
 
 pub fn add_routes(edit router: http.Router<Caller>) {
   router.read("GET /scenarios", list)
-  router.change("PUT /scenarios/:name*", put)
   router.change("DELETE /scenarios/:name*", delete)
+
+  // Both lists fit, even with the longest names and every character escaped.
+  router.with(http.Options { max_body: 64 << 20, cpu: 10s }, large => {
+    large.change("PUT /scenarios/:name*", put)
+  })
 }
 
-pub type Status = waiting | running | ready | failed
+pub type Status = waiting | running | ready | blocked | failed
 pub Status is Json
 pub Status is Row
 
+// A scenario's lists can take megabytes, so they're only read where they're needed.
 pub data Scenario is Row { id: Int, name: Text, budgets: Budgets, revision: Int, status: Status }
+
+fn without_lists() -> sql.Rows<Scenario> {
+  "select id, name, budgets, revision, status from {access.scenarios()}"
+}
 
 data Listed is Json, Row { name: Text, budgets: Budgets, status: Status }
 
 fn list(_: SignedIn<Caller>, paging: owned.Wanted<100>) -> Page<Listed> {
-  db.page<Listed>(access.scenarios(), "name", paging.page())
+  db.page<Listed>(without_lists(), "name", paging.page())
 }
 
-data ScenarioBody is Json { budgets: Budgets }
+data ScenarioBody is Json {
+  budgets: Budgets,
+  committed: decided.Jobs = [],
+  holds: decided.Holds = [],
+}
+
 data Saved is Json { status: Status }
 
-// Saving the same budgets keeps the plan, or tries again for one that failed.
+// Saving the same budgets and lists keeps the plan, or tries again for one that failed.
 fn put(caller: SignedIn<Caller>, edit tx: Tx, name: WithSlashes, body: ScenarioBody) -> Saved {
   key = names.from_path(name)
+  lists = Decided { committed: body.committed, holds: body.holds }.sorted()
+  _ = lists.by_segment() catch clash { fail refusal(clash) }
+
   rows = access.scenarios_to_change(edit tx, caller)
-  if tx.one<Scenario>("select * from {rows} where name = {key}") is some(saved) {
-    if saved.budgets == body.budgets and saved.status != :failed {
+  if tx.one<Scenario>("select * from {without_lists()} where name = {key}") is some(saved) {
+    if saved.budgets == body.budgets
+        and saved.status != :failed
+        and lists_of(edit tx, saved.id) == lists {
       return Saved { status: saved.status }
     }
 
-    tx.execute(
-      "update {rows} set budgets = {body.budgets}::numeric[], {access.plan_again(after: 0s)} where id = {saved.id}"
-    )
+    tx.execute("""
+      update {rows}
+      set budgets = {body.budgets}::numeric[], decided = {json.AsText(lists)}, {access.plan_again(after: 0s)}
+      where id = {saved.id}
+      """)
   } else {
-    tx.execute("insert into {rows} (name, budgets) values ({key}, {body.budgets}::numeric[])")
+    tx.execute(
+      "insert into {rows} (name, budgets, decided) values ({key}, {body.budgets}::numeric[], {json.AsText(lists)})"
+    )
     inventory.check_quota(edit tx, access.scenarios(), max_scenarios)
   }
 
   Saved { status: :waiting }
+}
+
+fn refusal(clash: decided.Clash) -> error.Error {
+  match clash {
+    :two_jobs_in_a_year =>
+      error.bad_request("a segment has two jobs in one year", code: "duplicate_job")
+    :job_within_a_hold =>
+      error.bad_request("a job is within a hold on its segment", code: "job_within_hold")
+  }
 }
 
 fn delete(caller: SignedIn<Caller>, edit tx: Tx, name: WithSlashes) {
@@ -60,5 +94,21 @@ fn delete(caller: SignedIn<Caller>, edit tx: Tx, name: WithSlashes) {
 }
 
 pub fn find(edit tx: Tx, name: Str) -> Scenario {
-  error.found(tx.one<Scenario>("select * from {access.scenarios()} where name = {name}"))
+  error.found(tx.one<Scenario>("select * from {without_lists()} where name = {name}"))
+}
+
+// Returns none if the scenario has been deleted.
+pub fn lists_of(edit tx: Tx, id: Int) -> Decided? {
+  saved =
+    try tx.one<json.AsText<Decided>>("select decided from {access.scenarios()} where id = {id}")
+  saved.value
+}
+
+// Judges the scenario against the inventory, unless it has been deleted. `tx` has to be a snapshot.
+pub fn judge(edit tx: Tx, id: Int, budgets: Budgets) -> Verdict? {
+  lists = try lists_of(edit tx, id)
+  network = inventory.load(edit tx)
+  conflicts.judge(lists, network, budgets) catch _ {
+    fail error.other("a scenario's saved lists clash")
+  }
 }

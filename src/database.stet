@@ -63,8 +63,8 @@ pub Migrations is db.Schema {
         create index segment_by_pavement_type on segment (pavement_type)
         """,
     ),
-    // A revision goes up whenever the budgets or the inventory change. A plan only counts while it
-    // has its scenario's revision.
+    // A revision goes up whenever the scenario or the inventory changes. A plan only counts while
+    // it has its scenario's revision.
     db.step(
       "create_scenario",
       """
@@ -89,6 +89,16 @@ pub Migrations is db.Schema {
       "new_budgets_get_a_new_revision",
       "scenario",
       "new.revision > old.revision or (new.revision = old.revision and new.budgets = old.budgets)",
+    ),
+    // This has the committed jobs and the holds. An older build would plan as if there were none.
+    db.step(
+      "add_scenario_decided",
+      "alter table scenario add column decided text not null default '\{}'",
+    ).block_rollback(),
+    db_rules.on_update(
+      "new_decisions_get_a_new_revision",
+      "scenario",
+      "new.revision > old.revision or new.decided = old.decided",
     ),
   ]
 }

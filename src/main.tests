@@ -10,7 +10,11 @@ import server/scenarios {
   Reply, TestClient, anonymous, as_user, becomes_true, kill, set_peer, start, wait,
 }
 import server/test_db
+import ./decided { Holds, Jobs }
 import ./office { Change, Office, Slot, View }
+import ./pavement { years }
+import ./plans { Budget, Budgets }
+import ./samples { hold, job }
 import ./summary { Summary }
 
 with scenarios
@@ -825,6 +829,186 @@ test "whatever fails, a token stays ended once that has been answered, and ADMIN
   })
 }
 
+// ## Work that's already decided
+
+// README.md's curve, overlay and Main St, and Oak Ave.
+fn add_two_streets() {
+  add_inventory(admin())
+  curve = `{"conditions": [100, 95, 90, 84, 78, 70, 62, 54, 46, 38, 30]}`
+  expect admin().put("/curves/asphalt", curve).status() == 204
+  expect admin().put("/segments/Oak%20Ave", oak_avenue).status() == 204
+}
+
+const oak_avenue: Str = `{"pavement_type":"asphalt","area_m2":100,"condition":70,"age":5}`
+const patch: Str = `{"cost_per_m2":5,"min_condition":50,"max_condition":70,"reset_age":5}`
+const every_year: Budgets = [2_000.00; years]
+
+fn funded(funded_years: [pavement.YearNumber], amount: Budget = 2_000.00) -> Budgets {
+  var budgets: Budgets = [0.00; years]
+  for year in funded_years { budgets[year - 1] = amount }
+  budgets
+}
+
+fn scenario(budgets: Budgets, committed: Jobs = [], holds: Holds = []) -> Text {
+  json.object().put("budgets", budgets).put("committed", committed).put("holds", holds).finish()
+}
+
+fn promised() -> Text { scenario(funded([1]), [job("Oak Ave", 1, "overlay")]) }
+
+// Returns the status that saving it is answered with.
+fn save(name: Str, body: Str) -> Text { admin().put("/scenarios/{name}", body).text_at("status") }
+
+fn settled(name: Str) -> Reply {
+  expect becomes_true(2m, () => status_of(name) == "ready" or status_of(name) == "blocked")
+  admin().get("/scenarios/{name}")
+}
+
+fn score_of(name: Str) -> Int {
+  shown = settled(name)
+  expect shown.int_at("plan.untreated_score") == 74_000
+  shown.int_at("plan.score")
+}
+
+// Each is a year, a segment and a treatment.
+fn all_work(name: Str) -> List<Text> {
+  var work = List<Text>()
+  for year in 1..=years {
+    for line in sheet_at("/scenarios/{name}/years/{year}/work.csv") {
+      cells = line.split('|').list()
+      work.push("{year} {cells[0]} {cells[3]}")
+    }
+  }
+
+  work
+}
+
+test "a committed job takes its year's money, and leaves other scenarios alone" {
+  with_server(() => {
+    add_two_streets()
+    add_scenario("free", first_year_only("2000"))
+    free = settled("free")
+    expect score_of("free") == 106_700 and all_work("free") == ["1 Main St overlay"]
+
+    expect save("promised", promised()) == "waiting" and status_of("free") == "ready"
+    expect score_of("promised") == 96_700 and all_work("promised") == ["1 Oak Ave overlay"]
+    expect settled("promised").int_at("plan.upper_bound") == 96_700
+    expect settled("free").body == free.body
+  })
+}
+
+test "holds move work, and a change to them ends the plan unless it's only to their order" {
+  with_server(() => {
+    add_two_streets()
+    add_scenario("dig", scenario(funded([1, 3])))
+    expect score_of("dig") == 135_800
+      and all_work("dig") == ["1 Main St overlay", "3 Oak Ave overlay"]
+
+    (early, late) = (hold("Main St", 1, 2), hold("Main St", 2, 3))
+    expect save("dig", scenario(funded([1, 3]), holds: [early])) == "waiting"
+    expect score_of("dig") == 133_800
+      and all_work("dig") == ["1 Oak Ave overlay", "3 Main St overlay"]
+
+    expect save("dig", scenario(funded([1, 3]), holds: [early, late])) == "waiting"
+    expect score_of("dig") == 103_100 and all_work("dig") == ["3 Oak Ave overlay"]
+    expect save("dig", scenario(funded([1, 3]), holds: [late, early])) == "ready"
+  })
+}
+
+test "a scenario whose job is out of range is blocked, though added work could have rescued it" {
+  with_server(() => {
+    add_two_streets()
+    add_scenario("free", first_year_only("2000"))
+    late = scenario(every_year, [job("Main St", 4, "overlay")])
+    expect save("late", late) == "waiting" and settled("late").text_at("status") == "blocked"
+    for file in ["years/4/work.csv", "conditions.csv"] {
+      refusal = admin().get("/scenarios/late/{file}")
+      expect refusal.status() == 409 and refusal.text_at("code") == "plan_not_ready"
+    }
+
+    both = admin().get("/comparison?scenario=free&scenario=late")
+    expect both.status() == 200 and both.text_at("scenarios.0.status") == "ready"
+    blocked =
+      json.object().put("name", "late").put("budgets", every_year).put("status", "blocked").finish()
+    expect both.json_at("scenarios.1") == blocked
+    expect admin().get("/scenarios").json_at("items.1") == blocked
+    expect save("late", late) == "blocked" and status_of("late") == "blocked"
+  })
+}
+
+test "lists that make no sense are refused, and nothing is saved" {
+  set_time_limit(2m)
+  with_server(() => {
+    add_two_streets()
+    add_scenario("promised", promised())
+    before = departments_work()
+    oak = job("Oak Ave", 1, "overlay")
+    held = scenario(funded([1]), holds: [hold("Main St", 3, 4)])
+    jobs = List.filled_by(10_000, number => job("{number}", 1, "overlay"))
+    for body in [
+      promised().replace(`"year":1`, `"year":0`),
+      promised().replace(`"year":1`, `"year":11`),
+      promised().replace("Oak Ave", ".."),
+      promised().replace("overlay", ""),
+      held.replace(`"to_year":4`, `"to_year":2`),
+      held.replace(`"to_year":4`, `"to_year":11`),
+      held.replace(`"from_year":3`, `"from_year":0`),
+      held.replace("Main St", "a".repeat(101)),
+      scenario(funded([1]), [oak, oak]),
+      scenario(funded([1]), [oak, job("Oak Ave", 1, "patch")]),
+      scenario(funded([1]), [oak], [hold("Oak Ave", 1, 4)]),
+      scenario(funded([1]), jobs)
+        .replace(`"committed":[`, `"committed":[` + json.encode(oak) + ","),
+      scenario(funded([1]), holds: List.filled(10_000, hold("A", 1, 1)))
+        .replace(`"holds":[`, `"holds":[` + json.encode(hold("B", 1, 1)) + ","),
+    ] {
+      for name in ["promised", "new"] {
+        expect admin().put("/scenarios/{name}", body).status() == 400
+      }
+    }
+
+    expect departments_work() == before and score_of("promised") == 96_700
+    expect save("promised", first_year_only("2000")) == "waiting"
+      and score_of("promised") == 106_700
+  })
+}
+
+test "a plan that was saved before scenarios had lists stays ready" {
+  rows: List<Sql> = [
+    "insert into curve values ('asphalt', array[100, 95, 90, 84, 78, 70, 62, 54, 46, 38, 30])",
+    "insert into treatment values ('overlay', 20, 40, 70, 1)",
+    "insert into segment values ('Main St', 'asphalt', 100, 60, 5)",
+    "insert into scenario (name, budgets, status, due_at) values ('base', array[2000, 0, 0, 0, 0, 0, 0, 0, 0, 0], 'ready', null)",
+    `insert into plan values (1, 1, '{"treatments":["overlay"],"work":[{"segment":"Main St","treatments":[0,null,null,null,null,null,null,null,null,null]}],"upper_bound":64700,"score":64700}')`,
+  ]
+
+  test_db.run(main, database.Migrations.steps[..11], inserts: rows, () => {
+    expect admin().get("/scenarios/base").int_at("plan.score") == overlaid_score
+    expect save("base", scenario(funded([1]))) == "ready"
+    expect all_work("base") == ["1 Main St overlay"]
+  })
+}
+
+test "the database refuses new lists under an old revision" {
+  with_server(() => {
+    add_scenario("base", first_year_only("5"))
+    expect write_directly("update scenario set decided = '\{}'") fails _
+  })
+}
+
+// A copy of an older build, which was still running, would save such a plan.
+test "a plan that ignores its scenario's lists isn't shown" {
+  with_server(() => {
+    add_two_streets()
+    add_scenario("free", first_year_only("2000"))
+    _ = save("decided", each(promised(), scenario(funded([1]), holds: [hold("Main St", 1, 1)])))
+    wait(5s)
+    write_directly("update plan set contents = (select contents from plan where scenario_id = 1)")
+    for path in ["", "/years/1/work.csv", "/conditions.csv"] {
+      expect admin().get("/scenarios/decided{path}").status() == 500
+    }
+  })
+}
+
 // ## The server against a model
 
 fn make(edit model: Office, change: Change) {
@@ -976,7 +1160,7 @@ test "a change between any two of the job's statements doesn't leave its plan to
     kind = each(Interruption.all)
     set_peer("sql", :slow(round_trip))
     var statuses = Set<Text>()
-    for lead in 0..36 {
+    for lead in 0..40 {
       version = (lead + 1) % 2
       make(edit model, :put_curve(:a, version))  // The job starts about two seconds after this.
       wait(1.6s + round_trip * lead)

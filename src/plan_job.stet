@@ -8,7 +8,7 @@ import server/db { Tx }
 import server/jobs
 import server/jobs_sql
 import ./access
-import ./inventory
+import ./budgeting
 import ./planning/planner
 import ./plans { Budgets }
 import ./saved_plans
@@ -29,7 +29,7 @@ pub fn run() {
     "due_at",
     once_per: "revision",
     begin,
-    job => make_plan(job.value),
+    job => Outcome { revision: job.value.revision, ending: make_plan(job.value) },
     save,
     options,
   )
@@ -37,8 +37,8 @@ pub fn run() {
 
 data Wanted is Row { id: Int, revision: Int, budgets: Budgets, attempts: Int }
 
-// `contents` is none if the work was stopped.
-data Outcome { revision: Int, contents: Text? }
+type Ending = planned(contents: Text) | blocked | stopped
+data Outcome { revision: Int, ending: Ending }
 
 fn begin(edit tx: Tx, wanted: Wanted, _was_cut_short: Bool) -> Wanted? {
   rows = access.scenarios_for_job()
@@ -51,9 +51,12 @@ fn begin(edit tx: Tx, wanted: Wanted, _was_cut_short: Bool) -> Wanted? {
   wanted
 }
 
-// The inventory may have changed since `begin`, but then so has the revision, and nothing is saved.
-fn make_plan(wanted: Wanted) -> Outcome {
-  network = db.snapshot(tx => inventory.load(edit tx))
+// The scenario or the inventory may have changed since `begin`, but then so has the revision, and
+// nothing is saved.
+fn make_plan(wanted: Wanted) -> Ending {
+  verdict =
+    db.snapshot(tx => budgeting.judge(edit tx, wanted.id, wanted.budgets)) else return :stopped
+  :possible(network) = verdict else return :blocked
   contents = tasks.cancel_when(
     () => cores.compute(() => {
       solution = planner.solve(
@@ -69,7 +72,7 @@ fn make_plan(wanted: Wanted) -> Outcome {
     () => wait_until_outdated(wanted),
   )
 
-  Outcome { revision: wanted.revision, contents }
+  :planned(contents else return :stopped)
 }
 
 // This only saves time, so it carries on if the database can't be asked.
@@ -88,13 +91,20 @@ fn wait_until_outdated(wanted: Wanted) {
 fn save(edit tx: Tx, found: Wanted?, outcome: Outcome) {
   scenario = found else return
   if scenario.revision != outcome.revision { return }  // The change has made it due again.
-  contents = outcome.contents else fail error.unavailable("the plan was stopped before it was done")
-  tx.execute("""
-    insert into {access.plans_for_job()} (scenario_id, revision, contents)
-    values ({scenario.id}, {scenario.revision}, {contents})
-    on conflict (scenario_id) do update set revision = excluded.revision, contents = excluded.contents
-    """)
+  status: budgeting.Status = match outcome.ending {
+    :planned(contents) => {
+      tx.execute("""
+        insert into {access.plans_for_job()} (scenario_id, revision, contents)
+        values ({scenario.id}, {scenario.revision}, {contents})
+        on conflict (scenario_id) do update set revision = excluded.revision, contents = excluded.contents
+        """)
+      :ready
+    }
+    :blocked => :blocked
+    :stopped => fail error.unavailable("the plan was stopped before it was done")
+  }
+
   tx.execute(
-    "update {access.scenarios_for_job()} set status = 'ready', due_at = null where id = {scenario.id}"
+    "update {access.scenarios_for_job()} set status = {status}, due_at = null where id = {scenario.id}"
   )
 }

@@ -6,6 +6,7 @@ import error
 import json { Json }
 import server/db { Tx }
 import ./access
+import ./budgeting
 import ./inventory { Network }
 import ./pavement { Schedule, Segment, Treatment, years }
 import ./planning/planner { Solution, uses_only }
@@ -52,7 +53,9 @@ pub fn load(edit tx: Tx, scenario_id: Int, budgets: Budgets) -> Solution? {
   contents = try tx.one<Text>(
     "select contents from {access.current_plans()} where scenario_id = {scenario_id}"
   )
-  decode(contents, inventory.load(edit tx), budgets)
+  verdict = try budgeting.judge(edit tx, scenario_id, budgets)
+  :possible(network) = verdict else fail damaged()
+  decode(contents, network, budgets)
 }
 
 fn SavedPlan.of(solution: Solution, treatments: [Frozen<Treatment>]) -> SavedPlan {
@@ -188,7 +191,7 @@ fn SavedWork.schedule(self, treatments: [Frozen<Treatment>]) -> Schedule {
 
 // This takes a change to the tables from outside the server.
 fn damaged() -> error.Error {
-  error.other("a saved plan doesn't fit the inventory or its budgets")
+  error.other("a saved plan doesn't fit the inventory or its scenario")
 }
 
 // ## The round trip, as claims state it
