@@ -352,7 +352,9 @@ test "scenarios are compared side by side, in the order asked for" {
     add_scenario("lean", first_year_only("1999.99"))
     both = admin().get("/comparison?scenario=lean&scenario=full")
     expect both.int_at("scenarios.0.plan.score") == untreated_score
-    expect both.json_at("scenarios.1") == admin().get("/scenarios/full").body
+    expect both.json_at("scenarios.1") == admin()
+      .get("/scenarios/full").body
+      .replace(`,"committed":[],"holds":[],"conflicts":[]`, "")
 
     plan = json.decode<Summary>(both.json_at("scenarios.1.plan"))
     expect plan.score == overlaid_score and plan.upper_bound == overlaid_score
@@ -869,6 +871,12 @@ fn score_of(name: Str) -> Int {
   shown.int_at("plan.score")
 }
 
+fn conflicts_of(name: Str) -> Text {
+  shown = settled(name)
+  expect shown.text_at("status") == "blocked" and not shown.contains(`"plan"`)
+  shown.json_at("conflicts")
+}
+
 // Each is a year, a segment and a treatment.
 fn all_work(name: Str) -> List<Text> {
   var work = List<Text>()
@@ -919,7 +927,9 @@ test "a scenario whose job is out of range is blocked, though added work could h
     add_two_streets()
     add_scenario("free", first_year_only("2000"))
     late = scenario(every_year, [job("Main St", 4, "overlay")])
-    expect save("late", late) == "waiting" and settled("late").text_at("status") == "blocked"
+    expect save("late", late) == "waiting"
+    expect conflicts_of("late")
+      == `[{"reason":"out_of_range","segment":"Main St","year":4,"condition":36}]`
     for file in ["years/4/work.csv", "conditions.csv"] {
       refusal = admin().get("/scenarios/late/{file}")
       expect refusal.status() == 409 and refusal.text_at("code") == "plan_not_ready"
@@ -932,6 +942,48 @@ test "a scenario whose job is out of range is blocked, though added work could h
     expect both.json_at("scenarios.1") == blocked
     expect admin().get("/scenarios").json_at("items.1") == blocked
     expect save("late", late) == "blocked" and status_of("late") == "blocked"
+  })
+}
+
+test "a scenario shows its conflicts in order, and its lists in a form that can be saved again" {
+  with_server(() => {
+    add_two_streets()
+    jobs: Jobs = [
+      job("Oak Ave", 5, "seal"),
+      job("Main St", 2, "overlay"),
+      job("Oak Ave", 1, "overlay"),
+      job("Main St", 1, "overlay"),
+    ]
+
+    _ = save("muddle", scenario(every_year, jobs, [hold("Elm St", 1, 1)]))
+    expect conflicts_of("muddle")
+      == `[{"reason":"unknown_segment","segment":"Elm St"},`
+        + `{"reason":"out_of_range","segment":"Main St","year":2,"condition":90},`
+        + `{"reason":"unknown_treatment","segment":"Oak Ave","year":5},`
+        + `{"reason":"over_budget","year":1,"cost":4000.00}]`
+
+    shown = settled("muddle")
+    expect shown.json_at("committed.0") == `{"segment":"Main St","year":1,"treatment":"overlay"}`
+    expect shown.json_at("holds") == `[{"segment":"Elm St","from_year":1,"to_year":1}]`
+    members = ["budgets", "committed", "holds"].map(name => "\"{name}\":{shown.json_at(name)}")
+    expect save("muddle", "\{{members.join(",")}}") == "blocked"
+  })
+}
+
+test "a change to the inventory blocks a scenario or frees it, without its being saved again" {
+  with_server(() => {
+    add_two_streets()
+    add_scenario("promised", promised())
+    expect admin().put("/treatments/overlay", overlay.replace("20.00", "20.01")).status() == 204
+    expect conflicts_of("promised") == `[{"reason":"over_budget","year":1,"cost":2001.00}]`
+    expect admin().put("/treatments/overlay", overlay).status() == 204
+    expect admin().get("/scenarios/promised").json_at("conflicts") == "[]"
+    expect score_of("promised") == 96_700
+
+    expect admin().delete("/segments/Oak%20Ave").status() == 204
+    expect conflicts_of("promised") == `[{"reason":"unknown_segment","segment":"Oak Ave"}]`
+    expect admin().put("/segments/Oak%20Ave", oak_avenue).status() == 204
+    expect score_of("promised") == 96_700
   })
 }
 
@@ -969,6 +1021,7 @@ test "lists that make no sense are refused, and nothing is saved" {
     expect departments_work() == before and score_of("promised") == 96_700
     expect save("promised", first_year_only("2000")) == "waiting"
       and score_of("promised") == 106_700
+    expect settled("promised").body.ends_with(`"committed":[],"holds":[],"conflicts":[]}`)
   })
 }
 

@@ -180,7 +180,10 @@ pub fn Office.allows(self, view: View, reply: Reply) -> Bool {
   }
 
   match view {
-    :summary(slot) => @allows_report(slot, reply.body)
+    :summary(slot) => {
+      rest = `,"committed":[],"holds":[],"conflicts":[]}`
+      reply.body.strip_suffix(rest) is some(opening) and @allows_report(slot, opening + "}")
+    }
     :comparison => slots.all(slot => @allows_report(slot, reply.json_at("scenarios.{Int(slot)}")))
     :work(slot, year) => rows_in(reply) == @work_rows(slot, year)
     :conditions(slot) => rows_in(reply) == @condition_rows(slot)

@@ -1,12 +1,15 @@
 // The routes that show plans, alone or side by side.
 import error
+import format { Flat }
 import json { Json }
 import server/cached
 import server/db { Tx }
 import server/http { SignedIn, WithSlashes }
 import server/verbs { Verbs }
 import ./access { Caller }
-import ./budgeting { Status }
+import ./budgeting { Scenario, Status }
+import ./conflicts { Conflict }
+import ./decided { Decided }
 import ./names { Name }
 import ./plans { Budgets }
 import ./saved_plans
@@ -35,10 +38,24 @@ PlanSummary is cached.Question<Text> {
   }
 }
 
+// These are worked out again too, so they're only ever those that the scenario has now.
+data Conflicts is Json { scenario_id: Int, revision: Int, budgets: Budgets }
+
+Conflicts is cached.Question<Text> {
+  name = "conflicts"
+  ttl = 24h
+  ends_at_changes = false
+
+  fn answer(self, _: Text, edit tx: Tx) -> List<Conflict> {
+    :blocked(found) = error.found(budgeting.judge(edit tx, @scenario_id, @budgets))
+      else fail error.other("a scenario that's blocked has no conflicts")
+    found
+  }
+}
+
 data Report is Json { name: Text, budgets: Budgets, status: Status, plan: Summary? }
 
-fn report(edit tx: Tx, name: Str) -> Report {
-  scenario = budgeting.find(edit tx, name)
+fn report(edit tx: Tx, scenario: Scenario) -> Report {
   question = PlanSummary {
     scenario_id: scenario.id,
     revision: scenario.revision,
@@ -54,8 +71,25 @@ fn report(edit tx: Tx, name: Str) -> Report {
   Report { name: scenario.name, budgets: scenario.budgets, status: scenario.status, plan }
 }
 
-fn show(_: SignedIn<Caller>, edit tx: Tx, name: WithSlashes) -> Report {
-  report(edit tx, names.from_path(name))
+data FullReport is Json { report: Flat<Report>, lists: Flat<Decided>, conflicts: List<Conflict> }
+
+fn show(_: SignedIn<Caller>, edit tx: Tx, name: WithSlashes) -> FullReport {
+  scenario = budgeting.find(edit tx, names.from_path(name))
+  question = Conflicts {
+    scenario_id: scenario.id,
+    revision: scenario.revision,
+    budgets: scenario.budgets,
+  }
+
+  FullReport {
+    report: Flat(report(edit tx, scenario)),
+    lists: Flat(error.found(budgeting.lists_of(edit tx, scenario.id))),
+    conflicts: if scenario.status == :blocked {
+      cached.get(edit tx, Text("department"), question)
+    } else {
+      []
+    },
+  }
 }
 
 data Compared is http.Query { scenario: List<Name> = [] }
@@ -67,5 +101,7 @@ fn compare(_: SignedIn<Caller>, edit tx: Tx, wanted: Compared) -> Comparison {
     fail error.bad_request("name 1 to 100 scenarios, as in ?scenario=a&scenario=b")
   }
 
-  Comparison { scenarios: wanted.scenario.map(name => report(edit tx, name)) }
+  Comparison {
+    scenarios: wanted.scenario.map(name => report(edit tx, budgeting.find(edit tx, name))),
+  }
 }
