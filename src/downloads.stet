@@ -41,7 +41,7 @@ fn work_sheet(plan: Plan, year: Year) -> csv.Writer {
   var sheet = csv.Writer.for_people(',', [:words, :words, :general, :words])
   sheet.write_row([
     "segment", "pavement_type", "area_m2", "treatment", "cost", "condition_before",
-    "condition_after",
+    "condition_after", "committed",
   ])
   for entry in plan.entries {
     treatment = entry.schedule[year] else continue
@@ -54,6 +54,7 @@ fn work_sheet(plan: Plan, year: Year) -> csv.Writer {
       Money.units(entry.cents_in(year)).text(),
       "{projection.before[year]}",
       "{projection.after[year]}",
+      if entry.segment.committed[year] is none { "no" } else { "yes" },
     ])
   }
 

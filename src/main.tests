@@ -360,9 +360,9 @@ test "scenarios are compared side by side, in the order asked for" {
     expect plan.score == overlaid_score and plan.upper_bound == overlaid_score
     expect plan.untreated_score == untreated_score and plan.mean_condition == 64.70
     expect both.json_at("scenarios.1.plan.years.0")
-      == `{"year":1,"spent":2000.00,"segments_treated":1,"mean_condition":95.00}`
+      == `{"year":1,"spent":2000.00,"committed":0.00,"segments_treated":1,"mean_condition":95.00}`
     expect both.json_at("scenarios.1.plan.years.9")
-      == `{"year":10,"spent":0.00,"segments_treated":0,"mean_condition":30.00}`
+      == `{"year":10,"spent":0.00,"committed":0.00,"segments_treated":0,"mean_condition":30.00}`
 
     expect admin().get("/scenarios").text_at("items.1.name") == "lean"
     expect admin().get("/comparison?scenario=lean&scenario=none").status() == 404
@@ -441,7 +441,7 @@ test "each year's work is downloaded, and so are the conditions" {
     _ = admin().put("/treatments/seal", seal)
     add_scenario("a%2Fb", `{"budgets":[2000,0,0,0,0,250,0,0,0,0]}`)
     expect sheet_at("/scenarios/a%2Fb/years/1/work.csv")
-      == ["Main St|asphalt|100|overlay|2000.00|60|95"]
+      == ["Main St|asphalt|100|overlay|2000.00|60|95|no"]
     expect sheet_at("/scenarios/a%2Fb/years/2/work.csv").is_empty()
     expect sheet_at("/scenarios/a%2Fb/conditions.csv")
       == ["Main St|100|95|90|84|78|70|62|54|46|38|30"]
@@ -452,7 +452,7 @@ test "each year's work is downloaded, and so are the conditions" {
     // A year earlier, the road is still good enough to seal.
     add_scenario("a%2Fb", `{"budgets":[2000,0,0,0,250,0,0,0,0,0]}`)
     expect sheet_at("/scenarios/a%2Fb/years/5/work.csv")
-      == ["Main St|asphalt|100|seal|250.00|70|90"]
+      == ["Main St|asphalt|100|seal|250.00|70|90|no"]
     expect sheet_at("/scenarios/a%2Fb/conditions.csv")
       == ["Main St|100|95|90|84|78|90|84|78|70|62|54"]
   })
@@ -895,11 +895,18 @@ test "a committed job takes its year's money, and leaves other scenarios alone" 
     add_two_streets()
     add_scenario("free", first_year_only("2000"))
     free = settled("free")
-    expect score_of("free") == 106_700 and all_work("free") == ["1 Main St overlay"]
+    expect score_of("free") == 106_700 and free.json_at("plan.years.0.committed") == "0.00"
+    expect sheet_at("/scenarios/free/years/1/work.csv")
+      == ["Main St|asphalt|100|overlay|2000.00|60|95|no"]
 
     expect save("promised", promised()) == "waiting" and status_of("free") == "ready"
     expect score_of("promised") == 96_700 and all_work("promised") == ["1 Oak Ave overlay"]
-    expect settled("promised").int_at("plan.upper_bound") == 96_700
+    shown = settled("promised")
+    expect shown.int_at("plan.upper_bound") == 96_700
+    expect shown.contains(`"year":1,"spent":2000.00,"committed":2000.00,`)
+    expect admin()
+      .get("/scenarios/promised/years/1/work.csv").body
+      .ends_with(",condition_after,committed\r\nOak Ave,asphalt,100,overlay,2000.00,70,95,yes\r\n")
     expect settled("free").body == free.body
   })
 }
@@ -919,6 +926,40 @@ test "holds move work, and a change to them ends the plan unless it's only to th
     expect save("dig", scenario(funded([1, 3]), holds: [early, late])) == "waiting"
     expect score_of("dig") == 103_100 and all_work("dig") == ["3 Oak Ave overlay"]
     expect save("dig", scenario(funded([1, 3]), holds: [late, early])) == "ready"
+  })
+}
+
+test "work is added before a job only if the job stays in range" {
+  with_server(() => {
+    add_two_streets()
+    add_scenario(
+      "wait",
+      scenario(funded([1, 3]), [job("Main St", 3, "overlay")], [hold("Oak Ave", 1, 10)]),
+    )
+    expect score_of("wait") == 111_100 and all_work("wait") == ["3 Main St overlay"]
+
+    expect admin().put("/treatments/patch", patch).status() == 204
+    expect score_of("wait") == 113_100
+    expect settled("wait").contains(`"year":1,"spent":500.00,"committed":0.00,`)
+    expect sheet_at("/scenarios/wait/years/1/work.csv")
+      == ["Main St|asphalt|100|patch|500.00|60|70|no"]
+    expect sheet_at("/scenarios/wait/years/3/work.csv")
+      == ["Main St|asphalt|100|overlay|2000.00|54|95|yes"]
+  })
+}
+
+test "a job that gains nothing is done, but one that does harm blocks its scenario" {
+  with_server(() => {
+    add_two_streets()
+    expect admin().put("/treatments/patch", patch).status() == 204
+    add_scenario("token", scenario(funded([1], 500.00), [job("Oak Ave", 1, "patch")]))
+    expect score_of("token") == 74_000
+      and settled("token").json_at("plan.years.0.spent") == "500.00"
+    expect sheet_at("/scenarios/token/years/1/work.csv")
+      == ["Oak Ave|asphalt|100|patch|500.00|70|70|yes"]
+
+    expect admin().put("/treatments/patch", patch.replace(":5}", ":6}")).status() == 204
+    expect conflicts_of("token") == `[{"reason":"worse_than_no_work","segment":"Oak Ave"}]`
   })
 }
 

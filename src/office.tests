@@ -217,7 +217,7 @@ fn Office.work_rows(self, slot: Slot, year: pavement.Year) -> List<Text> {
     (area, projection) = (entry.segment.area_m2, entry.segment.project(entry.schedule))
     cost = Money.units(area * work.cost_per_m2.units)
     rows.push(
-      "{entry.segment.name}|{entry.segment.curve.pavement_type}|{area}|{work.name}|{cost}|{projection.before[year]}|{projection.after[year]}"
+      "{entry.segment.name}|{entry.segment.curve.pavement_type}|{area}|{work.name}|{cost}|{projection.before[year]}|{projection.after[year]}|no"
     )
   }
 

@@ -102,6 +102,13 @@ pub fn Plan.new(take entries: List<Entry>, budgets: Budgets) -> Plan {
   Plan { entries, budgets, spent_cents, score }
 }
 
+pub fn Plan.committed_cents_in(self, year: Year) -> Int {
+  claim result == committed_spending(@entries, year)
+  claim 0 <= result <= @spent_cents[year]
+
+  @entries.sum(entry => entry.segment.committed_cents_in(year))
+}
+
 // Returns the year's spending, or none if it's over the budget.
 fn cents_within(entries: [Entry], year: Year, budget: Budget) -> Int? {
   claim (result is none) == (spending(entries, year) > budget.units)
@@ -120,6 +127,10 @@ spec fn cost_of(entry: Entry, year: Int) -> Int {
 }
 
 spec fn spending(entries: [Entry], year: Int) -> Int { entries.sum(entry => cost_of(entry, year)) }
+
+pub spec fn committed_spending(entries: [Entry], year: Int) -> Int {
+  entries.sum(entry => cost_of(Entry { ..entry, schedule: entry.segment.committed }, year))
+}
 
 pub spec fn score_of(entry: Entry) -> Int {
   claim 0 <= result <= 100 * years * entry.segment.area_m2

@@ -9,6 +9,7 @@ pub type Mean = Decimal(2)
 pub data YearSummary is Json {
   year: Int,
   spent: Money,
+  committed: Money,  // The part of `spent` that went on committed jobs.
   segments_treated: Int,
   mean_condition: Mean?,
 }
@@ -28,6 +29,14 @@ pub fn Summary.of(plan: Plan, upper_bound: Int) -> Summary {
   claim result.years.size == years
   claim every year in 0..years {
     result.years[year].spent.units == plan.spent_cents[year] <= plan.budgets[year].units
+  }
+
+  claim every year in 0..years {
+    result.years[year].committed.units == plans.committed_spending(plan.entries, year)
+  }
+
+  claim every year in 0..years {
+    0 <= result.years[year].committed <= result.years[year].spent
   }
 
   claim every year in 0..years {
@@ -68,6 +77,7 @@ pub fn Summary.of(plan: Plan, upper_bound: Int) -> Summary {
     years: List.filled_by(years, year => YearSummary {
       year: year + 1,
       spent: Money.units(plan.spent_cents[year]),
+      committed: Money.units(plan.committed_cents_in(year)),
       segments_treated: plan.entries.count(entry => entry.schedule[year] is not none),
       mean_condition: mean(points[year], area),
     }),
