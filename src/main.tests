@@ -1187,6 +1187,28 @@ test "a change to any one field reaches the plans" {
   })
 }
 
+test "a change to any one field reaches a scenario that has jobs or holds" {
+  set_time_limit(2m)
+  with_server(() => {
+    var model = open_office()
+    version = each(1, 2, 3, 4)
+    for lists in 1..=4 {
+      for change in [
+        Change.put_decided(:a, lists),
+        :put_segment(:a, version),
+        :put_treatment(:a, version),
+        :put_segment(:a, 0),
+        :put_treatment(:a, 0),
+      ] {
+        make(edit model, change)
+        expect_shown(model, usual_views)
+        settle(edit model)
+        expect_shown(model, usual_views)
+      }
+    }
+  })
+}
+
 // ## Reading while changes are made
 
 // One planner reads while another makes the change and then reads. The first may be shown the plan
@@ -1245,6 +1267,56 @@ test "a change between any two of a reader's statements doesn't mix two plans" {
   })
 }
 
+// The second version of the segment is too good for its job, so each change blocks the scenario or
+// frees it.
+test "a change between any two of a reader's statements doesn't show conflicts that have ended" {
+  set_time_limit(2m)
+  with_server(() => {
+    var model = open_office()
+    (view, phase) = (each(View.summary(:a), :work(:a, 0)), each(0, 1))
+    make(edit model, :put_decided(:a, 1))
+    settle(edit model)
+    set_peer("sql", :slow(round_trip))
+    var lead = 0
+    loop {
+      change = Change.put_segment(:a, (lead + phase) % 2 * 2)
+      was_read_first =
+        race(edit model, change, view, round_trip * lead, read_after: round_trip * 12)
+      settle(edit model)
+      if was_read_first { break }
+      lead += 1
+    }
+
+    expect lead >= 10  // So the first changes came ahead of the read.
+    expect_shown(model, usual_views)
+  })
+}
+
+test "a scenario that's freed between any two of the job's statements isn't left blocked" {
+  set_time_limit(2m)
+  with_server(() => {
+    var model = open_office()
+    freeing = each(Change.put_treatment(:a, 1), :put_decided(:a, 1))
+    set_peer("sql", :slow(round_trip))
+    var statuses = Set<Text>()
+    for lead in 0..40 {
+      for change in [Change.put_decided(:a, 3), :put_treatment(:a, 0)] { make(edit model, change) }
+
+      // The job starts about two seconds after this.
+      make(edit model, :put_curve(:a, (lead + 1) % 2))
+      wait(1.6s + round_trip * lead)
+      statuses.add(test_db.rows("select status from scenario where name = 'a'")[0][0] else "")
+      make(edit model, freeing)
+      wait(1s)  // The first job has ended by now.
+      expect_shown(model, [:summary(:a)])
+      settle(edit model)
+      expect status_of("a") == "ready"
+    }
+
+    expect statuses == Set.of(["waiting", "running", "blocked"])  // So the changes span the job.
+  })
+}
+
 type Interruption = segment | budgets | new_scenario
 
 test "a change between any two of the job's statements doesn't leave its plan to be shown" {
@@ -1280,7 +1352,12 @@ test "in any order, nobody reads a plan that a change has ended" {
   with_server(() => {
     var model = open_office()
     view = each_view()
-    change = each(Change.put_segment(:a, 1), :put_scenario(:a, 1), :delete_scenario(:a))
+    change = each(
+      Change.put_segment(:a, 1),
+      :put_scenario(:a, 1),
+      :put_decided(:a, 2),
+      :delete_scenario(:a),
+    )
     _ = simulate(only: [], () => race(edit model, change, view))
     settle(edit model)
     expect_shown(model, [view])

@@ -3,10 +3,13 @@
 import csv
 import json
 import server/scenarios { Reply, TestClient }
+import ./conflicts { Verdict }
+import ./decided { Decided }
+import ./inventory { Network }
 import ./pavement { Curve, Money, Segment, Treatment }
 import ./planning/planner { Solution }
 import ./plans { Budgets }
-import ./samples { asphalt, overlay, road, seal }
+import ./samples { asphalt, hold, job, overlay, road, seal }
 import ./summary { Summary }
 
 // There are two names for each kind of thing, so that changes often meet.
@@ -23,6 +26,7 @@ pub type Change =
   | import_segments(Version)
   | delete_segment(Slot)
   | put_scenario(Slot, Version)
+  | put_decided(Slot, Version)
   | delete_scenario(Slot)
 
 fn curve(slot: Slot, version: Version) -> Curve {
@@ -74,6 +78,17 @@ fn budgets(version: Version) -> Budgets {
   amounts
 }
 
+// With the plain inventory and budgets, version 3 is over budget and the rest are possible.
+fn lists(version: Version) -> Decided {
+  match version {
+    1 => Decided { committed: [job("a", 1, "a")] }
+    2 => Decided { holds: [hold("a", 1, 2)] }
+    3 => Decided { committed: [job("a", 1, "a"), job("b", 1, "a")] }
+    4 => Decided { committed: [job("b", 3, "a"), job("b", 5, "b")], holds: [hold("a", 3, 10)] }
+    else => Decided {}
+  }
+}
+
 pub fn Change.send(self, planner: TestClient) -> Reply {
   match self {
     :put_curve(slot, version) => planner.put(
@@ -97,17 +112,27 @@ pub fn Change.send(self, planner: TestClient) -> Reply {
     :delete_segment(slot) => planner.delete("/segments/{slot.name}")
     :put_scenario(slot, version) =>
       planner.put("/scenarios/{slot.name}", json.object().put("budgets", budgets(version)).finish())
+    :put_decided(slot, version) => planner.put(
+      "/scenarios/{slot.name}",
+      json.object()
+        .put("budgets", budgets(0))
+        .put("committed", lists(version).committed.reversed())
+        .put("holds", lists(version).holds)
+        .finish(),
+    )
     :delete_scenario(slot) => planner.delete("/scenarios/{slot.name}")
   }
 }
+
+pub data Scenario { budgets: Version = 0, lists: Version = 0 }
 
 // The version of each thing that's saved.
 pub data Office {
   curves: Map<Slot, Version> = Map(),
   treatments: Map<Slot, Version> = Map(),
   segments: Map<Slot, Version> = Map(),
-  scenarios: Map<Slot, Version> = Map(),
-  planned: Set<Slot> = Set(),  // The scenarios whose plans have to be ready.
+  scenarios: Map<Slot, Scenario> = Map(),
+  planned: Set<Slot> = Set(),  // The scenarios that have to be ready or blocked.
 }
 
 // Returns the status that the change should get.
@@ -120,11 +145,8 @@ pub fn Office.apply(edit self, change: Change) -> ignorable Int {
     :put_segment(slot, version) => @segments[slot] = version
     :import_segments(version) => for slot in Slot.all { @segments[slot] = version }
     :delete_segment(slot) => if @segments.swap_remove(slot) is none { return 404 }
-    :put_scenario(slot, version) => {
-      if @scenarios.get(slot) != version { @planned.swap_remove(slot) }
-      @scenarios[slot] = version
-      return 200
-    }
+    :put_scenario(slot, version) => return @save(slot, Scenario { budgets: version })
+    :put_decided(slot, version) => return @save(slot, Scenario { lists: version })
     :delete_scenario(slot) => {
       @planned.swap_remove(slot)
       return if @scenarios.swap_remove(slot) is none { 404 } else { 204 }
@@ -135,10 +157,16 @@ pub fn Office.apply(edit self, change: Change) -> ignorable Int {
   204
 }
 
+fn Office.save(edit self, slot: Slot, scenario: Scenario) -> Int {
+  if @scenarios.get(slot) != scenario { @planned.swap_remove(slot) }
+  @scenarios[slot] = scenario
+  200
+}
+
 // The job has had time to make every plan.
 pub fn Office.settle(edit self) { @planned = Set.of(@scenarios.keys()) }
 
-fn Office.solve(self, amounts: Budgets) -> Solution {
+fn Office.judge(self, scenario: Scenario) -> Verdict {
   segments = @segments.map((slot, version) => {
     body = segment(version)
     Segment {
@@ -149,7 +177,25 @@ fn Office.solve(self, amounts: Budgets) -> Solution {
   })
 
   treatments = @treatments.map((slot, version) => Frozen.of(treatment(slot, version)))
-  planner.solve(segments, treatments, amounts) catch broken { panic("{broken}") }
+  conflicts.judge(
+    lists(scenario.lists),
+    Network { segments, treatments },
+    budgets(scenario.budgets),
+  ) catch clash {
+    panic("{clash}")
+  }
+}
+
+// Returns none if the scenario is blocked.
+fn Office.solve(self, slot: Slot) -> Solution? {
+  :possible(network) = @judge(@scenarios[slot]) else return none
+  planner.solve(
+    copy network.segments,
+    copy network.treatments,
+    budgets(@scenarios[slot].budgets),
+  ) catch broken {
+    panic("{broken}")
+  }
 }
 
 // ## What may be shown
@@ -165,7 +211,8 @@ pub fn View.path(self) -> Text {
   }
 }
 
-// A reply has the plan for just this inventory and these budgets, or says that there's none yet.
+// A reply has the plan or the conflicts for just this inventory and this scenario, or says that
+// there are none yet.
 pub fn Office.allows(self, view: View, reply: Reply) -> Bool {
   slots: List<Slot> = match view {
     :summary(slot) | :work(slot, _) | :conditions(slot) => [slot]
@@ -176,12 +223,23 @@ pub fn Office.allows(self, view: View, reply: Reply) -> Bool {
   if reply.status() != 200 {
     return view is :work(_, _) | :conditions(_)
       and reply.status() == 409
-      and not @planned.has(slots[0])
+      and (not @planned.has(slots[0]) or @solve(slots[0]) is none)
   }
 
   match view {
     :summary(slot) => {
-      rest = `,"committed":[],"holds":[],"conflicts":[]}`
+      var found = List<conflicts.Conflict>()
+      if reply.text_at("status") == "blocked" and @judge(@scenarios[slot]) is :blocked(now) {
+        found = copy now
+      }
+
+      saved = lists(@scenarios[slot].lists)
+      rest = ","
+        + json.object()
+          .put("committed", saved.committed)
+          .put("holds", saved.holds)
+          .put("conflicts", found)
+          .finish()[1..]
       reply.body.strip_suffix(rest) is some(opening) and @allows_report(slot, opening + "}")
     }
     :comparison => slots.all(slot => @allows_report(slot, reply.json_at("scenarios.{Int(slot)}")))
@@ -191,13 +249,12 @@ pub fn Office.allows(self, view: View, reply: Reply) -> Bool {
 }
 
 fn Office.allows_report(self, slot: Slot, report: Str) -> Bool {
-  amounts = budgets(@scenarios[slot])
-  opening = json.object().put("name", slot.name).put("budgets", amounts)
+  opening = json.object().put("name", slot.name).put("budgets", budgets(@scenarios[slot].budgets))
   for status in ["waiting", "running"] {
     if report == (copy opening).put("status", status).finish() { return not @planned.has(slot) }
   }
 
-  solution = @solve(amounts)
+  solution = @solve(slot) else return report == opening.put("status", "blocked").finish()
   report
     == opening
       .put("status", "ready")
@@ -210,22 +267,25 @@ fn rows_in(reply: Reply) -> List<Text> {
   rows[1..].map(cells => cells.join("|"))
 }
 
-fn Office.work_rows(self, slot: Slot, year: pavement.Year) -> List<Text> {
+fn Office.work_rows(self, slot: Slot, year: pavement.Year) -> List<Text>? {
   var rows = List<Text>()
-  for entry in @solve(budgets(@scenarios[slot])).plan.entries {
+  for entry in (try @solve(slot)).plan.entries {
     work = entry.schedule[year] else continue
     (area, projection) = (entry.segment.area_m2, entry.segment.project(entry.schedule))
     cost = Money.units(area * work.cost_per_m2.units)
+    is_committed =
+      lists(@scenarios[slot].lists).committed.has(job(entry.segment.name, year + 1, work.name))
+    answer = if is_committed { "yes" } else { "no" }
     rows.push(
-      "{entry.segment.name}|{entry.segment.curve.pavement_type}|{area}|{work.name}|{cost}|{projection.before[year]}|{projection.after[year]}|no"
+      "{entry.segment.name}|{entry.segment.curve.pavement_type}|{area}|{work.name}|{cost}|{projection.before[year]}|{projection.after[year]}|{answer}"
     )
   }
 
   rows.sorted()
 }
 
-fn Office.condition_rows(self, slot: Slot) -> List<Text> {
-  @solve(budgets(@scenarios[slot])).plan.entries
+fn Office.condition_rows(self, slot: Slot) -> List<Text>? {
+  (try @solve(slot)).plan.entries
     .map(entry => {
       conditions = entry.segment.project(entry.schedule).after.map(condition => "{condition}")
       "{entry.segment.name}|{entry.segment.area_m2}|{conditions.join("|")}"
