@@ -1,5 +1,6 @@
 #!/usr/bin/env python3
-"""Plans the largest inventory on the built server, and checks the downloads against the spec.
+"""Plans the largest inventory on the built server, first freely and then around the longest lists of
+jobs and holds, and checks the downloads against the spec.
 
 It needs PROGRAM, PORT, URL and an empty database in DATABASE_URL. With HARDEST=1 it also uses the
 most curves and treatments and the longest names, which takes many minutes.
@@ -12,9 +13,9 @@ TOKEN = "a token that's only for this test"
 rng = random.Random(1)
 
 
-def call(method, path, body=None):
+def call(method, path, body=None, escaped=False):
     headers = {"Authorization": f"Bearer {TOKEN}", "Content-Type": "application/json"}
-    data = None if body is None else json.dumps(body, ensure_ascii=False).encode()
+    data = None if body is None else json.dumps(body, ensure_ascii=escaped).encode()
     request = urllib.request.Request(os.environ["URL"] + urllib.parse.quote(path, "/?=&"), data, headers, method=method)
     try:
         with urllib.request.urlopen(request, timeout=120) as reply:
@@ -23,8 +24,8 @@ def call(method, path, body=None):
         return refusal.code, refusal.read().decode()
 
 
-def ok(method, path, body=None):
-    status, text = call(method, path, body)
+def ok(method, path, body=None, escaped=False):
+    status, text = call(method, path, body, escaped)
     assert status < 300, (method, path, status, text)
     return text
 
@@ -83,6 +84,32 @@ def make_inventory():
     return curves, treatments, segments
 
 
+def decide(curves, treatments, segments, budgets):
+    """Draws 10,000 jobs and 10,000 holds that can be kept, and adds the jobs' cost to the budgets."""
+    jobs, holds, budgets = {}, [], list(budgets)
+    for segment in rng.sample(segments, len(segments)):
+        curve, age, year = curves[segment["pavement_type"]], segment["age"], rng.randrange(10)
+        idle = [max(0, segment["condition"] - curve[age] + later) for later in curve[age + year:age + 10]]
+        fitting = [
+            name for name, work in treatments.items()
+            if work["min_condition"] <= idle[0] <= work["max_condition"]
+            and sum(curve[work["reset_age"]:][:len(idle)]) >= sum(idle)
+        ]
+        if fitting and len(jobs) < 10_000:
+            name = rng.choice(fitting)
+            jobs[segment["name"]] = {"segment": segment["name"], "year": year + 1, "treatment": name}
+            budgets[year] += treatments[name]["cost_per_m2"] * segment["area_m2"]
+
+    # Half are beside a job, so that few segments have the same terms.
+    with_jobs = list(jobs)
+    while len(holds) < 10_000:
+        name = rng.choice(with_jobs) if len(holds) % 2 else rng.choice(segments)["name"]
+        first, last = sorted(rng.randint(1, 10) for _ in range(2))
+        if name not in jobs or not first <= jobs[name]["year"] <= last:
+            holds.append({"segment": name, "from_year": first, "to_year": last})
+    return {"budgets": budgets, "committed": list(jobs.values()), "holds": holds}
+
+
 def sheet(path):
     return list(csv.DictReader(io.StringIO(ok("GET", path), newline="")))
 
@@ -91,12 +118,17 @@ def mean(points, weight):
     return (Decimal(points) / weight).quantize(Decimal("0.01"), ROUND_HALF_UP)
 
 
-def check_plan(curves, treatments, segments, budgets):
+def check_plan(curves, treatments, segments, budgets, committed=(), holds=()):
     plan = json.loads(timed("summary", lambda: ok("GET", "/scenarios/base")), parse_float=Decimal)["plan"]
     timed("comparison", lambda: ok("GET", "/comparison?" + "&".join(["scenario=base"] * 100)))
     projected = {row["segment"]: row for row in timed("conditions", lambda: sheet("/scenarios/base/conditions.csv"))}
     work = timed("ten years' work", lambda: [sheet(f"/scenarios/base/years/{n}/work.csv") for n in range(1, 11)])
     work_by_segment = [{row["segment"]: row for row in rows} for rows in work]
+
+    jobs = {(job["segment"], job["year"], job["treatment"]) for job in committed}
+    assert jobs == {(row["segment"], year + 1, row["treatment"]) for year in range(10) for row in work[year] if row["committed"] == "yes"}
+    for hold in holds:
+        assert not any(hold["segment"] in rows for rows in work_by_segment[hold["from_year"] - 1:hold["to_year"]]), hold
 
     points, spent, untreated_score = [0] * 10, [0] * 10, 0
     for segment in segments:
@@ -121,10 +153,28 @@ def check_plan(curves, treatments, segments, budgets):
     assert plan["mean_condition"] == mean(score, area * 10)
     for year, shown in enumerate(plan["years"]):
         assert shown["spent"] == spent[year] <= budgets[year] and shown["segments_treated"] == len(work[year])
+        assert shown["committed"] == sum(Decimal(row["cost"]) for row in work[year] if row["committed"] == "yes")
         assert shown["mean_condition"] == mean(points[year], area)
     gain, most = score - plan["untreated_score"], plan["upper_bound"] - plan["untreated_score"]
     print(f"the plan gains {gain / most:.4%} of the most that any could")
     assert 0.99 * most <= gain <= most
+
+
+def check_longest_names():
+    """Sends the largest body that a scenario can need, none of whose segments exist."""
+    def long(word, number):
+        return chr(0x10000 + word) + chr(0x20000 + number) * 99
+
+    committed = [{"segment": long(0, n), "year": 10, "treatment": long(1, n)} for n in range(10_000)]
+    holds = [{"segment": long(2, n), "from_year": 10, "to_year": 10} for n in range(10_000)]
+    body = {"budgets": [0] * 10, "committed": committed[::-1], "holds": holds[::-1]}
+    timed("the longest lists", lambda: ok("PUT", "/scenarios/base", body, escaped=True))
+    wait_for("the conflicts", 60, lambda: status() == "blocked")
+    shown = json.loads(timed("their conflicts", lambda: ok("GET", "/scenarios/base")))
+    assert shown["committed"] == committed and shown["holds"] == holds
+    assert shown["conflicts"] == [{"reason": "unknown_segment", "segment": each["segment"]} for each in committed + holds]
+    assert json.loads(ok("PUT", "/scenarios/base", {**body, "holds": holds})) == {"status": "blocked"}
+    timed("comparison", lambda: ok("GET", "/comparison?" + "&".join(["scenario=base"] * 100)))
 
 
 def run():
@@ -151,6 +201,12 @@ def run():
 
     timed("the same import", lambda: ok("POST", "/segments", {"segments": segments}))
     assert status() == "ready"
+
+    decided = decide(curves, treatments, segments, budgets)
+    timed("jobs and holds", lambda: ok("PUT", "/scenarios/base", decided))
+    timed("plan", lambda: wait_for("the plan", 3600 if HARDEST else 240, lambda: status() == "ready"))
+    check_plan(curves, treatments, segments, **decided)
+    check_longest_names()
 
 
 with open("server.log", "w") as log:
