@@ -36,13 +36,21 @@ pub data Calendar {
 pub type Clash = two_jobs_in_a_year | job_within_a_hold
 
 pub fn Decided.by_segment(self) -> Map<Text, Calendar> {
+  claim fails == clashes(@committed, @holds)
+  claim if succeeds { describes(result, @committed, @holds) }
+
   var calendars = Map<Text, Calendar>()
-  for hold in @holds {
+  for at, hold in @holds {
+    invariant describes(calendars, [], @holds[..at])
+
     edit calendar = calendars.get_or_insert(hold.segment, Calendar {})
     for year in hold.from_year - 1..hold.to_year { calendar.is_held[year] = true }
   }
 
-  for job in @committed {
+  for at, job in @committed {
+    invariant describes(calendars, @committed[..at], @holds)
+    invariant not clashes(@committed[..at], @holds)
+
     edit calendar = calendars.get_or_insert(job.segment, Calendar {})
     if calendar.treatments[job.year - 1] is not none { fail Clash.two_jobs_in_a_year }
     if calendar.is_held[job.year - 1] { fail Clash.job_within_a_hold }
@@ -50,4 +58,36 @@ pub fn Decided.by_segment(self) -> Map<Text, Calendar> {
   }
 
   calendars
+}
+
+// ## The lists, as claims state them
+
+pub spec fn is_within(hold: Hold, segment: Text, year: Int) -> Bool {
+  hold.segment == segment and hold.from_year <= year <= hold.to_year
+}
+
+spec fn clashes(jobs: [Job], holds: [Hold]) -> Bool {
+  not jobs.all_distinct(job => (job.segment, job.year)) or any job in jobs {
+    any hold in holds { is_within(hold, job.segment, job.year) }
+  }
+}
+
+// Nothing in the lists is lost, and nothing is made up.
+pub spec fn describes(calendars: Map<Text, Calendar>, jobs: [Job], holds: [Hold]) -> Bool {
+  (every job in jobs {
+    calendars.get(job.segment) is some(calendar)
+      and calendar.treatments[job.year - 1] == job.treatment
+  })
+    and (every hold in holds { calendars.has(hold.segment) })
+    and every name, calendar in calendars {
+      ((any job in jobs { job.segment == name }) or any hold in holds { hold.segment == name })
+        and every year in 0..years {
+          calendar.is_held[year] == (any hold in holds { is_within(hold, name, year + 1) })
+            and if calendar.treatments[year] is some(treatment) {
+              any job in jobs {
+                job.segment == name and job.year == year + 1 and job.treatment == treatment
+              }
+            }
+        }
+    }
 }
