@@ -276,7 +276,11 @@ fn Drawn.solve(self, width: Size = full_width) -> Solution {
 test "the same inventory and budgets give the same plan, in any order" (seed: u32) {
   set_time_limit(120s)
   var rng = random.new(seed)
-  var network = draw_network(edit rng, if rng.chance(0.1) { 17 } else { rng.between(2, 6) })
+  network = draw_network(edit rng, if rng.chance(0.1) { 17 } else { rng.between(2, 6) })
+  expect_order_is_ignored(network, edit rng)
+}
+
+fn expect_order_is_ignored(take network: Drawn, edit rng: random.Rng) {
   first = network.solve()
   rng.shuffle(edit network.segments)
   rng.shuffle(edit network.treatments)
@@ -543,6 +547,14 @@ test "no plan that keeps what's decided beats the bound of a larger network" (se
   solution = network.solve(width: rng.between(1, 20))
   expect_honest(solution, network.best_by_roads())
   for entry in solution.plan.entries { expect_no_waste(entry) }
+}
+
+test "the same jobs and holds give the same plan, in any order of the rows" (seed: u32) {
+  set_time_limit(120s)
+  var rng = random.new(seed)
+  var network = draw_network(edit rng, if rng.chance(0.1) { 17 } else { rng.between(2, 6) })
+  network.decide(edit rng)
+  expect_order_is_ignored(network, edit rng)
 }
 
 // The later searches could hide a fault in this one, by replacing its work.
