@@ -50,14 +50,16 @@ pub type Outlook {
   min_area: Int,
   max_area: Int,
   pub readonly offers: List<List<Offer>>,  // by year
-  pub readonly jobs: [Offer?; years],      // These are already paid for, and can't be turned down.
-  pub readonly by_age: List<Steps>,
+  pub readonly jobs: [Offer?; years],  // These are already paid for, and can't be turned down.
+  pub readonly by_age: List<Steps>,  // Only the ages that a treated road can have are filled in.
 }
 
 pub fn Outlook.new(task: Problem, prices: Prices, road: Road) -> Outlook {
   curve = task.curves[road.curve]
   var offers = List.filled(years, List<Offer>()), max_area = Int.max_value()
-  var by_age = List.filled(curve.conditions.size, [nothing_left; years + 1])
+  oldest_reset = task.treatments.max_by(treatment => treatment.reset_age)?.reset_age else 0
+  var by_age =
+    List.filled(min(curve.conditions.size, oldest_reset + years + 1), [nothing_left; years + 1])
   var jobs: [Offer?; years] = [none; years]
   for year in reverse task.first_year..years {
     for index, treatment in task.treatments {
@@ -69,7 +71,7 @@ pub fn Outlook.new(task: Problem, prices: Prices, road: Road) -> Outlook {
 
     jobs[year] = road.job_in(year).map(index => Offer(task, curve, by_age, year, index, 0.0))
 
-    for age, condition in curve.conditions {
+    for age, condition in curve.conditions.first_items(oldest_reset + year - task.first_year + 1) {
       later = by_age[next_age(curve, age)][year + 1].worth
       by_age[age][year] = best_step(jobs[year], offers[year], condition, later)
     }
