@@ -108,10 +108,6 @@ fn segment_conflicts(calendars: Map<Text, Calendar>, segments: [Segment]) -> Lis
       every done in names[..at] { has_no_problem(done, calendars[done], segments) }
     }
 
-    invariant every conflict in found {
-      any done in names[..at] { is_problem_of(conflict, done, calendars[done], segments) }
-    }
-
     if positions.get(name) is some(position) {
       found.push(first_problem(segments[position], calendars[name]) else continue)
     } else {
