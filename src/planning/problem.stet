@@ -1,5 +1,4 @@
 // A planning problem, cut down to what the searches need.
-import arrays
 import ../pavement { Age, Area, Condition, Curve, Segment, Treatment, Year, years }
 import ../plans { Budgets }
 
@@ -27,11 +26,16 @@ pub fn terms_of(segment: Segment, treatments: [Frozen<Treatment>]) -> Terms {
 
 // Sorting by this brings equal terms together.
 pub fn sort_key(terms: Terms) -> [Int; years] {
-  arrays.map(terms, term => match term {
-    :open => 0
-    :held => 1
-    :job(treatment) => 2 + Int(treatment)
-  })
+  var key = [0; years]
+  for year, term in terms {
+    key[year] = match term {
+      :open => 0
+      :held => 1
+      :job(treatment) => 2 + Int(treatment)
+    }
+  }
+
+  key
 }
 
 // `idle` has its conditions if it gets no more work, not even its jobs. `curve` is a position in
