@@ -1,6 +1,6 @@
 # Pavement treatment budget
 
-An HTTP service on Postgres for a county road department. It projects each pavement segment's condition along its deterioration curve, and chooses ten years of treatments that get the most area-weighted condition out of a budget for each year. Planners compare budget scenarios side by side, and download each year's work as CSV.
+An HTTP service on Postgres for a county road department. It projects each pavement segment's condition along its deterioration curve, and chooses ten years of treatments that get the most area-weighted condition out of a budget for each year. It plans around work that's already decided. Planners compare budget scenarios side by side, and download each year's work as CSV.
 
 ## Running it
 
@@ -33,17 +33,43 @@ Every route but `/healthz` needs a bearer token. Things go by name, and PUT adds
 | `GET /treatments`, `PUT` or `DELETE /treatments/:name` | The treatments that a plan may use |
 | `GET /segments`, `GET`, `PUT` or `DELETE /segments/:name` | The segments |
 | `POST /segments` | Adds or replaces many, all or none: `{"segments": [{"name": …, …}]}` |
-| `GET /scenarios`, `PUT` or `DELETE /scenarios/:name` | Ten yearly `budgets`. Saving one starts its plan in the background |
-| `GET /scenarios/:name` | Its `status` (`waiting`, `running`, `ready` or `failed`), and once it's ready, its `plan` |
-| `GET /comparison?scenario=a&scenario=b` | The same, for several scenarios at one moment |
-| `GET /scenarios/:name/years/:year/work.csv` | The work in one year, from 1 to 10. It's 409 until the plan is ready |
+| `GET /scenarios`, `PUT` or `DELETE /scenarios/:name` | Ten yearly `budgets`, and any `committed` jobs and `holds`, which the list leaves out. Saving one starts its plan in the background |
+| `GET /scenarios/:name` | Its `status` (`waiting`, `running`, `ready`, `blocked` or `failed`), both lists, its `conflicts`, and once it's ready, its `plan` |
+| `GET /comparison?scenario=a&scenario=b` | The same without the lists or the conflicts, for several scenarios at one moment |
+| `GET /scenarios/:name/years/:year/work.csv` | The work in one year, from 1 to 10, whose last column says whether it was `committed`. It's 409 until the plan is ready |
 | `GET /scenarios/:name/conditions.csv` | Every segment's projected condition in every year |
 | `POST /accounts`, `POST /accounts/:id/token` | Staff add an account, `{"name": "ann", "role": "planner"}` or `"staff"`, and get it a token, which ends its last one |
 | `GET /accounts` | Staff list the accounts by rising `id`, with each one's `name`, `role` and `has_token`, which says whether a token that was handed out for it still works |
 | `DELETE /accounts/:id` | Staff remove an account, even their own, and end its token. The admin's, which is 1, gets 409 `admin_account` |
 | `DELETE /tokens` | Staff end every token that was handed out, including their own. The accounts stay, and ADMIN_TOKEN keeps working |
 
-A plan's `score` is the sum, over segments and years, of area times condition. `untreated_score` is the score with no work, and no plan within the same budgets can beat `upper_bound`. If the score equals that, the plan is the best possible. `years` has each year's spending, number of segments treated and mean condition. A plan is reused until the inventory or its budgets change, and then it's made again without being asked.
+A plan's `score` is the sum, over segments and years, of area times condition. `untreated_score` is the score with no work, and no plan within the same budgets, jobs and holds can beat `upper_bound`. If the score equals that, the plan is the best possible. `years` has each year's spending, the part of it that was `committed`, the number of segments treated and the mean condition. A plan is reused until the inventory or its scenario changes, and then it's made again without being asked.
+
+## Work that's already decided
+
+A scenario can have up to 10,000 `committed` jobs, and as many `holds`, which are years with no work on a segment, ends included. Going on from the example above, this promises Oak Ave an overlay in year 1, and keeps off Main St until year 3:
+
+    api /segments/Oak%20Ave -X PUT --json '{"pavement_type": "asphalt", "area_m2": 100, "condition": 70, "age": 5}'
+    api /scenarios/promised -X PUT --json '{
+      "budgets": [2000, 2000, 2000, 0, 0, 0, 0, 0, 0, 0],
+      "committed": [{"segment": "Oak Ave", "year": 1, "treatment": "overlay"}],
+      "holds": [{"segment": "Main St", "from_year": 1, "to_year": 2}]}'
+    sleep 3
+    api /scenarios/promised/years/1/work.csv
+
+Each job is done in its year, from that year's budget, even if it gains nothing. The rest of the money may add work before or after it, so long as the job stays in range. Saving replaces both lists, so one that's left out becomes empty. Their order never matters. Two jobs on a segment in one year get 400 `duplicate_job`, and a job within a hold on its segment gets 400 `job_within_hold`.
+
+A scenario that can't be done is still saved, but ends as `blocked`, with no plan. It's judged as if only its jobs were done, by rising year, and again after any change to the inventory. `conflicts` has each segment's first problem, in order of name, and then each year that's over budget:
+
+| `reason` | Other fields | When |
+|-|-|-|
+| `unknown_segment` | `segment` | Either list names one that isn't in the inventory |
+| `unknown_treatment` | `segment`, `year` | The job's treatment doesn't exist |
+| `out_of_range` | `segment`, `year`, `condition` | The condition as that year opens is outside the treatment's range |
+| `worse_than_no_work` | `segment` | Its jobs are all in range, but leave it worse off over the ten years |
+| `over_budget` | `year`, `cost` | That year's jobs, counting all whose segment and treatment exist, cost more than its budget |
+
+If you're upgrading from a release without these lists, stop its copies first, since they'd plan as if there were none. Saved plans stay ready, but that release won't start on the database again.
 
 ## When someone leaves
 
@@ -60,9 +86,9 @@ None of this changes the inventory, a scenario or a plan. If you're upgrading fr
 
 ## How a plan is chosen
 
-The code is in src/planning. Dynamic programming finds each segment's best schedule when money has a price in each year, and the prices are adjusted until the segments together ask for about the budgets. Each year's budget then goes to the work that gains most for each cent at those prices, unless it's better to start with a large job that this would shut out. A second dynamic program searches up to 16 segments together under the real budgets, which is all of a small network, or many groups from a larger one. It's cut short when there are too many possibilities, so even a small network may not get the best plan.
+The code is in src/planning. Committed jobs are paid for first, and every later step keeps to them and to the holds. Dynamic programming finds each segment's best schedule when money has a price in each year, and the prices are adjusted until the segments together ask for about the budgets. Each year's budget then goes to the work that gains most for each cent at those prices, unless it's better to start with a large job that this would shut out. A second dynamic program searches up to 16 segments together under the real budgets, which is all of a small network, or many groups from a larger one. It's cut short when there are too many possibilities, so even a small network may not get the best plan.
 
-No distance from `upper_bound` is promised. This is how far under it the scores ended in trials on drawn networks, and others may do worse:
+No distance from `upper_bound` is promised. This is how far under it the scores ended in trials on drawn networks with no jobs or holds, and others may do worse:
 
 | Segments | Trials | Typically | At worst |
 |-|-|-|-|
@@ -73,31 +99,38 @@ No distance from `upper_bound` is promised. This is how far under it the scores 
 | 1,000 and 3,000 | 40 | under 0.01% | 0.03% |
 | 30 to 400, and up to 12 highways whose work can take a whole year's budget | 200 | under 0.2% | 25% |
 
+In 21 more trials, of 6 to 1,000 segments with a job and a hold for every three, the worst was 0.7%, against 0.6% for the same networks without them.
+
 A wide gap needn't mean a poor plan, since the bound can count on treating part of a segment. But a scenario with slightly more money can score slightly less, so only trust a difference between two scenarios if one's score is above the other's bound.
 
-50,000 segments typically took 3 to 20 seconds, and the hardest inventory that the quotas allow (slow/hardest.sh) took 9 to 15 minutes, and under 200 MB. Each download holds the whole inventory, so with the longest names, ten at once took 1.4 GB. If memory is short, some get 503 or 507.
+50,000 segments typically took 1 to 20 seconds. The hardest inventory that the quotas allow (slow/hardest.sh) took about 4 minutes, and 7 with 10,000 jobs and 10,000 holds. Expect up to four times as long if a treatment resets to a great age. Planning it without the lists took under 200 MB. Each download holds the whole inventory, so with the longest names, ten at once took 1.4 GB. If memory is short, some get 503 or 507.
 
 ## What's proved and what's tested
 
 **Proved,** for every input:
 - A projection follows the curve from each treatment's reset age, stays between 0 and 100, and never rises without work.
-- The check that every plan goes through accepts it exactly when no year spends more than its own budget, each treatment is within its range, and no segment is worse off than with no work.
-- A plan is for exactly the segments and budgets that the planner was given, and uses only the given treatments. None of its work could be dropped singly without lowering the score or putting later work out of range.
+- The check that every plan goes through accepts it exactly when no year spends more than its own budget, each treatment is within its range, no segment is worse off than with no work, and each has its committed jobs and no work within its holds.
+- A plan is for exactly the segments and budgets that the planner was given, and uses only the given treatments. None of its added work could be dropped singly without lowering the score or putting later work out of range.
+- Two lists are found to clash exactly when a segment has two jobs in a year, or a job within a hold.
+- If a scenario is judged possible, a plan for the segments that the judgment returns has every job in its list, by segment, year and treatment, and no work within any of its holds. Its jobs alone are in range, within the budgets, and leave no segment worse off.
+- Given the segments with their jobs, each conflict that's found for a segment is real and is its first, and the years that are found to be over budget are exactly those that are, with their exact cost.
 - The text that's saved for a plan reads back, against the same inventory and budgets, with the same work on each segment and the same score and `upper_bound`. This relies on names being unique, which the tables' keys see to.
-- A summary's score, untreated score, yearly spending, counts of segments treated and mean conditions are those recomputed from the plan's treatments.
+- A summary's score, untreated score, yearly spending and its committed part, counts of segments treated and mean conditions are those recomputed from the plan's treatments.
 
 The proofs are about values in memory, and calls that don't panic. They stop short of the SQL, the job, the cache and the replies.
 
 **Checked at run time:**
 - The search itself isn't proved. Its work goes through that check before it's saved, and again whenever it's read from the database.
+- A scenario is judged again whenever its plan or its conflicts are read from the database.
 - A plan that's read is refused unless it has the score it was saved with, which catches lost work. Plans that the first release saved have no score to compare.
-- Postgres refuses a change to a scenario's budgets that doesn't end its plan.
+- Postgres refuses a change to a scenario's budgets or lists that doesn't end its plan.
 
 **Only tested:**
-- That the search always finds a plan, and how good that is. The claims would allow a plan with no work. Drawn networks of up to 4 segments get the true best. Drawn mixes of streets and highways, with money in one year, each get at least half of the best gain over no work, and 99% of it together.
-- That no plan beats `upper_bound`. It's compared with the true best for 4 segments with ten funded years, and for up to 25 with two or three, including searches that are cut short.
-- That the same inventory and budgets give the same plan, in any order. The compiler checks that the planner reads no clock and draws no fresh seed.
-- That an outdated plan is never shown after a change through the API, and that the job, Postgres and the cache pass on the plan that was made. Summaries, comparisons and CSV files are compared with a model after drawn changes and restarts, while a change lands between a reader's or the job's statements, and after simulated failures.
-- The CSV files, which test/county.py also recomputes independently for 50,000 segments.
+- That the search always finds a plan, and how good that is. The claims would allow a plan with no work. Drawn networks of up to 4 segments get the true best, and so do those of 4 with jobs and holds. Drawn mixes of streets and highways, with money in one year, each get at least half of the best gain over no work, and 99% of it together.
+- That no plan beats `upper_bound`. It's compared with the true best for 4 segments with ten funded years, and for up to 25 with two or three, including searches that are cut short, and networks with jobs and holds.
+- The order of the conflicts, that a segment gets no job or hold that the lists don't give it, and the limits on the lists.
+- That the same inventory and scenario give the same plan, in any order. The compiler checks that the planner reads no clock and draws no fresh seed.
+- That an outdated plan or conflict is never shown after a change through the API, and that the job, Postgres and the cache pass on the plan that was made. Summaries, comparisons and CSV files are compared with a model after drawn changes and restarts, while a change lands between a reader's or the job's statements, and after simulated failures.
+- The CSV files, which test/county.py also recomputes independently for 50,000 segments, with and without 10,000 jobs and 10,000 holds.
 - That an ended token stays ended, that a change which was under way saves nothing afterward, that nobody keeps a token by asking for more during `DELETE /tokens`, and that ADMIN_TOKEN still gets in. These are tried with the ending between a request's statements, after restarts and simulated failures, and by test/leavers.py on two real copies.
 - The inventory, the quotas and sign-in, and that any segment that can be imported can be shown and deleted.
