@@ -1,7 +1,7 @@
 # Notes
 
 ## Open questions about the spec
-None.
+- What should become of a committed job whose treatment isn't for its segment's pavement type? The ticket on pavement types says that such work "just drops out of the plans", but rule 12 says that a plan has every committed job. For now only added work drops out. Such a job blocks its scenario, with the conflict `wrong_pavement_type`, until a planner changes the job, the treatment or the segment.
 
 ## Rules that must always hold
 1. No year's spending exceeds that year's budget, and unspent money doesn't carry over.
@@ -16,8 +16,10 @@ None.
 10. Someone who knows only handed-out tokens has none that works once `DELETE /tokens` has answered, even if they were asking for new ones at that very moment.
 11. ADMIN_TOKEN always gets in as staff.
 12. A plan that's shown has every committed job, and no work within a hold.
-13. Committed jobs never bend a budget, a treatment's range or the score. So rules 1 to 6 apply to them too, and a scenario whose jobs alone would break one is blocked.
+13. Committed jobs never bend a budget, a treatment's range or types, or the score. So rules 1 to 6 and 15 apply to them too, and a scenario whose jobs alone would break one is blocked.
 14. A scenario is only shown as blocked for conflicts that it has now.
+15. No plan that's shown has a treatment on a pavement type that it isn't for.
+16. Every type that a treatment lists has a curve.
 
 ## Other rules
 - A plan needn't be the very best. A good one is enough, with a score that no plan can beat.
@@ -26,8 +28,9 @@ None.
 - A treatment may lower a segment's condition, if its range takes in conditions above the curve's at its reset age. Rule 6 still applies.
 - Only the server writes the tables. No trigger ends the plans after a change that's made in SQL.
 - Work is done as a year opens, at most once a year on a segment. The condition before it has to be in the treatment's range, ends included, and the condition after it counts for that year. Year 1 opens with the measured condition.
-- Any treatment may be used on any pavement type.
-- A curve has 1 to 101 points, never rises, and stays level after its last point. One that a segment uses can't be deleted.
+- A treatment's `pavement_types` has 1 to 50 names as it's sent, counting repeats, and can't be null. A treatment that lists every curve still isn't for one that's added later, so adding or lifting such a list is a change.
+- A job that's both on the wrong pavement type and out of range has the conflict `wrong_pavement_type`. Its cost still counts toward `over_budget`.
+- A curve has 1 to 101 points, never rises, and stays level after its last point. One that a segment uses or a treatment lists can't be deleted.
 - Conditions, ages (0 to 100) and areas (1 to 10,000,000 m²) are whole numbers. Money has two decimal places, up to 1,000,000 a square metre and 1,000,000,000,000 a year.
 - A segment is treated whole or not at all, and a plan has no added work that could be dropped without lowering its score or putting later work out of range. A committed job is done even if it gains nothing.
 - The same inventory, budgets, jobs and holds always give the same plan, in one release. A plan that an earlier release saved is kept.
