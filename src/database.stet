@@ -100,5 +100,10 @@ pub Migrations is db.Schema {
       "scenario",
       "new.revision > old.revision or new.decided = old.decided",
     ),
+    // Null means every type. An older build would plan as if no treatment had a list.
+    db.step(
+      "add_treatment_pavement_types",
+      "alter table treatment add column pavement_types text[] check (cardinality(pavement_types) > 0)",
+    ).block_rollback(),
   ]
 }

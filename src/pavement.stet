@@ -39,6 +39,11 @@ pub data Treatment is Json, Row {
   min_condition: Condition,
   max_condition: Condition,
   reset_age: Age,
+  pavement_types: List<Text>? = none,  // With no list, it's for every type.
+}
+
+pub fn Treatment.is_for(self, pavement_type: Text) -> Bool {
+  (@pavement_types else return true).has(pavement_type)
 }
 
 pub fn Treatment.is_allowed_at(self, condition: Condition) -> Bool {
@@ -126,6 +131,12 @@ pub spec fn curve_at(curve: Curve, age: Int) -> Int {
     curve.conditions[age]
   } else {
     curve.conditions[curve.conditions.size - 1]
+  }
+}
+
+pub spec fn is_meant_for(treatment: Treatment, segment: Segment) -> Bool {
+  if treatment.pavement_types is some(listed) {
+    any name in listed { name == segment.curve.pavement_type }
   }
 }
 

@@ -1,8 +1,8 @@
 // A plan that keeps the rules. Whatever proposes the work, this module decides whether it stands,
 // and works out the figures that planners see.
 import ./pavement {
-  Condition, Money, Schedule, Segment, Year, condition_before, condition_in, untreated_condition,
-  years,
+  Condition, Money, Schedule, Segment, Year, condition_before, condition_in, is_meant_for,
+  untreated_condition, years,
 }
 
 pub type Budget = Money where 0 <= it <= 1_000_000_000_000
@@ -54,6 +54,18 @@ pub fn Entry.is_in_range(self) -> Bool {
   true
 }
 
+fn Entry.suits_pavement(self) -> Bool {
+  claim result == keeps_types(self)
+
+  for choice in @schedule {
+    if choice is some(treatment) and not treatment.is_for(@segment.curve.pavement_type) {
+      return false
+    }
+  }
+
+  true
+}
+
 fn Entry.is_as_decided(self) -> Bool {
   claim result == keeps_decisions(self)
 
@@ -75,11 +87,17 @@ pub type Plan {
   claim every year in 0..years { @spent_cents[year] == spending(@entries, year) }
   claim every year in 0..years { spending(@entries, year) <= @budgets[year].units }
   claim every entry in @entries { keeps_ranges(entry) }
+  claim every entry in @entries { keeps_types(entry) }
   claim every entry in @entries { keeps_decisions(entry) }
   claim @score == @entries.sum(entry => score_of(entry))
   claim every entry in @entries { score_of(entry) >= untreated_score_of(entry) }
 
-pub type BrokenRule = over_budget | out_of_range | worse_than_no_work | not_as_decided
+pub type BrokenRule =
+  | over_budget
+  | out_of_range
+  | wrong_pavement_type
+  | worse_than_no_work
+  | not_as_decided
 
 pub fn Plan.new(take entries: List<Entry>, budgets: Budgets) -> Plan {
   claim succeeds == keeps_rules(old entries, budgets)
@@ -88,6 +106,7 @@ pub fn Plan.new(take entries: List<Entry>, budgets: Budgets) -> Plan {
   }
 
   if not entries.all(entry => entry.is_as_decided()) { fail BrokenRule.not_as_decided }
+  if not entries.all(entry => entry.suits_pavement()) { fail BrokenRule.wrong_pavement_type }
   if not entries.all(entry => entry.is_in_range()) { fail BrokenRule.out_of_range }
   if entries.any(entry => entry.score() < entry.untreated_score()) {
     fail BrokenRule.worse_than_no_work
@@ -153,6 +172,12 @@ pub spec fn keeps_ranges(entry: Entry) -> Bool {
   }
 }
 
+pub spec fn keeps_types(entry: Entry) -> Bool {
+  every year in 0..years {
+    if entry.schedule[year] is some(treatment) { is_meant_for(treatment, entry.segment) }
+  }
+}
+
 // Every committed job is done in its year, and there's no work within a hold.
 pub spec fn keeps_decisions(entry: Entry) -> Bool {
   every year in 0..years {
@@ -165,6 +190,7 @@ pub spec fn keeps_rules(entries: [Entry], budgets: Budgets) -> Bool {
   (every year in 0..years { spending(entries, year) <= budgets[year].units })
     and every entry in entries {
       keeps_ranges(entry)
+        and keeps_types(entry)
         and keeps_decisions(entry)
         and score_of(entry) >= untreated_score_of(entry)
     }

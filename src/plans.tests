@@ -1,4 +1,4 @@
-import ./samples { overlay, rebuild, road, schedule, seal, treatment }
+import ./samples { only_for, overlay, rebuild, road, schedule, seal, treatment }
 
 fn overlaid_in(year: Year) -> Entry {
   Entry { segment: road(100, 60, 5), schedule: schedule([(year, overlay())]) }
@@ -23,6 +23,26 @@ test "a range is judged by the condition that earlier work has left" {
   rebuilt = Entry { ..sealed, schedule: schedule([(0, overlay()), (2, rebuild())]) }
   expect Plan([rebuilt], [100.00; years]) fails :out_of_range
   expect Plan([overlaid_in(3)], [2_000.00; years]) fails :out_of_range
+}
+
+test "a treatment is refused on a pavement type that it doesn't list, even as a committed job" {
+  (year, is_committed) = (each(0, 9), each(false, true))
+  for (listed, is_accepted) in [
+    ("asphalt", true),
+    ("concrete,asphalt,gravel", true),
+    ("concrete", false),
+    ("Asphalt,asph,asphalt ", false),
+  ] {
+    types = listed.split(',').map(name => Text(name))
+    work = schedule([(year, only_for(types, treatment("patch", 1.00, 0, 100, 0)))])
+    var entry = Entry { segment: road(1, 60, 5), schedule: work }
+    if is_committed { entry.segment.committed = work }
+    if is_accepted {
+      expect Plan([entry], [1.00; years]).spent_cents[year] == 100
+    } else {
+      expect Plan([entry], [1.00; years]) fails :wrong_pavement_type
+    }
+  }
 }
 
 test "work that leaves a segment worse off is refused" {

@@ -31,6 +31,10 @@ pub fn seal() -> Frozen<Treatment> { treatment("seal", 2.50, 70, 85, 2) }
 pub fn overlay() -> Frozen<Treatment> { treatment("overlay", 20.00, 40, 70, 1) }
 pub fn rebuild() -> Frozen<Treatment> { treatment("rebuild", 80.00, 0, 45, 0) }
 
+pub fn only_for(pavement_types: List<Text>, work: Frozen<Treatment>) -> Frozen<Treatment> {
+  Frozen.of(Treatment { ..work, pavement_types })
+}
+
 pub fn schedule(work: [(Year, Frozen<Treatment>)]) -> Schedule {
   var result = pavement.no_work()
   for (year, chosen) in work { result[year] = chosen }
