@@ -29,6 +29,7 @@ pub fn improve(task: Problem, edit chosen: List<Choices>, good_enough: Int) {
       roads: members.map(index => task.roads[index]),
       curves: copy task.curves,
       treatments: copy task.treatments,
+      suitable: copy task.suitable,
       budgets,
     }
 

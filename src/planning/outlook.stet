@@ -16,7 +16,8 @@ pub type Steps = [Step; years + 1]
 
 const nothing_left = Step { choice: none, worth: 0.0 }
 
-// A treatment that the year's budget could pay for, and the worth of applying it.
+// A treatment that's for the road's pavement type and that the year's budget could pay for, and the
+// worth of applying it.
 pub data Offer { treatment: Size, min_condition: Condition, max_condition: Condition, worth: F64 }
 
 // `by_age` has the steps of the later years.
@@ -62,8 +63,8 @@ pub fn Outlook.new(task: Problem, prices: Prices, road: Road) -> Outlook {
     List.filled(min(curve.conditions.size, oldest_reset + years + 1), [nothing_left; years + 1])
   var jobs: [Offer?; years] = [none; years]
   for year in reverse task.first_year..years {
-    for index, treatment in task.treatments {
-      cents = treatment.cost_per_m2.units
+    for index in task.suitable[road.curve] {
+      cents = task.treatments[index].cost_per_m2.units
       if road.terms[year] != :open or road.area * cents > task.budgets[year] { continue }
       if cents > 0 { max_area = min(max_area, task.budgets[year] / cents) }
       offers[year].push(Offer(task, curve, by_age, year, index, prices[year]))

@@ -8,7 +8,7 @@ import ./pricing
 import ./problem { Problem }
 import ./yearly
 
-// No plan within the same budgets, jobs and holds scores more than `upper_bound`.
+// No plan within the same budgets, jobs, holds and pavement types scores more than `upper_bound`.
 pub data Solution { plan: Plan, upper_bound: Int }
 
 // The search of a small network is cut short if a step has more states than this. That can happen

@@ -1,6 +1,6 @@
 import random
 import ../pavement { Condition, Curve, Money, Schedule }
-import ../samples { county, overlay, road, schedule, seal, treatment, usual_treatments }
+import ../samples { county, only_for, overlay, road, schedule, seal, treatment, usual_treatments }
 
 test "with no money, no treatments or no segments, no work is planned" {
   untreated = 100 * (60 + 52 + 44 + 36 + 28 + 20 + 12 + 5)
@@ -89,6 +89,7 @@ test "odd curves, treatments and budgets still get a plan, with no waste" (seed:
 // It's written from the spec, tries every schedule, and calls nothing of the planner's.
 
 data ModelRoad {
+  pavement_type: Text,
   area: Int,
   condition: Int,
   age: Int,
@@ -99,11 +100,17 @@ data ModelRoad {
 
 fn ModelRoad.of(segment: Segment) -> ModelRoad {
   ModelRoad {
+    pavement_type: segment.curve.pavement_type,
     area: segment.area_m2,
     condition: segment.condition,
     age: segment.age,
     curve: segment.curve.conditions.map(condition => Int(condition)),
   }
+}
+
+fn ModelRoad.may_get(self, work: Treatment) -> Bool {
+  listed = work.pavement_types else return true
+  listed.any(name => name == @pavement_type)
 }
 
 fn ModelRoad.curve_now(self) -> Int { @curve[min(@age, @curve.size - 1)] }
@@ -117,11 +124,12 @@ fn ModelRoad.a_year_on(self) -> ModelRoad {
   ModelRoad { ..older, lost: @lost + @curve_now() - older.curve_now() }
 }
 
-// The road's score with this work, or none if any of it is out of range.
+// The road's score with this work, or none if any of it is out of range or for other pavements.
 fn ModelRoad.score_with(self, work: Schedule) -> Int? {
   var aging = copy self, score = 0
   for choice in work {
     if choice is some(chosen) {
+      if not @may_get(chosen) { return none }
       if not (chosen.min_condition <= aging.now() <= chosen.max_condition) { return none }
       aging = ModelRoad { ..aging, age: chosen.reset_age, is_treated: true }
     }
@@ -151,6 +159,7 @@ fn best_score(
 
   var best = best_score(roads, treatments, budgets, at + 1, left)
   for offered in treatments {
+    if not roads[at].may_get(offered) { continue }
     cost = roads[at].area * offered.cost_per_m2.units
     if cost > left or not (offered.min_condition <= roads[at].now() <= offered.max_condition) {
       continue
@@ -328,6 +337,7 @@ fn Drawn.best_in_order(self, turns: [(Int, Int)]) -> Int {
       if job is none { choices.push((position.ages[at], 0)) }
       for offered in @treatments {
         if @segments[at].is_held[year] or (job is not none and job != offered) { continue }
+        if not model.may_get(offered) { continue }
         if not (offered.min_condition <= before <= offered.max_condition) { continue }
         cost = if job is none { model.area * offered.cost_per_m2.units } else { 0 }
         choices.push((min(offered.reset_age, last_age), cost))
@@ -574,4 +584,88 @@ test "sharing out the budgets keeps the jobs in range and paid for" (seed: u32) 
   }
 
   _ = Plan(entries, network.budgets)
+}
+
+// ## Pavement types
+
+test "money goes to the best work that's for its pavement, even if two types have the same curve" {
+  (count, curve) = (each(1, 20), samples.asphalt())
+  chipseal = Frozen.of(Curve { ..curve, pavement_type: "chipseal" })
+  segments = List.filled(count, road(100, 70, 5))
+    + List.filled(count, Segment { ..road(100, 60, 5), curve: chipseal })
+  var budgets: Budgets = [0.00; years]
+  budgets[0] = Money.units(count * 200_000)
+
+  // With no limit, the chipseal would gain more.
+  work = only_for(["asphalt"], overlay())
+  solution = solve(segments, [work], budgets)
+  for entry in solution.plan.entries {
+    expect entry.schedule == schedule(if entry.segment.curve == curve { [(0, work)] } else { [] })
+  }
+
+  expect solution.upper_bound == solution.plan.score
+}
+
+test "a county's plan that keeps to the types is within half a percent of the bound" {
+  set_time_limit(480s)
+  treatments = [
+    only_for(["asphalt"], seal()),
+    only_for(["asphalt"], overlay()),
+    only_for(["concrete"], treatment("grind", 10.00, 40, 70, 5)),
+    samples.rebuild(),
+  ]
+
+  solution = solve(county(300, 1), treatments, [2_340_000.00; years])
+  expect solution.upper_bound * 995 / 1_000 <= solution.plan.score <= solution.upper_bound
+}
+
+// The drawn segments are of the types a and b. Call this before `decide`.
+fn Drawn.limit_types(edit self, edit rng: random.Rng) {
+  lists: List<List<Text>> = [["a"], ["b"], ["a", "b"], ["b", "c"], ["c"]]
+  for edit work in @treatments {
+    if rng.chance(0.8) { work = only_for(lists[rng.below(lists.size)], work) }
+  }
+}
+
+test "four segments get the best plan that keeps to the types" (seed: u32) {
+  var rng = random.new(seed)
+  var network = draw_network(edit rng, 4)
+  network.limit_types(edit rng)
+  if rng.chance(0.5) { network.decide(edit rng) }
+  best = network.best_by_years()
+  solution = network.solve()
+  expect solution.plan.score == best and solution.upper_bound == best
+  expect_honest(network.solve(width: rng.between(1, 4)), best)
+
+  // A large network relies on the prices' bound.
+  task = Problem(network.segments, network.treatments, network.budgets)
+  expect round_bound(pricing.find_prices(task, 0.001).bound) >= best
+}
+
+test "no plan that keeps to the types beats the bound of a larger network" (seed: u32) {
+  set_time_limit(120s)
+  var rng = random.new(seed)
+  var network = draw_network(edit rng, rng.between(5, joint.max_roads + 8), funded_years: 2)
+  network.limit_types(edit rng)
+  if rng.chance(0.5) { network.decide(edit rng) }
+  solution = network.solve(width: rng.between(1, 20))
+  expect_honest(solution, network.best_by_roads())
+  for entry in solution.plan.entries { expect_no_waste(entry) }
+}
+
+fn work_by_name(plan: Plan) -> List<List<Text?>> {
+  plan.entries.map(entry => entry.schedule.map(choice => copy choice?.name))
+}
+
+test "listing every type is like having no list, and listing none in use is like deleting" (
+  seed: u32,
+) {
+  set_time_limit(120s)
+  var rng = random.new(seed)
+  network = draw_network(edit rng, if rng.chance(0.1) { 17 } else { rng.between(2, 6) })
+  treatments = network.treatments.map(work => only_for(["a", "b"], work))
+    + [only_for(["c"], treatment("wand", 0.00, 0, 100, 0))]
+  (free, limited) = (network.solve(), Drawn { ..network, treatments }.solve())
+  expect work_by_name(limited.plan) == work_by_name(free.plan)
+  expect limited.upper_bound == free.upper_bound
 }

@@ -60,8 +60,9 @@ pub data Problem {
   roads: List<Road>,
   curves: List<Frozen<Curve>>,
   treatments: List<Frozen<Treatment>>,
-  budgets: Cents,        // What's left once the jobs are paid for.
-  first_year: Year = 0,  // Earlier years are settled.
+  suitable: List<List<Size>>,  // For each curve, the treatments that are for its pavement type.
+  budgets: Cents,              // What's left once the jobs are paid for.
+  first_year: Year = 0,        // Earlier years are settled.
 }
 
 pub fn Problem.new(
@@ -81,12 +82,15 @@ pub fn Problem.new(
     })
   }
 
+  positions: List<Size> = List.filled_by(treatments.size, at => at)
+  suitable = curves.map(curve => positions.filter(at => treatments[at].is_for(curve.pavement_type)))
+
   var cents = [0; years]
   for year, budget in budgets {
     cents[year] = budget.units - segments.sum(segment => segment.committed_cents_in(year))
   }
 
-  Problem { roads, curves, treatments, budgets: cents }
+  Problem { roads, curves, treatments, suitable, budgets: cents }
 }
 
 pub fn Problem.cost(self, road: Road, choice: Choice) -> Int {
