@@ -2,12 +2,15 @@
 import json { Json }
 import ./decided { Calendar, Decided, is_within }
 import ./inventory { Network }
-import ./pavement { Condition, Segment, Treatment, Year, YearNumber, condition_before, years }
-import ./plans { Budgets, Entry, Plan, keeps_ranges, score_of, untreated_score_of }
+import ./pavement {
+  Condition, Segment, Treatment, Year, YearNumber, condition_before, is_meant_for, years,
+}
+import ./plans { Budgets, Entry, Plan, keeps_ranges, keeps_types, score_of, untreated_score_of }
 
 pub type Conflict =
   | unknown_segment(OnSegment)
   | unknown_treatment(OnJob)
+  | wrong_pavement_type(OnJob)
   | out_of_range(AtCondition)
   | worse_than_no_work(OnSegment)
   | over_budget(InYear)
@@ -131,6 +134,10 @@ fn first_problem(segment: Segment, calendar: Calendar) -> Conflict? {
     if calendar.treatments[year] is none { continue }
     job = segment.committed[year]
       else return :unknown_treatment(OnJob { segment: segment.name, year: year + 1 })
+    if not job.is_for(segment.curve.pavement_type) {
+      return :wrong_pavement_type(OnJob { segment: segment.name, year: year + 1 })
+    }
+
     if not job.is_allowed_at(before[year]) {
       return :out_of_range(AtCondition {
         segment: segment.name,
@@ -223,14 +230,15 @@ spec fn has_no_other_jobs(segment: Segment, calendar: Calendar) -> Bool {
 // Its jobs alone keep a plan's rules.
 spec fn is_sound(segment: Segment) -> Bool {
   entry = Entry { segment, schedule: segment.committed }
-  keeps_ranges(entry) and score_of(entry) >= untreated_score_of(entry)
+  keeps_ranges(entry) and keeps_types(entry) and score_of(entry) >= untreated_score_of(entry)
 }
 
-// Its jobs before the year `end` have treatments that exist, and are in range.
+// Its jobs before the year `end` have treatments that exist, are for its type and are in range.
 spec fn is_fine_before(segment: Segment, calendar: Calendar, end: Int) -> Bool {
   every year in 0..years {
     if year < end and calendar.treatments[year] is not none {
       segment.committed[year] is some(job)
+        and is_meant_for(job, segment)
         and job.min_condition
           <= condition_before(segment, segment.committed, year)
           <= job.max_condition
@@ -244,10 +252,15 @@ spec fn is_first_problem(conflict: Conflict, segment: Segment, calendar: Calenda
       and is_fine_before(segment, calendar, on.year - 1)
       and calendar.treatments[on.year - 1] is not none
       and segment.committed[on.year - 1] is none
+    :wrong_pavement_type(on) => on.segment == segment.name
+      and is_fine_before(segment, calendar, on.year - 1)
+      and segment.committed[on.year - 1] is some(job)
+      and not is_meant_for(job, segment)
     :out_of_range(at) => at.segment == segment.name
       and is_fine_before(segment, calendar, at.year - 1)
       and at.condition == condition_before(segment, segment.committed, at.year - 1)
       and segment.committed[at.year - 1] is some(job)
+      and is_meant_for(job, segment)
       and not (job.min_condition <= at.condition <= job.max_condition)
     :worse_than_no_work(on) => on.segment == segment.name
       and is_fine_before(segment, calendar, years)

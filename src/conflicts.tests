@@ -1,5 +1,5 @@
 import ./decided { Holds, Jobs }
-import ./samples { hold, job, overlay, road, treatment }
+import ./samples { hold, job, only_for, overlay, road, treatment }
 
 fn town() -> Network {
   Network {
@@ -11,6 +11,8 @@ fn town() -> Network {
       overlay(),
       treatment("patch", 5.00, 50, 70, 5),
       treatment("grind", 0.00, 0, 100, 9),
+      only_for(["asphalt", "chipseal"], treatment("inlay", 20.00, 40, 70, 1)),
+      only_for(["concrete"], treatment("dowel", 20.00, 40, 70, 1)),
     ],
   }
 }
@@ -61,6 +63,16 @@ test "a job is judged by what the earlier jobs leave, and by no other work" {
   expect conflicts_of([job("Main", 4, "overlay")])
     == ["reason:out_of_range,segment:Main,year:4,condition:36"]
   expect conflicts_of([job("Main", 4, "overlay"), job("Main", 1, "patch")]).is_empty()
+}
+
+test "a job on the wrong pavement type is a problem in its year, before its range, and still costs" {
+  expect conflicts_of([job("Main", 1, "inlay")]).is_empty()
+  expect conflicts_of([job("Main", 4, "dowel")])
+    == ["reason:wrong_pavement_type,segment:Main,year:4"]
+  expect conflicts_of([job("Main", 4, "inlay"), job("Main", 5, "dowel")])
+    == ["reason:out_of_range,segment:Main,year:4,condition:36"]
+  expect conflicts_of([job("Main", 1, "dowel"), job("Main", 2, "seal")], budget: 1_999.99)
+    == ["reason:wrong_pavement_type,segment:Main,year:1", "reason:over_budget,year:1,cost:2000.00"]
 }
 
 test "jobs may gain nothing, or lose in one year, but not lose over the ten" {
