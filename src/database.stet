@@ -105,5 +105,10 @@ pub Migrations is db.Schema {
       "add_treatment_pavement_types",
       "alter table treatment add column pavement_types text[] check (cardinality(pavement_types) > 0)",
     ).block_rollback(),
+    db_rules.always(
+      "listed_pavement_types_have_curves",
+      "treatment",
+      "pavement_types is null or pavement_types <@ array(select curve.pavement_type from curve)",
+    ),
   ]
 }

@@ -78,18 +78,42 @@ fn delete_curve(caller: SignedIn<Caller>, edit tx: Tx, pavement_type: WithSlashe
       fail error.conflict("a segment has this curve", code: "curve_in_use")
     }
 
+    listers = same.all<Text>(
+      "select name from {tables.treatments} where {name} = any (pavement_types) limit 1"
+    )
+    if not listers.is_empty() {
+      fail error.conflict("a treatment lists this curve", code: "curve_in_use")
+    }
+
     same.execute_and_count("delete from {tables.curves} where pavement_type = {name}")
   }))
 }
 
+// Call this within `change_inventory`, so that no curve is deleted before the commit.
+fn check_curves(edit tx: Tx, pavement_types: [Name]) {
+  known = Set.of(tx.all<Text>("select pavement_type from {access.curves()}"))
+  if pavement_types.find_where(name => not known.has(name)) is some(at) {
+    fail error.bad_request(
+      "the pavement type at position {at} has no curve",
+      code: "unknown_pavement_type",
+    )
+  }
+}
+
 // ## Treatments
 
-data TreatmentBody is Json {
+type PavementTypes = List<Name> where 1 <= it.size <= max_curves
+
+data TreatmentBody {
   cost_per_m2: UnitCost,
   min_condition: Condition,
   max_condition: Condition,
   reset_age: Age,
+  pavement_types: PavementTypes? = none,
 } where min_condition <= max_condition, "min_condition can't be above max_condition"
+
+// Only leaving the list out lifts a limit.
+TreatmentBody is Json { null_is_none = false }
 
 fn list_treatments(_: SignedIn<Caller>, paging: Paging) -> Page<Treatment> {
   db.page<Treatment>(access.treatments(), "name", paging.page())
@@ -97,14 +121,24 @@ fn list_treatments(_: SignedIn<Caller>, paging: Paging) -> Page<Treatment> {
 
 fn put_treatment(caller: SignedIn<Caller>, edit tx: Tx, name: WithSlashes, body: TreatmentBody) {
   key = names.from_path(name)
-  access.change_inventory(edit tx, caller, (same, tables) => same.execute_and_count("""
-    insert into {tables.treatments} (name, cost_per_m2, min_condition, max_condition, reset_age)
-    values ({key}, {body.cost_per_m2}, {body.min_condition}, {body.max_condition}, {body.reset_age})
-    on conflict (name) do update
-    set cost_per_m2 = excluded.cost_per_m2, min_condition = excluded.min_condition,
-      max_condition = excluded.max_condition, reset_age = excluded.reset_age
-    where treatment.* is distinct from excluded.*
-    """))
+  listed = body.pavement_types else []
+
+  // Lists that differ only in their order or their repeats come out equal.
+  types = Set.of(listed).keys().sorted()
+  access.change_inventory(edit tx, caller, (same, tables) => {
+    check_curves(edit same, listed)
+    same.execute_and_count("""
+      insert into {tables.treatments} (name, cost_per_m2, min_condition, max_condition, reset_age, pavement_types)
+      values ({key}, {body.cost_per_m2}, {body.min_condition}, {body.max_condition}, {body.reset_age},
+        nullif({types}::text[], '\{}'))
+      on conflict (name) do update
+      set cost_per_m2 = excluded.cost_per_m2, min_condition = excluded.min_condition,
+        max_condition = excluded.max_condition, reset_age = excluded.reset_age,
+        pavement_types = excluded.pavement_types
+      where treatment.* is distinct from excluded.*
+      """)
+  })
+
   check_quota(edit tx, access.treatments(), max_treatments)
 }
 
@@ -170,14 +204,7 @@ fn save_segments(edit tx: Tx, caller: SignedIn<Caller>, segments: [NewSegment]) 
   proved require segments.size <= max_segments
 
   access.change_inventory(edit tx, caller, (same, tables) => {
-    known = Set.of(same.all<Text>("select pavement_type from {tables.curves}"))
-    if segments.find_where(segment => not known.has(segment.pavement_type)) is some(at) {
-      fail error.bad_request(
-        "the pavement type at position {at} has no curve",
-        code: "unknown_pavement_type",
-      )
-    }
-
+    check_curves(edit same, segments.map(segment => copy segment.pavement_type))
     same.insert_all(tables.segments, segments, on_conflict: """
       (name) do update
       set pavement_type = excluded.pavement_type, area_m2 = excluded.area_m2,
