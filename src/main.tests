@@ -1066,16 +1066,17 @@ test "lists that make no sense are refused, and nothing is saved" {
   })
 }
 
-test "a plan that was saved before scenarios had lists stays ready" {
-  rows: List<Sql> = [
-    "insert into curve values ('asphalt', array[100, 95, 90, 84, 78, 70, 62, 54, 46, 38, 30])",
-    "insert into treatment values ('overlay', 20, 40, 70, 1)",
-    "insert into segment values ('Main St', 'asphalt', 100, 60, 5)",
-    "insert into scenario (name, budgets, status, due_at) values ('base', array[2000, 0, 0, 0, 0, 0, 0, 0, 0, 0], 'ready', null)",
-    `insert into plan values (1, 1, '{"treatments":["overlay"],"work":[{"segment":"Main St","treatments":[0,null,null,null,null,null,null,null,null,null]}],"upper_bound":64700,"score":64700}')`,
-  ]
+// These are as earlier releases saved them.
+const rows_with_plan: List<Sql> = [
+  "insert into curve values ('asphalt', array[100, 95, 90, 84, 78, 70, 62, 54, 46, 38, 30])",
+  "insert into treatment values ('overlay', 20, 40, 70, 1)",
+  "insert into segment values ('Main St', 'asphalt', 100, 60, 5)",
+  "insert into scenario (name, budgets, status, due_at) values ('base', array[2000, 0, 0, 0, 0, 0, 0, 0, 0, 0], 'ready', null)",
+  `insert into plan values (1, 1, '{"treatments":["overlay"],"work":[{"segment":"Main St","treatments":[0,null,null,null,null,null,null,null,null,null]}],"upper_bound":64700,"score":64700}')`,
+]
 
-  test_db.run(main, database.Migrations.steps[..11], inserts: rows, () => {
+test "a plan that was saved before scenarios had lists stays ready" {
+  test_db.run(main, database.Migrations.steps[..11], inserts: rows_with_plan, () => {
     expect admin().get("/scenarios/base").int_at("plan.score") == overlaid_score
     expect save("base", scenario(funded([1]))) == "ready"
     expect all_work("base") == ["1 Main St overlay"]
@@ -1285,6 +1286,55 @@ test "the database refuses a listed type that has no curve" {
   })
 }
 
+test "a job that its treatment is no longer for blocks its scenario, and isn't dropped" {
+  with_server(() => {
+    add_two_pavements()
+    add_scenario("promised", scenario(funded([1]), [job("Dock Rd", 1, "overlay")]))
+    wrong_type = `[{"reason":"wrong_pavement_type","segment":"Dock Rd","year":1}]`
+    limit("overlay", overlay, ["asphalt"])
+    expect conflicts_of("promised") == wrong_type
+    expect admin().get("/scenarios/promised/years/1/work.csv").status() == 409
+    expect_best("lean", ["Main St overlay"], "2000.00", 107_700)
+
+    as_asphalt = dock_road.replace("concrete", "asphalt")
+    expect admin().put("/segments/Dock%20Rd", as_asphalt).status() == 204
+    expect_best("promised", ["Dock Rd overlay"], "2000.00", 96_700, 54_000)
+    expect admin().put("/segments/Dock%20Rd", dock_road).status() == 204
+    expect conflicts_of("promised") == wrong_type
+
+    expect admin().put("/treatments/overlay", overlay).status() == 204
+    expect_best("promised", ["Dock Rd overlay"], "2000.00", 121_000)
+  })
+}
+
+test "a treatment that was saved before there were types has no limit, and its plan stays ready" {
+  test_db.run(main, database.Migrations.steps[..13], inserts: rows_with_plan, () => {
+    expect admin().get("/treatments").json_at("items.0") == `{"name":"overlay",` + overlay[1..]
+    expect admin().put("/treatments/overlay", overlay).status() == 204
+    expect status_of("base") == "ready" and all_work("base") == ["1 Main St overlay"]
+    expect test_db.rows("select revision, attempts from scenario") == [[some("1"), some("0")]]
+  })
+}
+
+// A copy of an older build, which was still running, would save such a plan.
+test "a plan that ignores a treatment's types isn't shown" {
+  with_server(() => {
+    add_two_pavements()
+    write_directly("create table earlier as select * from plan")
+    limit("overlay", overlay, ["asphalt"])
+    wait(5s)
+    write_directly(
+      "update plan set contents = (select contents from earlier where scenario_id = plan.scenario_id)"
+    )
+    for path in [
+      "/scenarios/lean", "/scenarios/lean/years/1/work.csv", "/scenarios/lean/conditions.csv",
+      "/comparison?scenario=ample",
+    ] {
+      expect admin().get(path).status() == 500
+    }
+  })
+}
+
 // ## The server against a model
 
 fn make(edit model: Office, change: Change) {
@@ -1387,6 +1437,28 @@ test "a change to any one field reaches a scenario that has jobs or holds" {
         settle(edit model)
         expect_shown(model, usual_views)
       }
+    }
+  })
+}
+
+test "a change to a treatment's types reaches a scenario, with or without jobs and holds" {
+  set_time_limit(2m)
+  with_server(() => {
+    var model = open_office()
+    for change in [
+      Change.put_decided(:a, each(0..=4)),
+      :limit_treatment(:a, 0, :just(:b)),
+      :put_segment(:a, 4),
+      :limit_treatment(:a, 0, :just(:a)),
+      :limit_treatment(:a, 0, :both),
+      :limit_treatment(:a, 0, :both),
+      :limit_treatment(:b, 0, :just(:b)),
+      :put_treatment(:b, 0),
+    ] {
+      make(edit model, change)
+      expect_shown(model, usual_views)
+      settle(edit model)
+      expect_shown(model, usual_views)
     }
   })
 }
@@ -1538,6 +1610,7 @@ test "in any order, nobody reads a plan that a change has ended" {
       Change.put_segment(:a, 1),
       :put_scenario(:a, 1),
       :put_decided(:a, 2),
+      :limit_treatment(:a, 0, :just(:b)),
       :delete_scenario(:a),
     )
     _ = simulate(only: [], () => race(edit model, change, view))

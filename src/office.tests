@@ -18,9 +18,13 @@ pub type Slot = a | b
 // Version 0 is the plain one, and each other differs from it in one field.
 pub type Version = Int where 0 <= it <= 4
 
+// The pavement types that a treatment is saved for.
+pub type Limit = just(Slot) | both
+
 pub type Change =
   | put_curve(Slot, Version)
   | put_treatment(Slot, Version)
+  | limit_treatment(Slot, Version, Limit)
   | delete_treatment(Slot)
   | put_segment(Slot, Version)
   | import_segments(Version)
@@ -35,7 +39,7 @@ fn curve(slot: Slot, version: Version) -> Curve {
   Curve { pavement_type: slot.name, conditions }
 }
 
-fn treatment(slot: Slot, version: Version) -> Treatment {
+fn treatment(slot: Slot, version: Version, limit: Limit?) -> Treatment {
   var work = Treatment { ..if slot == :a { overlay() } else { seal() }, name: slot.name }
   match version {
     1 => work.cost_per_m2 = 1.25
@@ -45,7 +49,19 @@ fn treatment(slot: Slot, version: Version) -> Treatment {
     else => {}
   }
 
+  match limit else return work {
+    :just(listed) => work.pavement_types = [Text(listed.name)]
+    :both => work.pavement_types = ["b", "a", "b"]
+  }
+
   work
+}
+
+fn send_treatment(planner: TestClient, work: Treatment) -> Reply {
+  planner.put(
+    "/treatments/{work.name}",
+    json.encode(work).replace(`"name":"` + work.name + `",`, ""),
+  )
 }
 
 data SegmentBody is json.Json {
@@ -95,10 +111,9 @@ pub fn Change.send(self, planner: TestClient) -> Reply {
       "/curves/{slot.name}",
       json.object().put("conditions", curve(slot, version).conditions).finish(),
     )
-    :put_treatment(slot, version) => planner.put(
-      "/treatments/{slot.name}",
-      json.encode(treatment(slot, version)).replace(`"name":"` + slot.name + `",`, ""),
-    )
+    :put_treatment(slot, version) => send_treatment(planner, treatment(slot, version, none))
+    :limit_treatment(slot, version, limit) =>
+      send_treatment(planner, treatment(slot, version, limit))
     :delete_treatment(slot) => planner.delete("/treatments/{slot.name}")
     :put_segment(slot, version) =>
       planner.put("/segments/{slot.name}", json.encode(segment(version)))
@@ -129,7 +144,7 @@ pub data Scenario { budgets: Version = 0, lists: Version = 0 }
 // The version of each thing that's saved.
 pub data Office {
   curves: Map<Slot, Version> = Map(),
-  treatments: Map<Slot, Version> = Map(),
+  treatments: Map<Slot, (Version, Limit?)> = Map(),
   segments: Map<Slot, Version> = Map(),
   scenarios: Map<Slot, Scenario> = Map(),
   planned: Set<Slot> = Set(),  // The scenarios that have to be ready or blocked.
@@ -140,7 +155,8 @@ pub fn Office.apply(edit self, change: Change) -> ignorable Int {
   before = copy self
   match change {
     :put_curve(slot, version) => @curves[slot] = version
-    :put_treatment(slot, version) => @treatments[slot] = version
+    :put_treatment(slot, version) => @treatments[slot] = (version, none)
+    :limit_treatment(slot, version, limit) => @treatments[slot] = (version, limit)
     :delete_treatment(slot) => if @treatments.swap_remove(slot) is none { return 404 }
     :put_segment(slot, version) => @segments[slot] = version
     :import_segments(version) => for slot in Slot.all { @segments[slot] = version }
@@ -176,7 +192,7 @@ fn Office.judge(self, scenario: Scenario) -> Verdict {
     }
   })
 
-  treatments = @treatments.map((slot, version) => Frozen.of(treatment(slot, version)))
+  treatments = @treatments.map((slot, saved) => Frozen.of(treatment(slot, saved.0, saved.1)))
   conflicts.judge(
     lists(scenario.lists),
     Network { segments, treatments },
