@@ -10,6 +10,7 @@ from decimal import ROUND_HALF_UP, Decimal
 
 HARDEST = os.environ.get("HARDEST") == "1"
 TOKEN = "a token that's only for this test"
+BUDGETS = [(20_000_000 if HARDEST else 1_000_000_000) + 1_000_000 * year for year in range(10)]
 rng = random.Random(1)
 
 
@@ -137,6 +138,7 @@ def check_plan(curves, treatments, segments, budgets, committed=(), holds=()):
         for year in range(10):
             if row := work_by_segment[year].get(segment["name"]):
                 treatment = treatments[row["treatment"]]
+                assert segment["pavement_type"] in treatment.get("pavement_types", curves), row
                 assert treatment["min_condition"] <= condition <= treatment["max_condition"], row
                 assert Decimal(row["cost"]) == Decimal(str(treatment["cost_per_m2"])) * segment["area_m2"], row
                 spent[year] += Decimal(row["cost"])
@@ -160,11 +162,12 @@ def check_plan(curves, treatments, segments, budgets, committed=(), holds=()):
     assert 0.99 * most <= gain <= most
 
 
+def long(word, number):
+    return chr(0x10000 + word) + chr(0x20000 + number) * 99
+
+
 def check_longest_names():
     """Sends the largest body that a scenario can need, none of whose segments exist."""
-    def long(word, number):
-        return chr(0x10000 + word) + chr(0x20000 + number) * 99
-
     committed = [{"segment": long(0, n), "year": 10, "treatment": long(1, n)} for n in range(10_000)]
     holds = [{"segment": long(2, n), "from_year": 10, "to_year": 10} for n in range(10_000)]
     body = {"budgets": [0] * 10, "committed": committed[::-1], "holds": holds[::-1]}
@@ -177,19 +180,21 @@ def check_longest_names():
     timed("comparison", lambda: ok("GET", "/comparison?" + "&".join(["scenario=base"] * 100)))
 
 
-def run():
-    wait_for("the server", 60, is_up)
-    curves, treatments, segments = make_inventory()
+def save_inventory(curves, treatments, segments):
     for name, conditions in curves.items():
         ok("PUT", f"/curves/{name}", {"conditions": conditions})
     for name, treatment in treatments.items():
         ok("PUT", f"/treatments/{name}", treatment)
     timed("import", lambda: ok("POST", "/segments", {"segments": segments}))
+
+
+def run():
+    curves, treatments, segments = make_inventory()
+    save_inventory(curves, treatments, segments)
     assert call("POST", "/segments", {"segments": [{**segments[0], "name": "one too many"}]})[0] == 409
 
     # The inventory changes while the first plan is being made.
-    budgets = [(20_000_000 if HARDEST else 1_000_000_000) + 1_000_000 * year for year in range(10)]
-    ok("PUT", "/scenarios/base", {"budgets": budgets})
+    ok("PUT", "/scenarios/base", {"budgets": BUDGETS})
     wait_for("the job to start", 30, lambda: status() == "running")
     time.sleep(1)
     segments[0]["area_m2"] += 1
@@ -197,25 +202,31 @@ def run():
     assert call("GET", "/scenarios/base/years/1/work.csv")[0] == 409
     wait_for("the job to start again", 30, lambda: status() == "running")
     timed("plan", lambda: wait_for("the plan", 3600 if HARDEST else 240, lambda: status() == "ready"))
-    check_plan(curves, treatments, segments, budgets)
+    check_plan(curves, treatments, segments, BUDGETS)
 
     timed("the same import", lambda: ok("POST", "/segments", {"segments": segments}))
     assert status() == "ready"
 
-    decided = decide(curves, treatments, segments, budgets)
+    decided = decide(curves, treatments, segments, BUDGETS)
     timed("jobs and holds", lambda: ok("PUT", "/scenarios/base", decided))
     timed("plan", lambda: wait_for("the plan", 3600 if HARDEST else 240, lambda: status() == "ready"))
     check_plan(curves, treatments, segments, **decided)
     check_longest_names()
 
 
-with open("server.log", "w") as log:
-    server = subprocess.Popen([os.environ["PROGRAM"]], env={**os.environ, "ADMIN_TOKEN": TOKEN}, stderr=log)
-try:
-    run()
-except Exception:
-    print(open("server.log").read()[-3000:])
-    raise
-finally:
-    server.kill()
-    server.wait()
+def with_server(scene):
+    with open("server.log", "w") as log:
+        server = subprocess.Popen([os.environ["PROGRAM"]], env={**os.environ, "ADMIN_TOKEN": TOKEN}, stderr=log)
+    try:
+        wait_for("the server", 60, is_up)
+        scene()
+    except Exception:
+        print(open("server.log").read()[-3000:])
+        raise
+    finally:
+        server.kill()
+        server.wait()
+
+
+if __name__ == "__main__":
+    with_server(run)
