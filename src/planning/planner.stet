@@ -1,7 +1,7 @@
 // Chooses the treatments for a whole network. The same inventory and budgets always give the same
 // plan, so `solve` may not read a clock or draw a fresh seed.
-import ../pavement { Segment, Treatment, Year, years }
-import ../plans { Budgets, Entry, Plan, keeps_ranges, score_of }
+import ../pavement { Segment, Treatment, Year, is_meant_for, years }
+import ../plans { Budgets, Entry, Plan, keeps_ranges, score_of, untreated_score_of }
 import ./groups
 import ./joint
 import ./pricing
@@ -110,6 +110,14 @@ fn wasted_year(entry: Entry) -> Year? {
   }
 
   none
+}
+
+// A plan counts on no gain, and spends nothing, on a segment that no contract could be let for.
+pub proof fn counts_on_no_false_gain(plan: Plan, entry: Entry, treatments: [Frozen<Treatment>]) {
+  require plan.entries.has(entry), uses_only(entry, treatments)
+  require every treatment in treatments { not is_meant_for(treatment, entry.segment) }
+  claim score_of(entry) == untreated_score_of(entry)
+  claim every year in 0..years { entry.cents_in(year) == 0 }
 }
 
 // ## The rules, as claims state them
