@@ -30,7 +30,7 @@ Every route but `/healthz` needs a bearer token. Things go by name, and PUT adds
 | Route | What it does |
 |-|-|
 | `GET /curves`, `PUT` or `DELETE /curves/:pavement_type` | `conditions` has the condition at age 0, 1, 2 and so on |
-| `GET /treatments`, `PUT` or `DELETE /treatments/:name` | The treatments that a plan may use |
+| `GET /treatments`, `PUT` or `DELETE /treatments/:name` | The treatments that a plan may use, each on every pavement type or only on its `pavement_types` |
 | `GET /segments`, `GET`, `PUT` or `DELETE /segments/:name` | The segments |
 | `POST /segments` | Adds or replaces many, all or none: `{"segments": [{"name": …, …}]}` |
 | `GET /scenarios`, `PUT` or `DELETE /scenarios/:name` | Ten yearly `budgets`, and any `committed` jobs and `holds`, which the list leaves out. Saving one starts its plan in the background |
@@ -43,7 +43,25 @@ Every route but `/healthz` needs a bearer token. Things go by name, and PUT adds
 | `DELETE /accounts/:id` | Staff remove an account, even their own, and end its token. The admin's, which is 1, gets 409 `admin_account` |
 | `DELETE /tokens` | Staff end every token that was handed out, including their own. The accounts stay, and ADMIN_TOKEN keeps working |
 
-A plan's `score` is the sum, over segments and years, of area times condition. `untreated_score` is the score with no work, and no plan within the same budgets, jobs and holds can beat `upper_bound`. If the score equals that, the plan is the best possible. `years` has each year's spending, the part of it that was `committed`, the number of segments treated and the mean condition. A plan is reused until the inventory or its scenario changes, and then it's made again without being asked.
+A plan's `score` is the sum, over segments and years, of area times condition. `untreated_score` is the score with no work, and no plan within the same budgets, jobs, holds and pavement types can beat `upper_bound`. If the score equals that, the plan is the best possible. `years` has each year's spending, the part of it that was `committed`, the number of segments treated and the mean condition. A plan is reused until the inventory or its scenario changes, and then it's made again without being asked.
+
+## Treatments for some pavements only
+
+A treatment with `pavement_types` is only used on segments of those types. Going on from the example above, this keeps the overlay off Dock Rd, which is ground instead:
+
+    api /curves/concrete -X PUT --json '{"conditions": [100, 98, 96, 94, 92, 90, 88, 86, 84, 82, 80]}'
+    api /segments/Dock%20Rd -X PUT --json '{"pavement_type": "concrete", "area_m2": 100, "condition": 50, "age": 5}'
+    api /treatments/overlay -X PUT --json '{"cost_per_m2": 20, "min_condition": 40, "max_condition": 70, "reset_age": 1, "pavement_types": ["asphalt"]}'
+    api /treatments/grind -X PUT --json '{"cost_per_m2": 10, "min_condition": 40, "max_condition": 70, "reset_age": 5, "pavement_types": ["concrete"]}'
+    api /scenarios/lean -X PUT --json '{"budgets": [2000, 0, 0, 0, 0, 0, 0, 0, 0, 0]}'
+    sleep 3
+    api /scenarios/lean/years/1/work.csv
+
+The list has 1 to 50 names. Their order and repeats don't matter, and they're shown once each, in order of code point. A name with no curve gets 400 `unknown_pavement_type`, and deleting a curve that a treatment lists gets 409 `curve_in_use`. Saving a treatment without the field makes it for every type, even if it had a list.
+
+When a treatment's types or a segment's type change, every plan is made again, and the money goes to the best work that's left. A committed job is never dropped, though. If its treatment isn't for its segment, it blocks its scenario, as the next section says.
+
+If you're upgrading from a release without `pavement_types`, stop its copies first, since they'd plan as if there were no limits. Saved treatments have no limit and saved plans stay ready, but that release won't start on the database again.
 
 ## Work that's already decided
 
@@ -65,6 +83,7 @@ A scenario that can't be done is still saved, but ends as `blocked`, with no pla
 |-|-|-|
 | `unknown_segment` | `segment` | Either list names one that isn't in the inventory |
 | `unknown_treatment` | `segment`, `year` | The job's treatment doesn't exist |
+| `wrong_pavement_type` | `segment`, `year` | The job's treatment isn't for the segment's pavement type |
 | `out_of_range` | `segment`, `year`, `condition` | The condition as that year opens is outside the treatment's range |
 | `worse_than_no_work` | `segment` | Its jobs are all in range, but leave it worse off over the ten years |
 | `over_budget` | `year`, `cost` | That year's jobs, counting all whose segment and treatment exist, cost more than its budget |
@@ -86,7 +105,7 @@ None of this changes the inventory, a scenario or a plan. If you're upgrading fr
 
 ## How a plan is chosen
 
-The code is in src/planning. Committed jobs are paid for first, and every later step keeps to them and to the holds. Dynamic programming finds each segment's best schedule when money has a price in each year, and the prices are adjusted until the segments together ask for about the budgets. Each year's budget then goes to the work that gains most for each cent at those prices, unless it's better to start with a large job that this would shut out. A second dynamic program searches up to 16 segments together under the real budgets, which is all of a small network, or many groups from a larger one. It's cut short when there are too many possibilities, so even a small network may not get the best plan.
+The code is in src/planning. Committed jobs are paid for first, and every later step keeps to them, to the holds and to each treatment's pavement types. Dynamic programming finds each segment's best schedule when money has a price in each year, and the prices are adjusted until the segments together ask for about the budgets. Each year's budget then goes to the work that gains most for each cent at those prices, unless it's better to start with a large job that this would shut out. A second dynamic program searches up to 16 segments together under the real budgets, which is all of a small network, or many groups from a larger one. It's cut short when there are too many possibilities, so even a small network may not get the best plan.
 
 No distance from `upper_bound` is promised. This is how far under it the scores ended in trials on drawn networks with no jobs or holds, and others may do worse:
 
@@ -109,10 +128,11 @@ A wide gap needn't mean a poor plan, since the bound can count on treating part 
 
 **Proved,** for every input:
 - A projection follows the curve from each treatment's reset age, stays between 0 and 100, and never rises without work.
-- The check that every plan goes through accepts it exactly when no year spends more than its own budget, each treatment is within its range, no segment is worse off than with no work, and each has its committed jobs and no work within its holds.
+- The check that every plan goes through accepts it exactly when no year spends more than its own budget, each treatment is within its range and is for its segment's pavement type, no segment is worse off than with no work, and each has its committed jobs and no work within its holds.
 - A plan is for exactly the segments and budgets that the planner was given, and uses only the given treatments. None of its added work could be dropped singly without lowering the score or putting later work out of range.
+- A plan counts on no gain, and spends nothing, on a segment that none of the given treatments is for.
 - Two lists are found to clash exactly when a segment has two jobs in a year, or a job within a hold.
-- If a scenario is judged possible, a plan for the segments that the judgment returns has every job in its list, by segment, year and treatment, and no work within any of its holds. Its jobs alone are in range, within the budgets, and leave no segment worse off.
+- If a scenario is judged possible, a plan for the segments that the judgment returns has every job in its list, by segment, year and treatment, and no work within any of its holds. Its jobs alone are in range, for their segments' pavement types, within the budgets, and leave no segment worse off.
 - Given the segments with their jobs, each conflict that's found for a segment is real and is its first, and the years that are found to be over budget are exactly those that are, with their exact cost.
 - The text that's saved for a plan reads back, against the same inventory and budgets, with the same work on each segment and the same score and `upper_bound`. This relies on names being unique, which the tables' keys see to.
 - A summary's score, untreated score, yearly spending and its committed part, counts of segments treated and mean conditions are those recomputed from the plan's treatments.
@@ -124,13 +144,15 @@ The proofs are about values in memory, and calls that don't panic. They stop sho
 - A scenario is judged again whenever its plan or its conflicts are read from the database.
 - A plan that's read is refused unless it has the score it was saved with, which catches lost work. Plans that the first release saved have no score to compare.
 - Postgres refuses a change to a scenario's budgets or lists that doesn't end its plan.
+- Postgres refuses a change that would leave a treatment listing a type that has no curve.
 
 **Only tested:**
-- That the search always finds a plan, and how good that is. The claims would allow a plan with no work. Drawn networks of up to 4 segments get the true best, and so do those of 4 with jobs and holds. Drawn mixes of streets and highways, with money in one year, each get at least half of the best gain over no work, and 99% of it together.
-- That no plan beats `upper_bound`. It's compared with the true best for 4 segments with ten funded years, and for up to 25 with two or three, including searches that are cut short, and networks with jobs and holds.
+- That the search always finds a plan, and how good that is. The claims would allow a plan with no work. Drawn networks of up to 4 segments get the true best, and so do those of 4 with jobs, holds or limits on pavement types. Drawn mixes of streets and highways, with money in one year, each get at least half of the best gain over no work, and 99% of it together.
+- That no plan beats `upper_bound`. It's compared with the true best for 4 segments with ten funded years, and for up to 25 with two or three, including searches that are cut short, and networks with jobs, holds or limits on pavement types.
 - The order of the conflicts, that a segment gets no job or hold that the lists don't give it, and the limits on the lists.
+- That a treatment's pavement types are saved, shown and passed to the planner as they were sent, apart from order and repeats.
 - That the same inventory and scenario give the same plan, in any order. The compiler checks that the planner reads no clock and draws no fresh seed.
 - That an outdated plan or conflict is never shown after a change through the API, and that the job, Postgres and the cache pass on the plan that was made. Summaries, comparisons and CSV files are compared with a model after drawn changes and restarts, while a change lands between a reader's or the job's statements, and after simulated failures.
-- The CSV files, which test/county.py also recomputes independently for 50,000 segments, with and without 10,000 jobs and 10,000 holds.
+- The CSV files, which test/county.py also recomputes independently for 50,000 segments, with and without 10,000 jobs and 10,000 holds. test/pavement_types.py does so with limits on pavement types.
 - That an ended token stays ended, that a change which was under way saves nothing afterward, that nobody keeps a token by asking for more during `DELETE /tokens`, and that ADMIN_TOKEN still gets in. These are tried with the ending between a request's statements, after restarts and simulated failures, and by test/leavers.py on two real copies.
 - The inventory, the quotas and sign-in, and that any segment that can be imported can be shown and deleted.
