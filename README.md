@@ -118,11 +118,11 @@ No distance from `upper_bound` is promised. This is how far under it the scores 
 | 1,000 and 3,000 | 40 | under 0.01% | 0.03% |
 | 30 to 400, and up to 12 highways whose work can take a whole year's budget | 200 | under 0.2% | 25% |
 
-In 21 more trials, of 6 to 1,000 segments with a job and a hold for every three, the worst was 0.7%, against 0.6% for the same networks without them.
+In 21 more trials, of 6 to 1,000 segments with a job and a hold for every three, the worst was 0.7%, against 0.6% for the same networks without them. In 30 more, of 6 to 1,000 segments with each treatment for one or two of three pavement types, the worst was 0.6%, against 1.5% with no limits.
 
 A wide gap needn't mean a poor plan, since the bound can count on treating part of a segment. But a scenario with slightly more money can score slightly less, so only trust a difference between two scenarios if one's score is above the other's bound.
 
-50,000 segments typically took 1 to 20 seconds. The hardest inventory that the quotas allow (slow/hardest.sh) took about 4 minutes, and 7 with 10,000 jobs and 10,000 holds. Expect up to four times as long if a treatment resets to a great age. Planning it without the lists took under 200 MB. Each download holds the whole inventory, so with the longest names, ten at once took 1.4 GB. If memory is short, some get 503 or 507.
+50,000 segments typically took 1 to 20 seconds. The hardest inventory that the quotas allow (slow/hardest.sh) took about 4 minutes, and 7 with 10,000 jobs and 10,000 holds. Long lists of pavement types made that about 8 (slow/hardest_types.sh). Expect up to four times as long if a treatment resets to a great age. Planning it without the lists took under 200 MB. Each download holds the whole inventory, so with the longest names, ten at once took 1.4 GB. If memory is short, some get 503 or 507.
 
 ## What's proved and what's tested
 
