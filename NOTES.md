@@ -39,7 +39,7 @@
 - The order of a scenario's jobs and holds never matters, and they're shown in order of segment and then year. Holds aren't merged, so adding one that repeats another is a change.
 - Names in those lists and in `conflicts` are in the order of their Unicode code points, so Z comes before a, whatever the database's order is.
 - A scenario is judged in the background, so it's `waiting` and `running` before it's `blocked`, and again after any change to the inventory.
-- A plan is `failed` after five attempts, counting those that a restart cut short. It stays `running` between attempts. Saving its scenario again, or changing the inventory, starts over.
+- A plan is `failed` after five attempts, counting those that a restart cut short. It stays `running` between attempts, and one that a crash cut short waits about 20 seconds for the next. Saving its scenario again, or changing the inventory, starts over.
 - A saved plan that no longer fits the inventory or its scenario, or no longer has the score it was saved with, gets a 500 until its scenario or the inventory changes. That takes a write to the tables from outside the server.
 - Everyone who's signed in shares one inventory and one set of scenarios, and may change them.
 - Only staff list accounts, remove them and end all tokens. None of those changes the inventory, a scenario or a plan, or shows a token or its hash.

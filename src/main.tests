@@ -1372,9 +1372,12 @@ const usual_views: List<View> = [
 type Action = change(Change) | change_and_settle(Change) | pause | restart
 type Actions = List<Action> where it.size <= 8
 
-test "whatever is changed, a plan that's shown is for what's saved now" (actions: Actions) {
+// A job that a restart cut short is only started again once its lease has ended.
+const job_lease = 20s
+
+fn expect_model_is_followed(actions: [Action]) {
   with_server(() => {
-    var model = open_office()
+    var model = open_office(), leased_until = Clock.monotonic()
     expect_shown(model, usual_views)
     for action in actions {
       match action {
@@ -1382,11 +1385,15 @@ test "whatever is changed, a plan that's shown is for what's saved now" (actions
         :change_and_settle(change) => {
           make(edit model, change)
           expect_shown(model, usual_views)
-          settle(edit model)
+          settle_after(leased_until, edit model)
         }
         :pause => wait(1s)
         :restart => {
           kill()
+          if model.planned.size < model.scenarios.size {
+            leased_until = Clock.monotonic() + job_lease
+          }
+
           start([])
         }
       }
@@ -1394,9 +1401,28 @@ test "whatever is changed, a plan that's shown is for what's saved now" (actions
       expect_shown(model, usual_views)
     }
 
-    settle(edit model)
+    settle_after(leased_until, edit model)
     expect_shown(model, usual_views)
   })
+}
+
+fn settle_after(leased_until: MonotonicTime, edit model: Office) {
+  wait(max(leased_until - Clock.monotonic(), 0s))
+  settle(edit model)
+}
+
+test "whatever is changed, a plan that's shown is for what's saved now" (actions: Actions) {
+  expect_model_is_followed(actions)
+}
+
+// The restart lands while the job is running.
+test "a plan for new lists is made after a restart has cut it short" {
+  expect_model_is_followed([
+    :change(:put_curve(:b, 1)),
+    :change_and_settle(:delete_segment(:b)),
+    :change(:put_decided(:a, 1)),
+    :restart,
+  ])
 }
 
 test "a change to any one field reaches the plans" {
