@@ -127,31 +127,38 @@ A wide gap needn't mean a poor plan, since the bound can count on treating part 
 ## What's proved and what's tested
 
 **Proved,** for every input:
-- A projection follows the curve from each treatment's reset age, stays between 0 and 100, and never rises without work.
-- The check that every plan goes through accepts it exactly when no year spends more than its own budget, each treatment is within its range and is for its segment's pavement type, no segment is worse off than with no work, and each has its committed jobs and no work within its holds.
-- A plan is for exactly the segments and budgets that the planner was given, and uses only the given treatments. None of its added work could be dropped singly without lowering the score or putting later work out of range.
-- A plan counts on no gain, and spends nothing, on a segment that none of the given treatments is for.
-- Two lists are found to clash exactly when a segment has two jobs in a year, or a job within a hold.
-- If a scenario is judged possible, a plan for the segments that the judgment returns has every job in its list, by segment, year and treatment, and no work within any of its holds. Its jobs alone are in range, for their segments' pavement types, within the budgets, and leave no segment worse off.
-- Given the segments with their jobs, each conflict that's found for a segment is real and is its first, and the years that are found to be over budget are exactly those that are, with their exact cost.
-- The text that's saved for a plan reads back, against the same inventory and budgets, with the same work on each segment and the same score and `upper_bound`. This relies on names being unique, which the tables' keys see to.
-- A summary's score, untreated score, yearly spending and its committed part, counts of segments treated and mean conditions are those recomputed from the plan's treatments.
+- A segment's projected condition follows its curve from each treatment's reset age, stays between 0 and 100, and never rises without work.
+- Every plan goes through one check, which accepts it exactly when all of these hold:
+  - No year spends more than its own budget.
+  - Each treatment is within its range, and is for its segment's pavement type.
+  - No segment is worse off over the ten years than with no work.
+  - Each segment has its committed jobs, and no work within its holds.
+- A plan is for exactly the segments and budgets that the search was given, and uses only the given treatments.
+- A plan has no wasted work: dropping any one added treatment would lower the score or put later work out of range.
+- A plan spends nothing, and counts on no gain, on a segment that no treatment is for.
+- A scenario's lists are found to clash exactly when a segment has two jobs in a year, or a job within a hold.
+- If a scenario isn't blocked, its plan has every job in its list, and no work within any of its holds. Those jobs alone are in range, for their segments' pavement types and within the budgets, and leave no segment worse off.
+- A conflict that's found for a segment is real, and is that segment's first. The years found to be over budget are exactly those that are, with their exact cost.
+- A saved plan reads back with the same work, score and `upper_bound`, given the same inventory and budgets. This relies on names being unique, which Postgres enforces.
+- A plan's score, untreated score, yearly spending and its committed part, counts of segments treated and mean conditions are those recomputed from its treatments.
 
-The proofs are about values in memory, and calls that don't panic. They stop short of the SQL, the job, the cache and the replies.
+The proofs are about values in memory, and calls that don't panic. They don't cover the SQL, the background job, the cache or the replies. Nor do they cover all of the step that attaches a scenario's jobs and holds to the inventory, before conflicts are looked for and the search begins. That it adds no job or hold, and changes nothing else in the inventory, is only tested.
 
 **Checked at run time:**
-- The search itself isn't proved. Its work goes through that check before it's saved, and again whenever it's read from the database.
-- A scenario is judged again whenever its plan or its conflicts are read from the database.
+- The search itself isn't proved. Its work goes through that check before it's saved, and again whenever it's read.
+- A scenario's jobs and holds are judged again whenever its plan or its conflicts are read.
 - A plan that's read is refused unless it has the score it was saved with, which catches lost work. Plans that the first release saved have no score to compare.
 - Postgres refuses a change to a scenario's budgets or lists that doesn't end its plan.
 - Postgres refuses a change that would leave a treatment listing a type that has no curve.
 
+Every download reads the plan again. But a scenario's figures and conflicts are cached for up to a day, so they can outlast a change that's made directly in SQL.
+
 **Only tested:**
-- That the search always finds a plan, and how good that is. The claims would allow a plan with no work. Drawn networks of up to 4 segments get the true best, and so do those of 4 with jobs, holds or limits on pavement types. Drawn mixes of streets and highways, with money in one year, each get at least half of the best gain over no work, and 99% of it together.
+- That the search always finds a plan, and how good that is. The proofs would allow a plan with no added work, or one that scores far less with more money, and REVIEWS.md has a case of the second. Drawn networks of up to 4 segments get the true best, and so do those of 4 with jobs, holds or limits on pavement types. Drawn mixes of streets and highways, with money in one year, each get at least half of the best gain over no work, and 99% of it together.
 - That no plan beats `upper_bound`. It's compared with the true best for 4 segments with ten funded years, and for up to 25 with two or three, including searches that are cut short, and networks with jobs, holds or limits on pavement types.
-- The order of the conflicts, that a segment gets no job or hold that the lists don't give it, and the limits on the lists.
-- That a treatment's pavement types are saved, shown and passed to the planner as they were sent, apart from order and repeats.
-- That the same inventory and scenario give the same plan, in any order. The compiler checks that the planner reads no clock and draws no fresh seed.
+- That `conflicts` names every segment that has a problem, in order, and the limits on the lists of jobs and holds.
+- That a treatment's pavement types are saved, shown and passed to the search as they were sent, apart from order and repeats.
+- That the same inventory and scenario give the same plan, in any order. The compiler checks that the search reads no clock and draws no fresh seed.
 - That an outdated plan or conflict is never shown after a change through the API, and that the job, Postgres and the cache pass on the plan that was made. Summaries, comparisons and CSV files are compared with a model after drawn changes and restarts, while a change lands between a reader's or the job's statements, and after simulated failures.
 - The CSV files, which test/county.py also recomputes independently for 50,000 segments, with and without 10,000 jobs and 10,000 holds. test/pavement_types.py does so with limits on pavement types.
 - That an ended token stays ended, that a change which was under way saves nothing afterward, that nobody keeps a token by asking for more during `DELETE /tokens`, and that ADMIN_TOKEN still gets in. These are tried with the ending between a request's statements, after restarts and simulated failures, and by test/leavers.py on two real copies.
