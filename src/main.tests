@@ -1066,6 +1066,22 @@ test "lists that make no sense are refused, and nothing is saved" {
   })
 }
 
+test "a refusal of lists that clash names the segment and the year" {
+  with_server(() => {
+    add_two_streets()
+    (main_job, oak) = (job("Main St", 1, "overlay"), job("Oak Ave", 7, "overlay"))
+    for (body, code) in [
+      (scenario(every_year, [main_job, oak, oak]), "duplicate_job"),
+      (scenario(every_year, [main_job, oak], [hold("Oak Ave", 6, 8)]), "job_within_hold"),
+    ] {
+      refusal = admin().put("/scenarios/clash", body)
+      expect refusal.status() == 400 and refusal.text_at("code") == code
+      expect refusal.text_at("error").contains("Oak Ave") and refusal.text_at("error").contains("7")
+      expect admin().get("/scenarios/clash").status() == 404
+    }
+  })
+}
+
 // These are as earlier releases saved them.
 const rows_with_plan: List<Sql> = [
   "insert into curve values ('asphalt', array[100, 95, 90, 84, 78, 70, 62, 54, 46, 38, 30])",
