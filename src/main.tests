@@ -2,6 +2,7 @@
 import csv
 import json
 import keys { FakeKeys }
+import random
 import sql
 import tasks
 import server/access_test { Customer }
@@ -16,6 +17,7 @@ import ./pavement { years }
 import ./plans { Budget, Budgets }
 import ./samples { hold, job }
 import ./summary { Summary }
+import ./names
 
 with scenarios
 
@@ -1079,6 +1081,40 @@ test "a refusal of lists that clash names the segment and the year" {
       expect refusal.text_at("error").contains("Oak Ave") and refusal.text_at("error").contains("7")
       expect admin().get("/scenarios/clash").status() == 404
     }
+  })
+}
+
+// None has a digit or is part of another, and some are special in JSON or in a template.
+const odd_names: List<names.Name> = ["Elm St", `"A" \ B`, "\{year}", "\{segment}", "\u{1f6e3}"]
+
+test "however lists clash, the refusal names a segment and a year that are at fault" (seed: u32) {
+  var rng = random.new(seed)
+  jobs = List.filled_by(rng.between(1, 8), _ => {
+    job(odd_names[rng.below(odd_names.size)], rng.between(1, years), "overlay")
+  })
+
+  holds = List.filled_by(rng.below(4), _ => {
+    from = rng.between(1, years)
+    hold(odd_names[rng.below(odd_names.size)], from, rng.between(from, years))
+  })
+
+  twice = jobs.filter(one => jobs.count(other => other == one) > 1)
+  held = jobs.filter(one => holds.any(closed => {
+    closed.segment == one.segment and closed.from_year <= one.year <= closed.to_year
+  }))
+
+  with_server(() => {
+    reply = admin().put("/scenarios/drawn", scenario(every_year, jobs, holds))
+    expect reply.status() == if twice.is_empty() and held.is_empty() { 200 } else { 400 }
+    if reply.status() == 200 { return }
+
+    (code, words) = (reply.text_at("code"), reply.text_at("error"))
+    expect code is "duplicate_job" | "job_within_hold"
+    at_fault = if code == "duplicate_job" { twice } else { held }
+    expect at_fault.any(one => {
+      odd_names.filter(name => words.contains(name)) == [one.segment]
+        and words.words().filter_map(word => word.to_int()) == [one.year]
+    })
   })
 }
 
