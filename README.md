@@ -75,7 +75,7 @@ A scenario can have up to 10,000 `committed` jobs, and as many `holds`, which ar
     sleep 3
     api /scenarios/promised/years/1/work.csv
 
-Each job is done in its year, from that year's budget, even if it gains nothing. The rest of the money may add work before or after it, so long as the job stays in range. Saving replaces both lists, so one that's left out becomes empty. Their order never matters. Two jobs on a segment in one year get 400 `duplicate_job`, and a job within a hold on its segment gets 400 `job_within_hold`.
+Each job is done in its year, from that year's budget, even if it gains nothing. The rest of the money may add work before or after it, so long as the job stays in range. Saving replaces both lists, so one that's left out becomes empty. Their order never matters. Two jobs on a segment in one year get 400 `duplicate_job`, and a job within a hold on its segment gets 400 `job_within_hold`. The `error` of each names one segment and year that are at fault.
 
 A scenario that can't be done is still saved, but ends as `blocked`, with no plan. It's judged as if only its jobs were done, by rising year, and again after any change to the inventory. `conflicts` has each segment's first problem, in order of name, and then each year that's over budget:
 
@@ -136,7 +136,7 @@ A wide gap needn't mean a poor plan, since the bound can count on treating part 
 - A plan is for exactly the segments and budgets that the search was given, and uses only the given treatments.
 - A plan has no wasted work: dropping any one added treatment would lower the score or put later work out of range.
 - A plan spends nothing, and counts on no gain, on a segment that no treatment is for.
-- A scenario's lists are found to clash exactly when a segment has two jobs in a year, or a job within a hold.
+- A scenario's lists are found to clash exactly when a segment has two jobs in a year, or a job within a hold. The job that's blamed is one of those.
 - If a scenario isn't blocked, its plan has every job in its list, and no work within any of its holds. Those jobs alone are in range, for their segments' pavement types and within the budgets, and leave no segment worse off.
 - A conflict that's found for a segment is real, and is that segment's first. The years found to be over budget are exactly those that are, with their exact cost.
 - A saved plan reads back with the same work, score and `upper_bound`, given the same inventory and budgets. This relies on names being unique, which Postgres enforces.

@@ -21,7 +21,7 @@ pub fn add_routes(edit router: http.Router<Caller>) {
 
   // Both lists fit, even with the longest names and every character escaped.
   router.with(http.Options { max_body: 64 << 20, cpu: 10s }, large => {
-    large.change("PUT /scenarios/:name*", put)
+    large.with_errors(show_clash, group => group.change("PUT /scenarios/:name*", put))
   })
 }
 
@@ -79,13 +79,29 @@ fn put(caller: SignedIn<Caller>, edit tx: Tx, name: WithSlashes, body: ScenarioB
   Saved { status: :waiting }
 }
 
+// An error's own message may be logged, so the segment's name goes in a sentence beside it.
 fn refusal(clash: decided.Clash) -> error.Error {
-  match clash {
-    :two_jobs_in_a_year =>
-      error.bad_request("a segment has two jobs in one year", code: "duplicate_job")
-    :job_within_a_hold =>
-      error.bad_request("a job is within a hold on its segment", code: "job_within_hold")
+  (job, refused) = match clash {
+    :two_jobs_in_a_year(job) =>
+      (job, error.bad_request("has two jobs in year {job.year}", code: "duplicate_job"))
+    :job_within_a_hold(job) => (
+      job,
+      error.bad_request("has a job within a hold in year {job.year}", code: "job_within_hold"),
+    )
   }
+
+  error.with_sentence(refused, `the segment {segment}`, [("segment", job.segment)])
+}
+
+// Any other refusal is left to the server's usual format, which this one matches.
+fn show_clash(_: http.Request, refused: error.Error) -> http.Response {
+  (sentence, values) = refused.sentence() else fail refused
+  [("segment", name)] = values else fail refused
+  words = "{sentence.replace(`{segment}`, name)} {refused.public_message()}"
+  http.json(
+    refused.status,
+    json.object().put("error", words).put("code", refused.client_code()).finish(),
+  )
 }
 
 fn delete(caller: SignedIn<Caller>, edit tx: Tx, name: WithSlashes) {

@@ -32,12 +32,16 @@ pub data Calendar {
   is_held: [Bool; years] = [false; years],
 }
 
-// The lists contradict each other, whatever the inventory is.
-pub type Clash = two_jobs_in_a_year | job_within_a_hold
+// The lists contradict each other, whatever the inventory is. Each case has a job that's at fault.
+pub type Clash = two_jobs_in_a_year(Job) | job_within_a_hold(Job)
 
 pub fn Decided.by_segment(self) -> Map<Text, Calendar> {
   claim fails == clashes(@committed, @holds)
   claim if succeeds { describes(result, @committed, @holds) }
+  claim if fails :two_jobs_in_a_year(job) { is_doubled(job, @committed) }
+  claim if fails :job_within_a_hold(job) {
+    @committed.has(job) and any hold in @holds { is_within(hold, job.segment, job.year) }
+  }
 
   var calendars = Map<Text, Calendar>()
   for at, hold in @holds {
@@ -52,8 +56,8 @@ pub fn Decided.by_segment(self) -> Map<Text, Calendar> {
     invariant not clashes(@committed[..at], @holds)
 
     edit calendar = calendars.get_or_insert(job.segment, Calendar {})
-    if calendar.treatments[job.year - 1] is not none { fail Clash.two_jobs_in_a_year }
-    if calendar.is_held[job.year - 1] { fail Clash.job_within_a_hold }
+    if calendar.treatments[job.year - 1] is not none { fail Clash.two_jobs_in_a_year(job) }
+    if calendar.is_held[job.year - 1] { fail Clash.job_within_a_hold(job) }
     calendar.treatments[job.year - 1] = job.treatment
   }
 
@@ -64,6 +68,13 @@ pub fn Decided.by_segment(self) -> Map<Text, Calendar> {
 
 pub spec fn is_within(hold: Hold, segment: Text, year: Int) -> Bool {
   hold.segment == segment and hold.from_year <= year <= hold.to_year
+}
+
+spec fn is_doubled(job: Job, jobs: [Job]) -> Bool {
+  any second in 0..jobs.size {
+    jobs[second] == job
+      and any first in jobs[..second] { first.segment == job.segment and first.year == job.year }
+  }
 }
 
 spec fn clashes(jobs: [Job], holds: [Hold]) -> Bool {

@@ -11,10 +11,18 @@ test "holds may overlap, and include both of their ends" {
 
 test "a segment can't have two jobs in a year, or a job within a hold" {
   twice: Jobs = [job("A", 3, "seal"), job("B", 3, "seal"), job("A", 3, each("seal", "patch"))]
-  expect Decided { committed: twice }.by_segment() fails :two_jobs_in_a_year
+  expect Decided { committed: twice }.by_segment() fails :two_jobs_in_a_year(Job {
+    segment: "A",
+    year: 3,
+    ..,
+  })
 
   committed: Jobs = [job("A", each(2, 3, 4), "seal")]
-  expect Decided { committed, holds: [hold("A", 2, 4)] }.by_segment() fails :job_within_a_hold
+  expect Decided { committed, holds: [hold("A", 2, 4)] }.by_segment() fails :job_within_a_hold(Job {
+    segment: "A",
+    ..,
+  })
+
   expect Decided { committed, holds: [hold("B", 2, 4)] }.by_segment().size == 2
 }
 
