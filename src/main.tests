@@ -472,6 +472,25 @@ test "outdated work isn't downloaded, and a spreadsheet can't run a name" {
   })
 }
 
+test "a name that looks like a date has one ' before it, and other names are left alone" {
+  marked: List<Text> = ["MAR12", "SEP-1", "May 5", "Dec 2020", "12-Mar", "june 3", "3-4", "00417"]
+  plain: List<Text> = ["March", "May St", "Market 12", "CR12", "5th Ave", "104"]
+  with_server(() => {
+    add_inventory(admin())
+    expect admin().delete("/segments/Main%20St").status() == 204
+    expect admin().post("/segments", batch(marked + plain)).status() == 204
+    add_scenario("base", scenario([1_000_000.00; years]))
+    for file in ["years/1/work.csv", "conditions.csv"] {
+      written = sheet_at("/scenarios/base/{file}").map(row => Text(row.cut('|').0))
+      expect written.sorted() == (marked.map(name => "'{name}") + plain).sorted()
+    }
+
+    listed = admin().get("/segments")
+    saved = List.filled_by(listed.int_at("items.size"), at => listed.text_at("items.{at}.name"))
+    expect saved.sorted() == (marked + plain).sorted()
+  })
+}
+
 // Does what no route would, as another program could.
 fn write_directly(statement: Sql) {
   with db.Pool = db.new_pool(), Db = test_db.of_scene() { _ = db.execute(db.unchecked(statement)) }
