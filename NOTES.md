@@ -47,6 +47,6 @@
 - ADMIN_TOKEN isn't a handed-out token. Neither a new token for the first account nor `DELETE /tokens` ends it, and `has_token` doesn't count it.
 - A change that's under way when its token is ended or replaced is either saved before that answers, or refused. A read that has already signed in may finish.
 - `DELETE /tokens` ends the tokens every time, even if it repeats an `idempotency-key`.
-- In a CSV file, a name that a spreadsheet would run or change, such as `=1` or `007`, has a `'` before it.
+- In the rule for a name that looks like a date, a digit is 0 to 9, a letter is one of any script, and the letters needn't be together. So `M-A-R 1` gets a `'`, and `Mayé 5` doesn't.
 - There can be 50 curves, 25 treatments, 50,000 segments and 100 scenarios. An import or a scenario can be 64 MiB.
 - A name has 1 to 100 printable characters, and has to work in a path, where its slashes are written as %2F. So no part of it between `/`, `\` or `;` is `.` or `..`, and it isn't just U+FFFD. A segment that's already saved under such a name is still planned, and can only be deleted in SQL.

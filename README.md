@@ -45,6 +45,15 @@ Every route but `/healthz` needs a bearer token. Things go by name, and PUT adds
 
 A plan's `score` is the sum, over segments and years, of area times condition. `untreated_score` is the score with no work, and no plan within the same budgets, jobs, holds and pavement types can beat `upper_bound`. If the score equals that, the plan is the best possible. `years` has each year's spending, the part of it that was `committed`, the number of segments treated and the mean condition. A plan is reused until the inventory or its scenario changes, and then it's made again without being asked.
 
+## Names in the CSV files
+
+So that a spreadsheet leaves it alone, the name of a segment, a pavement type or a treatment gets a `'` before it if:
+- It could run as a formula, as `=1` could.
+- It would be changed as a number or a truth value, as `00417`, `1E5`, `3-4` and `true` would. A plain `104` gets none.
+- It has a digit, and its letters spell just an English month, in full or as its first three letters, in any case. So `MAR12`, `12-Mar` and `june 3` get one, and `March`, `Market 12` and `Sept 5` don't.
+
+Drop that `'` to match a name with the inventory, which keeps it as it was saved. A name that's one of these apart from a `'` of its own gets another, and a formula's sign also gets one after a comma or a semicolon, as in `a,'=1`. A spreadsheet may still change other names, such as a date in another language.
+
 ## Treatments for some pavements only
 
 A treatment with `pavement_types` is only used on segments of those types. Going on from the example above, this keeps the overlay off Dock Rd, which is ground instead:

@@ -2,6 +2,7 @@
 import csv
 import error
 import serving
+import unicode
 import server/db { Tx }
 import server/http { SignedIn, WithSlashes }
 import server/sheets
@@ -38,7 +39,7 @@ fn download_work(
 }
 
 fn work_sheet(plan: Plan, year: Year) -> csv.Writer {
-  var sheet = csv.Writer.for_people(',', [:words, :words, :general, :words])
+  var sheet = csv.Writer.for_people(',')
   sheet.write_row([
     "segment", "pavement_type", "area_m2", "treatment", "cost", "condition_before",
     "condition_after", "committed",
@@ -46,7 +47,7 @@ fn work_sheet(plan: Plan, year: Year) -> csv.Writer {
   for entry in plan.entries {
     treatment = entry.schedule[year] else continue
     projection = entry.segment.project(entry.schedule)
-    sheet.write_row([
+    write_row(edit sheet, name_columns: [0, 1, 3], [
       entry.segment.name,
       entry.segment.curve.pavement_type,
       "{entry.segment.area_m2}",
@@ -68,18 +69,43 @@ fn download_conditions(_: SignedIn<Caller>, edit tx: Tx, name: WithSlashes) -> h
 
 // Every segment's condition in every year, from which anyone can work out the score.
 fn conditions_sheet(plan: Plan) -> csv.Writer {
-  var sheet = csv.Writer.for_people(',', [:words])
+  var sheet = csv.Writer.for_people(',')
   sheet.write_cell("segment")
   sheet.write_cell("area_m2")
   for year in 1..=years { sheet.write_cell("year_{year}") }
   sheet.end_row()
 
   for entry in plan.entries {
-    sheet.write_cell(entry.segment.name)
-    sheet.write_cell("{entry.segment.area_m2}")
-    for condition in entry.segment.project(entry.schedule).after { sheet.write_cell("{condition}") }
-    sheet.end_row()
+    var cells: List<Text> = [entry.segment.name, "{entry.segment.area_m2}"]
+    for condition in entry.segment.project(entry.schedule).after { cells.push("{condition}") }
+    write_row(edit sheet, name_columns: [0], cells)
   }
 
   sheet
+}
+
+// The library puts a ' before words that a spreadsheet would run or take for a number, and before a
+// code that has a digit. It doesn't know the months, so a name like MAR12 is passed as a code.
+fn write_row(edit sheet: csv.Writer, name_columns: [Size], cells: [Text]) {
+  var kinds = List.filled(cells.size, csv.ColumnFormat.general)
+  for at in name_columns {
+    kinds[at] = if looks_like_date(cells[at]) { :codes } else { :words }
+  }
+
+  sheet.write_row_with_nulls(cells, nulls: [], kinds)
+}
+
+const months: List<Text> = [
+  "january", "february", "march", "april", "may", "june", "july", "august", "september", "october",
+  "november", "december",
+]
+
+fn looks_like_date(name: Str) -> Bool {
+  if not name.bytes.any(byte => byte.is_digit()) { return false }
+  var letters = ""
+  for c in name.chars {
+    if unicode.is_letter(c) { letters.push_char(c.lower_ascii()) }
+  }
+
+  months.any(month => letters == month or letters == month[..3])
 }
