@@ -1,0 +1,113 @@
+#!/usr/bin/env python3
+"""Restores backups under the built server, with pg_dump and pg_restore, and checks what it then shows.
+
+It takes the same variables as county.py.
+"""
+import json, os, subprocess, time
+
+from county import call, ok, sheet, wait_for, with_server
+
+DATABASE = os.environ["DATABASE_URL"]
+EVERY_YEAR = [2000] * 10
+
+
+def back_up():
+    subprocess.run(["pg_dump", "--format=custom", "--file=backup", DATABASE], check=True)
+
+
+def restore(*options):
+    subprocess.run(["pg_restore", "--dbname", DATABASE, *options, "backup"], check=True)
+
+
+def save_main_street(area):
+    ok("PUT", "/segments/Main St", {"pavement_type": "asphalt", "area_m2": area, "condition": 60, "age": 5})
+
+
+def promise(name, year):
+    job = {"segment": "Main St", "year": year, "treatment": "overlay"}
+    ok("PUT", f"/scenarios/{name}", {"budgets": EVERY_YEAR, "committed": [job]})
+
+
+def settled(name):
+    shown = lambda: json.loads(ok("GET", f"/scenarios/{name}"))
+    wait_for(name, 90, lambda: shown()["status"] not in ("waiting", "running"))
+    return shown()
+
+
+def expect_plan(name, score, area):
+    plan = settled(name)["plan"]
+    assert (plan["score"], plan["years"][0]["spent"]) == (score, 20 * area), plan
+    assert json.loads(ok("GET", f"/comparison?scenario={name}"))["scenarios"][0]["plan"] == plan
+    rows = [",".join(row.values()) for row in sheet(f"/scenarios/{name}/years/1/work.csv")]
+    assert rows == [f"Main St,asphalt,{area},overlay,{20 * area}.00,60,95,no"], rows
+
+
+def expect_out_of_range(name, year, condition):
+    conflicts = settled(name)["conflicts"]
+    assert conflicts == [{"reason": "out_of_range", "segment": "Main St", "year": year, "condition": condition}], conflicts
+
+
+def check_changes_after_a_restore():
+    back_up()
+    save_main_street(50)
+    expect_plan("full", 43_950, 50)
+    promise("late", 4)
+    expect_out_of_range("late", 4, 36)
+
+    restore("--clean")
+    expect_plan("full", 87_900, 100)
+    save_main_street(80)
+    expect_plan("full", 70_320, 80)
+    promise("late", 5)  # It gets the id that the lost scenario had.
+    expect_out_of_range("late", 5, 28)
+
+
+def check_slow_restore(late_table):
+    """Stops a restore before one table's rows, while the server is read and its job has work to do."""
+    save_main_street(100)
+    promise("late", 4)
+    expect_out_of_range("late", 4, 36)
+    expect_plan("full", 87_900, 100)
+    promise("early", 1)
+    settled("early")
+    due = "update scenario set revision = revision + 1, status = 'waiting', due_at = now() + '2s' where name <> 'late'"
+    subprocess.run(["psql", "--quiet", "--command", due, DATABASE], check=True)
+    back_up()
+
+    steps = subprocess.run(["pg_restore", "--list", "backup"], check=True, capture_output=True, text=True).stdout.splitlines()
+    rows = [step for step in steps if f" TABLE DATA public {late_table} " in step]
+    assert len(rows) == 1
+    for name, listed in [("first", [step for step in steps if step not in rows]), ("last", rows)]:
+        with open(name, "w") as file:
+            file.write("\n".join(listed))
+
+    # This leaves the tables empty, as the first part of a plain --clean does.
+    script = subprocess.run(["pg_restore", "--clean", "--file=-", "backup"], check=True, capture_output=True, text=True).stdout
+    drops = "\n".join(line for line in script.splitlines() if line.startswith(("DROP ", "ALTER ")) and "DROP " in line)
+    subprocess.run(["psql", "--quiet", "--set=ON_ERROR_STOP=1", DATABASE], input=drops, text=True, check=True)
+    restore("--section=pre-data")
+    restore("--section=data", "--use-list=first")
+    for _ in range(8):
+        call("GET", "/scenarios/late")
+        call("GET", "/comparison?scenario=full&scenario=early")
+        time.sleep(0.5)
+    restore("--section=data", "--use-list=last")
+    restore("--section=post-data")
+
+    expect_out_of_range("late", 4, 36)
+    expect_plan("full", 87_900, 100)
+    assert settled("early")["plan"]["score"] == 87_900
+
+
+def run():
+    ok("PUT", "/curves/asphalt", {"conditions": [100, 95, 90, 84, 78, 70, 62, 54, 46, 38, 30]})
+    ok("PUT", "/treatments/overlay", {"cost_per_m2": 20, "min_condition": 40, "max_condition": 70, "reset_age": 1})
+    save_main_street(100)
+    ok("PUT", "/scenarios/full", {"budgets": EVERY_YEAR})
+    expect_plan("full", 87_900, 100)
+    check_changes_after_a_restore()
+    for table in ["segment", "treatment"]:
+        check_slow_restore(table)
+
+
+with_server(run)
