@@ -1440,7 +1440,36 @@ const usual_views: List<View> = [
   :conditions(:b),
 ]
 
-type Action = change(Change) | change_and_settle(Change) | pause | restart
+// This stands in for pg_dump and pg_restore, which test/restore.py runs.
+data Backup { model: Office, rows: Text }
+
+fn back_up(model: Office) -> Backup {
+  write_directly("""
+    create or replace function restore(rows jsonb) returns void language plpgsql as $$
+    declare name text;
+    begin
+      delete from scenario; delete from segment; delete from treatment; delete from curve;
+      foreach name in array array['curve', 'treatment', 'segment', 'scenario', 'plan'] loop
+        execute format('insert into %I select * from jsonb_populate_recordset(null::%1$I, $1)', name) using rows -> name;
+      end loop;
+      perform setval('scenario_id_seq', (rows -> 'last_id')::bigint);
+    end $$
+    """)
+  rows = test_db.rows("""
+    select jsonb_build_object(
+      'curve', array(select curve from curve), 'treatment', array(select treatment from treatment),
+      'segment', array(select segment from segment), 'scenario', array(select scenario from scenario),
+      'plan', array(select plan from plan), 'last_id', (select last_value from scenario_id_seq))
+    """)
+  Backup { model, rows: rows[0][0] else panic("it's an object") }
+}
+
+fn restore(edit model: Office, backup: Backup) {
+  write_directly("select restore({backup.rows}::text::jsonb)")
+  model = copy backup.model
+}
+
+type Action = change(Change) | change_and_settle(Change) | pause | restart | back_up | restore
 type Actions = List<Action> where it.size <= 8
 
 // A job that a restart cut short is only started again once its lease has ended.
@@ -1449,6 +1478,7 @@ const job_lease = 20s
 fn expect_model_is_followed(actions: [Action]) {
   with_server(() => {
     var model = open_office(), leased_until = Clock.monotonic()
+    var backup = back_up(model)
     expect_shown(model, usual_views)
     for action in actions {
       match action {
@@ -1459,6 +1489,8 @@ fn expect_model_is_followed(actions: [Action]) {
           settle_after(leased_until, edit model)
         }
         :pause => wait(1s)
+        :back_up => backup = back_up(model)
+        :restore => restore(edit model, backup)
         :restart => {
           kill()
           if model.planned.size < model.scenarios.size {
@@ -1484,6 +1516,24 @@ fn settle_after(leased_until: MonotonicTime, edit model: Office) {
 
 test "whatever is changed, a plan that's shown is for what's saved now" (actions: Actions) {
   expect_model_is_followed(actions)
+}
+
+// Each change takes a scenario's id and revision to where the other had them.
+test "whatever a restore undoes, what's shown is for the changes since" (
+  lost: Change,
+  kept: Change,
+) {
+  expect_model_is_followed([:change_and_settle(lost), :restore, :change_and_settle(kept)])
+}
+
+test "a restore doesn't bring back the conflicts of a scenario that it undid" {
+  expect_model_is_followed([
+    :change(:put_decided(:a, 3)),
+    :back_up,
+    :change_and_settle(:delete_segment(:b)),
+    :restore,
+    :change_and_settle(:delete_segment(:a)),
+  ])
 }
 
 // The restart lands while the job is running.
@@ -1695,6 +1745,30 @@ test "a change between any two of the job's statements doesn't leave its plan to
     }
 
     expect statuses == Set.of(["waiting", "running", "ready"])  // So the changes span the job.
+  })
+}
+
+test "a restore between any two of the job's statements doesn't leave its plan to be shown" {
+  set_time_limit(2m)
+  with_server(() => {
+    var model = open_office()
+    first = back_up(model)
+    make(edit model, :put_segment(:a, 2))
+    second = back_up(model)
+    set_peer("sql", :slow(round_trip))
+    var statuses = Set<Text>()
+    for lead in 0..40 {
+      restore(edit model, first)
+      make(edit model, :put_segment(:a, 1))  // The job starts about two seconds after this.
+      wait(1.6s + round_trip * lead)
+      statuses.add(test_db.rows("select status from scenario where name = 'a'")[0][0] else "")
+
+      restore(edit model, second)  // This has the revision that the job began with.
+      settle(edit model)
+      expect_shown(model, [:work(:a, 0), :comparison])
+    }
+
+    expect statuses == Set.of(["waiting", "running", "ready"])  // So the restores span the job.
   })
 }
 
