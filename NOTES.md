@@ -1,7 +1,7 @@
 # Notes
 
 ## Open questions about the spec
-- What should become of a committed job whose treatment isn't for its segment's pavement type? The ticket on pavement types says that such work "just drops out of the plans", but rule 12 says that a plan has every committed job. For now only added work drops out. Such a job blocks its scenario, with the conflict `wrong_pavement_type`, until a planner changes the job, the treatment or the segment.
+- Should a restore bring back tokens that were ended after its backup? Rule 9 says that an ended token is never accepted again, but the only record of that is in the database that's replaced. For now they come back, and README.md says to end them again.
 
 ## Rules that must always hold
 1. No year's spending exceeds that year's budget, and unspent money doesn't carry over.
@@ -20,6 +20,7 @@
 14. A scenario is only shown as blocked for conflicts that it has now.
 15. No plan that's shown has a treatment on a pavement type that it isn't for.
 16. Every type that a treatment lists has a curve.
+17. A scenario's figures are those of its own downloads, also after a backup is restored. Once a restore has finished, every plan, comparison and list of conflicts is for the restored data and the changes since.
 
 ## Other rules
 - A plan needn't be the very best. A good one is enough, with a score that no plan can beat.
@@ -27,8 +28,10 @@
 - Until it's first treated, a segment starts from its measured condition, even if that's off its curve, and loses as many points each year as the curve does at that age, stopping at 0. So one that's older than its curve's last point never falls.
 - A treatment may lower a segment's condition, if its range takes in conditions above the curve's at its reset age. Rule 6 still applies.
 - Only the server writes the tables. No trigger ends the plans after a change that's made in SQL.
+- While `pg_restore` is filling the tables, no plan is made, and a change to the inventory or a scenario is refused with a 5xx.
 - Work is done as a year opens, at most once a year on a segment. The condition before it has to be in the treatment's range, ends included, and the condition after it counts for that year. Year 1 opens with the measured condition.
 - A treatment's `pavement_types` has 1 to 50 names as it's sent, counting repeats, and can't be null. A treatment that lists every curve still isn't for one that's added later, so adding or lifting such a list is a change.
+- A committed job on the wrong pavement type blocks its scenario. Only added work drops out.
 - A job that's both on the wrong pavement type and out of range has the conflict `wrong_pavement_type`. Its cost still counts toward `over_budget`.
 - A curve has 1 to 101 points, never rises, and stays level after its last point. One that a segment uses or a treatment lists can't be deleted.
 - Conditions, ages (0 to 100) and areas (1 to 10,000,000 m²) are whole numbers. Money has two decimal places, up to 1,000,000 a square metre and 1,000,000,000,000 a year.

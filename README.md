@@ -99,6 +99,12 @@ A scenario that can't be done is still saved, but ends as `blocked`, with no pla
 
 If you're upgrading from a release without these lists, stop its copies first, since they'd plan as if there were none. Saved plans stay ready, but that release won't start on the database again.
 
+## Restoring a backup
+
+Back up the whole database with `pg_dump -Fc`, and restore it with `pg_restore --clean`. The server can keep running, though requests may fail until the restore has finished. From then on, every plan, comparison and list of conflicts is for the restored data and the changes since. A plan that was under way in the backup is started again. Editing rows by hand isn't supported.
+
+A backup has the accounts and tokens of its time, so repeat the steps below for anyone who has left since. If it's from a release that had fewer columns, restart the server, which adds them.
+
 ## When someone leaves
 
 **A planner:** find their id with `GET /accounts`, and call `DELETE /accounts/:id`.
@@ -160,7 +166,7 @@ The proofs are about values in memory, and calls that don't panic. They don't co
 - Postgres refuses a change to a scenario's budgets or lists that doesn't end its plan.
 - Postgres refuses a change that would leave a treatment listing a type that has no curve.
 
-Every download reads the plan again. But a scenario's figures and conflicts are cached for up to a day, so they can outlast a change that's made directly in SQL.
+Every download reads the plan again. But a scenario's figures and conflicts are cached for up to a day, so they can outlast an edit that's made by hand in SQL.
 
 **Only tested:**
 - That the search always finds a plan, and how good that is. The proofs would allow a plan with no added work, or one that scores far less with more money, and REVIEWS.md has a case of the second. Drawn networks of up to 4 segments get the true best, and so do those of 4 with jobs, holds or limits on pavement types. Drawn mixes of streets and highways, with money in one year, each get at least half of the best gain over no work, and 99% of it together.
@@ -168,7 +174,7 @@ Every download reads the plan again. But a scenario's figures and conflicts are 
 - That `conflicts` names every segment that has a problem, in order, and the limits on the lists of jobs and holds.
 - That a treatment's pavement types are saved, shown and passed to the search as they were sent, apart from order and repeats.
 - That the same inventory and scenario give the same plan, in any order. The compiler checks that the search reads no clock and draws no fresh seed.
-- That an outdated plan or conflict is never shown after a change through the API, and that the job, Postgres and the cache pass on the plan that was made. Summaries, comparisons and CSV files are compared with a model after drawn changes and restarts, while a change lands between a reader's or the job's statements, and after simulated failures.
+- That an outdated plan or conflict is never shown after a change through the API or a restore, and that the job, Postgres and the cache pass on the plan that was made. Summaries, comparisons and CSV files are compared with a model after drawn changes, restarts and restores, while a change lands between a reader's or the job's statements, and after simulated failures. test/restore.py runs `pg_restore` under the built server, and also pauses it halfway.
 - The CSV files, which test/county.py also recomputes independently for 50,000 segments, with and without 10,000 jobs and 10,000 holds. test/pavement_types.py does so with limits on pavement types.
 - That an ended token stays ended, that a change which was under way saves nothing afterward, that nobody keeps a token by asking for more during `DELETE /tokens`, and that ADMIN_TOKEN still gets in. These are tried with the ending between a request's statements, after restarts and simulated failures, and by test/leavers.py on two real copies.
 - The inventory, the quotas and sign-in, and that any segment that can be imported can be shown and deleted.

@@ -87,8 +87,28 @@ Department is tables.Shared { name = "department" }
 
 // Planners' writes take turns, so what one has checked is still true when it commits.
 fn take_turn(edit tx: Tx, caller: SignedIn<Caller>) {
-  _ = tx.all<Int>("select id from {Department.rows()} for update")
+  if tx.all<Int>("select id from {restored_department()} for update").is_empty() {
+    fail restoring()
+  }
+
   hold_token(edit tx, caller)
+}
+
+// pg_restore fills the tables one by one, and gives each its primary key once it's full. Until then
+// a plan or a conflict could be worked out from half an inventory, and would outlast the restore.
+// So this has no row until the restore has got that far.
+fn restored_department() -> sql.Writable<Department, sql.Everyone> {
+  Department.rows().where("""
+    not exists (
+      select 1 from unnest(array['curve', 'treatment', 'segment', 'scenario', 'plan']) name
+      where to_regclass(name || '_pkey') is null)
+    """)
+}
+
+fn restoring() -> error.Error { error.unavailable("a backup is being restored") }
+
+pub fn check_restored(edit tx: Tx) {
+  if tx.all<Int>("select id from {restored_department()}").is_empty() { fail restoring() }
 }
 
 pub type Curves {}
@@ -131,9 +151,13 @@ pub fn scenarios_to_change(
 pub fn scenarios_for_job() -> sql.Writable<Scenarios, sql.Everyone> { Scenarios.rows() }
 pub fn plans_for_job() -> sql.Writable<Plans, sql.Everyone> { Plans.rows() }
 
+// A restore winds back anything that's counted, so that an id and a revision would come round again
+// for other data. So a revision is the time of its change, in microseconds.
+pub const new_revision: Sql = "(extract(epoch from now()) * 1000000)::bigint"
+
 // Ends a scenario's plan, and asks for a new one.
 pub fn plan_again(after: Duration) -> sql.Assign<Scenarios, sql.Everyone> {
-  "revision = revision + 1, status = 'waiting', attempts = 0, due_at = now() + {after}"
+  "revision = greatest(revision + 1, {new_revision}), status = 'waiting', attempts = 0, due_at = now() + {after}"
 }
 
 pub data Inventory {

@@ -30,10 +30,17 @@ pub Status is Json
 pub Status is Row
 
 // A scenario's lists can take megabytes, so they're only read where they're needed.
-pub data Scenario is Row { id: Int, name: Text, budgets: Budgets, revision: Int, status: Status }
+//
+// What's worked out for a scenario is good for as long as it has the same `stamp`. That's its
+// revision and its table's identity, which pg_restore replaces. The second tells apart backups from
+// earlier releases, whose revisions were only counted.
+pub data Scenario is Row { id: Int, name: Text, budgets: Budgets, status: Status, stamp: Text }
 
 fn without_lists() -> sql.Rows<Scenario> {
-  "select id, name, budgets, revision, status from {access.scenarios()}"
+  """
+    select id, name, budgets, status, concat_ws(' ', revision, to_regclass('scenario')::oid) as stamp
+    from {access.scenarios()}
+    """
 }
 
 data Listed is Json, Row { name: Text, budgets: Budgets, status: Status }
@@ -70,9 +77,10 @@ fn put(caller: SignedIn<Caller>, edit tx: Tx, name: WithSlashes, body: ScenarioB
       where id = {saved.id}
       """)
   } else {
-    tx.execute(
-      "insert into {rows} (name, budgets, decided) values ({key}, {body.budgets}::numeric[], {json.AsText(lists)})"
-    )
+    tx.execute("""
+      insert into {rows} (name, budgets, decided, revision)
+      values ({key}, {body.budgets}::numeric[], {json.AsText(lists)}, {access.new_revision})
+      """)
     inventory.check_quota(edit tx, access.scenarios(), max_scenarios)
   }
 
@@ -111,6 +119,11 @@ fn delete(caller: SignedIn<Caller>, edit tx: Tx, name: WithSlashes) {
 
 pub fn find(edit tx: Tx, name: Str) -> Scenario {
   error.found(tx.one<Scenario>("select * from {without_lists()} where name = {name}"))
+}
+
+// Returns none if the scenario has been deleted.
+pub fn stamp_of(edit tx: Tx, id: Int) -> Text? {
+  tx.one<Text>("select stamp from {without_lists()} where id = {id}")
 }
 
 // Returns none if the scenario has been deleted.

@@ -230,6 +230,7 @@ pub data Network { segments: List<Segment>, treatments: List<Frozen<Treatment>> 
 
 // `tx` has to be a snapshot, so that the three tables agree.
 pub fn load(edit tx: Tx) -> Network {
+  access.check_restored(edit tx)
   var curves = Map<Text, Frozen<Curve>>()
   for curve in tx.all<Curve>("select * from {access.curves()}") {
     curves[curve.pavement_type] = Frozen.of(curve)

@@ -280,11 +280,13 @@ test "a plan is kept until something that it depends on changes" {
     add_inventory(admin())
     add_scenario("base", first_year_only("2000"))
 
+    planned = test_db.rows("select revision from scenario")
     add_inventory(admin())
     add_scenario("other", first_year_only("1"))
+    revisions = planned + test_db.rows("select revision from scenario where name = 'other'")
     expect admin().delete("/segments/nowhere").status() == 404
     expect admin().put("/scenarios/base", first_year_only("2000.00")).text_at("status") == "ready"
-    expect test_db.rows("select revision from scenario") == [[some("1")], [some("1")]]
+    expect test_db.rows("select revision from scenario order by id") == revisions
 
     for (method, path, body) in [
       ("PUT", "/curves/asphalt", asphalt.replace("95", "96")),
@@ -500,8 +502,10 @@ test "the database refuses new budgets under an old revision, and a revision tha
   with_server(() => {
     add_scenario("base", first_year_only("5"))
     expect write_directly("update scenario set budgets[10] = 1") fails _
-    write_directly("update scenario set budgets[10] = 1, revision = 2, status = 'waiting'")
-    expect write_directly("update scenario set revision = 1") fails _
+    write_directly(
+      "update scenario set budgets[10] = 1, revision = revision + 1, status = 'waiting'"
+    )
+    expect write_directly("update scenario set revision = revision - 1") fails _
   })
 }
 
@@ -1518,7 +1522,7 @@ test "whatever is changed, a plan that's shown is for what's saved now" (actions
   expect_model_is_followed(actions)
 }
 
-// Each change takes a scenario's id and revision to where the other had them.
+// If ids and revisions were only counted, each change would take them to where the other had them.
 test "whatever a restore undoes, what's shown is for the changes since" (
   lost: Change,
   kept: Change,
@@ -1678,17 +1682,17 @@ test "a change between any two of a reader's statements doesn't show conflicts t
     make(edit model, :put_decided(:a, 1))
     settle(edit model)
     set_peer("sql", :slow(round_trip))
-    var lead = 0
-    loop {
+    var was_read_first = List<Bool>()
+    for lead in 0..30 {
       change = Change.put_segment(:a, (lead + phase) % 2 * 2)
-      was_read_first =
+      was_read_first.push(
         race(edit model, change, view, round_trip * lead, read_after: round_trip * 12)
+      )
       settle(edit model)
-      if was_read_first { break }
-      lead += 1
     }
 
-    expect lead >= 10  // So the first changes came ahead of the read.
+    // So the changes span the read. An early one can still end after it, on a new connection.
+    expect was_read_first.count(was => not was) >= 10 and was_read_first.last() == true
     expect_shown(model, usual_views)
   })
 }
@@ -1700,7 +1704,7 @@ test "a scenario that's freed between any two of the job's statements isn't left
     freeing = each(Change.put_treatment(:a, 1), :put_decided(:a, 1))
     set_peer("sql", :slow(round_trip))
     var statuses = Set<Text>()
-    for lead in 0..40 {
+    for lead in 0..50 {
       for change in [Change.put_decided(:a, 3), :put_treatment(:a, 0)] { make(edit model, change) }
 
       // The job starts about two seconds after this.
@@ -1727,7 +1731,7 @@ test "a change between any two of the job's statements doesn't leave its plan to
     kind = each(Interruption.all)
     set_peer("sql", :slow(round_trip))
     var statuses = Set<Text>()
-    for lead in 0..40 {
+    for lead in 0..50 {
       version = (lead + 1) % 2
       make(edit model, :put_curve(:a, version))  // The job starts about two seconds after this.
       wait(1.6s + round_trip * lead)
@@ -1757,13 +1761,13 @@ test "a restore between any two of the job's statements doesn't leave its plan t
     second = back_up(model)
     set_peer("sql", :slow(round_trip))
     var statuses = Set<Text>()
-    for lead in 0..40 {
+    for lead in 0..50 {
       restore(edit model, first)
       make(edit model, :put_segment(:a, 1))  // The job starts about two seconds after this.
       wait(1.6s + round_trip * lead)
       statuses.add(test_db.rows("select status from scenario where name = 'a'")[0][0] else "")
 
-      restore(edit model, second)  // This has the revision that the job began with.
+      restore(edit model, second)  // A count of revisions would be back at the job's.
       settle(edit model)
       expect_shown(model, [:work(:a, 0), :comparison])
     }

@@ -29,7 +29,7 @@ pub fn run() {
     "due_at",
     once_per: "revision",
     begin,
-    job => Outcome { revision: job.value.revision, ending: make_plan(job.value) },
+    job => Outcome { stamp: job.value.stamp, ending: make_plan(job.value) },
     save,
     options,
   )
@@ -37,10 +37,14 @@ pub fn run() {
 
 data Wanted is Row { id: Int, revision: Int, budgets: Budgets, attempts: Int }
 
-type Ending = planned(contents: Text) | blocked | stopped
-data Outcome { revision: Int, ending: Ending }
+// `stamp` is the scenario's as the attempt began.
+data Attempt { id: Int, budgets: Budgets, stamp: Text }
 
-fn begin(edit tx: Tx, wanted: Wanted, _was_cut_short: Bool) -> Wanted? {
+type Ending = planned(contents: Text) | blocked | stopped
+data Outcome { stamp: Text, ending: Ending }
+
+fn begin(edit tx: Tx, wanted: Wanted, _was_cut_short: Bool) -> Attempt? {
+  access.check_restored(edit tx)
   rows = access.scenarios_for_job()
   if wanted.attempts >= max_attempts {
     tx.execute("update {rows} set status = 'failed', due_at = null where id = {wanted.id}")
@@ -48,14 +52,20 @@ fn begin(edit tx: Tx, wanted: Wanted, _was_cut_short: Bool) -> Wanted? {
   }
 
   tx.execute("update {rows} set status = 'running', attempts = attempts + 1 where id = {wanted.id}")
-  wanted
+  Attempt {
+    id: wanted.id,
+    budgets: wanted.budgets,
+    stamp: try budgeting.stamp_of(edit tx, wanted.id),
+  }
 }
 
-// The scenario or the inventory may have changed since `begin`, but then so has the revision, and
-// nothing is saved.
-fn make_plan(wanted: Wanted) -> Ending {
-  verdict =
-    db.snapshot(tx => budgeting.judge(edit tx, wanted.id, wanted.budgets)) else return :stopped
+// A restore can undo a change, so the stamp has to be the same both here and in `save`.
+fn make_plan(wanted: Attempt) -> Ending {
+  verdict = db.snapshot(tx => {
+    if budgeting.stamp_of(edit tx, wanted.id) != wanted.stamp { return none }
+    budgeting.judge(edit tx, wanted.id, wanted.budgets)
+  }) else return :stopped
+
   :possible(network) = verdict else return :blocked
   contents = tasks.cancel_when(
     () => cores.compute(() => {
@@ -76,21 +86,18 @@ fn make_plan(wanted: Wanted) -> Ending {
 }
 
 // This only saves time, so it carries on if the database can't be asked.
-fn wait_until_outdated(wanted: Wanted) {
+fn wait_until_outdated(wanted: Attempt) {
   while tasks.sleep(2s) is :woke {
-    revision = db.one<Int>(
-      "select revision from {access.scenarios()} where id = {wanted.id}"
-    ) catch _ {
-      continue
-    }
-
-    if revision != some(wanted.revision) { return }
+    stamp = db.snapshot(tx => budgeting.stamp_of(edit tx, wanted.id)) catch _ { continue }
+    if stamp != wanted.stamp { return }
   }
 }
 
 fn save(edit tx: Tx, found: Wanted?, outcome: Outcome) {
   scenario = found else return
-  if scenario.revision != outcome.revision { return }  // The change has made it due again.
+
+  // If it still needs a plan, it's still due.
+  if budgeting.stamp_of(edit tx, scenario.id) != outcome.stamp { return }
   status: budgeting.Status = match outcome.ending {
     :planned(contents) => {
       tx.execute("""

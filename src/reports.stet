@@ -23,8 +23,8 @@ pub fn add_routes(edit router: http.Router<Caller>) {
   })
 }
 
-// Every change that ends a plan gives its scenario a new revision, and so a new key.
-data PlanSummary is Json { scenario_id: Int, revision: Int, budgets: Budgets }
+// Every change that ends a plan gives its scenario a stamp that it has never had, and so a new key.
+data PlanSummary is Json { scenario_id: Int, stamp: Text, budgets: Budgets }
 
 PlanSummary is cached.Question<Text> {
   name = "plan_summaries"
@@ -39,7 +39,7 @@ PlanSummary is cached.Question<Text> {
 }
 
 // These are worked out again too, so they're only ever those that the scenario has now.
-data Conflicts is Json { scenario_id: Int, revision: Int, budgets: Budgets }
+data Conflicts is Json { scenario_id: Int, stamp: Text, budgets: Budgets }
 
 Conflicts is cached.Question<Text> {
   name = "conflicts"
@@ -58,7 +58,7 @@ data Report is Json { name: Text, budgets: Budgets, status: Status, plan: Summar
 fn report(edit tx: Tx, scenario: Scenario) -> Report {
   question = PlanSummary {
     scenario_id: scenario.id,
-    revision: scenario.revision,
+    stamp: scenario.stamp,
     budgets: scenario.budgets,
   }
 
@@ -77,7 +77,7 @@ fn show(_: SignedIn<Caller>, edit tx: Tx, name: WithSlashes) -> FullReport {
   scenario = budgeting.find(edit tx, names.from_path(name))
   question = Conflicts {
     scenario_id: scenario.id,
-    revision: scenario.revision,
+    stamp: scenario.stamp,
     budgets: scenario.budgets,
   }
 
