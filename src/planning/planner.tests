@@ -669,3 +669,40 @@ test "listing every type is like having no list, and listing none in use is like
   expect work_by_name(limited.plan) == work_by_name(free.plan)
   expect limited.upper_bound == free.upper_bound
 }
+
+// ## Money that's left over
+
+fn on_curve(conditions: pavement.ConditionsByAge, segments: [Segment]) -> List<Segment> {
+  curve = Frozen.of(Curve { pavement_type: "asphalt", conditions })
+  segments.map(segment => Segment { ..segment, curve })
+}
+
+// These are on README.md's curve.
+fn alike_streets(count: Size, condition: Condition) -> List<Segment> {
+  on_curve(
+    [100, 95, 90, 84, 78, 70, 62, 54, 46, 38, 30],
+    List.filled(count, road(100, condition, 5)),
+  )
+}
+
+fn first_years(count: Size, amount: plans.Budget) -> Budgets {
+  var budgets: Budgets = [0.00; years]
+  for year in 0..count { budgets[year] = amount }
+  budgets
+}
+
+test "alike streets aren't left untreated while their money lapses" {
+  set_time_limit(120s)
+  plan = solve(alike_streets(16, 60), [overlay()], first_years(3, 12_000.00)).plan
+  expect plan.score == 1_079_600 and plan.spent_cents[..3] == [800_000, 1_200_000, 1_200_000]
+
+  expect solve(alike_streets(12, 70), [overlay()], first_years(5, 7_000.00)).plan.score >= 882_900
+  expect solve(alike_streets(18, 70), [overlay()], first_years(4, 11_000.00)).plan.score
+    >= 1_252_600
+}
+
+test "money does lapse in a year when every street is held" {
+  streets = alike_streets(16, 60).map(street => held(street, 0, 0))
+  plan = solve(streets, [overlay()], first_years(3, 12_000.00)).plan
+  expect plan.score == 948_800 and plan.spent_cents[..3] == [0, 1_200_000, 1_200_000]
+}
