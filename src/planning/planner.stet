@@ -37,6 +37,8 @@ pub fn solve(
     every entry in result.plan.entries { has_no_waste(entry) }
   }
 
+  claim if succeeds { leaves_nothing_out(result.plan, old treatments) }
+
   // Similar roads can then share an outlook, and the cheaper treatment wins a tie. Names settle the
   // rest, so that the order in which the rows were read doesn't matter.
   treatments.sort_by(treatment => (treatment.cost_per_m2.units, treatment.name[..]))
@@ -126,6 +128,28 @@ pub spec fn uses_only(entry: Entry, treatments: [Frozen<Treatment>]) -> Bool {
   every year in 0..years {
     if entry.schedule[year] is some(treatment) { treatments.has(treatment) }
   }
+}
+
+// No one treatment could be added with the money that's left, keep the rules and raise the score.
+spec fn leaves_nothing_out(plan: Plan, treatments: [Frozen<Treatment>]) -> Bool {
+  every entry in plan.entries {
+    every year in 0..years {
+      every treatment in treatments {
+        not can_add(entry, year, treatment, plan.budgets[year].units - plan.spent_cents[year])
+      }
+    }
+  }
+}
+
+spec fn can_add(entry: Entry, year: Year, treatment: Frozen<Treatment>, unspent: Int) -> Bool {
+  var more = entry
+  more.schedule[year] = treatment
+  entry.schedule[year] is none
+    and treatment.cost_per_m2.units * entry.segment.area_m2 <= unspent
+    and score_of(more) > score_of(entry)
+    and keeps_ranges(more)
+    and plans.keeps_types(more)
+    and plans.keeps_decisions(more)
 }
 
 spec fn has_no_waste(entry: Entry) -> Bool {

@@ -706,3 +706,46 @@ test "money does lapse in a year when every street is held" {
   plan = solve(streets, [overlay()], first_years(3, 12_000.00)).plan
   expect plan.score == 948_800 and plan.spent_cents[..3] == [0, 1_200_000, 1_200_000]
 }
+
+// Tries each treatment in each free year of each segment.
+fn expect_nothing_left_out(plan: Plan, treatments: [Frozen<Treatment>]) {
+  for year in 0..years {
+    spent = plan.entries.sum(entry => {
+      entry.segment.area_m2 * (entry.schedule[year]?.cost_per_m2.units else 0)
+    })
+
+    for entry in plan.entries {
+      if entry.schedule[year] is not none or entry.segment.is_held[year] { continue }
+      model = ModelRoad.of(entry.segment)
+      score = model.score_with(entry.schedule) else panic("the work is in range")
+      for work in treatments {
+        if spent + model.area * work.cost_per_m2.units > plan.budgets[year].units { continue }
+        var more = copy entry.schedule
+        more[year] = work
+        if model.score_with(more) is some(reached) { expect reached <= score }
+      }
+    }
+  }
+}
+
+// A narrow search leaves more out, as the full one does in a harder network.
+test "no plan leaves out a treatment that its unspent money would pay for" (seed: u32) {
+  set_time_limit(120s)
+  var rng = random.new(seed)
+  var network = draw_network(edit rng, rng.between(1, 4), funded_years: rng.between(2, 6))
+  copies = rng.between(1, 5)
+  network.segments = network.segments.flat_map(segment => List.filled(copies, segment))
+  if rng.chance(0.5) {
+    network = Drawn {
+      segments: alike_streets(rng.between(8, 17), rng.between(55, 75)),
+      treatments: [overlay()],
+      budgets: first_years(rng.between(2, 5), Money.units(100_000 * rng.between(4, 14))),
+    }
+  }
+
+  if rng.chance(0.3) { network.limit_types(edit rng) }
+  if rng.chance(0.3) { network.decide(edit rng) }
+  plan = network.solve(width: rng.between(1, 20)).plan
+  expect_nothing_left_out(plan, network.treatments)
+  for entry in plan.entries { expect_no_waste(entry) }
+}
