@@ -21,6 +21,7 @@
 15. No plan that's shown has a treatment on a pavement type that it isn't for.
 16. Every type that a treatment lists has a curve.
 17. A scenario's figures are those of its own downloads, also after a backup is restored. Once a restore has finished, every plan, comparison and list of conflicts is for the restored data and the changes since.
+18. No new plan could score more by adding one allowed treatment that its unspent money pays for.
 
 ## Other rules
 - A plan needn't be the very best. A good one is enough, with a score that no plan can beat.

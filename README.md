@@ -120,7 +120,7 @@ None of this changes the inventory, a scenario or a plan. If you're upgrading fr
 
 ## How a plan is chosen
 
-The code is in src/planning. Committed jobs are paid for first, and every later step keeps to them, to the holds and to each treatment's pavement types. Dynamic programming finds each segment's best schedule when money has a price in each year, and the prices are adjusted until the segments together ask for about the budgets. Each year's budget then goes to the work that gains most for each cent at those prices, unless it's better to start with a large job that this would shut out. A second dynamic program searches up to 16 segments together under the real budgets, which is all of a small network, or many groups from a larger one. It's cut short when there are too many possibilities, so even a small network may not get the best plan.
+The code is in src/planning. Committed jobs are paid for first, and every later step keeps to them, to the holds and to each treatment's pavement types. Dynamic programming finds each segment's best schedule when money has a price in each year, and the prices are adjusted until the segments together ask for about the budgets. Each year's budget then goes to the work that gains most for each cent at those prices, unless it's better to start with a large job that this would shut out. A second dynamic program searches up to 16 segments together under the real budgets, which is all of a small network, or many groups from a larger one. It's cut short when there are too many possibilities, so even a small network may not get the best plan. Last, any money that's left goes on single treatments, until none would raise the score.
 
 No distance from `upper_bound` is promised. This is how far under it the scores ended in trials on drawn networks with no jobs or holds, and others may do worse:
 
@@ -150,6 +150,7 @@ A wide gap needn't mean a poor plan, since the bound can count on treating part 
   - Each segment has its committed jobs, and no work within its holds.
 - A plan is for exactly the segments and budgets that the search was given, and uses only the given treatments.
 - A plan has no wasted work: dropping any one added treatment would lower the score or put later work out of range.
+- A new plan leaves nothing out: no one treatment that its year's unspent money would pay for could be added, with nothing else moved, so as to keep every rule and raise the score. A plan that an earlier release saved may not keep this.
 - A plan spends nothing, and counts on no gain, on a segment that no treatment is for.
 - A scenario's lists are found to clash exactly when a segment has two jobs in a year, or a job within a hold. The job that's blamed is one of those.
 - If a scenario isn't blocked, its plan has every job in its list, and no work within any of its holds. Those jobs alone are in range, for their segments' pavement types and within the budgets, and leave no segment worse off.
@@ -169,7 +170,7 @@ The proofs are about values in memory, and calls that don't panic. They don't co
 Every download reads the plan again. But a scenario's figures and conflicts are cached for up to a day, so they can outlast an edit that's made by hand in SQL.
 
 **Only tested:**
-- That the search always finds a plan, and how good that is. The proofs would allow a plan with no added work, or one that scores far less with more money, and REVIEWS.md has a case of the second. Drawn networks of up to 4 segments get the true best, and so do those of 4 with jobs, holds or limits on pavement types. Drawn mixes of streets and highways, with money in one year, each get at least half of the best gain over no work, and 99% of it together.
+- That the search always finds a plan, and how good that is. The proofs would allow a plan that spends its money on the wrong work, or one that scores far less with more money. Drawn networks of up to 4 segments get the true best, and so do those of 4 with jobs, holds or limits on pavement types. Drawn mixes of streets and highways, with money in one year, each get at least half of the best gain over no work, and 99% of it together.
 - That no plan beats `upper_bound`. It's compared with the true best for 4 segments with ten funded years, and for up to 25 with two or three, including searches that are cut short, and networks with jobs, holds or limits on pavement types.
 - That `conflicts` names every segment that has a problem, in order, and the limits on the lists of jobs and holds.
 - That a treatment's pavement types are saved, shown and passed to the search as they were sent, apart from order and repeats.

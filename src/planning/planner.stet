@@ -5,7 +5,7 @@ import ../plans { Budgets, Entry, Plan, keeps_ranges, score_of, untreated_score_
 import ./groups
 import ./joint
 import ./pricing
-import ./problem { Problem }
+import ./problem { Cents, Problem }
 import ./yearly
 
 // No plan within the same budgets, jobs, holds and pavement types scores more than `upper_bound`.
@@ -75,12 +75,98 @@ pub fn solve(
     entries.push(without_waste(Entry { segment, schedule }))
   }
 
-  Solution { plan: Plan(entries, budgets), upper_bound }
+  Solution { plan: top_up(Plan(entries, budgets), treatments), upper_bound }
 }
 
 // Scores are whole numbers, so a bound rounds down, after an allowance for the floats' errors.
 fn round_bound(bound: F64) -> Int {
   (bound * (1.0 + 1e-10)).floor().to_int() else panic("a bound is about as large as a score")
+}
+
+// Spends what the searches left on single treatments, the best buys first, until none would help.
+// One may make earlier work a waste, whose money is then free too. Each round raises the score.
+fn top_up(take plan: Plan, treatments: [Frozen<Treatment>]) -> Plan {
+  proved require is_tidy(plan.entries, treatments)
+  claim if succeeds {
+    is_tidy(result.entries, treatments) and result.budgets == old plan.budgets
+  }
+
+  claim if succeeds { has_same_segments(result.entries, old plan.entries) }
+  claim if succeeds { leaves_nothing_out(result, treatments) }
+
+  loop {
+    invariant is_tidy(plan.entries, treatments) and plan.budgets == old plan.budgets
+    invariant has_same_segments(plan.entries, old plan.entries)
+
+    var unspent = [0; years]
+    for year in 0..years {
+      unspent[year] = plan.budgets[year].units - plan.spent_cents[year]
+    }
+
+    var wanted = List<(Size, Addition)>()
+    for at, entry in plan.entries {
+      invariant if wanted.is_empty() {
+        every done in plan.entries[..at] { has_no_addition(done, treatments, unspent) }
+      }
+
+      wanted.push((at, best_addition(entry, treatments, unspent) else continue))
+    }
+
+    if wanted.is_empty() { return plan }
+    wanted.sort_by(((_, addition)) => -F64(addition.gain) / F64(max(addition.cents, 1)))
+    var entries = copy plan.entries
+    for (at, addition) in wanted {
+      invariant is_tidy(entries, treatments) and has_same_segments(entries, plan.entries)
+
+      if addition.cents > unspent[addition.year] { continue }
+      unspent[addition.year] -= addition.cents
+      var more = copy entries[at]
+      more.schedule[addition.year] = treatments[addition.treatment]
+      entries[at] = without_waste(more)
+    }
+
+    plan = Plan(entries, plan.budgets)
+  }
+}
+
+data Addition { year: Year, treatment: Size, cents: Int, gain: Int }
+
+// The one treatment that would raise the entry's score most, if any would.
+fn best_addition(entry: Entry, treatments: [Frozen<Treatment>], unspent: Cents) -> Addition? {
+  claim if result is none { has_no_addition(entry, treatments, unspent) }
+
+  (score, before) = (entry.score(), entry.segment.project(entry.schedule).before)
+  var best: Addition? = none, more = copy entry
+  for year in 0..years {
+    invariant more == entry
+    invariant if best is none {
+      every done in 0..year {
+        every treatment in treatments { not can_add(entry, done, treatment, unspent[done]) }
+      }
+    }
+
+    if entry.schedule[year] is not none or entry.segment.is_held[year] { continue }
+    for at, treatment in treatments {
+      invariant more == entry
+      invariant if best is none {
+        every done in treatments[..at] { not can_add(entry, year, done, unspent[year]) }
+      }
+
+      cents = entry.segment.cents_for(treatment)
+      if cents > unspent[year] or not treatment.is_allowed_at(before[year]) { continue }
+      more.schedule[year] = treatment
+      gain = more.score() - score
+      if gain > (best?.gain else 0)
+          and more.is_in_range()
+          and treatment.is_for(entry.segment.curve.pavement_type) {
+        best = Addition { year, treatment: at, cents, gain }
+      }
+
+      more.schedule[year] = none
+    }
+  }
+
+  best
 }
 
 // Drops added work that gains nothing, as when it prepared for a treatment that then wasn't funded.
@@ -141,6 +227,12 @@ spec fn leaves_nothing_out(plan: Plan, treatments: [Frozen<Treatment>]) -> Bool 
   }
 }
 
+spec fn has_no_addition(entry: Entry, treatments: [Frozen<Treatment>], unspent: Cents) -> Bool {
+  every year in 0..years {
+    every treatment in treatments { not can_add(entry, year, treatment, unspent[year]) }
+  }
+}
+
 spec fn can_add(entry: Entry, year: Year, treatment: Frozen<Treatment>, unspent: Int) -> Bool {
   var more = entry
   more.schedule[year] = treatment
@@ -150,6 +242,15 @@ spec fn can_add(entry: Entry, year: Year, treatment: Frozen<Treatment>, unspent:
     and keeps_ranges(more)
     and plans.keeps_types(more)
     and plans.keeps_decisions(more)
+}
+
+spec fn is_tidy(entries: [Entry], treatments: [Frozen<Treatment>]) -> Bool {
+  every entry in entries { uses_only(entry, treatments) and has_no_waste(entry) }
+}
+
+spec fn has_same_segments(entries: [Entry], others: [Entry]) -> Bool {
+  entries.size == others.size
+    and every at in 0..entries.size { entries[at].segment == others[at].segment }
 }
 
 spec fn has_no_waste(entry: Entry) -> Bool {
