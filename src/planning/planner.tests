@@ -749,3 +749,31 @@ test "no plan leaves out a treatment that its unspent money would pay for" (seed
   expect_nothing_left_out(plan, network.treatments)
   for entry in plan.entries { expect_no_waste(entry) }
 }
+
+// ## Highways among streets
+
+// This curve stays high for long, and then falls fast.
+fn on_steep_curve(segments: [Segment]) -> List<Segment> {
+  on_curve([100, 99, 97, 94, 90, 85, 78, 70, 60, 48, 35, 22, 10, 0], segments)
+}
+
+fn among_highways(streets: List<Segment>) -> List<Segment> {
+  highways = [road(43_000, 71, 3), road(19_000, 62, 6), road(36_000, 79, 6), road(34_000, 46, 4)]
+  on_steep_curve(highways + streets)
+}
+
+test "more money doesn't ruin a plan for highways among alike streets" {
+  set_time_limit(120s)
+  segments = among_highways(List.filled(200, road(100, 90, 10)))
+  plan = solve(segments, [overlay()], first_years(3, each(1_100_000.00, 1_200_000.00))).plan
+  expect plan.entries.sum(entry => Entry.as_committed(entry.segment).score()) == 50_297_000
+  expect plan.score >= 120_329_000
+}
+
+test "more money doesn't ruin a plan for highways among varied streets" {
+  set_time_limit(120s)
+  segments = among_highways(List.filled_by(200, n => road(50 + n, 85 + n % 10, 10)))
+  plan = solve(segments, [overlay()], first_years(3, each(1_100_000.00, 1_200_000.00))).plan
+  expect plan.entries.sum(entry => Entry.as_committed(entry.segment).score()) == 56_272_300
+  expect plan.score >= 126_644_108
+}
