@@ -777,3 +777,63 @@ test "more money doesn't ruin a plan for highways among varied streets" {
   expect plan.entries.sum(entry => Entry.as_committed(entry.segment).score()) == 56_272_300
   expect plan.score >= 126_644_108
 }
+
+// The road's score with one overlay in this year, if that's in range.
+fn overlaid_in(segment: Segment, year: Year) -> Int? {
+  ModelRoad.of(segment).score_with(schedule([(year, overlay())]))
+}
+
+fn left_alone(segment: Segment) -> Int {
+  ModelRoad.of(segment).score_with(pavement.no_work()) else panic("no work is out of range")
+}
+
+// The true best, if no road can have two overlays. It tries every year for each highway. Alike
+// streets then take the years that gain most.
+fn best_with_one_overlay(highways: [Segment], streets: [Segment], cents: [Int]) -> Int {
+  if highways.first() is some(highway) {
+    var best = left_alone(highway) + best_with_one_overlay(highways[1..], streets, cents)
+    for year in 0..years {
+      var left = copy cents
+      left[year] -= 2_000 * highway.area_m2
+      if left[year] < 0 { continue }
+      score = overlaid_in(highway, year) else continue
+      best = max(best, score + best_with_one_overlay(highways[1..], streets, left))
+    }
+
+    return best
+  }
+
+  untreated = left_alone(streets[0])
+  var scores = List.filled(streets.size, untreated)
+  for year in 0..years {
+    room = cents[year] / (2_000 * streets[0].area_m2)
+    if room > 0 {
+      scores.append(List.filled(room, overlaid_in(streets[0], year) else continue))
+    }
+  }
+
+  scores.sorted().reversed()[..streets.size].sum()
+}
+
+// The true best never falls as the budgets rise, so more money can't lose 1% either. An overlaid
+// road is out of the overlay's range until the money has ended.
+test "a few highways among many streets get within 1% of the true best" (seed: u32) {
+  set_time_limit(240s)
+  var rng = random.new(seed)
+  highways = List.filled_by(rng.between(3, 5), _ => {
+    road(1_000 * rng.between(15, 45), rng.between(45, 80), rng.between(3, 7))
+  })
+
+  streets = List.filled(rng.between(100, 300), road(100, rng.between(60, 90), rng.between(5, 10)))
+  segments = if rng.chance(0.5) { on_steep_curve(highways + streets) } else { highways + streets }
+  budgets = first_years(rng.between(3, 4), Money.units(1_000_000 * rng.between(90, 140)))
+  best = best_with_one_overlay(
+    segments[..highways.size],
+    segments[highways.size..],
+    budgets.map(budget => budget.units),
+  )
+
+  solution = solve(segments, [overlay()], budgets)
+  expect_honest(solution, best)
+  expect 100 * solution.plan.score >= 99 * best
+}
