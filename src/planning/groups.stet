@@ -13,10 +13,8 @@ const max_tries = 1_000
 pub fn improve(task: Problem, edit chosen: List<Choices>, good_enough: Int) {
   require task.roads.size >= joint.max_roads
 
-  var rng = random.new(0), score = task.score(chosen), unspent = task.budgets
-  for index, road in task.roads { add_costs(edit unspent, task, road, chosen[index], -1) }
-
-  everyone = List.filled_by(task.roads.size, index => index)
+  var rng = random.new(0), score = task.score(chosen), unspent = task.unspent(chosen)
+  everyone: List<Size> = List.filled_by(task.roads.size, index => index)
   for _ in 0..min(tries_for_each_road * task.roads.size, max_tries) {
     if score >= good_enough { return }
     members = rng.sample(everyone, joint.max_roads)
@@ -25,14 +23,7 @@ pub fn improve(task: Problem, edit chosen: List<Choices>, good_enough: Int) {
       add_costs(edit budgets, task, task.roads[index], chosen[index], 1)
     }
 
-    group = Problem {
-      roads: members.map(index => task.roads[index]),
-      curves: copy task.curves,
-      treatments: copy task.treatments,
-      suitable: copy task.suitable,
-      budgets,
-    }
-
+    group = task.only(members, budgets)
     to_beat = group.score(members.map(index => chosen[index]))
     better =
       joint.search(group, pricing.find_prices(group, 0.01), to_beat, width).better else continue

@@ -53,7 +53,7 @@ pub fn solve(
   task = Problem(segments, treatments, budgets)
 
   priced = pricing.find_prices(task, 0.000_01)
-  var chosen = yearly.share_out(task, priced.prices), upper_bound = round_bound(priced.bound)
+  var chosen = yearly.share_out_fully(task, priced), upper_bound = round_bound(priced.bound)
   if task.roads.size <= joint.max_roads {
     found = joint.search(task, priced, task.score(chosen), width)
     if found.better is some(better) { chosen = copy better }

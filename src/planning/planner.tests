@@ -574,7 +574,7 @@ test "sharing out the budgets keeps the jobs in range and paid for" (seed: u32) 
   network.decide(edit rng)
   task = Problem(network.segments, network.treatments, network.budgets)
   var entries = network.segments.map(segment => Entry.as_committed(segment))
-  for at, choices in yearly.share_out(copy task, pricing.find_prices(task, 0.001).prices) {
+  for at, choices in yearly.share_out_fully(task, pricing.find_prices(task, 0.001)) {
     for year, choice in choices {
       entries[at].schedule[year] = network.treatments[choice else continue]
     }
@@ -699,6 +699,14 @@ test "alike streets aren't left untreated while their money lapses" {
   expect solve(alike_streets(12, 70), [overlay()], first_years(5, 7_000.00)).plan.score >= 882_900
   expect solve(alike_streets(18, 70), [overlay()], first_years(4, 11_000.00)).plan.score
     >= 1_252_600
+}
+
+// The searches that follow can't mend this for hundreds of streets.
+test "alike streets that all waited for the same year get the money of the years before" {
+  streets = alike_streets(160, 60)
+  task = Problem(streets, [overlay()], first_years(3, 120_000.00))
+  chosen = yearly.share_out_fully(task, pricing.find_prices(task, 0.000_01))
+  expect task.score(chosen) == 10_796_000
 }
 
 test "money does lapse in a year when every street is held" {

@@ -9,6 +9,9 @@ import ./problem { Problem }
 // holds at any prices, and the best prices are those that make it lowest.
 pub data Priced { prices: Prices, bound: F64 }
 
+// The last tenth of a percent isn't worth planning most of the roads again.
+pub fn Priced.is_nearly_met_by(self, score: Int) -> Bool { F64(score) >= 0.999 * @bound }
+
 const max_rounds = 4_000
 
 // `tolerance` is how far the bound may be from its lowest, as a share of itself.

@@ -97,6 +97,32 @@ pub fn Problem.cost(self, road: Road, choice: Choice) -> Int {
   road.area * @treatments[choice else return 0].cost_per_m2.units
 }
 
+// Some of the roads, with budgets of their own.
+pub fn Problem.only(self, members: [Size], budgets: Cents) -> Problem {
+  Problem {
+    roads: members.map(index => @roads[index]),
+    curves: copy @curves,
+    treatments: copy @treatments,
+    suitable: copy @suitable,
+    budgets,
+  }
+}
+
+// The positions of the roads that `is_wanted` picks.
+pub fn Problem.positions(self, is_wanted: fn(Size) -> Bool) -> List<Size> {
+  everyone: List<Size> = List.filled_by(@roads.size, index => index)
+  everyone.filter(is_wanted)
+}
+
+pub fn Problem.unspent(self, chosen: [Choices]) -> Cents {
+  var cents = @budgets
+  for index, road in @roads {
+    for year, choice in chosen[index] { cents[year] -= @cost(road, choice) }
+  }
+
+  cents
+}
+
 // The age a year later. Ages past a curve's last point are all alike, so they count as that one.
 pub fn next_age(curve: Curve, age: Age) -> Age { min(age + 1, curve.conditions.size - 1) }
 

@@ -2,8 +2,25 @@
 // each cent, where a gain includes what the road's outlook says about the later years.
 import ../pavement { Year, years }
 import ./outlook { Outlook, Prices }
-import ./pricing
+import ./pricing { Priced }
 import ./problem { Cents, Choices, Problem, Road, next_age }
+
+// At the prices, alike roads can gain the same now or later. Then they all wait, and the later money
+// runs out. So the roads that got nothing share what's left, for as long as that's worth while.
+pub fn share_out_fully(task: Problem, priced: Priced) -> List<Choices> {
+  var chosen = share_out(copy task, priced.prices), score = task.score(chosen)
+  while not priced.is_nearly_met_by(score) {
+    passed_over = task.positions(index => chosen[index].all(choice => choice is none))
+    rest = task.only(passed_over, task.unspent(chosen))
+    more = share_out(copy rest, pricing.find_prices(rest, 0.000_1).prices)
+    gain = rest.score(more) - rest.score(passed_over.map(index => chosen[index]))
+    if gain <= score / 10_000 { break }
+    for at, index in passed_over { chosen[index] = more[at] }
+    score += gain
+  }
+
+  chosen
+}
 
 // Returns each road's choices, which are within the budgets and the treatments' ranges.
 pub fn share_out(take task: Problem, first_prices: Prices) -> List<Choices> {
