@@ -4,7 +4,7 @@
 import ../pavement { Year, years }
 import ./outlook { Offer, Outlook, Steps }
 import ./pricing { Priced }
-import ./problem { Choice, Choices, Problem, next_age }
+import ./problem { Cents, Choice, Choices, Problem, next_age }
 
 pub const max_roads = 16
 
@@ -13,8 +13,26 @@ const untreated: u8 = 255
 
 data State { ages: [u8; max_roads], spent_this_year: Int }
 
-// A way to reach a state. No plan that begins this way scores more than `bound`.
-data Partial { state: State, score: Int, spent: Int, bound: F64, link: Link }
+// Roads outside the search, which get the money that it leaves. Each of their `bounds` is for
+// having none, and rises by its prices. They're `expected` to get so much in the years not yet
+// decided.
+pub data Others { bounds: List<Priced> = [], expected: Cents = [0; years] }
+
+// The most that they could score.
+pub fn Others.score_with(self, cents: Cents) -> Int {
+  var least: F64? = none
+  for priced in @bounds {
+    var bound = priced.bound
+    for year, price in priced.prices { bound += price * F64(cents[year]) }
+    least = min(bound, least else bound)
+  }
+
+  (least else return 0).floor().to_int() else panic("a bound is about as large as a score")
+}
+
+// A way to reach a state. No plan that begins this way scores more than `bound`. Both that and
+// `score` include what any others could score with `left`.
+data Partial { state: State, score: Int, spent: Int, left: Cents, bound: F64, link: Link }
 
 // The latest choice, and the position of the partial plan that it extends.
 data Link { parent: Size, choice: Choice }
@@ -24,8 +42,15 @@ data Link { parent: Size, choice: Choice }
 pub data Found { better: List<Choices>?, is_complete: Bool }
 
 // Looks for a plan that scores more than `to_beat`. If a step has more than `width` states, only
-// the most promising are kept.
-pub fn search(task: Problem, priced: Priced, to_beat: Int, width: Size) -> Found {
+// the most promising are kept. With `others`, the scores and bounds are only estimates, so even a
+// complete search may miss the best.
+pub fn search(
+  task: Problem,
+  priced: Priced,
+  to_beat: Int,
+  width: Size,
+  others: Others = Others {},
+) -> Found {
   require task.roads.size <= max_roads, task.first_year == 0
 
   outlooks = task.roads.map(road => Outlook(task, priced.prices, road))
@@ -33,9 +58,10 @@ pub fn search(task: Problem, priced: Priced, to_beat: Int, width: Size) -> Found
   var partials: List<Partial> = [
     Partial {
       state: State { ages: [untreated; max_roads], spent_this_year: 0 },
-      score: 0,
+      score: others.score_with(others.expected),
       spent: 0,
-      bound: priced.bound,
+      left: others.expected,
+      bound: priced.bound + F64(others.score_with(others.expected)),
       link: Link { parent: 0, choice: none },
     },
   ]
@@ -44,7 +70,14 @@ pub fn search(task: Problem, priced: Priced, to_beat: Int, width: Size) -> Found
   for year in 0..years {
     for at in 0..task.roads.size {
       // Scores are whole numbers, so half a point leaves room for the floats' errors.
-      turn = Turn { year, at, price: priced.prices[year], least_bound: F64(to_beat) + 0.5 }
+      turn = Turn {
+        year,
+        at,
+        price: priced.prices[year],
+        least_bound: F64(to_beat) + 0.5,
+        others: copy others,
+      }
+
       partials = turn.extend(partials, task, outlooks[at], idle_steps[at])
       if partials.size > width {
         partials.sort_by(partial => -partial.bound)
@@ -65,7 +98,7 @@ pub fn search(task: Problem, priced: Priced, to_beat: Int, width: Size) -> Found
 }
 
 // The decision for the road `at` in one year.
-data Turn { year: Year, at: Size, price: F64, least_bound: F64 }
+data Turn { year: Year, at: Size, price: F64, least_bound: F64, others: Others }
 
 fn Turn.extend(
   self,
@@ -145,8 +178,11 @@ fn Turn.keep(self, edit next: Frontier, task: Problem, reached: Partial) {
   unspent = task.budgets[@year] - partial.state.spent_this_year
   if unspent < 0 { return }
   if @at == task.roads.size - 1 {
-    // The year ends, and what's left of its budget is lost.
-    partial.bound -= @price * F64(unspent)
+    // The year ends, and what's left of its budget is lost, or goes to the others.
+    partial.left[@year] = unspent
+    gain = @others.score_with(partial.left) - @others.score_with(reached.left)
+    partial.score += gain
+    partial.bound += F64(gain) - @price * F64(unspent)
     partial.state.spent_this_year = 0
   }
 

@@ -3,6 +3,7 @@
 import ../pavement { Segment, Treatment, Year, is_meant_for, years }
 import ../plans { Budgets, Entry, Plan, keeps_ranges, score_of, untreated_score_of }
 import ./groups
+import ./highways
 import ./joint
 import ./pricing
 import ./problem { Cents, Problem }
@@ -59,6 +60,8 @@ pub fn solve(
     if found.better is some(better) { chosen = copy better }
     if found.is_complete { upper_bound = task.score(chosen) }
   } else {
+    highways.improve(task, priced, edit chosen)
+
     // It isn't worth searching on for the last hundredth of a percent.
     groups.improve(task, edit chosen, good_enough: upper_bound - upper_bound / 10_000)
   }

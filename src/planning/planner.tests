@@ -845,3 +845,24 @@ test "a few highways among many streets get within 1% of the true best" (seed: u
   expect_honest(solution, best)
   expect 100 * solution.plan.score >= 99 * best
 }
+
+// So many streets are priced by a sample.
+test "highways among thousands of streets are planned as well as among hundreds" {
+  set_time_limit(120s)
+  segments = among_highways(List.filled(2_000, road(10, 90, 10)))
+  expect solve(segments, [overlay()], first_years(3, 1_200_000.00)).plan.score >= 120_552_000
+}
+
+// Planning the highways again mustn't lose sight of any rule, or of the order of the rows.
+test "highways among streets keep their jobs, holds and types, in any order" (seed: u32) {
+  set_time_limit(240s)
+  var rng = random.new(seed)
+  var network = draw_network(edit rng, joint.max_roads + rng.between(1, 8), funded_years: 3)
+  for edit segment in network.segments[rng.between(2, 5)..] {
+    segment.area_m2 = max(segment.area_m2 / 30, 1)
+  }
+
+  if rng.chance(0.5) { network.limit_types(edit rng) }
+  if rng.chance(0.5) { network.decide(edit rng) }
+  expect_order_is_ignored(network, edit rng)
+}

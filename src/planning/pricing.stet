@@ -3,7 +3,7 @@
 import ../pavement { years }
 import ./ellipsoid { Ellipsoid }
 import ./outlook { Prices }
-import ./problem { Problem }
+import ./problem { Cents, Problem }
 
 // No plan within the budgets scores more than `bound` over the years that aren't settled. That
 // holds at any prices, and the best prices are those that make it lowest.
@@ -16,12 +16,18 @@ const max_rounds = 4_000
 
 // `tolerance` is how far the bound may be from its lowest, as a share of itself.
 pub fn find_prices(task: Problem, tolerance: F64) -> Priced {
-  var best = Priced { prices: [0.0; years], bound: bound_and_demand(task, [0.0; years]).0 }
+  find_prices_for(task, task.budgets, tolerance)
+}
+
+// The same if there are only `cents` to spend. Any work that the budgets could pay for still
+// counts.
+pub fn find_prices_for(task: Problem, cents: Cents, tolerance: F64) -> Priced {
+  var best = at_prices(task, cents, [0.0; years])
 
   // The search is over what each open year's whole budget is worth, so that budgets of any size are
   // on one scale. A bound includes those amounts, so they add up to less than this first one.
   open = years - task.first_year
-  scales = List.filled_by(open, at => F64(max(task.budgets[task.first_year + at], 1)))
+  scales = List.filled_by(open, at => F64(max(cents[task.first_year + at], 1)))
   var region = Ellipsoid.ball(List.filled(open, best.bound / 20.0), best.bound)
   for _ in 0..max_rounds {
     if region.center.find_where(worth => worth < 0.0) is some(negative) {
@@ -35,11 +41,11 @@ pub fn find_prices(task: Problem, tolerance: F64) -> Priced {
       prices[task.first_year + at] = region.center[at] / scales[at]
     }
 
-    (bound, demand) = bound_and_demand(task, prices)
+    (bound, demand) = bound_and_demand(task, cents, prices)
     if bound < best.bound { best = Priced { prices, bound } }
 
     slope = List.filled_by(open, at => {
-      (F64(task.budgets[task.first_year + at]) - demand[task.first_year + at]) / scales[at]
+      (F64(cents[task.first_year + at]) - demand[task.first_year + at]) / scales[at]
     })
 
     if region.cut(slope, bound - best.bound) <= tolerance * best.bound { break }
@@ -48,10 +54,14 @@ pub fn find_prices(task: Problem, tolerance: F64) -> Priced {
   best
 }
 
+pub fn at_prices(task: Problem, cents: Cents, prices: Prices) -> Priced {
+  Priced { prices, bound: bound_and_demand(task, cents, prices).0 }
+}
+
 // The demand is what the roads would spend in each year at these prices.
-fn bound_and_demand(task: Problem, prices: Prices) -> (F64, [F64; years]) {
+fn bound_and_demand(task: Problem, cents: Cents, prices: Prices) -> (F64, [F64; years]) {
   var bound = 0.0, demand = [0.0; years]
-  for year in task.first_year..years { bound += prices[year] * F64(task.budgets[year]) }
+  for year in task.first_year..years { bound += prices[year] * F64(cents[year]) }
   outlook.each_road(task, prices, (_, road, ahead) => {
     steps = ahead.idle_steps(task, road)
     bound += F64(road.area) * steps[task.first_year].worth

@@ -44,7 +44,8 @@ test "roads that share an outlook get the bound that they'd get apart" {
     road(10, 60, 5),
   ]
   task = Problem(segments, [seal(), overlay(), rebuild()], [2_000.00; years])
-  apart =
-    task.roads.map(each => bound_and_demand(Problem { ..task, roads: [each] }, [0.0; years]).0)
-  expect bound_and_demand(task, [0.0; years]).0 == apart.sum()
+  apart = task.roads.map(
+    each => at_prices(Problem { ..task, roads: [each] }, task.budgets, [0.0; years]).bound
+  )
+  expect at_prices(task, task.budgets, [0.0; years]).bound == apart.sum()
 }

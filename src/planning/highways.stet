@@ -1,0 +1,94 @@
+// Improves a plan in which a few roads each need much of a year's budget. The prices count on
+// treating part of such a highway, so they can have it wait for a year in which it won't fit. Here
+// the highways are searched together, and the other roads, the streets, get what they leave.
+//
+// The search knows the streets only by their bounds at a few sets of prices. Each round adds the
+// prices for the money that the last round left them. This is Benders decomposition.
+import ../pavement { years }
+import ./joint { Others }
+import ./outlook { Prices }
+import ./pricing { Priced }
+import ./problem { Cents, Choices, Problem, Road }
+import ./yearly
+
+const width = 1_000
+const max_rounds = 20
+const max_sample = 1_000
+
+// `priced` is for the whole network, which has too many roads to search together.
+pub fn improve(task: Problem, priced: Priced, edit chosen: List<Choices>) {
+  require task.roads.size > joint.max_roads
+
+  var large = task.positions(index => is_highway(task, task.roads[index]))
+  score = task.score(chosen)
+  if large.is_empty() or priced.is_nearly_met_by(score) { return }
+  large.sort_by(index => -task.roads[index].area)
+  large.truncate(joint.max_roads)
+  small = task.positions(index => not large.has(index))
+  (highways, streets) = (task.only(large, task.budgets), task.only(small, task.budgets))
+
+  left = highways.unspent(large.map(index => chosen[index]))
+  on_highways = choose(highways, streets, priced.prices, left, score) else return
+  rest = Problem { ..streets, budgets: highways.unspent(on_highways) }
+  on_streets = yearly.share_out_fully(rest, pricing.find_prices(rest, 0.000_1))
+
+  // The streets can fall short of their bound.
+  if highways.score(on_highways) + streets.score(on_streets) <= score { return }
+  for at, index in large { chosen[index] = on_highways[at] }
+  for at, index in small { chosen[index] = on_streets[at] }
+}
+
+fn is_highway(task: Problem, road: Road) -> Bool {
+  task.suitable[road.curve].any(treatment => {
+    task.budgets.any(budget => budget / 10 < task.cost(road, treatment) <= budget)
+  })
+}
+
+// The highways' work that promises most with the streets' bound, if that's clearly over `score`.
+// `left` is what they leave now.
+fn choose(
+  highways: Problem,
+  streets: Problem,
+  prices: Prices,
+  left: Cents,
+  score: Int,
+) -> List<Choices>? {
+  var others = Others { expected: left }
+  for at in [[0.0; years], prices, prices_near(streets, left)] {
+    others.bounds.push(pricing.at_prices(streets, [0; years], at))
+  }
+
+  priced = pricing.at_prices(highways, highways.budgets, prices)
+  var best: List<Choices>? = none, to_beat = score + score / 10_000
+  for _ in 0..max_rounds {
+    work = joint.search(highways, priced, -1, width, others).better else break
+    (own_score, unspent) = (highways.score(work), highways.unspent(work))
+    if own_score + others.score_with(unspent) <= to_beat { break }
+
+    others.bounds.push(pricing.at_prices(streets, [0; years], prices_near(streets, unspent)))
+    promised = own_score + others.score_with(unspent)
+    if promised > to_beat {
+      (best, to_beat) = (work, promised + promised / 10_000)
+      others.expected = unspent
+    }
+  }
+
+  best
+}
+
+// About the prices at which the streets would spend `left`. Any prices give a true bound, so a
+// sample of a large network will do.
+fn prices_near(streets: Problem, left: Cents) -> Prices {
+  stride = streets.roads.size / max_sample + 1
+  sample = streets.only(streets.positions(index => index % stride == 0), streets.budgets)
+  share = F64(sample.roads.sum(road => road.area)) / F64(streets.roads.sum(road => road.area))
+
+  // With no money at all, a price could be so high that it says nothing about having a little.
+  var cents = left
+  for year, budget in streets.budgets {
+    amount = share * F64(max(left[year], budget / 1_000))
+    cents[year] = amount.floor().to_int() else panic("it's a part of the budget")
+  }
+
+  pricing.find_prices_for(sample, cents, 0.000_1).prices
+}
