@@ -11,20 +11,26 @@ import ./pricing { Priced }
 import ./problem { Cents, Choices, Problem, Road }
 import ./yearly
 
+const few = 6
 const width = 1_000
 const max_rounds = 20
 const max_sample = 1_000
 
-// `priced` is for the whole network, which has too many roads to search together.
+// `priced` is for the whole network.
 pub fn improve(task: Problem, priced: Priced, edit chosen: List<Choices>) {
-  require task.roads.size > joint.max_roads
-
   var large = task.positions(index => is_highway(task, task.roads[index]))
-  score = task.score(chosen)
-  if large.is_empty() or priced.is_nearly_met_by(score) { return }
   large.sort_by(index => -task.roads[index].area)
-  large.truncate(joint.max_roads)
+
+  // A search of many is cut short, and may then miss what's best for the largest.
+  if large.size > few { replan(task, priced, large[..few], edit chosen) }
+  replan(task, priced, large.first_items(joint.max_roads), edit chosen)
+}
+
+fn replan(task: Problem, priced: Priced, large: [Size], edit chosen: List<Choices>) {
+  score = task.score(chosen)
   small = task.positions(index => not large.has(index))
+  if large.is_empty() or small.is_empty() or priced.is_nearly_met_by(score) { return }
+
   (highways, streets) = (task.only(large, task.budgets), task.only(small, task.budgets))
 
   left = highways.unspent(large.map(index => chosen[index]))

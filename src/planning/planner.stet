@@ -55,13 +55,12 @@ pub fn solve(
 
   priced = pricing.find_prices(task, 0.000_01)
   var chosen = yearly.share_out_fully(task, priced), upper_bound = round_bound(priced.bound)
+  highways.improve(task, priced, edit chosen)
   if task.roads.size <= joint.max_roads {
     found = joint.search(task, priced, task.score(chosen), width)
     if found.better is some(better) { chosen = copy better }
     if found.is_complete { upper_bound = task.score(chosen) }
   } else {
-    highways.improve(task, priced, edit chosen)
-
     // It isn't worth searching on for the last hundredth of a percent.
     groups.improve(task, edit chosen, good_enough: upper_bound - upper_bound / 10_000)
   }

@@ -786,6 +786,23 @@ test "more money doesn't ruin a plan for highways among varied streets" {
   expect plan.score >= 126_644_108
 }
 
+// The streets' states swamp a search of the whole network. This scores 99,397,000 with 714,000.
+test "more money doesn't ruin a plan for highways among a few streets" {
+  set_time_limit(120s)
+  highways = [road(16_000, 58, 4), road(26_000, 58, 3), road(30_000, 66, 2), road(10_000, 54, 8)]
+  too_large = [road(43_000, 46, 3), road(41_000, 42, 2)]
+  segments = on_steep_curve(highways[..] + too_large + List.filled(10, road(3_000, 65, 10)))
+  expect solve(segments, [overlay()], first_years(3, 779_000.00)).plan.score >= 99_397_000
+}
+
+// Rebuilding one of these streets would take a quarter of a budget, so they count as highways too.
+test "the largest highways are planned well among many lesser ones" {
+  set_time_limit(120s)
+  highways = [road(46_000, 61, 2), road(43_000, 83, 7), road(16_000, 53, 5), road(16_000, 42, 4)]
+  segments = highways + List.filled(13, road(3_000, 59, 4))
+  expect solve(segments, usual_treatments(), first_years(3, 965_000.00)).plan.score >= 110_000_000
+}
+
 // The road's score with one overlay in this year, if that's in range.
 fn overlaid_in(segment: Segment, year: Year) -> Int? {
   ModelRoad.of(segment).score_with(schedule([(year, overlay())]))
@@ -825,14 +842,15 @@ fn best_with_one_overlay(highways: [Segment], streets: [Segment], cents: [Int]) 
 
 // The true best never falls as the budgets rise, so more money can't lose 1% either. An overlaid
 // road is out of the overlay's range until the money has ended.
-test "a few highways among many streets get within 1% of the true best" (seed: u32) {
+test "a few highways among streets get within 1% of the true best" (seed: u32) {
   set_time_limit(240s)
   var rng = random.new(seed)
   highways = List.filled_by(rng.between(3, 5), _ => {
     road(1_000 * rng.between(15, 45), rng.between(45, 80), rng.between(3, 7))
   })
 
-  streets = List.filled(rng.between(100, 300), road(100, rng.between(60, 90), rng.between(5, 10)))
+  count = if rng.chance(0.3) { rng.between(5, 13) } else { rng.between(100, 300) }
+  streets = List.filled(count, road(100, rng.between(60, 90), rng.between(5, 10)))
   segments = if rng.chance(0.5) { on_steep_curve(highways + streets) } else { highways + streets }
   budgets = first_years(rng.between(3, 4), Money.units(1_000_000 * rng.between(90, 140)))
   best = best_with_one_overlay(
