@@ -25,7 +25,7 @@
 
 ## Other rules
 - A plan needn't be the very best. A good one is enough, with a score that no plan can beat.
-- A scenario with more money may score slightly less, since each is searched alone.
+- A scenario with more money may score less, since each is searched alone. README.md gives the worst loss that trials have found.
 - Until it's first treated, a segment starts from its measured condition, even if that's off its curve, and loses as many points each year as the curve does at that age, stopping at 0. So one that's older than its curve's last point never falls.
 - A treatment may lower a segment's condition, if its range takes in conditions above the curve's at its reset age. Rule 6 still applies.
 - Only the server writes the tables. No trigger ends the plans after a change that's made in SQL.

@@ -120,7 +120,9 @@ None of this changes the inventory, a scenario or a plan. If you're upgrading fr
 
 ## How a plan is chosen
 
-The code is in src/planning. Committed jobs are paid for first, and every later step keeps to them, to the holds and to each treatment's pavement types. Dynamic programming finds each segment's best schedule when money has a price in each year, and the prices are adjusted until the segments together ask for about the budgets. Each year's budget then goes to the work that gains most for each cent at those prices, unless it's better to start with a large job that this would shut out. A second dynamic program searches up to 16 segments together under the real budgets, which is all of a small network, or many groups from a larger one. It's cut short when there are too many possibilities, so even a small network may not get the best plan. Last, any money that's left goes on single treatments, until none would raise the score.
+The code is in src/planning. Committed jobs are paid for first, and every later step keeps to them, to the holds and to each treatment's pavement types. Dynamic programming finds each segment's best schedule when money has a price in each year, and the prices are adjusted until the segments together ask for about the budgets. Each year's budget then goes to the work that gains most for each cent at those prices, unless it's better to start with a large job that this would shut out. Segments that got nothing then share what's left.
+
+A second dynamic program searches up to 16 segments together under the real budgets. It starts with the highways, the largest segments whose work can take over a tenth of a year's budget. That search counts what the other segments could gain with the money that it leaves, and they're then planned again. Next it takes all of a small network, or many groups from a larger one. It's cut short when there are too many possibilities, so even a small network may not get the best plan. Last, any money that's left goes on single treatments, until none would raise the score.
 
 No distance from `upper_bound` is promised. This is how far under it the scores ended in trials on drawn networks with no jobs or holds, and others may do worse:
 
@@ -131,11 +133,11 @@ No distance from `upper_bound` is promised. This is how far under it the scores 
 | 12 to 30 | 560 | under 0.5% | 7.3% |
 | 100 and 300 | 32 | under 0.3% | 0.7% |
 | 1,000 and 3,000 | 40 | under 0.01% | 0.03% |
-| 30 to 400, and up to 12 highways whose work can take a whole year's budget | 200 | under 0.2% | 25% |
+| 5 to 600, and up to 12 highways whose work can take a whole year's budget | 18,920 | under 0.2% | 26% |
 
 In 21 more trials, of 6 to 1,000 segments with a job and a hold for every three, the worst was 0.7%, against 0.6% for the same networks without them. In 30 more, of 6 to 1,000 segments with each treatment for one or two of three pavement types, the worst was 0.6%, against 1.5% with no limits.
 
-A wide gap needn't mean a poor plan, since the bound can count on treating part of a segment. But a scenario with slightly more money can score slightly less, so only trust a difference between two scenarios if one's score is above the other's bound.
+A wide gap needn't mean a poor plan, since the bound can count on treating part of a segment. But a scenario with more money can score less. The trials with highways were of 2,130 networks, each at four or nine rising budgets, and **the worst loss with more money was 1.1%.** Five networks lost over 0.1%, and others may do worse. So only trust a difference between two scenarios if one's score is above the other's bound.
 
 50,000 segments typically took 1 to 20 seconds. The hardest inventory that the quotas allow (slow/hardest.sh) took about 4 minutes, and 7 with 10,000 jobs and 10,000 holds. Long lists of pavement types made that about 8 (slow/hardest_types.sh). Expect up to four times as long if a treatment resets to a great age. Planning it without the lists took under 200 MB. Each download holds the whole inventory, so with the longest names, ten at once took 1.4 GB. If memory is short, some get 503 or 507.
 
@@ -170,7 +172,7 @@ The proofs are about values in memory, and calls that don't panic. They don't co
 Every download reads the plan again. But a scenario's figures and conflicts are cached for up to a day, so they can outlast an edit that's made by hand in SQL.
 
 **Only tested:**
-- That the search always finds a plan, and how good that is. The proofs would allow a plan that spends its money on the wrong work, or one that scores far less with more money. Drawn networks of up to 4 segments get the true best, and so do those of 4 with jobs, holds or limits on pavement types. Drawn mixes of streets and highways, with money in one year, each get at least half of the best gain over no work, and 99% of it together.
+- That the search always finds a plan, and how good that is. The proofs would allow a plan that spends its money on the wrong work, or one that scores far less with more money. Drawn networks of up to 4 segments get the true best, and so do those of 4 with jobs, holds or limits on pavement types. Drawn mixes of streets and highways, with money in one year, each get at least half of the best gain over no work, and 99% of it together. Three to five highways among alike streets, with one treatment and money in three or four years, get within 1% of the true best.
 - That no plan beats `upper_bound`. It's compared with the true best for 4 segments with ten funded years, and for up to 25 with two or three, including searches that are cut short, and networks with jobs, holds or limits on pavement types.
 - That `conflicts` names every segment that has a problem, in order, and the limits on the lists of jobs and holds.
 - That a treatment's pavement types are saved, shown and passed to the search as they were sent, apart from order and repeats.

@@ -6,8 +6,7 @@ import ./pricing { Priced }
 import ./problem { Cents, Choices, Problem, Road, next_age }
 
 // At the prices, alike roads can gain the same now or later. Then they all wait, and the later
-// money runs out. So the roads that got nothing share what's left, for as long as that's worth
-// while.
+// money runs out. So the roads that got nothing share what's left, for as long as that helps.
 pub fn share_out_fully(task: Problem, priced: Priced) -> List<Choices> {
   var chosen = share_out(copy task, priced.prices), score = task.score(chosen)
   while not priced.is_nearly_met_by(score) {
