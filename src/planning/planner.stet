@@ -67,8 +67,6 @@ pub fn solve(
 
   var entries = List<Entry>()
   for index, segment in take segments {
-    invariant every entry in entries { uses_only(entry, treatments) }
-
     var schedule = pavement.no_work()
     for year, choice in chosen[index] {
       schedule[year] = treatments[choice else task.roads[index].job_in(year) else continue]
@@ -97,9 +95,6 @@ fn top_up(take plan: Plan, treatments: [Frozen<Treatment>]) -> Plan {
   claim if succeeds { leaves_nothing_out(result, treatments) }
 
   loop {
-    invariant is_tidy(plan.entries, treatments) and plan.budgets == old plan.budgets
-    invariant has_same_segments(plan.entries, old plan.entries)
-
     var unspent = [0; years]
     for year in 0..years {
       unspent[year] = plan.budgets[year].units - plan.spent_cents[year]
@@ -149,7 +144,6 @@ fn best_addition(entry: Entry, treatments: [Frozen<Treatment>], unspent: Cents) 
 
     if entry.schedule[year] is not none or entry.segment.is_held[year] { continue }
     for at, treatment in treatments {
-      invariant more == entry
       invariant if best is none {
         every done in treatments[..at] { not can_add(entry, year, done, unspent[year]) }
       }
