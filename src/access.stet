@@ -87,7 +87,7 @@ Department is tables.Shared { name = "department" }
 
 // Planners' writes take turns, so what one has checked is still true when it commits.
 fn take_turn(edit tx: Tx, caller: SignedIn<Caller>) {
-  if tx.all<Int>("select id from {restored_department()} for update").is_empty() {
+  if tx.all<Int>("select id from {once_restored(Department.rows())} for update").is_empty() {
     fail restoring()
   }
 
@@ -96,19 +96,23 @@ fn take_turn(edit tx: Tx, caller: SignedIn<Caller>) {
 
 // pg_restore fills the tables one by one, and gives each its primary key once it's full. Until then
 // a plan or a conflict could be worked out from half an inventory, and would outlast the restore.
-// So this has no row until the restore has got that far.
-fn restored_department() -> sql.Writable<Department, sql.Everyone> {
-  Department.rows().where("""
+// So this has no rows until the restore has got that far.
+pub fn once_restored<T: sql.Named>(
+  take rows: sql.Writable<T, sql.Everyone>,
+) -> sql.Writable<T, sql.Everyone> {
+  rows.where("""
     not exists (
-      select 1 from unnest(array['curve', 'treatment', 'segment', 'scenario', 'plan']) name
-      where to_regclass(name || '_pkey') is null)
+      select 1 from unnest(array['curve', 'treatment', 'segment', 'scenario', 'plan']) filled
+      where to_regclass(filled || '_pkey') is null)
     """)
 }
 
 fn restoring() -> error.Error { error.unavailable("a backup is being restored") }
 
 pub fn check_restored(edit tx: Tx) {
-  if tx.all<Int>("select id from {restored_department()}").is_empty() { fail restoring() }
+  if tx.all<Int>("select id from {once_restored(Department.rows())}").is_empty() {
+    fail restoring()
+  }
 }
 
 pub type Curves {}

@@ -25,7 +25,7 @@ pub fn run() {
 
   jobs_sql.run_due(
     "plans",
-    () => access.scenarios_for_job().where("due_at is not null"),
+    () => access.once_restored(access.scenarios_for_job()).where("due_at is not null"),
     "due_at",
     once_per: "revision",
     begin,
@@ -44,7 +44,6 @@ type Ending = planned(contents: Text) | blocked | stopped
 data Outcome { stamp: Text, ending: Ending }
 
 fn begin(edit tx: Tx, wanted: Wanted, _was_cut_short: Bool) -> Attempt? {
-  access.check_restored(edit tx)
   rows = access.scenarios_for_job()
   if wanted.attempts >= max_attempts {
     tx.execute("update {rows} set status = 'failed', due_at = null where id = {wanted.id}")
