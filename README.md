@@ -177,7 +177,7 @@ Every download reads the plan again. But a scenario's figures and conflicts are 
 - That `conflicts` names every segment that has a problem, in order, and the limits on the lists of jobs and holds.
 - That a treatment's pavement types are saved, shown and passed to the search as they were sent, apart from order and repeats.
 - That the same inventory and scenario give the same plan, in any order. The compiler checks that the search reads no clock and draws no fresh seed.
-- That an outdated plan or conflict is never shown after a change through the API or a restore, and that the job, Postgres and the cache pass on the plan that was made. Summaries, comparisons and CSV files are compared with a model after drawn changes, restarts and restores, while a change lands between a reader's or the job's statements, and after simulated failures. test/restore.py runs `pg_restore` under the built server, and also pauses it halfway.
+- That an outdated plan or conflict is never shown after a change through the API or a restore, and that the job, Postgres and the cache pass on the plan that was made. Summaries, comparisons and CSV files are compared with a model after drawn changes, restarts and restores, while a change lands between a reader's or the job's statements, and after simulated failures. test/restore.py runs `pg_restore` under the built server, and also stops it halfway. It pauses the server while the tables are gone, which slow/restore.sh doesn't.
 - The CSV files, which test/county.py also recomputes independently for 50,000 segments, with and without 10,000 jobs and 10,000 holds. test/pavement_types.py does so with limits on pavement types.
 - That an ended token stays ended, that a change which was under way saves nothing afterward, that nobody keeps a token by asking for more during `DELETE /tokens`, and that ADMIN_TOKEN still gets in. These are tried with the ending between a request's statements, after restarts and simulated failures, and by test/leavers.py on two real copies.
 - The inventory, the quotas and sign-in, and that any segment that can be imported can be shown and deleted.

@@ -215,6 +215,7 @@ def run():
 
 
 def with_server(scene):
+    global server
     with open("server.log", "w") as log:
         server = subprocess.Popen([os.environ["PROGRAM"]], env={**os.environ, "ADMIN_TOKEN": TOKEN}, stderr=log)
     try:

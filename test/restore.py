@@ -1,10 +1,11 @@
 #!/usr/bin/env python3
 """Restores backups under the built server, with pg_dump and pg_restore, and checks what it then shows.
 
-It takes the same variables as county.py.
+It takes the same variables as county.py. With NO_PAUSE=1 the server also runs while the tables are gone.
 """
-import json, os, subprocess, time
+import contextlib, json, os, signal, subprocess, time
 
+import county
 from county import call, ok, sheet, wait_for, with_server
 
 DATABASE = os.environ["DATABASE_URL"]
@@ -17,6 +18,27 @@ def back_up():
 
 def restore(*options):
     subprocess.run(["pg_restore", "--dbname", DATABASE, *options, "backup"], check=True)
+
+
+@contextlib.contextmanager
+def server_paused():
+    """The server polls for jobs, and `stet test` fails a script if any statement finds its table gone."""
+    if os.environ.get("NO_PAUSE") == "1":
+        yield
+        return
+
+    def pause_if_idle():  # A transaction's locks would hold up the restore.
+        county.server.send_signal(signal.SIGCONT)
+        time.sleep(0.05)
+        county.server.send_signal(signal.SIGSTOP)
+        busy = "select count(*) from pg_stat_activity where datname = current_database() and state <> 'idle'"
+        return subprocess.run(["psql", "-Atc", busy, DATABASE], check=True, capture_output=True, text=True).stdout == "1\n"
+
+    try:
+        wait_for("an idle server", 30, pause_if_idle)
+        yield
+    finally:
+        county.server.send_signal(signal.SIGCONT)
 
 
 def save_main_street(area):
@@ -54,7 +76,8 @@ def check_changes_after_a_restore():
     promise("late", 4)
     expect_out_of_range("late", 4, 36)
 
-    restore("--clean")
+    with server_paused():
+        restore("--clean")
     expect_plan("full", 87_900, 100)
     save_main_street(80)
     expect_plan("full", 70_320, 80)
@@ -84,8 +107,9 @@ def check_slow_restore(late_table):
     # This leaves the tables empty, as the first part of a plain --clean does.
     script = subprocess.run(["pg_restore", "--clean", "--file=-", "backup"], check=True, capture_output=True, text=True).stdout
     drops = "\n".join(line for line in script.splitlines() if line.startswith(("DROP ", "ALTER ")) and "DROP " in line)
-    subprocess.run(["psql", "--quiet", "--set=ON_ERROR_STOP=1", DATABASE], input=drops, text=True, check=True)
-    restore("--section=pre-data")
+    with server_paused():
+        subprocess.run(["psql", "--quiet", "--set=ON_ERROR_STOP=1", DATABASE], input=drops, text=True, check=True)
+        restore("--section=pre-data")
     restore("--section=data", "--use-list=first")
     for _ in range(8):
         call("GET", "/scenarios/late")
