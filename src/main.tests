@@ -14,8 +14,8 @@ import server/test_db
 import ./decided { Holds, Jobs }
 import ./office { Change, Office, Slot, View }
 import ./pavement { years }
-import ./plans { Budget, Budgets }
-import ./samples { hold, job }
+import ./plans { Budgets }
+import ./samples { all_years, funded, hold, job }
 import ./summary { Summary }
 import ./names
 
@@ -204,7 +204,7 @@ test "a segment that was saved under a name that's now refused is still listed a
   with_server(() => {
     add_inventory(admin())
     write_directly("insert into segment values ('Elm St/.', 'asphalt', 100, 60, 5)")
-    add_scenario("base", first_year_only("4000"))
+    add_scenario("base", scenario(funded([1], 4_000.00)))
     expect admin().get("/segments").text_at("items.0.name") == "Elm St/."
     expect admin().get("/scenarios/base").int_at("plan.score") == 2 * overlaid_score
   })
@@ -239,7 +239,7 @@ test "curves and scenarios stop at their quotas, and can still be replaced" {
   test_db.run(main, database.Migrations.steps, inserts: full, () => {
     for (kind, body, saved) in [
       ("curves", Text(asphalt), 204),
-      ("scenarios", first_year_only("5"), 200),
+      ("scenarios", scenario(funded([1], 5.00)), 200),
     ] {
       expect admin().put("/{kind}/last", body).status() == saved
       expect admin().put("/{kind}/extra", body).text_at("code") == "over_quota"
@@ -248,9 +248,6 @@ test "curves and scenarios stop at their quotas, and can still be replaced" {
     }
   })
 }
-
-// A scenario that has this much in its first year, and nothing after.
-fn first_year_only(amount: Str) -> Text { "\{\"budgets\":[{amount},0,0,0,0,0,0,0,0,0]}" }
 
 fn status_of(name: Str) -> Text { admin().get("/scenarios/{name}").text_at("status") }
 
@@ -264,11 +261,12 @@ fn await_plan(name: Str) { expect becomes_true(2m, () => status_of(name) == "rea
 test "a scenario has ten budgets, none of them negative" {
   with_server(() => {
     for amounts in ["-0.01", "1,1", "0.001", "1000000000000.01"] {
-      expect admin().put("/scenarios/base", first_year_only(amounts)).status() == 400
+      body = scenario(funded([1])).replace("2000.00", amounts)
+      expect admin().put("/scenarios/base", body).status() == 400
     }
 
     expect admin().put("/scenarios/base", `{"budgets":[1]}`).status() == 400
-    add_scenario("base", first_year_only("1000000000000"))
+    add_scenario("base", scenario(funded([1], 1_000_000_000_000.00)))
     expect admin().delete("/scenarios/base").status() == 204
     expect admin().delete("/scenarios/base").status() == 404
     expect test_db.rows("select revision from plan").is_empty()
@@ -278,14 +276,14 @@ test "a scenario has ten budgets, none of them negative" {
 test "a plan is kept until something that it depends on changes" {
   with_server(() => {
     add_inventory(admin())
-    add_scenario("base", first_year_only("2000"))
+    add_scenario("base", scenario(funded([1])))
 
     planned = test_db.rows("select revision from scenario")
     add_inventory(admin())
-    add_scenario("other", first_year_only("1"))
+    add_scenario("other", scenario(funded([1], 1.00)))
     revisions = planned + test_db.rows("select revision from scenario where name = 'other'")
     expect admin().delete("/segments/nowhere").status() == 404
-    expect admin().put("/scenarios/base", first_year_only("2000.00")).text_at("status") == "ready"
+    expect save("base", `{"budgets":[2000,0,0,0,0,0,0,0,0,0]}`) == "ready"
     expect test_db.rows("select revision from scenario order by id") == revisions
 
     for (method, path, body) in [
@@ -312,7 +310,7 @@ fn await_running(name: Str) {
 test "a plan that a crash cut short is started again" {
   with_server(() => {
     add_inventory(admin())
-    _ = admin().put("/scenarios/base", first_year_only("2000"))
+    _ = admin().put("/scenarios/base", scenario(funded([1])))
     set_peer("sql", :slow(200ms))
     await_running("base")
     kill()
@@ -328,7 +326,7 @@ test "a plan that keeps failing is given up, until its scenario is saved again" 
     "insert into scenario (name, budgets, attempts) values ('base', array_fill(0, array[10]), 5)"
   test_db.run(main, database.Migrations.steps, inserts: [worn_out], () => {
     expect becomes_true(1m, () => status_of("base") == "failed")
-    add_scenario("base", first_year_only("0"))
+    add_scenario("base", scenario(funded([])))
   })
 }
 
@@ -352,8 +350,8 @@ const overlaid_score = 100 * (95 + 90 + 84 + 78 + 70 + 62 + 54 + 46 + 38 + 30)
 test "scenarios are compared side by side, in the order asked for" {
   with_server(() => {
     add_inventory(admin())
-    add_scenario("full", first_year_only("2000"))
-    add_scenario("lean", first_year_only("1999.99"))
+    add_scenario("full", scenario(funded([1])))
+    add_scenario("lean", scenario(funded([1], 1_999.99)))
     both = admin().get("/comparison?scenario=lean&scenario=full")
     expect both.int_at("scenarios.0.plan.score") == untreated_score
     expect both.json_at("scenarios.1") == admin()
@@ -377,17 +375,17 @@ test "scenarios are compared side by side, in the order asked for" {
 test "an outdated plan is never shown, though it was cached" {
   with_server(() => {
     add_inventory(admin())
-    add_scenario("base", first_year_only("2000"))
+    add_scenario("base", scenario(funded([1])))
     _ = admin().put("/segments/Main%20St", main_street.replace("100", "50"))
     expect not admin().get("/scenarios/base").contains("score")
     await_plan("base")
     expect admin().get("/scenarios/base").int_at("plan.score") == overlaid_score / 2
 
-    add_scenario("base", first_year_only("999"))
+    add_scenario("base", scenario(funded([1], 999.00)))
     expect admin().get("/scenarios/base").int_at("plan.score") == untreated_score / 2
 
     _ = admin().delete("/scenarios/base")
-    add_scenario("base", first_year_only("1000"))
+    add_scenario("base", scenario(funded([1], 1_000.00)))
     expect admin().get("/scenarios/base").int_at("plan.score") == overlaid_score / 2
   })
 }
@@ -395,10 +393,10 @@ test "an outdated plan is never shown, though it was cached" {
 test "a plan that was under way when its scenario changed is dropped" {
   with_server(() => {
     add_inventory(admin())
-    _ = admin().put("/scenarios/base", first_year_only("2000"))
+    _ = admin().put("/scenarios/base", scenario(funded([1])))
     set_peer("sql", :slow(200ms))
     await_running("base")
-    expect admin().put("/scenarios/base", first_year_only("5")).status() == 200
+    expect admin().put("/scenarios/base", scenario(funded([1], 5.00))).status() == 200
     set_peer("sql", :ok)
     await_plan("base")
     expect admin().get("/scenarios/base").int_at("plan.score") == untreated_score
@@ -411,7 +409,7 @@ test "when planners and the job act at once, the plan is for the final inventory
     add_inventory(admin())
     simulate(only: [], () => {
       _ = tasks.all(
-        () => admin().put("/scenarios/base", first_year_only("2000")),
+        () => admin().put("/scenarios/base", scenario(funded([1]))),
         () => admin().put("/segments/Main%20St", main_street.replace("100", "50")),
         () => admin().put("/treatments/overlay", overlay.replace("20.00", "40.00")),
       )
@@ -426,7 +424,7 @@ test "when planners and the job act at once, the plan is for the final inventory
 
 test "an empty inventory has a plan, with no mean condition" {
   with_server(() => {
-    add_scenario("base", first_year_only("5"))
+    add_scenario("base", scenario(funded([1], 5.00)))
     shown = admin().get("/scenarios/base")
     expect shown.int_at("plan.score") == 0 and not shown.contains("mean_condition")
   })
@@ -465,7 +463,7 @@ test "each year's work is downloaded, and so are the conditions" {
 test "outdated work isn't downloaded, and a spreadsheet can't run a name" {
   with_server(() => {
     add_inventory(admin())
-    add_scenario("base", first_year_only("4000"))
+    add_scenario("base", scenario(funded([1], 4_000.00)))
     _ = admin().post("/segments", batch([`=1+1,"x"`]))
     expect admin().get("/scenarios/base/years/1/work.csv").text_at("code") == "plan_not_ready"
     expect admin().get("/scenarios/base/conditions.csv").status() == 409
@@ -481,7 +479,7 @@ test "a name that looks like a date has one ' before it, and other names are lef
     add_inventory(admin())
     expect admin().delete("/segments/Main%20St").status() == 204
     expect admin().post("/segments", batch(marked + plain)).status() == 204
-    add_scenario("base", scenario([1_000_000.00; years]))
+    add_scenario("base", scenario(funded(all_years, 1_000_000.00)))
     for file in ["years/1/work.csv", "conditions.csv"] {
       written = sheet_at("/scenarios/base/{file}").map(row => Text(row.cut('|').0))
       expect written.sorted() == (marked.map(name => "'{name}") + plain).sorted()
@@ -500,7 +498,7 @@ fn write_directly(statement: Sql) {
 
 test "the database refuses new budgets under an old revision, and a revision that goes back" {
   with_server(() => {
-    add_scenario("base", first_year_only("5"))
+    add_scenario("base", scenario(funded([1], 5.00)))
     expect write_directly("update scenario set budgets[10] = 1") fails _
     write_directly(
       "update scenario set budgets[10] = 1, revision = revision + 1, status = 'waiting'"
@@ -513,7 +511,7 @@ test "a plan that has lost some of its work isn't shown with a lower score" {
   with_server(() => {
     add_inventory(admin())
     _ = admin().post("/segments", batch(["A"]))
-    add_scenario("base", first_year_only("4000"))
+    add_scenario("base", scenario(funded([1], 4_000.00)))
     write_directly("update plan set contents = (contents::jsonb #- '\{work,0}')::text")
 
     // The summary that was cached is still right, until a restart.
@@ -532,7 +530,7 @@ fn set_up_planner(name: Str) -> Customer {
   planner = add_planner(name)
   add_inventory(planner)
   _ = planner.post("/segments", batch([name]))
-  _ = planner.put("/scenarios/base", first_year_only("2000"))
+  _ = planner.put("/scenarios/base", scenario(funded([1])))
   wait(5s)  // Each set-up has to send the same requests, so this can't poll.
   for path in [
     "/scenarios/base/years/1/work.csv", "/scenarios/base/conditions.csv",
@@ -595,7 +593,7 @@ test "removing an account ends its token for good, and leaves its work and other
   with_server(() => {
     (ann, bob) = (add_planner("ann"), add_person("bob", :staff))
     add_inventory(ann)
-    expect ann.put("/scenarios/full", first_year_only("2000")).status() == 200
+    expect ann.put("/scenarios/full", scenario(funded([1]))).status() == 200
     await_plan("full")
     before = departments_work()
 
@@ -630,8 +628,8 @@ fn add_example() {
   curve = `{"conditions": [100, 95, 90, 84, 78, 70, 62, 54, 46, 38, 30]}`
   add_inventory(admin())
   expect admin().put("/curves/asphalt", curve).status() == 204
-  add_scenario("full", `{"budgets": [2000, 2000, 2000, 2000, 2000, 2000, 2000, 2000, 2000, 2000]}`)
-  add_scenario("late", `{"budgets": [0, 0, 2000, 0, 0, 0, 0, 0, 0, 0]}`)
+  add_scenario("full", scenario(funded(all_years)))
+  add_scenario("late", scenario(funded([3])))
 }
 
 test "a planner leaves, and then a member of staff who has kept other ways in" {
@@ -699,7 +697,7 @@ test "a change that signed in just before its token was ended is refused, and sa
   with_server(() => {
     add_inventory(admin())
     _ = (add_planner("ann"), admin().put("/curves/unused", asphalt))
-    add_scenario("base", first_year_only("2000"))
+    add_scenario("base", scenario(funded([1])))
     ending = each(Ending.all)
     for (method, path, body) in [
       ("POST", "/accounts", new_account("spare", :staff)),
@@ -713,7 +711,7 @@ test "a change that signed in just before its token was ended is refused, and sa
       ("PUT", "/segments/new", Text(main_street)),
       ("POST", "/segments", batch(["A"])),
       ("DELETE", "/segments/Main%20St", "\{}"),
-      ("PUT", "/scenarios/base", first_year_only("5")),
+      ("PUT", "/scenarios/base", scenario(funded([1], 5.00))),
       ("DELETE", "/scenarios/base", "\{}"),
     ] {
       id = add_account(admin(), "bob", :staff)
@@ -742,7 +740,7 @@ test "a removal between any two of a change's statements doesn't answer before t
   set_time_limit(2m)
   with_server(() => {
     path = each("/curves/", "/scenarios/")
-    body = if path == "/curves/" { Text(asphalt) } else { first_year_only("5") }
+    body = if path == "/curves/" { Text(asphalt) } else { scenario(funded([1], 5.00)) }
     set_peer("sql", :slow(round_trip))
     var outcomes = Set<Bool>()
     for lead in 0..16 {
@@ -868,13 +866,6 @@ fn add_two_streets() {
 
 const oak_avenue: Str = `{"pavement_type":"asphalt","area_m2":100,"condition":70,"age":5}`
 const patch: Str = `{"cost_per_m2":5,"min_condition":50,"max_condition":70,"reset_age":5}`
-const every_year: Budgets = [2_000.00; years]
-
-fn funded(funded_years: [pavement.YearNumber], amount: Budget = 2_000.00) -> Budgets {
-  var budgets: Budgets = [0.00; years]
-  for year in funded_years { budgets[year - 1] = amount }
-  budgets
-}
 
 fn scenario(budgets: Budgets, committed: Jobs = [], holds: Holds = []) -> Text {
   json.object().put("budgets", budgets).put("committed", committed).put("holds", holds).finish()
@@ -918,7 +909,7 @@ fn all_work(name: Str) -> List<Text> {
 test "a committed job takes its year's money, and leaves other scenarios alone" {
   with_server(() => {
     add_two_streets()
-    add_scenario("free", first_year_only("2000"))
+    add_scenario("free", scenario(funded([1])))
     free = settled("free")
     expect score_of("free") == 106_700 and free.json_at("plan.years.0.committed") == "0.00"
     expect sheet_at("/scenarios/free/years/1/work.csv")
@@ -991,8 +982,8 @@ test "a job that gains nothing is done, but one that does harm blocks its scenar
 test "a scenario whose job is out of range is blocked, though added work could have rescued it" {
   with_server(() => {
     add_two_streets()
-    add_scenario("free", first_year_only("2000"))
-    late = scenario(every_year, [job("Main St", 4, "overlay")])
+    add_scenario("free", scenario(funded([1])))
+    late = scenario(funded(all_years), [job("Main St", 4, "overlay")])
     expect save("late", late) == "waiting"
     expect conflicts_of("late")
       == `[{"reason":"out_of_range","segment":"Main St","year":4,"condition":36}]`
@@ -1003,8 +994,11 @@ test "a scenario whose job is out of range is blocked, though added work could h
 
     both = admin().get("/comparison?scenario=free&scenario=late")
     expect both.status() == 200 and both.text_at("scenarios.0.status") == "ready"
-    blocked =
-      json.object().put("name", "late").put("budgets", every_year).put("status", "blocked").finish()
+    blocked = json.object()
+      .put("name", "late")
+      .put("budgets", funded(all_years))
+      .put("status", "blocked")
+      .finish()
     expect both.json_at("scenarios.1") == blocked
     expect admin().get("/scenarios").json_at("items.1") == blocked
     expect save("late", late) == "blocked" and status_of("late") == "blocked"
@@ -1021,7 +1015,7 @@ test "a scenario shows its conflicts in order, and its lists in a form that can 
       job("Main St", 1, "overlay"),
     ]
 
-    _ = save("muddle", scenario(every_year, jobs, [hold("Elm St", 1, 1)]))
+    _ = save("muddle", scenario(funded(all_years), jobs, [hold("Elm St", 1, 1)]))
     expect conflicts_of("muddle")
       == `[{"reason":"unknown_segment","segment":"Elm St"},`
         + `{"reason":"out_of_range","segment":"Main St","year":2,"condition":90},`
@@ -1085,8 +1079,10 @@ test "lists that make no sense are refused, and nothing is saved" {
     }
 
     expect departments_work() == before and score_of("promised") == 96_700
-    expect save("promised", first_year_only("2000")) == "waiting"
-      and score_of("promised") == 106_700
+
+    // Lists that are left out become empty.
+    expect save("promised", json.object().put("budgets", funded([1])).finish()) == "waiting"
+    expect score_of("promised") == 106_700
     expect settled("promised").body.ends_with(`"committed":[],"holds":[],"conflicts":[]}`)
   })
 }
@@ -1096,8 +1092,8 @@ test "a refusal of lists that clash names the segment and the year" {
     add_two_streets()
     (main_job, oak) = (job("Main St", 1, "overlay"), job("Oak Ave", 7, "overlay"))
     for (body, code) in [
-      (scenario(every_year, [main_job, oak, oak]), "duplicate_job"),
-      (scenario(every_year, [main_job, oak], [hold("Oak Ave", 6, 8)]), "job_within_hold"),
+      (scenario(funded(all_years), [main_job, oak, oak]), "duplicate_job"),
+      (scenario(funded(all_years), [main_job, oak], [hold("Oak Ave", 6, 8)]), "job_within_hold"),
     ] {
       refusal = admin().put("/scenarios/clash", body)
       expect refusal.status() == 400 and refusal.text_at("code") == code
@@ -1127,7 +1123,7 @@ test "however lists clash, the refusal names a segment and a year that are at fa
   }))
 
   with_server(() => {
-    reply = admin().put("/scenarios/drawn", scenario(every_year, jobs, holds))
+    reply = admin().put("/scenarios/drawn", scenario(funded(all_years), jobs, holds))
     expect reply.status() == if twice.is_empty() and held.is_empty() { 200 } else { 400 }
     if reply.status() == 200 { return }
 
@@ -1160,7 +1156,7 @@ test "a plan that was saved before scenarios had lists stays ready" {
 
 test "the database refuses new lists under an old revision" {
   with_server(() => {
-    add_scenario("base", first_year_only("5"))
+    add_scenario("base", scenario(funded([1], 5.00)))
     expect write_directly("update scenario set decided = '\{}'") fails _
   })
 }
@@ -1169,7 +1165,7 @@ test "the database refuses new lists under an old revision" {
 test "a plan that ignores its scenario's lists isn't shown" {
   with_server(() => {
     add_two_streets()
-    add_scenario("free", first_year_only("2000"))
+    add_scenario("free", scenario(funded([1])))
     _ = save("decided", each(promised(), scenario(funded([1]), holds: [hold("Main St", 1, 1)])))
     wait(5s)
     write_directly("update plan set contents = (select contents from plan where scenario_id = 1)")
@@ -1201,8 +1197,8 @@ fn add_two_pavements() {
   expect admin().put("/curves/asphalt", curve).status() == 204
   expect admin().put("/curves/concrete", concrete).status() == 204
   expect admin().put("/segments/Dock%20Rd", dock_road).status() == 204
-  add_scenario("lean", first_year_only("2000"))
-  add_scenario("ample", first_year_only("4000"))
+  add_scenario("lean", scenario(funded([1])))
+  add_scenario("ample", scenario(funded([1], 4_000.00)))
 }
 
 // The plan is the best possible, and all of its work is in the first year.

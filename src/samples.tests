@@ -1,10 +1,11 @@
-// Curves, treatments and segments for the other tests.
+// Curves, treatments, segments and budgets for the other tests.
 import random
 import ./decided { Hold, Job }
 import ./names { Name }
 import ./pavement {
-  Age, Area, Condition, Curve, Schedule, Segment, Treatment, UnitCost, Year, YearNumber,
+  Age, Area, Condition, Curve, Schedule, Segment, Treatment, UnitCost, Year, YearNumber, years,
 }
+import ./plans { Budget, Budgets }
 
 pub fn asphalt() -> Frozen<Curve> {
   Frozen.of(Curve {
@@ -68,4 +69,14 @@ pub fn county(size: Size, seed: Int) -> List<Segment> {
   }
 
   segments
+}
+
+// These count from 1, as the API's do.
+pub const all_years: List<YearNumber> = List.filled_by(years, year => year + 1)
+
+// The other years have no money. The default pays for one overlay of 100 square metres.
+pub fn funded(funded_years: [YearNumber], amount: Budget = 2_000.00) -> Budgets {
+  var budgets: Budgets = [0.00; years]
+  for year in funded_years { budgets[year - 1] = amount }
+  budgets
 }

@@ -1,6 +1,8 @@
 import random
 import ../pavement { Condition, Curve, Money, Schedule }
-import ../samples { county, only_for, overlay, road, schedule, seal, treatment, usual_treatments }
+import ../samples {
+  all_years, county, funded, only_for, overlay, road, schedule, seal, treatment, usual_treatments,
+}
 
 test "with no money, no treatments or no segments, no work is planned" {
   untreated = 100 * (60 + 52 + 44 + 36 + 28 + 20 + 12 + 5)
@@ -35,17 +37,14 @@ test "a county's plan is within half a percent of the bound" {
 test "a small network gets the best plan, where the best buy for each cent would block it" {
   // The worst road gains most for each square metre, but the other two use the whole budget.
   segments = [road(60, 40, 9), road(50, 45, 9), road(50, 45, 9)]
-  var budgets: Budgets = [0.00; years]
-  budgets[0] = 2_000.00
-  solution = solve(segments, [overlay()], budgets)
+  solution = solve(segments, [overlay()], funded([1]))
   expect solution.plan.spent_cents[0] == 200_000 and solution.upper_bound == solution.plan.score
 }
 
 // Sealing gains more for each cent, but any of it leaves too little for the highway.
 test "many small jobs don't block a large one that gains far more" {
   highway = road(12_000, 10, 13)
-  var budgets: Budgets = [0.00; years]
-  budgets[0] = 960_000.00
+  budgets = funded([1], 960_000.00)
   plan = solve(List.filled(20, road(100, 80, 4)) + [highway], usual_treatments(), budgets).plan
   expect plan.spent_cents[0] == 96_000_000
   expect plan.score == 12_000 * 717 + 20 * 100 * 445
@@ -480,8 +479,7 @@ fn promised(take segment: Segment, year: Year, job: Frozen<Treatment>) -> Segmen
 
 test "a job is paid for first, even if it gains nothing" {
   patch = treatment("patch", 5.00, 50, 70, 5)
-  var budgets: Budgets = [0.00; years]
-  budgets[0] = each(2_000.00, 2_499.99, 2_500.00)
+  budgets = funded([1], each(2_000.00, 2_499.99, 2_500.00))
   segments = [promised(road(100, 70, 5), 0, patch), road(100, 60, 5)]
   plan = solve(segments, [overlay(), patch], budgets).plan
   expect plan.entries.any(entry => entry.schedule == schedule([(0, patch)]))
@@ -491,8 +489,7 @@ test "a job is paid for first, even if it gains nothing" {
 // With 20 roads, the network isn't searched whole.
 test "work is added before and after a job, so long as the job stays in range" {
   (count, patch) = (each(1, 20), treatment("patch", 5.00, 50, 70, 5))
-  var budgets: Budgets = [0.00; years]
-  for year in [0, 2, 8] { budgets[year] = Money.units(count * 200_000) }
+  budgets = funded([1, 3, 9], Money.units(count * 200_000))
   segments = List.filled(count, promised(road(100, 60, 5), 2, overlay()))
   for entry in solve(segments, [overlay(), patch], budgets).plan.entries {
     expect entry.schedule == schedule([(0, patch), (2, overlay()), (8, overlay())])
@@ -593,8 +590,7 @@ test "money goes to the best work that's for its pavement, even if two types hav
   chipseal = Frozen.of(Curve { ..curve, pavement_type: "chipseal" })
   segments = List.filled(count, road(100, 70, 5))
     + List.filled(count, Segment { ..road(100, 60, 5), curve: chipseal })
-  var budgets: Budgets = [0.00; years]
-  budgets[0] = Money.units(count * 200_000)
+  budgets = funded([1], Money.units(count * 200_000))
 
   // With no limit, the chipseal would gain more.
   work = only_for(["asphalt"], overlay())
@@ -685,33 +681,28 @@ fn alike_streets(count: Size, condition: Condition) -> List<Segment> {
   )
 }
 
-fn first_years(count: Size, amount: plans.Budget) -> Budgets {
-  var budgets: Budgets = [0.00; years]
-  for year in 0..count { budgets[year] = amount }
-  budgets
-}
-
 test "alike streets aren't left untreated while their money lapses" {
   set_time_limit(120s)
-  plan = solve(alike_streets(16, 60), [overlay()], first_years(3, 12_000.00)).plan
+  plan = solve(alike_streets(16, 60), [overlay()], funded([1, 2, 3], 12_000.00)).plan
   expect plan.score == 1_079_600 and plan.spent_cents[..3] == [800_000, 1_200_000, 1_200_000]
 
-  expect solve(alike_streets(12, 70), [overlay()], first_years(5, 7_000.00)).plan.score >= 882_900
-  expect solve(alike_streets(18, 70), [overlay()], first_years(4, 11_000.00)).plan.score
+  expect solve(alike_streets(12, 70), [overlay()], funded([1, 2, 3, 4, 5], 7_000.00)).plan.score
+    >= 882_900
+  expect solve(alike_streets(18, 70), [overlay()], funded([1, 2, 3, 4], 11_000.00)).plan.score
     >= 1_252_600
 }
 
 // The searches that follow can't mend this for hundreds of streets.
 test "alike streets that all waited for the same year get the money of the years before" {
   streets = alike_streets(160, 60)
-  task = Problem(streets, [overlay()], first_years(3, 120_000.00))
+  task = Problem(streets, [overlay()], funded([1, 2, 3], 120_000.00))
   chosen = yearly.share_out_fully(task, pricing.find_prices(task, 0.000_01))
   expect task.score(chosen) == 10_796_000
 }
 
 test "money does lapse in a year when every street is held" {
   streets = alike_streets(16, 60).map(street => held(street, 0, 0))
-  plan = solve(streets, [overlay()], first_years(3, 12_000.00)).plan
+  plan = solve(streets, [overlay()], funded([1, 2, 3], 12_000.00)).plan
   expect plan.score == 948_800 and plan.spent_cents[..3] == [0, 1_200_000, 1_200_000]
 }
 
@@ -747,7 +738,7 @@ test "no plan leaves out a treatment that its unspent money would pay for" (seed
     network = Drawn {
       segments: alike_streets(rng.between(8, 17), rng.between(55, 75)),
       treatments: [overlay()],
-      budgets: first_years(rng.between(2, 5), Money.units(100_000 * rng.between(4, 14))),
+      budgets: funded(all_years[..rng.between(2, 5)], Money.units(100_000 * rng.between(4, 14))),
     }
   }
 
@@ -773,7 +764,7 @@ fn among_highways(streets: List<Segment>) -> List<Segment> {
 test "more money doesn't ruin a plan for highways among alike streets" {
   set_time_limit(120s)
   segments = among_highways(List.filled(200, road(100, 90, 10)))
-  plan = solve(segments, [overlay()], first_years(3, each(1_100_000.00, 1_200_000.00))).plan
+  plan = solve(segments, [overlay()], funded([1, 2, 3], each(1_100_000.00, 1_200_000.00))).plan
   expect plan.entries.sum(entry => Entry.as_committed(entry.segment).score()) == 50_297_000
   expect plan.score >= 120_329_000
 }
@@ -781,7 +772,7 @@ test "more money doesn't ruin a plan for highways among alike streets" {
 test "more money doesn't ruin a plan for highways among varied streets" {
   set_time_limit(120s)
   segments = among_highways(List.filled_by(200, n => road(50 + n, 85 + n % 10, 10)))
-  plan = solve(segments, [overlay()], first_years(3, each(1_100_000.00, 1_200_000.00))).plan
+  plan = solve(segments, [overlay()], funded([1, 2, 3], each(1_100_000.00, 1_200_000.00))).plan
   expect plan.entries.sum(entry => Entry.as_committed(entry.segment).score()) == 56_272_300
   expect plan.score >= 126_644_108
 }
@@ -792,7 +783,7 @@ test "more money doesn't ruin a plan for highways among a few streets" {
   highways = [road(16_000, 58, 4), road(26_000, 58, 3), road(30_000, 66, 2), road(10_000, 54, 8)]
   too_large = [road(43_000, 46, 3), road(41_000, 42, 2)]
   segments = on_steep_curve(highways[..] + too_large + List.filled(10, road(3_000, 65, 10)))
-  expect solve(segments, [overlay()], first_years(3, 779_000.00)).plan.score >= 99_397_000
+  expect solve(segments, [overlay()], funded([1, 2, 3], 779_000.00)).plan.score >= 99_397_000
 }
 
 // Rebuilding one of these streets would take a quarter of a budget, so they count as highways too.
@@ -800,7 +791,8 @@ test "the largest highways are planned well among many lesser ones" {
   set_time_limit(120s)
   highways = [road(46_000, 61, 2), road(43_000, 83, 7), road(16_000, 53, 5), road(16_000, 42, 4)]
   segments = highways + List.filled(13, road(3_000, 59, 4))
-  expect solve(segments, usual_treatments(), first_years(3, 965_000.00)).plan.score >= 110_000_000
+  expect solve(segments, usual_treatments(), funded([1, 2, 3], 965_000.00)).plan.score
+    >= 110_000_000
 }
 
 // The road's score with one overlay in this year, if that's in range.
@@ -852,7 +844,7 @@ test "a few highways among streets get within 1% of the true best" (seed: u32) {
   count = if rng.chance(0.3) { rng.between(5, 13) } else { rng.between(100, 300) }
   streets = List.filled(count, road(100, rng.between(60, 90), rng.between(5, 10)))
   segments = if rng.chance(0.5) { on_steep_curve(highways + streets) } else { highways + streets }
-  budgets = first_years(rng.between(3, 4), Money.units(1_000_000 * rng.between(90, 140)))
+  budgets = funded(all_years[..rng.between(3, 4)], Money.units(1_000_000 * rng.between(90, 140)))
   best = best_with_one_overlay(
     segments[..highways.size],
     segments[highways.size..],
@@ -868,7 +860,7 @@ test "a few highways among streets get within 1% of the true best" (seed: u32) {
 test "highways among thousands of streets are planned as well as among hundreds" {
   set_time_limit(120s)
   segments = among_highways(List.filled(2_000, road(10, 90, 10)))
-  expect solve(segments, [overlay()], first_years(3, 1_200_000.00)).plan.score >= 120_552_000
+  expect solve(segments, [overlay()], funded([1, 2, 3], 1_200_000.00)).plan.score >= 120_552_000
 }
 
 // Planning the highways again mustn't lose sight of any rule, or of the order of the rows.
