@@ -1,11 +1,11 @@
 import random
 import ./pavement { Curve, Segment, Treatment }
 import ./plans { Entry }
-import ./samples { asphalt, overlay, road, schedule }
+import ./samples { long_asphalt, overlay, road, schedule }
 
 // One segment that's overlaid in the first year.
 fn plan_with(segment_name: Str, pavement_type: Str, treatment_name: Str) -> Plan {
-  curve = Frozen.of(Curve { ..asphalt(), pavement_type })
+  curve = Frozen.of(Curve { ..long_asphalt(), pavement_type })
   segment = Segment { ..road(100, 60, 5), name: segment_name, curve }
   work = Frozen.of(Treatment { ..overlay(), name: treatment_name })
   Plan([Entry { segment, schedule: schedule([(0, work)]) }], [2_000.00; years])

@@ -54,7 +54,11 @@ fn add_person(name: Str, role: Role) -> TestClient {
 
 fn add_planner(name: Str) -> TestClient { add_person(name, :planner) }
 
-const asphalt: Str = `{"conditions":[100,95,90,84,78,70,62,54,46,38,30,22,15,10]}`
+fn curve(conditions: pavement.ConditionsByAge) -> Text {
+  json.object().put("conditions", conditions).finish()
+}
+
+const asphalt = curve(samples.asphalt_conditions)
 
 test "only staff hand out tokens, and a new token ends the last one" {
   with_server(() => {
@@ -82,7 +86,7 @@ const seal: Str = `{"cost_per_m2":2.50,"min_condition":70,"max_condition":85,"re
 const overlay: Str = `{"cost_per_m2":20.00,"min_condition":40,"max_condition":70,"reset_age":1}`
 const main_street: Str = `{"pavement_type":"asphalt","area_m2":100,"condition":60,"age":5}`
 
-// One curve, one treatment and one segment, which costs 2,000 to treat.
+// README.md's asphalt curve, overlay and Main St, which costs 2,000 to treat.
 fn add_inventory(planner: TestClient) {
   expect planner.put("/curves/asphalt", asphalt).status() == 204
   expect planner.put("/treatments/overlay", overlay).status() == 204
@@ -206,7 +210,7 @@ test "a segment that was saved under a name that's now refused is still listed a
     write_directly("insert into segment values ('Elm St/.', 'asphalt', 100, 60, 5)")
     add_scenario("base", scenario(funded([1], 4_000.00)))
     expect admin().get("/segments").text_at("items.0.name") == "Elm St/."
-    expect admin().get("/scenarios/base").int_at("plan.score") == 2 * overlaid_score
+    expect score_of("base") == 2 * overlaid_score
   })
 }
 
@@ -238,7 +242,7 @@ test "curves and scenarios stop at their quotas, and can still be replaced" {
 
   test_db.run(main, database.Migrations.steps, inserts: full, () => {
     for (kind, body, saved) in [
-      ("curves", Text(asphalt), 204),
+      ("curves", asphalt, 204),
       ("scenarios", scenario(funded([1], 5.00)), 200),
     ] {
       expect admin().put("/{kind}/last", body).status() == saved
@@ -344,7 +348,8 @@ test "a change to the inventory starts a failed plan over, after two quiet secon
   })
 }
 
-const untreated_score = 100 * (60 + 52 + 44 + 36 + 28 + 20 + 12 + 5 + 0 + 0)
+// Main St's scores with no work, and with an overlay in year 1.
+const untreated_score = 100 * (60 + 52 + 44 + 36 + 28 + 20 + 20 + 20 + 20 + 20)
 const overlaid_score = 100 * (95 + 90 + 84 + 78 + 70 + 62 + 54 + 46 + 38 + 30)
 
 test "scenarios are compared side by side, in the order asked for" {
@@ -379,14 +384,14 @@ test "an outdated plan is never shown, though it was cached" {
     _ = admin().put("/segments/Main%20St", main_street.replace("100", "50"))
     expect not admin().get("/scenarios/base").contains("score")
     await_plan("base")
-    expect admin().get("/scenarios/base").int_at("plan.score") == overlaid_score / 2
+    expect score_of("base") == overlaid_score / 2
 
     add_scenario("base", scenario(funded([1], 999.00)))
-    expect admin().get("/scenarios/base").int_at("plan.score") == untreated_score / 2
+    expect score_of("base") == untreated_score / 2
 
     _ = admin().delete("/scenarios/base")
     add_scenario("base", scenario(funded([1], 1_000.00)))
-    expect admin().get("/scenarios/base").int_at("plan.score") == overlaid_score / 2
+    expect score_of("base") == overlaid_score / 2
   })
 }
 
@@ -399,7 +404,7 @@ test "a plan that was under way when its scenario changed is dropped" {
     expect admin().put("/scenarios/base", scenario(funded([1], 5.00))).status() == 200
     set_peer("sql", :ok)
     await_plan("base")
-    expect admin().get("/scenarios/base").int_at("plan.score") == untreated_score
+    expect score_of("base") == untreated_score
   })
 }
 
@@ -419,6 +424,15 @@ test "when planners and the job act at once, the plan is for the final inventory
     shown = admin().get("/scenarios/base")
     expect shown.int_at("plan.score") == overlaid_score / 2
     expect shown.json_at("plan.years.0.spent") == "2000.00"
+  })
+}
+
+test "a segment that's left alone falls to 0, and no further" {
+  with_server(() => {
+    add_inventory(admin())
+    expect admin().put("/curves/asphalt", curve(samples.long_asphalt().conditions)).status() == 204
+    add_scenario("base", scenario(funded([])))
+    expect score_of("base") == 100 * (60 + 52 + 44 + 36 + 28 + 20 + 12 + 5 + 0 + 0)
   })
 }
 
@@ -515,7 +529,7 @@ test "a plan that has lost some of its work isn't shown with a lower score" {
     write_directly("update plan set contents = (contents::jsonb #- '\{work,0}')::text")
 
     // The summary that was cached is still right, until a restart.
-    expect admin().get("/scenarios/base").int_at("plan.score") == 2 * overlaid_score
+    expect score_of("base") == 2 * overlaid_score
     kill()
     start([])
     for path in [
@@ -625,9 +639,7 @@ test "staff may remove their own account but not the admin's, and an id isn't us
 
 // Adds README.md's example, and waits for its plans.
 fn add_example() {
-  curve = `{"conditions": [100, 95, 90, 84, 78, 70, 62, 54, 46, 38, 30]}`
   add_inventory(admin())
-  expect admin().put("/curves/asphalt", curve).status() == 204
   add_scenario("full", scenario(funded(all_years)))
   add_scenario("late", scenario(funded([3])))
 }
@@ -704,7 +716,7 @@ test "a change that signed in just before its token was ended is refused, and sa
       ("POST", "/accounts/1/token", "\{}"),
       ("DELETE", "/accounts/2", "\{}"),
       ("DELETE", "/tokens", "\{}"),
-      ("PUT", "/curves/new", Text(asphalt)),
+      ("PUT", "/curves/new", asphalt),
       ("DELETE", "/curves/unused", "\{}"),
       ("PUT", "/treatments/seal", Text(seal)),
       ("DELETE", "/treatments/overlay", "\{}"),
@@ -740,7 +752,7 @@ test "a removal between any two of a change's statements doesn't answer before t
   set_time_limit(2m)
   with_server(() => {
     path = each("/curves/", "/scenarios/")
-    body = if path == "/curves/" { Text(asphalt) } else { scenario(funded([1], 5.00)) }
+    body = if path == "/curves/" { asphalt } else { scenario(funded([1], 5.00)) }
     set_peer("sql", :slow(round_trip))
     var outcomes = Set<Bool>()
     for lead in 0..16 {
@@ -856,11 +868,9 @@ test "whatever fails, a token stays ended once that has been answered, and ADMIN
 
 // ## Work that's already decided
 
-// README.md's curve, overlay and Main St, and Oak Ave.
+// Main St and Oak Ave.
 fn add_two_streets() {
   add_inventory(admin())
-  curve = `{"conditions": [100, 95, 90, 84, 78, 70, 62, 54, 46, 38, 30]}`
-  expect admin().put("/curves/asphalt", curve).status() == 204
   expect admin().put("/segments/Oak%20Ave", oak_avenue).status() == 204
 }
 
@@ -881,10 +891,16 @@ fn settled(name: Str) -> Reply {
   admin().get("/scenarios/{name}")
 }
 
-fn score_of(name: Str) -> Int {
+fn score_of(name: Str) -> Int { admin().get("/scenarios/{name}").int_at("plan.score") }
+
+// With no work, Oak Ave stays 10 points above Main St.
+const two_streets_untreated = 2 * untreated_score + 100 * 10 * years
+
+// Whatever is decided, the plan is compared with having no work at all, not even the jobs.
+fn expect_score(name: Str, score: Int) {
   shown = settled(name)
-  expect shown.int_at("plan.untreated_score") == 74_000
-  shown.int_at("plan.score")
+  expect shown.int_at("plan.score") == score
+  expect shown.int_at("plan.untreated_score") == two_streets_untreated
 }
 
 fn conflicts_of(name: Str) -> Text {
@@ -911,12 +927,14 @@ test "a committed job takes its year's money, and leaves other scenarios alone" 
     add_two_streets()
     add_scenario("free", scenario(funded([1])))
     free = settled("free")
-    expect score_of("free") == 106_700 and free.json_at("plan.years.0.committed") == "0.00"
+    expect_score("free", 106_700)
+    expect free.json_at("plan.years.0.committed") == "0.00"
     expect sheet_at("/scenarios/free/years/1/work.csv")
       == ["Main St|asphalt|100|overlay|2000.00|60|95|no"]
 
     expect save("promised", promised()) == "waiting" and status_of("free") == "ready"
-    expect score_of("promised") == 96_700 and all_work("promised") == ["1 Oak Ave overlay"]
+    expect_score("promised", 96_700)
+    expect all_work("promised") == ["1 Oak Ave overlay"]
     shown = settled("promised")
     expect shown.int_at("plan.upper_bound") == 96_700
     expect shown.contains(`"year":1,"spent":2000.00,"committed":2000.00,`)
@@ -931,16 +949,17 @@ test "holds move work, and a change to them ends the plan unless it's only to th
   with_server(() => {
     add_two_streets()
     add_scenario("dig", scenario(funded([1, 3])))
-    expect score_of("dig") == 135_800
-      and all_work("dig") == ["1 Main St overlay", "3 Oak Ave overlay"]
+    expect_score("dig", 135_800)
+    expect all_work("dig") == ["1 Main St overlay", "3 Oak Ave overlay"]
 
     (early, late) = (hold("Main St", 1, 2), hold("Main St", 2, 3))
     expect save("dig", scenario(funded([1, 3]), holds: [early])) == "waiting"
-    expect score_of("dig") == 133_800
-      and all_work("dig") == ["1 Oak Ave overlay", "3 Main St overlay"]
+    expect_score("dig", 133_800)
+    expect all_work("dig") == ["1 Oak Ave overlay", "3 Main St overlay"]
 
     expect save("dig", scenario(funded([1, 3]), holds: [early, late])) == "waiting"
-    expect score_of("dig") == 103_100 and all_work("dig") == ["3 Oak Ave overlay"]
+    expect_score("dig", 103_100)
+    expect all_work("dig") == ["3 Oak Ave overlay"]
     expect save("dig", scenario(funded([1, 3]), holds: [late, early])) == "ready"
   })
 }
@@ -952,10 +971,11 @@ test "work is added before a job only if the job stays in range" {
       "wait",
       scenario(funded([1, 3]), [job("Main St", 3, "overlay")], [hold("Oak Ave", 1, 10)]),
     )
-    expect score_of("wait") == 111_100 and all_work("wait") == ["3 Main St overlay"]
+    expect_score("wait", 111_100)
+    expect all_work("wait") == ["3 Main St overlay"]
 
     expect admin().put("/treatments/patch", patch).status() == 204
-    expect score_of("wait") == 113_100
+    expect_score("wait", 113_100)
     expect settled("wait").contains(`"year":1,"spent":500.00,"committed":0.00,`)
     expect sheet_at("/scenarios/wait/years/1/work.csv")
       == ["Main St|asphalt|100|patch|500.00|60|70|no"]
@@ -969,8 +989,8 @@ test "a job that gains nothing is done, but one that does harm blocks its scenar
     add_two_streets()
     expect admin().put("/treatments/patch", patch).status() == 204
     add_scenario("token", scenario(funded([1], 500.00), [job("Oak Ave", 1, "patch")]))
-    expect score_of("token") == 74_000
-      and settled("token").json_at("plan.years.0.spent") == "500.00"
+    expect_score("token", two_streets_untreated)
+    expect settled("token").json_at("plan.years.0.spent") == "500.00"
     expect sheet_at("/scenarios/token/years/1/work.csv")
       == ["Oak Ave|asphalt|100|patch|500.00|70|70|yes"]
 
@@ -1038,12 +1058,12 @@ test "a change to the inventory blocks a scenario or frees it, without its being
     expect conflicts_of("promised") == `[{"reason":"over_budget","year":1,"cost":2001.00}]`
     expect admin().put("/treatments/overlay", overlay).status() == 204
     expect admin().get("/scenarios/promised").json_at("conflicts") == "[]"
-    expect score_of("promised") == 96_700
+    expect_score("promised", 96_700)
 
     expect admin().delete("/segments/Oak%20Ave").status() == 204
     expect conflicts_of("promised") == `[{"reason":"unknown_segment","segment":"Oak Ave"}]`
     expect admin().put("/segments/Oak%20Ave", oak_avenue).status() == 204
-    expect score_of("promised") == 96_700
+    expect_score("promised", 96_700)
   })
 }
 
@@ -1078,11 +1098,12 @@ test "lists that make no sense are refused, and nothing is saved" {
       }
     }
 
-    expect departments_work() == before and score_of("promised") == 96_700
+    expect departments_work() == before
+    expect_score("promised", 96_700)
 
     // Lists that are left out become empty.
     expect save("promised", json.object().put("budgets", funded([1])).finish()) == "waiting"
-    expect score_of("promised") == 106_700
+    expect_score("promised", 106_700)
     expect settled("promised").body.ends_with(`"committed":[],"holds":[],"conflicts":[]}`)
   })
 }
@@ -1148,7 +1169,7 @@ const rows_with_plan: List<Sql> = [
 
 test "a plan that was saved before scenarios had lists stays ready" {
   test_db.run(main, database.Migrations.steps[..11], inserts: rows_with_plan, () => {
-    expect admin().get("/scenarios/base").int_at("plan.score") == overlaid_score
+    expect score_of("base") == overlaid_score
     expect save("base", scenario(funded([1]))) == "ready"
     expect all_work("base") == ["1 Main St overlay"]
   })
@@ -1177,7 +1198,7 @@ test "a plan that ignores its scenario's lists isn't shown" {
 
 // ## Pavement types
 
-const concrete: Str = `{"conditions":[100,98,96,94,92,90,88,86,84,82,80]}`
+const concrete = curve([100, 98, 96, 94, 92, 90, 88, 86, 84, 82, 80])
 const dock_road: Str = `{"pavement_type":"concrete","area_m2":100,"condition":50,"age":5}`
 const grind: Str = `{"cost_per_m2":10,"min_condition":40,"max_condition":70,"reset_age":5}`
 
@@ -1190,11 +1211,9 @@ fn limit(name: Str, body: Str, types: [Text]) {
   expect put_limited(name, body, json.encode(types)).status() == 204
 }
 
-// README.md's curve, overlay and Main St, and Dock Rd, with money for one overlay or for two.
+// Main St and Dock Rd, with money for one overlay or for two.
 fn add_two_pavements() {
   add_inventory(admin())
-  curve = `{"conditions": [100, 95, 90, 84, 78, 70, 62, 54, 46, 38, 30]}`
-  expect admin().put("/curves/asphalt", curve).status() == 204
   expect admin().put("/curves/concrete", concrete).status() == 204
   expect admin().put("/segments/Dock%20Rd", dock_road).status() == 204
   add_scenario("lean", scenario(funded([1])))

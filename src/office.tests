@@ -9,7 +9,7 @@ import ./inventory { Network }
 import ./pavement { Curve, Money, Segment, Treatment }
 import ./planning/planner { Solution }
 import ./plans { Budgets }
-import ./samples { asphalt, hold, job, overlay, road, seal }
+import ./samples { hold, job, long_asphalt, overlay, road, seal }
 import ./summary { Summary }
 
 // There are two names for each kind of thing, so that changes often meet.
@@ -35,7 +35,7 @@ pub type Change =
 
 fn curve(slot: Slot, version: Version) -> Curve {
   conditions: List<pavement.Condition> =
-    asphalt().conditions.map(condition => max(condition - version - 5 * Int(slot), 0))
+    long_asphalt().conditions.map(condition => max(condition - version - 5 * Int(slot), 0))
   Curve { pavement_type: slot.name, conditions }
 }
 

@@ -3,19 +3,21 @@ import random
 import ./decided { Hold, Job }
 import ./names { Name }
 import ./pavement {
-  Age, Area, Condition, Curve, Schedule, Segment, Treatment, UnitCost, Year, YearNumber, years,
+  Age, Area, Condition, ConditionsByAge, Curve, Schedule, Segment, Treatment, UnitCost, Year,
+  YearNumber, years,
 }
 import ./plans { Budget, Budgets }
 
-pub fn asphalt() -> Frozen<Curve> {
-  Frozen.of(Curve {
-    pavement_type: "asphalt",
-    conditions: [100, 95, 90, 84, 78, 70, 62, 54, 46, 38, 30, 22, 15, 10],
-  })
+// README.md's curve.
+pub const asphalt_conditions: ConditionsByAge = [100, 95, 90, 84, 78, 70, 62, 54, 46, 38, 30]
+
+// This goes on falling for three more years, so that a road that's left alone can reach 0.
+pub fn long_asphalt() -> Frozen<Curve> {
+  Frozen.of(Curve { pavement_type: "asphalt", conditions: asphalt_conditions + [22, 15, 10] })
 }
 
 pub fn road(area_m2: Area, condition: Condition, age: Age) -> Segment {
-  Segment { name: "road", area_m2, condition, age, curve: asphalt() }
+  Segment { name: "road", area_m2, condition, age, curve: long_asphalt() }
 }
 
 pub fn treatment(
@@ -61,7 +63,7 @@ pub fn county(size: Size, seed: Int) -> List<Segment> {
 
   var rng = random.new(seed), segments = List<Segment>()
   for number in 0..size {
-    curve = if rng.chance(0.7) { asphalt() } else { concrete }
+    curve = if rng.chance(0.7) { long_asphalt() } else { concrete }
     age = rng.below(curve.conditions.size)
     condition = (curve.at(age) + rng.between(-10, 10)).clamp(0, 100)
     area_m2 = rng.between(200, 5_000)

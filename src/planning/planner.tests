@@ -586,7 +586,7 @@ test "sharing out the budgets keeps the jobs in range and paid for" (seed: u32) 
 // ## Pavement types
 
 test "money goes to the best work that's for its pavement, even if two types have the same curve" {
-  (count, curve) = (each(1, 20), samples.asphalt())
+  (count, curve) = (each(1, 20), samples.long_asphalt())
   chipseal = Frozen.of(Curve { ..curve, pavement_type: "chipseal" })
   segments = List.filled(count, road(100, 70, 5))
     + List.filled(count, Segment { ..road(100, 60, 5), curve: chipseal })
@@ -673,12 +673,8 @@ fn on_curve(conditions: pavement.ConditionsByAge, segments: [Segment]) -> List<S
   segments.map(segment => Segment { ..segment, curve })
 }
 
-// These are on README.md's curve.
 fn alike_streets(count: Size, condition: Condition) -> List<Segment> {
-  on_curve(
-    [100, 95, 90, 84, 78, 70, 62, 54, 46, 38, 30],
-    List.filled(count, road(100, condition, 5)),
-  )
+  on_curve(samples.asphalt_conditions, List.filled(count, road(100, condition, 5)))
 }
 
 test "alike streets aren't left untreated while their money lapses" {
