@@ -12,7 +12,7 @@ import server/scenarios {
 }
 import server/test_db
 import ./decided { Holds, Jobs }
-import ./office { Change, Office, Slot, View }
+import ./office { Change, Office, Slot, Version, View }
 import ./pavement { years }
 import ./plans { Budgets }
 import ./samples { all_years, funded, hold, job }
@@ -305,10 +305,13 @@ test "a plan is kept until something that it depends on changes" {
   })
 }
 
+// This reads the table, so it takes none of the server's time.
+fn saved_status(name: Str) -> Text {
+  test_db.rows("select status from scenario where name = {name}")[0][0] else panic("it's not null")
+}
+
 fn await_running(name: Str) {
-  expect becomes_true(1m, () => {
-    test_db.rows("select status from scenario where name = {name}") == [[some("running")]]
-  })
+  expect becomes_true(1m, () => saved_status(name) == "running")
 }
 
 test "a plan that a crash cut short is started again" {
@@ -530,8 +533,7 @@ test "a plan that has lost some of its work isn't shown with a lower score" {
 
     // The summary that was cached is still right, until a restart.
     expect score_of("base") == 2 * overlaid_score
-    kill()
-    start([])
+    restart()
     for path in [
       "/scenarios/base", "/scenarios/base/years/1/work.csv", "/scenarios/base/conditions.csv",
     ] {
@@ -1712,28 +1714,52 @@ test "a change between any two of a reader's statements doesn't show conflicts t
   })
 }
 
+// The job starts this long after a change to the inventory.
+const quiet_time = 2s
+
+// Interrupts the job for scenario a after each of its statements in turn. `prepare` has to end with
+// a change to the inventory. Both steps get a version, which alternates so that each round changes
+// something. Left alone, the scenario `ends_as` that status.
+fn sweep_job(
+  edit model: Office,
+  ends_as: Str,
+  prepare: fn(edit Office, Version),
+  interrupt: fn(edit Office, Version),
+) {
+  set_peer("sql", :slow(round_trip))
+  var statuses = Set<Text>()
+  for lead in -20..30 {
+    version: Version = (lead + 1).floor_mod(2)
+    prepare(edit model, version)
+    wait(quiet_time + round_trip * lead)
+    statuses.add(saved_status("a"))
+    interrupt(edit model, version)
+  }
+
+  expect statuses == Set.of(["waiting", "running", Text(ends_as)])  // So the rounds span the job.
+}
+
 test "a scenario that's freed between any two of the job's statements isn't left blocked" {
   set_time_limit(2m)
   with_server(() => {
-    var model = open_office()
+    var opened = open_office()
     freeing = each(Change.put_treatment(:a, 1), :put_decided(:a, 1))
-    set_peer("sql", :slow(round_trip))
-    var statuses = Set<Text>()
-    for lead in 0..50 {
-      for change in [Change.put_decided(:a, 3), :put_treatment(:a, 0)] { make(edit model, change) }
-
-      // The job starts about two seconds after this.
-      make(edit model, :put_curve(:a, (lead + 1) % 2))
-      wait(1.6s + round_trip * lead)
-      statuses.add(test_db.rows("select status from scenario where name = 'a'")[0][0] else "")
-      make(edit model, freeing)
-      wait(1s)  // The first job has ended by now.
-      expect_shown(model, [:summary(:a)])
-      settle(edit model)
-      expect status_of("a") == "ready"
-    }
-
-    expect statuses == Set.of(["waiting", "running", "blocked"])  // So the changes span the job.
+    sweep_job(
+      edit opened,
+      ends_as: "blocked",
+      prepare: (model, version) => {
+        for change in [Change.put_decided(:a, 3), :put_treatment(:a, 0), :put_curve(:a, version)] {
+          make(edit model, change)
+        }
+      },
+      interrupt: (model, _) => {
+        make(edit model, freeing)
+        wait(1s)  // The first job has ended by now.
+        expect_shown(model, [:summary(:a)])
+        settle(edit model)
+        expect status_of("a") == "ready"
+      },
+    )
   })
 }
 
@@ -1742,52 +1768,48 @@ type Interruption = segment | budgets | new_scenario
 test "a change between any two of the job's statements doesn't leave its plan to be shown" {
   set_time_limit(2m)
   with_server(() => {
-    var model = open_office()
+    var opened = open_office()
     kind = each(Interruption.all)
-    set_peer("sql", :slow(round_trip))
-    var statuses = Set<Text>()
-    for lead in 0..50 {
-      version = (lead + 1) % 2
-      make(edit model, :put_curve(:a, version))  // The job starts about two seconds after this.
-      wait(1.6s + round_trip * lead)
-      statuses.add(test_db.rows("select status from scenario where name = 'a'")[0][0] else "")
-      if kind == :new_scenario { make(edit model, :delete_scenario(:a)) }
-      make(
-        edit model,
-        if kind == :segment { :put_segment(:a, version) } else { :put_scenario(:a, version) },
-      )
+    sweep_job(
+      edit opened,
+      ends_as: "ready",
+      prepare: (model, version) => { make(edit model, :put_curve(:a, version)) },
+      interrupt: (model, version) => {
+        if kind == :new_scenario { make(edit model, :delete_scenario(:a)) }
+        make(
+          edit model,
+          if kind == :segment { :put_segment(:a, version) } else { :put_scenario(:a, version) },
+        )
 
-      wait(1s)  // The first job has ended by now.
-      expect_shown(model, [:comparison, :work(:a, 0)])
-      settle(edit model)
-      expect_shown(model, [:comparison])
-    }
-
-    expect statuses == Set.of(["waiting", "running", "ready"])  // So the changes span the job.
+        wait(1s)  // The first job has ended by now.
+        expect_shown(model, [:comparison, :work(:a, 0)])
+        settle(edit model)
+        expect_shown(model, [:comparison])
+      },
+    )
   })
 }
 
 test "a restore between any two of the job's statements doesn't leave its plan to be shown" {
   set_time_limit(2m)
   with_server(() => {
-    var model = open_office()
-    first = back_up(model)
-    make(edit model, :put_segment(:a, 2))
-    second = back_up(model)
-    set_peer("sql", :slow(round_trip))
-    var statuses = Set<Text>()
-    for lead in 0..50 {
-      restore(edit model, first)
-      make(edit model, :put_segment(:a, 1))  // The job starts about two seconds after this.
-      wait(1.6s + round_trip * lead)
-      statuses.add(test_db.rows("select status from scenario where name = 'a'")[0][0] else "")
-
-      restore(edit model, second)  // A count of revisions would be back at the job's.
-      settle(edit model)
-      expect_shown(model, [:work(:a, 0), :comparison])
-    }
-
-    expect statuses == Set.of(["waiting", "running", "ready"])  // So the restores span the job.
+    var opened = open_office()
+    first = back_up(opened)
+    make(edit opened, :put_segment(:a, 2))
+    second = back_up(opened)
+    sweep_job(
+      edit opened,
+      ends_as: "ready",
+      prepare: (model, _) => {
+        restore(edit model, first)
+        make(edit model, :put_segment(:a, 1))
+      },
+      interrupt: (model, _) => {
+        restore(edit model, second)  // A count of revisions would be back at the job's.
+        settle(edit model)
+        expect_shown(model, [:work(:a, 0), :comparison])
+      },
+    )
   })
 }
 
