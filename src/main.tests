@@ -1,5 +1,4 @@
 // These tests run the real server beside an empty database, on a simulated network and clock.
-import csv
 import json
 import keys { FakeKeys }
 import random
@@ -12,53 +11,46 @@ import server/scenarios {
 }
 import server/test_db
 import ./decided { Holds, Jobs }
-import ./office { Change, Office, Slot, Version, View }
+import ./scenes/helpers/office { Change, Office, Slot, Version, View }
 import ./pavement { years }
-import ./plans { Budgets }
 import ./samples { all_years, funded, hold, job }
 import ./summary { Summary }
 import ./names
+import ./scenes/helpers/running {
+  admin_token, with_token, admin, restart, round_trip, write_directly, departments_work,
+}
+import ./scenes/helpers/people {
+  new_account, add_account, get_token, add_person, add_planner, works, is_shut_out, Account,
+  listed_accounts,
+}
+import ./scenes/helpers/example {
+  curve, asphalt, seal, overlay, main_street, add_inventory, untreated_score, overlaid_score, batch,
+  scenario,
+}
+import ./scenes/helpers/planned {
+  save, add_scenario, status_of, saved_status, await_plan, settled, score_of, conflicts_of,
+  sheet_at, all_work,
+}
+import ./scenes/helpers/mirror {
+  open_office, make, settle, usual_views, expect_shown, back_up, restore,
+}
 
 with scenarios
-
-const admin_token: Str = "the admin's token for tests"
 
 // The test database accepts any client, so its password is empty.
 with Keys, KeyChecks =
   FakeKeys.with_keys([("DATABASE_URL", "".bytes), ("ADMIN_TOKEN", admin_token.bytes)])
 
-fn with_server(scene: fn()) { test_db.run(main, database.Migrations.steps, scene) }
+pub fn with_server(scene: fn()) { with_saved_rows([], scene) }
 
-fn with_token(name: Str, token: Str) -> TestClient {
-  as_user(name).with_header("authorization", "Bearer {token}")
+// The database has these rows when the server starts. An earlier release ran fewer `migrations`.
+pub fn with_saved_rows(
+  rows: [Sql],
+  migrations: Size = database.Migrations.steps.size,
+  scene: fn(),
+) {
+  test_db.run(main, database.Migrations.steps[..migrations], inserts: rows, scene)
 }
-
-fn admin() -> TestClient { with_token("admin", admin_token) }
-
-fn new_account(name: Str, role: Role) -> Text {
-  json.object().text("name", name).text("role", role.name).finish()
-}
-
-fn add_account(staff: TestClient, name: Str, role: Role) -> Int {
-  staff.post("/accounts", new_account(name, role)).int_at("id")
-}
-
-// Returns a client who has the account's new token.
-fn get_token(staff: TestClient, id: Int) -> TestClient {
-  with_token("account {id}", staff.post("/accounts/{id}/token", "").text_at("token"))
-}
-
-fn add_person(name: Str, role: Role) -> TestClient {
-  TestClient { ..get_token(admin(), add_account(admin(), name, role)), name }
-}
-
-fn add_planner(name: Str) -> TestClient { add_person(name, :planner) }
-
-fn curve(conditions: pavement.ConditionsByAge) -> Text {
-  json.object().put("conditions", conditions).finish()
-}
-
-const asphalt = curve(samples.asphalt_conditions)
 
 test "only staff hand out tokens, and a new token ends the last one" {
   with_server(() => {
@@ -80,17 +72,6 @@ test "a curve stays between 0 and 100, and never rises" {
     expect admin().put("/curves/AC%2FPCC", `{"conditions":[100,100,0]}`).status() == 204
     expect test_db.rows("select pavement_type from curve") == [[some("AC/PCC")]]
   })
-}
-
-const seal: Str = `{"cost_per_m2":2.50,"min_condition":70,"max_condition":85,"reset_age":2}`
-const overlay: Str = `{"cost_per_m2":20.00,"min_condition":40,"max_condition":70,"reset_age":1}`
-const main_street: Str = `{"pavement_type":"asphalt","area_m2":100,"condition":60,"age":5}`
-
-// README.md's asphalt curve, overlay and Main St, which costs 2,000 to treat.
-fn add_inventory(planner: TestClient) {
-  expect planner.put("/curves/asphalt", asphalt).status() == 204
-  expect planner.put("/treatments/overlay", overlay).status() == 204
-  expect planner.put("/segments/Main%20St", main_street).status() == 204
 }
 
 test "planners share an inventory, whose items can be replaced and deleted" {
@@ -144,11 +125,6 @@ test "a name may have 100 characters, however many bytes they take" {
     expect admin().put("/treatments/{longest}", seal).status() == 204
     expect admin().put("/treatments/{longest}a", seal).text_at("code") == "bad_name"
   })
-}
-
-fn batch(names: [Text]) -> Text {
-  items = names.map(name => "\{\"name\":{json.quote(name)},{main_street[1..]}")
-  "\{\"segments\":[{items.join(",")}]}"
 }
 
 test "a batch of segments is saved whole or not at all, and is listed in pages" {
@@ -240,7 +216,7 @@ test "curves and scenarios stop at their quotas, and can still be replaced" {
     "insert into scenario (name, budgets, status, due_at) select n, array_fill(0, array[10]), 'failed', null from generate_series(2, 100) n",
   ]
 
-  test_db.run(main, database.Migrations.steps, inserts: full, () => {
+  with_saved_rows(full, () => {
     for (kind, body, saved) in [
       ("curves", asphalt, 204),
       ("scenarios", scenario(funded([1], 5.00)), 200),
@@ -252,15 +228,6 @@ test "curves and scenarios stop at their quotas, and can still be replaced" {
     }
   })
 }
-
-fn status_of(name: Str) -> Text { admin().get("/scenarios/{name}").text_at("status") }
-
-fn add_scenario(name: Str, body: Str) {
-  expect admin().put("/scenarios/{name}", body).status() == 200
-  await_plan(name)
-}
-
-fn await_plan(name: Str) { expect becomes_true(2m, () => status_of(name) == "ready") }
 
 test "a scenario has ten budgets, none of them negative" {
   with_server(() => {
@@ -305,11 +272,6 @@ test "a plan is kept until something that it depends on changes" {
   })
 }
 
-// This reads the table, so it takes none of the server's time.
-fn saved_status(name: Str) -> Text {
-  test_db.rows("select status from scenario where name = {name}")[0][0] else panic("it's not null")
-}
-
 fn await_running(name: Str) {
   expect becomes_true(1m, () => saved_status(name) == "running")
 }
@@ -331,7 +293,7 @@ test "a plan that a crash cut short is started again" {
 test "a plan that keeps failing is given up, until its scenario is saved again" {
   worn_out: Sql =
     "insert into scenario (name, budgets, attempts) values ('base', array_fill(0, array[10]), 5)"
-  test_db.run(main, database.Migrations.steps, inserts: [worn_out], () => {
+  with_saved_rows([worn_out], () => {
     expect becomes_true(1m, () => status_of("base") == "failed")
     add_scenario("base", scenario(funded([])))
   })
@@ -339,7 +301,7 @@ test "a plan that keeps failing is given up, until its scenario is saved again" 
 
 test "a change to the inventory starts a failed plan over, after two quiet seconds" {
   failed: Sql = "insert into scenario (name, budgets, attempts, status, due_at) values ('base', array_fill(0, array[10]), 5, 'failed', null)"
-  test_db.run(main, database.Migrations.steps, inserts: [failed], () => {
+  with_saved_rows([failed], () => {
     for name in ["a", "b", "c"] {
       expect admin().put("/treatments/{name}", seal).status() == 204
       wait(1.5s)
@@ -350,10 +312,6 @@ test "a change to the inventory starts a failed plan over, after two quiet secon
     expect status_of("base") == "ready"
   })
 }
-
-// Main St's scores with no work, and with an overlay in year 1.
-const untreated_score = 100 * (60 + 52 + 44 + 36 + 28 + 20 + 20 + 20 + 20 + 20)
-const overlaid_score = 100 * (95 + 90 + 84 + 78 + 70 + 62 + 54 + 46 + 38 + 30)
 
 test "scenarios are compared side by side, in the order asked for" {
   with_server(() => {
@@ -447,13 +405,6 @@ test "an empty inventory has a plan, with no mean condition" {
   })
 }
 
-// The rows after the header, each with its cells joined by "|".
-fn sheet_at(path: Str) -> List<Text> {
-  reply = admin().get(path)
-  expect reply.header("content-type") == "text/csv; charset=utf-8"
-  csv.rows(reply.body, ',')[1..].map(cells => cells.join("|"))
-}
-
 test "each year's work is downloaded, and so are the conditions" {
   with_server(() => {
     add_inventory(admin())
@@ -506,11 +457,6 @@ test "a name that looks like a date has one ' before it, and other names are lef
     saved = List.filled_by(listed.int_at("items.size"), at => listed.text_at("items.{at}.name"))
     expect saved.sorted() == (marked + plain).sorted()
   })
-}
-
-// Does what no route would, as another program could.
-fn write_directly(statement: Sql) {
-  with db.Pool = db.new_pool(), Db = test_db.of_scene() { _ = db.execute(db.unchecked(statement)) }
 }
 
 test "the database refuses new budgets under an old revision, and a revision that goes back" {
@@ -566,14 +512,6 @@ test "no route lets a stranger in, and only staff reach the accounts" {
 
 // ## Taking access away
 
-data Account is json.Json { id: Int, name: Text, role: Text, has_token: Bool }
-
-// Each account is one line, such as "2 ann planner true". A field that's not in Account fails it.
-fn listed_accounts() -> List<Text> {
-  json.decode_strict<List<Account>>(admin().get("/accounts").json_at("items"))
-    .map(each => "{each.id} {each.name} {each.role} {each.has_token}")
-}
-
 test "accounts are listed in pages by rising id, with whether each has a token" {
   with_server(() => {
     _ = (add_planner("ann"), add_person("bob", :staff))
@@ -586,23 +524,6 @@ test "accounts are listed in pages by rising id, with whether each has a token" 
     rest = admin().get("/accounts?after={first.text_at("next")}")
     expect json.decode<List<Account>>(rest.json_at("items")).map(each => each.id) == [10, 11]
   })
-}
-
-fn works(holder: TestClient) -> Bool { holder.get("/segments").status() == 200 }
-fn is_shut_out(holder: TestClient) -> Bool { holder.get("/segments").status() == 401 }
-
-fn restart() {
-  kill()
-  start([])
-}
-
-// Every row of the inventory, the scenarios and the plans.
-fn departments_work() -> List<List<Text?>> {
-  test_db.rows("""
-    select curve::text from curve union select treatment::text from treatment
-    union select segment::text from segment union select scenario::text from scenario
-    union select plan::text from plan order by 1
-    """)
 }
 
 test "removing an account ends its token for good, and leaves its work and other people's tokens" {
@@ -879,21 +800,7 @@ fn add_two_streets() {
 const oak_avenue: Str = `{"pavement_type":"asphalt","area_m2":100,"condition":70,"age":5}`
 const patch: Str = `{"cost_per_m2":5,"min_condition":50,"max_condition":70,"reset_age":5}`
 
-fn scenario(budgets: Budgets, committed: Jobs = [], holds: Holds = []) -> Text {
-  json.object().put("budgets", budgets).put("committed", committed).put("holds", holds).finish()
-}
-
 fn promised() -> Text { scenario(funded([1]), [job("Oak Ave", 1, "overlay")]) }
-
-// Returns the status that saving it is answered with.
-fn save(name: Str, body: Str) -> Text { admin().put("/scenarios/{name}", body).text_at("status") }
-
-fn settled(name: Str) -> Reply {
-  expect becomes_true(2m, () => status_of(name) == "ready" or status_of(name) == "blocked")
-  admin().get("/scenarios/{name}")
-}
-
-fn score_of(name: Str) -> Int { admin().get("/scenarios/{name}").int_at("plan.score") }
 
 // With no work, Oak Ave stays 10 points above Main St.
 const two_streets_untreated = 2 * untreated_score + 100 * 10 * years
@@ -903,25 +810,6 @@ fn expect_score(name: Str, score: Int) {
   shown = settled(name)
   expect shown.int_at("plan.score") == score
   expect shown.int_at("plan.untreated_score") == two_streets_untreated
-}
-
-fn conflicts_of(name: Str) -> Text {
-  shown = settled(name)
-  expect shown.text_at("status") == "blocked" and not shown.contains(`"plan"`)
-  shown.json_at("conflicts")
-}
-
-// Each is a year, a segment and a treatment.
-fn all_work(name: Str) -> List<Text> {
-  var work = List<Text>()
-  for year in 1..=years {
-    for line in sheet_at("/scenarios/{name}/years/{year}/work.csv") {
-      cells = line.split('|').list()
-      work.push("{year} {cells[0]} {cells[3]}")
-    }
-  }
-
-  work
 }
 
 test "a committed job takes its year's money, and leaves other scenarios alone" {
@@ -1170,7 +1058,7 @@ const rows_with_plan: List<Sql> = [
 ]
 
 test "a plan that was saved before scenarios had lists stays ready" {
-  test_db.run(main, database.Migrations.steps[..11], inserts: rows_with_plan, () => {
+  with_saved_rows(rows_with_plan, migrations: 11, () => {
     expect score_of("base") == overlaid_score
     expect save("base", scenario(funded([1]))) == "ready"
     expect all_work("base") == ["1 Main St overlay"]
@@ -1400,7 +1288,7 @@ test "a job that its treatment is no longer for blocks its scenario, and isn't d
 }
 
 test "a treatment that was saved before there were types has no limit, and its plan stays ready" {
-  test_db.run(main, database.Migrations.steps[..13], inserts: rows_with_plan, () => {
+  with_saved_rows(rows_with_plan, migrations: 13, () => {
     expect admin().get("/treatments").json_at("items.0") == `{"name":"overlay",` + overlay[1..]
     expect admin().put("/treatments/overlay", overlay).status() == 204
     expect status_of("base") == "ready" and all_work("base") == ["1 Main St overlay"]
@@ -1428,67 +1316,6 @@ test "a plan that ignores a treatment's types isn't shown" {
 }
 
 // ## The server against a model
-
-fn make(edit model: Office, change: Change) {
-  expect change.send(admin()).status() == model.apply(change)
-}
-
-// This doesn't ask for the plans, so their summaries aren't cached yet.
-fn settle(edit model: Office) {
-  wait(5s)
-  model.settle()
-}
-
-fn open_office() -> Office {
-  var model = Office {}
-  for slot in Slot.all { make(edit model, :put_curve(slot, 0)) }
-  for slot in Slot.all { make(edit model, :put_treatment(slot, 0)) }
-  make(edit model, :import_segments(0))
-  for slot in Slot.all { make(edit model, :put_scenario(slot, Int(slot))) }
-  settle(edit model)
-  model
-}
-
-fn expect_shown(model: Office, views: [View]) {
-  for view in views { expect model.allows(view, admin().get(view.path())) }
-}
-
-const usual_views: List<View> = [
-  :summary(:a),
-  :comparison,
-  :work(:a, 0),
-  :work(:b, 2),
-  :conditions(:b),
-]
-
-// This stands in for pg_dump and pg_restore, which test/restore.py runs.
-data Backup { model: Office, rows: Text }
-
-fn back_up(model: Office) -> Backup {
-  write_directly("""
-    create or replace function restore(rows jsonb) returns void language plpgsql as $$
-    declare name text;
-    begin
-      delete from scenario; delete from segment; delete from treatment; delete from curve;
-      foreach name in array array['curve', 'treatment', 'segment', 'scenario', 'plan'] loop
-        execute format('insert into %I select * from jsonb_populate_recordset(null::%1$I, $1)', name) using rows -> name;
-      end loop;
-      perform setval('scenario_id_seq', (rows -> 'last_id')::bigint);
-    end $$
-    """)
-  rows = test_db.rows("""
-    select jsonb_build_object(
-      'curve', array(select curve from curve), 'treatment', array(select treatment from treatment),
-      'segment', array(select segment from segment), 'scenario', array(select scenario from scenario),
-      'plan', array(select plan from plan), 'last_id', (select last_value from scenario_id_seq))
-    """)
-  Backup { model, rows: rows[0][0] else panic("it's an object") }
-}
-
-fn restore(edit model: Office, backup: Backup) {
-  write_directly("select restore({backup.rows}::text::jsonb)")
-  model = copy backup.model
-}
 
 type Action = change(Change) | change_and_settle(Change) | pause | restart | back_up | restore
 type Actions = List<Action> where it.size <= 8
@@ -1664,9 +1491,6 @@ fn race(
 fn each_view() -> View {
   each(View.summary(:a), :comparison, :work(:a, 0), :conditions(:a))
 }
-
-// With statements this slow, waiting as much longer moves a change past one more of them.
-const round_trip = 20ms
 
 test "a change between any two of a reader's statements doesn't mix two plans" {
   set_time_limit(2m)

@@ -3,14 +3,14 @@
 import csv
 import json
 import server/scenarios { Reply, TestClient }
-import ./conflicts { Verdict }
-import ./decided { Decided }
-import ./inventory { Network }
-import ./pavement { Curve, Money, Segment, Treatment }
-import ./planning/planner { Solution }
-import ./plans { Budgets }
-import ./samples { hold, job, long_asphalt, overlay, road, seal }
-import ./summary { Summary }
+import ../../conflicts { Verdict }
+import ../../decided { Decided }
+import ../../inventory { Network }
+import ../../pavement { Curve, Money, Segment, Treatment }
+import ../../planning/planner { Solution }
+import ../../plans { Budgets }
+import ../../samples { hold, job, long_asphalt, overlay, road, seal }
+import ../../summary { Summary }
 
 // There are two names for each kind of thing, so that changes often meet.
 pub type Slot = a | b
