@@ -1,45 +1,35 @@
 // These tests run the real server beside an empty database, on a simulated network and clock.
 import json
-import keys { FakeKeys }
 import random
 import sql
 import tasks
 import server/access_test { Customer }
-import server/db { Db, Schema }
-import server/scenarios {
-  Reply, TestClient, anonymous, as_user, becomes_true, kill, set_peer, start, wait,
-}
+import server/scenarios { Reply, becomes_true, kill, set_peer, start, wait }
 import server/test_db
-import ./decided { Holds, Jobs }
-import ./scenes/helpers/office { Change, Office, Slot, Version, View }
+import ./decided { Jobs }
+import ./names
 import ./pavement { years }
 import ./samples { all_years, funded, hold, job }
 import ./summary { Summary }
-import ./names
-import ./scenes/helpers/running {
-  admin_token, with_token, admin, restart, round_trip, write_directly, departments_work,
-}
-import ./scenes/helpers/people {
-  new_account, add_account, get_token, add_person, add_planner, works, is_shut_out, Account,
-  listed_accounts,
-}
 import ./scenes/helpers/example {
-  curve, asphalt, seal, overlay, main_street, add_inventory, untreated_score, overlaid_score, batch,
-  scenario,
-}
-import ./scenes/helpers/planned {
-  save, add_scenario, status_of, saved_status, await_plan, settled, score_of, conflicts_of,
-  sheet_at, all_work,
+  add_inventory, asphalt, batch, curve, main_street, overlaid_score, overlay, scenario, seal,
+  untreated_score,
 }
 import ./scenes/helpers/mirror {
-  open_office, make, settle, usual_views, expect_shown, back_up, restore,
+  back_up, expect_shown, make, open_office, restore, settle, usual_views,
+}
+import ./scenes/helpers/office { Change, Office, Slot, Version, View }
+import ./scenes/helpers/people { add_planner }
+import ./scenes/helpers/planned {
+  add_scenario, all_work, await_plan, conflicts_of, save, saved_status, score_of, settled, sheet_at,
+  status_of,
+}
+import ./scenes/helpers/running {
+  admin, departments_work, restart, round_trip, server_keys, write_directly,
 }
 
 with scenarios
-
-// The test database accepts any client, so its password is empty.
-with Keys, KeyChecks =
-  FakeKeys.with_keys([("DATABASE_URL", "".bytes), ("ADMIN_TOKEN", admin_token.bytes)])
+with Keys, KeyChecks = server_keys()
 
 pub fn with_server(scene: fn()) { with_saved_rows([], scene) }
 
@@ -50,183 +40,6 @@ pub fn with_saved_rows(
   scene: fn(),
 ) {
   test_db.run(main, database.Migrations.steps[..migrations], inserts: rows, scene)
-}
-
-test "only staff hand out tokens, and a new token ends the last one" {
-  with_server(() => {
-    ann = add_planner("ann")
-    expect ann.put("/curves/asphalt", asphalt).status() == 204
-    expect anonymous().put("/curves/asphalt", asphalt).status() == 401
-    expect ann.post("/accounts/2/token", "").status() == 403
-    expect admin().post("/accounts/2/token", "").status() == 201
-    expect ann.put("/curves/asphalt", asphalt).status() == 401
-  })
-}
-
-test "a curve stays between 0 and 100, and never rises" {
-  with_server(() => {
-    for conditions in ["[]", "[101]", "[5,-1]", "[80,90]", "[{"9,".repeat(101)}9]"] {
-      expect admin().put("/curves/asphalt", "\{\"conditions\":{conditions}}").status() == 400
-    }
-
-    expect admin().put("/curves/AC%2FPCC", `{"conditions":[100,100,0]}`).status() == 204
-    expect test_db.rows("select pavement_type from curve") == [[some("AC/PCC")]]
-  })
-}
-
-test "planners share an inventory, whose items can be replaced and deleted" {
-  with_server(() => {
-    (ann, bo) = (add_planner("ann"), add_planner("bo"))
-    add_inventory(ann)
-    expect bo.put("/treatments/overlay", seal).status() == 204
-    expect ann.get("/treatments").json_at("items")
-      == `[{"name":"overlay","cost_per_m2":2.50,"min_condition":70,"max_condition":85,"reset_age":2}]`
-    expect bo.get("/curves").int_at("items.0.conditions.1") == 95
-    expect bo.get("/segments/Main%20St").int_at("area_m2") == 100
-
-    expect bo.delete("/curves/asphalt").text_at("code") == "curve_in_use"
-    for path in ["/segments/Main%20St", "/treatments/overlay", "/curves/asphalt"] {
-      expect bo.delete(path).status() == 204 and bo.delete(path).status() == 404
-    }
-  })
-}
-
-test "treatments and segments that make no sense are refused" {
-  with_server(() => {
-    add_inventory(admin())
-    for (good, bad) in [
-      ("2.50", "-1"),
-      ("2.50", "2.505"),
-      ("70", "86"),
-      ("85", "101"),
-      (":2}", ":-1}"),
-    ] {
-      expect admin().put("/treatments/seal", seal.replace(good, bad)).status() == 400
-    }
-
-    for (good, bad) in [
-      ("100", "0"),
-      ("60", "101"),
-      ("60", "-1"),
-      (":5", ":101"),
-      ("asphalt", "dirt"),
-    ] {
-      expect admin().put("/segments/new", main_street.replace(good, bad)).status() == 400
-    }
-
-    expect admin().put("/segments/a%0Ab", main_street).status() == 400
-    expect admin().get("/segments").int_at("items.size") == 1
-  })
-}
-
-test "a name may have 100 characters, however many bytes they take" {
-  with_server(() => {
-    longest = "%F0%9F%9B%A3".repeat(100)
-    expect admin().put("/treatments/{longest}", seal).status() == 204
-    expect admin().put("/treatments/{longest}a", seal).text_at("code") == "bad_name"
-  })
-}
-
-test "a batch of segments is saved whole or not at all, and is listed in pages" {
-  with_server(() => {
-    add_inventory(admin())
-    expect admin().post("/segments", batch(["A", "A"])).text_at("code") == "duplicate_name"
-    expect admin().post("/segments", batch(["A", ".."])).status() == 400
-    expect admin().post("/segments", batch(["B", "C", "Main St"])).status() == 204
-
-    first = admin().get("/segments?limit=2")
-    expect first.text_at("items.0.name") == "B"
-    expect admin().get("/segments?after={first.text_at("next")}").text_at("items.0.name")
-      == "Main St"
-  })
-}
-
-test "an import can't add a segment that nobody could delete" {
-  with_server(() => {
-    add_inventory(admin())
-    expect admin().delete("/segments/Elm%20St%2F.").text_at("code") == "odd_path"
-    expect admin().post("/segments", batch(["Elm St/."])).status() == 400
-  })
-}
-
-// An import and a path take the same names, and a segment that either adds can be shown and
-// deleted.
-fn expect_reachable_or_refused(name: Text) {
-  path = "/segments/{name.percent_encode()}"
-  is_imported = admin().post("/segments", batch([copy name])).status() == 204
-  if is_imported {
-    expect admin().get(path).text_at("name") == name and admin().delete(path).status() == 204
-  }
-
-  expect (admin().put(path, main_street).status() == 204) == is_imported
-}
-
-test "a short name of the characters that paths treat specially is reachable, or refused" {
-  set_time_limit(2m)
-  with_server(() => {
-    add_inventory(admin())
-    pieces = ["", "a", ".", "/", "\\", ";", "%2e", "\u{fffd}"]
-    first = each(pieces)
-    for second in pieces {
-      for third in pieces { expect_reachable_or_refused("{first}{second}{third}") }
-    }
-  })
-}
-
-test "any name is reachable, or refused" (name: Text) {
-  with_server(() => {
-    add_inventory(admin())
-    expect_reachable_or_refused(name)
-  })
-}
-
-test "a segment that was saved under a name that's now refused is still listed and planned" {
-  with_server(() => {
-    add_inventory(admin())
-    write_directly("insert into segment values ('Elm St/.', 'asphalt', 100, 60, 5)")
-    add_scenario("base", scenario(funded([1], 4_000.00)))
-    expect admin().get("/segments").text_at("items.0.name") == "Elm St/."
-    expect score_of("base") == 2 * overlaid_score
-  })
-}
-
-test "planners who add treatments at once can't pass the quota" {
-  with_server(() => {
-    for number in 2..inventory.max_treatments { _ = admin().put("/treatments/{number}", seal) }
-    statuses = tasks.map_index(5, i => admin().put("/treatments/new{i}", seal).status())
-    expect statuses.sorted() == [204, 204, 409, 409, 409]
-    expect admin().put("/treatments/2", overlay).status() == 204
-  })
-}
-
-// Other planners' changes would have to wait while its rows were written and rolled back.
-test "an import that could never fit is refused without any rows being written" {
-  set_time_limit(2m)
-  with_server(() => {
-    add_inventory(admin())
-    write_directly("alter table segment add constraint no_writes check (false) not valid")
-    too_many = batch(List.filled_by(50_001, number => "{number}"))
-    expect admin().post("/segments", too_many).text_at("code") == "over_quota"
-  })
-}
-
-test "curves and scenarios stop at their quotas, and can still be replaced" {
-  full: List<Sql> = [
-    "insert into curve select n, array[9] from generate_series(2, 50) n",
-    "insert into scenario (name, budgets, status, due_at) select n, array_fill(0, array[10]), 'failed', null from generate_series(2, 100) n",
-  ]
-
-  with_saved_rows(full, () => {
-    for (kind, body, saved) in [
-      ("curves", asphalt, 204),
-      ("scenarios", scenario(funded([1], 5.00)), 200),
-    ] {
-      expect admin().put("/{kind}/last", body).status() == saved
-      expect admin().put("/{kind}/extra", body).text_at("code") == "over_quota"
-      expect admin().delete("/{kind}/extra").status() == 404
-      expect admin().put("/{kind}/2", body).status() == saved
-    }
-  })
 }
 
 test "a scenario has ten budgets, none of them negative" {
@@ -508,285 +321,6 @@ fn set_up_planner(name: Str) -> Customer {
 test "no route lets a stranger in, and only staff reach the accounts" {
   set_time_limit(5m)
   access_test.run(with_server, set_up_planner, [:shared("/*")])
-}
-
-// ## Taking access away
-
-test "accounts are listed in pages by rising id, with whether each has a token" {
-  with_server(() => {
-    _ = (add_planner("ann"), add_person("bob", :staff))
-    expect listed_accounts() == ["1 admin staff false", "2 ann planner true", "3 bob staff true"]
-
-    for id in 4..=11 { expect add_account(admin(), "same name", :planner) == id }
-    _ = get_token(admin(), 1)
-    first = admin().get("/accounts?limit=9")
-    expect first.json_at("items.0") == `{"id":1,"name":"admin","role":"staff","has_token":true}`
-    rest = admin().get("/accounts?after={first.text_at("next")}")
-    expect json.decode<List<Account>>(rest.json_at("items")).map(each => each.id) == [10, 11]
-  })
-}
-
-test "removing an account ends its token for good, and leaves its work and other people's tokens" {
-  with_server(() => {
-    (ann, bob) = (add_planner("ann"), add_person("bob", :staff))
-    add_inventory(ann)
-    expect ann.put("/scenarios/full", scenario(funded([1]))).status() == 200
-    await_plan("full")
-    before = departments_work()
-
-    expect bob.delete("/accounts/2").status() == 204
-    expect is_shut_out(ann) and works(bob) and departments_work() == before
-    restart()
-    expect is_shut_out(ann) and works(bob)
-    for id in ["2", "4", "0", "-1", "9223372036854775807", "ann"] {
-      expect bob.delete("/accounts/{id}").status() == 404
-    }
-  })
-}
-
-test "staff may remove their own account but not the admin's, and an id isn't used again" {
-  with_server(() => {
-    bob = add_person("bob", :staff)
-    as_admin = get_token(bob, 1)
-    for staff in [admin(), copy bob, copy as_admin] {
-      refusal = staff.delete("/accounts/1")
-      expect refusal.status() == 409 and refusal.text_at("code") == "admin_account"
-    }
-
-    expect bob.delete("/accounts/2").status() == 204
-    expect is_shut_out(bob) and works(as_admin)
-    restart()
-    expect add_account(admin(), "bob", :staff) > 2
-  })
-}
-
-// Adds README.md's example, and waits for its plans.
-fn add_example() {
-  add_inventory(admin())
-  add_scenario("full", scenario(funded(all_years)))
-  add_scenario("late", scenario(funded([3])))
-}
-
-test "a planner leaves, and then a member of staff who has kept other ways in" {
-  with_server(() => {
-    (ann, bob) = (add_planner("ann"), add_person("bob", :staff))
-    for (method, path) in [("GET", "/accounts"), ("DELETE", "/accounts/3"), ("DELETE", "/tokens")] {
-      expect ann.call(method, path, "").status() == 403
-      expect anonymous().call(method, path, "").status() == 401
-    }
-
-    expect works(ann) and works(bob)
-    add_example()
-    (work, full) = (departments_work(), admin().get("/scenarios/full").body)
-    expect admin().delete("/accounts/2").status() == 204 and is_shut_out(ann)
-    expect admin().delete("/accounts/2").status() == 404
-    expect admin().post("/accounts/2/token", "").status() == 404
-
-    spare_id = add_account(bob, "spare", :staff)
-    (spare, as_admin) = (get_token(bob, spare_id), get_token(bob, 1))
-    expect bob.delete("/accounts/3").status() == 204 and is_shut_out(bob)
-    expect listed_accounts() == ["1 admin staff true", "4 spare staff true"]
-
-    expect spare.delete("/tokens").status() == 204
-    expect is_shut_out(spare) and is_shut_out(as_admin)
-    restart()
-    expect is_shut_out(spare) and is_shut_out(as_admin)
-    expect listed_accounts() == ["1 admin staff false", "4 spare staff false"]
-    expect admin().delete("/tokens").status() == 204
-
-    renewed = get_token(admin(), spare_id)
-    expect works(renewed) and is_shut_out(spare)
-    expect renewed.delete("/accounts/{spare_id}").status() == 204 and is_shut_out(renewed)
-    expect add_account(admin(), "new", :planner) > spare_id
-    expect departments_work() == work and admin().get("/scenarios/full").body == full
-  })
-}
-
-test "tokens are ended even if the request repeats an idempotency key" {
-  with_server(() => {
-    for name in ["ann", "bo"] {
-      holder = add_planner(name)
-      expect admin().with_header("idempotency-key", "same").delete("/tokens").status() == 204
-      expect is_shut_out(holder)
-    }
-  })
-}
-
-// The ways to end an account's token.
-type Ending = removal | replacement | all_tokens
-
-fn Ending.send(self, id: Int) -> Reply {
-  match self {
-    :removal => admin().delete("/accounts/{id}")
-    :replacement => admin().post("/accounts/{id}/token", "")
-    :all_tokens => admin().delete("/tokens")
-  }
-}
-
-fn accounts_and_work() -> List<List<Text?>> {
-  test_db.rows("select account::text from account order by id") + departments_work()
-}
-
-// The server signs a caller in as soon as it has the headers, and then waits for the body.
-test "a change that signed in just before its token was ended is refused, and saves nothing" {
-  with_server(() => {
-    add_inventory(admin())
-    _ = (add_planner("ann"), admin().put("/curves/unused", asphalt))
-    add_scenario("base", scenario(funded([1])))
-    ending = each(Ending.all)
-    for (method, path, body) in [
-      ("POST", "/accounts", new_account("spare", :staff)),
-      ("POST", "/accounts/1/token", "\{}"),
-      ("DELETE", "/accounts/2", "\{}"),
-      ("DELETE", "/tokens", "\{}"),
-      ("PUT", "/curves/new", asphalt),
-      ("DELETE", "/curves/unused", "\{}"),
-      ("PUT", "/treatments/seal", Text(seal)),
-      ("DELETE", "/treatments/overlay", "\{}"),
-      ("PUT", "/segments/new", Text(main_street)),
-      ("POST", "/segments", batch(["A"])),
-      ("DELETE", "/segments/Main%20St", "\{}"),
-      ("PUT", "/scenarios/base", scenario(funded([1], 5.00))),
-      ("DELETE", "/scenarios/base", "\{}"),
-    ] {
-      id = add_account(admin(), "bob", :staff)
-      bob = get_token(admin(), id)
-      (reply, when_ended) = tasks.all(
-        () => bob.with_slow_body(1s).call(method, path, body),
-        () => {
-          wait(200ms)
-          expect ending.send(id).status() < 300
-          accounts_and_work()
-        },
-      )
-
-      expect reply.status() == 401 and accounts_and_work() == when_ended
-      expect reply.body == bob.get("/segments").body
-      expect reply.header("www-authenticate").starts_with("Bearer")
-    }
-  })
-}
-
-fn saved_names() -> List<List<Text?>> {
-  test_db.rows("select pavement_type from curve union select name from scenario order by 1")
-}
-
-test "a removal between any two of a change's statements doesn't answer before that's saved" {
-  set_time_limit(2m)
-  with_server(() => {
-    path = each("/curves/", "/scenarios/")
-    body = if path == "/curves/" { asphalt } else { scenario(funded([1], 5.00)) }
-    set_peer("sql", :slow(round_trip))
-    var outcomes = Set<Bool>()
-    for lead in 0..16 {
-      id = add_account(admin(), "ann", :planner)
-      ann = get_token(admin(), id)
-      (reply, when_removed) = tasks.all(
-        () => {
-          wait(round_trip * 8)
-          ann.put("{path}{lead}", body)
-        },
-        () => {
-          wait(round_trip * lead)
-          expect admin().delete("/accounts/{id}").status() == 204
-          saved_names()
-        },
-      )
-
-      is_saved = when_removed.has([some("{lead}")])
-      expect saved_names() == when_removed
-      expect if is_saved { reply.status() < 300 } else { reply.status() == 401 }
-      outcomes.add(is_saved)
-    }
-
-    expect outcomes.size == 2  // So the removals span the change.
-  })
-}
-
-// A member of staff asks for each account's token in turn, always with her newest, until she's
-// refused. Returns all that she has had.
-fn hop(take first: TestClient, ids: [Int]) -> List<TestClient> {
-  var held: List<TestClient> = [first]
-  for id in ids {
-    reply = held[held.size - 1].post("/accounts/{id}/token", "")
-    if reply.status() == 401 { break }
-    held.push(with_token("account {id}", reply.text_at("token")))
-  }
-
-  held
-}
-
-// Eve, who is account 2, hops while the admin ends all tokens. Returns how many she got.
-fn end_tokens_during(ids: [Int], hop_after: Duration = 0s, end_after: Duration = 0s) -> Int {
-  eve = get_token(admin(), 2)
-  (held, status) = tasks.all(
-    () => {
-      wait(hop_after)
-      hop(copy eve, ids)
-    },
-    () => {
-      wait(end_after)
-      admin().delete("/tokens").status()
-    },
-  )
-
-  expect status == 204 and held.all(holder => is_shut_out(holder))
-  expect listed_accounts().all(line => line.ends_with("false"))
-  held.size - 1
-}
-
-// Eve goes for her own token, or for those of accounts that have none: a spare and the admin's.
-fn each_escape() -> List<Int> {
-  for name in ["eve", "spare"] { _ = add_account(admin(), name, :staff) }
-  each([2, 2], [3, 1], [1, 3])
-}
-
-test "wherever ending all tokens falls among someone's requests for more, she's left with none" {
-  set_time_limit(2m)
-  with_server(() => {
-    ids = each_escape()
-    set_peer("sql", :slow(round_trip))
-    var counts = Set<Int>()
-    for lead in 0..24 {
-      counts.add(end_tokens_during(ids, hop_after: round_trip * 6, end_after: round_trip * lead))
-    }
-
-    expect counts == Set.of([0, 1, 2])  // So the endings span her requests.
-  })
-}
-
-test "in any order, someone who is asking for tokens as all are ended is left with none" {
-  set_time_limit(5m)
-  with_server(() => {
-    ids = each_escape()
-    _ = simulate(only: [], () => end_tokens_during(ids))
-  })
-}
-
-test "when two staff remove each other at once, just one is removed" {
-  set_time_limit(2m)
-  with_server(() => {
-    (bob, eve) = (add_person("bob", :staff), add_person("eve", :staff))
-    set_peer("sql", :slow(round_trip))
-    statuses = simulate(only: [], () => {
-      tasks.all(() => bob.delete("/accounts/3").status(), () => eve.delete("/accounts/2").status())
-    })
-
-    expect statuses == if works(bob) { (204, 401) } else { (401, 204) }
-    expect works(bob) != works(eve)
-  })
-}
-
-test "whatever fails, a token stays ended once that has been answered, and ADMIN_TOKEN gets in" {
-  set_time_limit(5m)
-  with_server(() => {
-    bob = add_person("bob", :staff)
-    ending = each(Ending.removal, :all_tokens)
-    was_answered = simulate(() => ending.send(2).end is :status(204))
-    is_ended = not listed_accounts().has("2 bob staff true")
-    expect is_ended or not was_answered
-    expect if is_ended { is_shut_out(bob) } else { works(bob) }
-  })
 }
 
 // ## Work that's already decided

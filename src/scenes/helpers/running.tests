@@ -1,10 +1,16 @@
 // The running server, its admin and its database.
+import keys { FakeKeys }
 import sql
 import server/db { Db }
 import server/scenarios { TestClient, as_user, kill, start }
 import server/test_db
 
-pub const admin_token: Str = "the admin's token for tests"
+const admin_token: Str = "the admin's token for tests"
+
+// The test database accepts any client, so its password is empty.
+pub fn server_keys(token: Str = admin_token) -> FakeKeys {
+  FakeKeys.with_keys([("DATABASE_URL", "".bytes), ("ADMIN_TOKEN", token.bytes)])
+}
 
 pub fn with_token(name: Str, token: Str) -> TestClient {
   as_user(name).with_header("authorization", "Bearer {token}")
