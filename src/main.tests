@@ -7,7 +7,7 @@ import server/test_db
 import ./samples { funded }
 import ./scenes/helpers/example { add_inventory, batch, scenario }
 import ./scenes/helpers/people { add_planner }
-import ./scenes/helpers/running { admin, server_keys }
+import ./scenes/helpers/running { admin, server_keys, with_token }
 
 with scenarios
 with Keys, KeyChecks = server_keys()
@@ -21,6 +21,20 @@ pub fn with_saved_rows(
   scene: fn(),
 ) {
   test_db.run(main, database.Migrations.steps[..migrations], inserts: rows, scene)
+}
+
+test "the server doesn't start with an ADMIN_TOKEN of 15 bytes"
+    with Keys, KeyChecks = server_keys("123456789012345") {
+  test_db.run(main, database.Migrations.steps, autostart: false, () => {
+    refused = scenarios.run_command("")
+    expect refused.exit_code == 2 and refused.stderr.contains("ADMIN_TOKEN")
+  })
+}
+
+test "an ADMIN_TOKEN of 16 bytes is enough" with Keys, KeyChecks = server_keys("1234567890123456") {
+  with_server(() => {
+    expect with_token("admin", "1234567890123456").get("/accounts").status() == 200
+  })
 }
 
 fn set_up_planner(name: Str) -> Customer {

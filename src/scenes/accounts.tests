@@ -6,7 +6,8 @@ import ../main { with_server }
 import ../samples { all_years, funded }
 import ./helpers/example { add_inventory, asphalt, scenario }
 import ./helpers/people {
-  Account, add_account, add_person, add_planner, get_token, is_shut_out, listed_accounts, works,
+  Account, add_account, add_person, add_planner, get_token, is_shut_out, listed_accounts,
+  new_account, works,
 }
 import ./helpers/planned { add_scenario, await_plan }
 import ./helpers/running { admin, departments_work, restart, server_keys }
@@ -22,6 +23,22 @@ test "only staff hand out tokens, and a new token ends the last one" {
     expect ann.post("/accounts/2/token", "").status() == 403
     expect admin().post("/accounts/2/token", "").status() == 201
     expect ann.put("/curves/asphalt", asphalt).status() == 401
+  })
+}
+
+test "an account needs a name of 1 to 100 characters, and a known role" {
+  with_server(() => {
+    for body in [
+      new_account("", :planner),
+      new_account("a".repeat(101), :planner),
+      `{"name":"ann","role":"admin"}`,
+      `{"name":"ann"}`,
+    ] {
+      expect admin().post("/accounts", body).status() == 400
+    }
+
+    expect listed_accounts() == ["1 admin staff false"]
+    expect admin().post("/accounts", new_account("a".repeat(100), :planner)).status() == 201
   })
 }
 

@@ -3,14 +3,14 @@ import json
 import keys
 import random
 import server/scenarios { wait }
-import ../decided { Jobs }
+import ../decided { Holds, Jobs }
 import ../main { with_server }
 import ../names
 import ../pavement { years }
 import ../samples { all_years, funded, hold, job }
 import ./helpers/example { add_inventory, overlay, scenario, untreated_score }
 import ./helpers/planned {
-  add_scenario, all_work, conflicts_of, save, settled, sheet_at, status_of,
+  add_scenario, all_work, conflicts_of, save, score_of, settled, sheet_at, status_of,
 }
 import ./helpers/running { admin, departments_work, server_keys, write_directly }
 
@@ -79,6 +79,21 @@ test "holds move work, and a change to them ends the plan unless it's only to th
     expect_score("dig", 103_100)
     expect all_work("dig") == ["3 Oak Ave overlay"]
     expect save("dig", scenario(funded([1, 3]), holds: [late, early])) == "ready"
+  })
+}
+
+test "a hold that repeats another is a change, and both are shown" {
+  with_server(() => {
+    add_inventory(admin())
+    early = hold("Main St", 1, 2)
+    add_scenario("dig", scenario(funded(all_years), holds: [early]))
+    expect score_of("dig") == 80_600
+    expect all_work("dig") == ["3 Main St overlay", "7 Main St overlay"]
+    expect save("dig", scenario(funded(all_years), holds: [early])) == "ready"
+
+    expect save("dig", scenario(funded(all_years), holds: [early, early])) == "waiting"
+    expect json.decode<Holds>(settled("dig").json_at("holds")) == [early, early]
+    expect score_of("dig") == 80_600
   })
 }
 

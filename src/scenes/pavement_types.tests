@@ -6,8 +6,10 @@ import tasks
 import server/scenarios { Reply, set_peer, wait }
 import ../main { with_server }
 import ../samples { funded, job }
-import ./helpers/example { add_inventory, curve, overlay, scenario, seal }
-import ./helpers/planned { add_scenario, all_work, conflicts_of, settled, sheet_at, status_of }
+import ./helpers/example { add_inventory, asphalt, curve, main_street, overlay, scenario, seal }
+import ./helpers/planned {
+  add_scenario, all_work, await_plan, conflicts_of, score_of, settled, sheet_at, status_of,
+}
 import ./helpers/running {
   admin, departments_work, restart, round_trip, server_keys, write_directly,
 }
@@ -97,6 +99,25 @@ test "plans follow each change to a treatment's types, or to a segment's" {
     expect admin().put("/treatments/overlay", overlay).status() == 204
     expect admin().get("/treatments").json_at("items.1") == unlimited
     expect_overlays_anywhere()
+  })
+}
+
+test "a treatment that lists every curve isn't for one that's added later" {
+  with_server(() => {
+    add_inventory(admin())
+    limit("overlay", overlay, ["asphalt"])
+    add_scenario("ample", scenario(funded([1], 4_000.00)))
+    expect score_of("ample") == 64_700
+
+    expect admin().put("/curves/gravel", asphalt).status() == 204
+    expect admin().put("/segments/Pit%20Rd", main_street.replace("asphalt", "gravel")).status()
+      == 204
+    await_plan("ample")
+    expect score_of("ample") == 96_700 and all_work("ample") == ["1 Main St overlay"]
+
+    expect admin().put("/treatments/overlay", overlay).status() == 204
+    await_plan("ample")
+    expect score_of("ample") == 129_400
   })
 }
 

@@ -3,12 +3,14 @@ import json
 import keys
 import server/scenarios
 import ../main { with_server }
+import ../names
+import ../plans { Budgets }
 import ../samples { all_years, funded }
 import ../summary { Summary }
 import ./helpers/example {
   add_inventory, batch, curve, overlaid_score, scenario, seal, untreated_score,
 }
-import ./helpers/planned { add_scenario, await_plan, score_of, sheet_at }
+import ./helpers/planned { add_scenario, all_work, await_plan, score_of, settled, sheet_at }
 import ./helpers/running { admin, server_keys }
 
 with scenarios
@@ -36,6 +38,40 @@ test "scenarios are compared side by side, in the order asked for" {
     expect admin().get("/scenarios").text_at("items.1.name") == "lean"
     expect admin().get("/comparison?scenario=lean&scenario=none").status() == 404
     expect admin().get("/comparison").status() == 400
+  })
+}
+
+test "a comparison names up to 100 scenarios, which may repeat" {
+  with_server(() => {
+    add_inventory(admin())
+    add_scenario("a%2Fb", scenario(funded(all_years)))
+    twice = admin().get("/comparison?scenario=a%2Fb&scenario=a%2Fb")
+    expect twice.int_at("scenarios.size") == 2
+    for at in 0..2 {
+      expect twice.text_at("scenarios.{at}.name") == "a/b"
+      expect twice.int_at("scenarios.{at}.plan.score") == 87_900
+    }
+
+    for (count, status) in [(100, 200), (101, 400)] {
+      query = List.filled(count, Text("scenario=a%2Fb")).join("&")
+      expect admin().get("/comparison?{query}").status() == status
+    }
+  })
+}
+
+test "a plan may lower a segment's condition, to bring it into another treatment's range" {
+  with_server(() => {
+    add_inventory(admin())
+    old_street = `{"pavement_type":"asphalt","area_m2":100,"condition":80,"age":10}`
+    cheap_seal = `{"cost_per_m2":1,"min_condition":70,"max_condition":90,"reset_age":6}`
+    expect admin().put("/segments/Main%20St", old_street).status() == 204
+    expect admin().put("/treatments/seal", cheap_seal).status() == 204
+    add_scenario("full", scenario(funded(all_years)))
+    expect score_of("full") == 85_100 and settled("full").int_at("plan.untreated_score") == 80_000
+    expect sheet_at("/scenarios/full/years/1/work.csv")
+      == ["Main St|asphalt|100|seal|100.00|80|62|no"]
+    expect all_work("full").filter(work => work.ends_with("overlay"))
+      == ["2 Main St overlay", "6 Main St overlay", "10 Main St overlay"]
   })
 }
 
@@ -93,21 +129,36 @@ test "outdated work isn't downloaded, and a spreadsheet can't run a name" {
   })
 }
 
-test "a name that looks like a date has one ' before it, and other names are left alone" {
-  marked: List<Text> = ["MAR12", "SEP-1", "May 5", "Dec 2020", "12-Mar", "june 3", "3-4", "00417"]
-  plain: List<Text> = ["March", "May St", "Market 12", "CR12", "5th Ave", "104"]
+// Segments with these names have these `cells` in both files, and keep their names in the
+// inventory.
+fn expect_written_as(names: [Text], cells: [Text], budgets: Budgets) {
   with_server(() => {
     add_inventory(admin())
     expect admin().delete("/segments/Main%20St").status() == 204
-    expect admin().post("/segments", batch(marked + plain)).status() == 204
-    add_scenario("base", scenario(funded(all_years, 1_000_000.00)))
+    expect admin().post("/segments", batch(names)).status() == 204
+    add_scenario("base", scenario(budgets))
     for file in ["years/1/work.csv", "conditions.csv"] {
       written = sheet_at("/scenarios/base/{file}").map(row => Text(row.cut('|').0))
-      expect written.sorted() == (marked.map(name => "'{name}") + plain).sorted()
+      expect written.sorted() == cells.sorted()
     }
 
     listed = admin().get("/segments")
     saved = List.filled_by(listed.int_at("items.size"), at => listed.text_at("items.{at}.name"))
-    expect saved.sorted() == (marked + plain).sorted()
+    expect saved.sorted() == names.sorted()
   })
+}
+
+test "a name that looks like a date has one ' before it, and other names are left alone" {
+  marked: List<Text> = ["MAR12", "SEP-1", "May 5", "Dec 2020", "12-Mar", "june 3", "3-4", "00417"]
+  plain: List<Text> = ["March", "May St", "Market 12", "CR12", "5th Ave", "104"]
+  cells = marked.map(name => "'{name}") + plain
+  expect_written_as(marked + plain, cells, funded(all_years, 1_000_000.00))
+}
+
+test "a name that a spreadsheet would change gets a ', even if it has one of its own" {
+  expect_written_as(
+    ["true", "1E5", "'MAR12", "'=1", "a,=1", "Sept 5", "'Main"],
+    ["'true", "'1E5", "''MAR12", "''=1", "a,'=1", "Sept 5", "'Main"],
+    funded([1], 1_000_000.00),
+  )
 }
