@@ -1,12 +1,11 @@
 #!/usr/bin/env python3
 """Restores backups under the built server, with pg_dump and pg_restore, and checks what it then shows.
 
-It takes the same variables as county.py. With NO_PAUSE=1 the server also runs while the tables are gone.
+With NO_PAUSE=1 the server also runs while the tables are gone.
 """
-import contextlib, json, os, signal, subprocess, time
+import contextlib, os, subprocess, time
 
-import county
-from county import call, ok, sheet, wait_for, with_server
+from helpers.server import wait_for, with_servers
 
 DATABASE = os.environ["DATABASE_URL"]
 EVERY_YEAR = [2000] * 10
@@ -21,16 +20,16 @@ def restore(*options):
 
 
 @contextlib.contextmanager
-def server_paused():
+def paused(server):
     """The server polls for jobs, and `stet test` fails a script if any statement finds its table gone."""
     if os.environ.get("NO_PAUSE") == "1":
         yield
         return
 
     def pause_if_idle():  # A transaction's locks would hold up the restore.
-        county.server.send_signal(signal.SIGCONT)
+        server.resume()
         time.sleep(0.05)
-        county.server.send_signal(signal.SIGSTOP)
+        server.pause()
         busy = "select count(*) from pg_stat_activity where datname = current_database() and state <> 'idle'"
         return subprocess.run(["psql", "-Atc", busy, DATABASE], check=True, capture_output=True, text=True).stdout == "1\n"
 
@@ -38,61 +37,61 @@ def server_paused():
         wait_for("an idle server", 30, pause_if_idle)
         yield
     finally:
-        county.server.send_signal(signal.SIGCONT)
+        server.resume()
 
 
-def save_main_street(area):
-    ok("PUT", "/segments/Main St", {"pavement_type": "asphalt", "area_m2": area, "condition": 60, "age": 5})
+def save_main_street(server, area):
+    server.ok("PUT", "/segments/Main St", {"pavement_type": "asphalt", "area_m2": area, "condition": 60, "age": 5})
 
 
-def promise(name, year):
+def promise(server, name, year):
     job = {"segment": "Main St", "year": year, "treatment": "overlay"}
-    ok("PUT", f"/scenarios/{name}", {"budgets": EVERY_YEAR, "committed": [job]})
+    server.ok("PUT", f"/scenarios/{name}", {"budgets": EVERY_YEAR, "committed": [job]})
 
 
-def settled(name):
-    shown = lambda: json.loads(ok("GET", f"/scenarios/{name}"))
+def settled(server, name):
+    shown = lambda: server.json("GET", f"/scenarios/{name}")
     wait_for(name, 90, lambda: shown()["status"] not in ("waiting", "running"))
     return shown()
 
 
-def expect_plan(name, score, area):
-    plan = settled(name)["plan"]
+def expect_plan(server, name, score, area):
+    plan = settled(server, name)["plan"]
     assert (plan["score"], plan["years"][0]["spent"]) == (score, 20 * area), plan
-    assert json.loads(ok("GET", f"/comparison?scenario={name}"))["scenarios"][0]["plan"] == plan
-    rows = [",".join(row.values()) for row in sheet(f"/scenarios/{name}/years/1/work.csv")]
+    assert server.json("GET", f"/comparison?scenario={name}")["scenarios"][0]["plan"] == plan
+    rows = [",".join(row.values()) for row in server.sheet(f"/scenarios/{name}/years/1/work.csv")]
     assert rows == [f"Main St,asphalt,{area},overlay,{20 * area}.00,60,95,no"], rows
 
 
-def expect_out_of_range(name, year, condition):
-    conflicts = settled(name)["conflicts"]
+def expect_out_of_range(server, name, year, condition):
+    conflicts = settled(server, name)["conflicts"]
     assert conflicts == [{"reason": "out_of_range", "segment": "Main St", "year": year, "condition": condition}], conflicts
 
 
-def check_changes_after_a_restore():
+def check_changes_after_a_restore(server):
     back_up()
-    save_main_street(50)
-    expect_plan("full", 43_950, 50)
-    promise("late", 4)
-    expect_out_of_range("late", 4, 36)
+    save_main_street(server, 50)
+    expect_plan(server, "full", 43_950, 50)
+    promise(server, "late", 4)
+    expect_out_of_range(server, "late", 4, 36)
 
-    with server_paused():
+    with paused(server):
         restore("--clean")
-    expect_plan("full", 87_900, 100)
-    save_main_street(80)
-    expect_plan("full", 70_320, 80)
-    promise("late", 5)  # It gets the id that the lost scenario had.
-    expect_out_of_range("late", 5, 28)
+    expect_plan(server, "full", 87_900, 100)
+    save_main_street(server, 80)
+    expect_plan(server, "full", 70_320, 80)
+    promise(server, "late", 5)  # It gets the id that the lost scenario had.
+    expect_out_of_range(server, "late", 5, 28)
 
 
-def check_slow_restore(late_table):
+def check_slow_restore(server, late_table):
     """Stops a restore before one table's rows, while the server is read and its job has work to do."""
-    save_main_street(100)
-    promise("late", 4)
-    expect_out_of_range("late", 4, 36)
-    expect_plan("full", 87_900, 100)
-    promise("early", 1)
-    settled("early")
+    save_main_street(server, 100)
+    promise(server, "late", 4)
+    expect_out_of_range(server, "late", 4, 36)
+    expect_plan(server, "full", 87_900, 100)
+    promise(server, "early", 1)
+    settled(server, "early")
     due = "update scenario set revision = revision + 1, status = 'waiting', due_at = now() + '2s' where name <> 'late'"
     subprocess.run(["psql", "--quiet", "--command", due, DATABASE], check=True)
     back_up()
@@ -107,31 +106,31 @@ def check_slow_restore(late_table):
     # This leaves the tables empty, as the first part of a plain --clean does.
     script = subprocess.run(["pg_restore", "--clean", "--file=-", "backup"], check=True, capture_output=True, text=True).stdout
     drops = "\n".join(line for line in script.splitlines() if line.startswith(("DROP ", "ALTER ")) and "DROP " in line)
-    with server_paused():
+    with paused(server):
         subprocess.run(["psql", "--quiet", "--set=ON_ERROR_STOP=1", DATABASE], input=drops, text=True, check=True)
         restore("--section=pre-data")
     restore("--section=data", "--use-list=first")
     for _ in range(8):
-        call("GET", "/scenarios/late")
-        call("GET", "/comparison?scenario=full&scenario=early")
+        server.call("GET", "/scenarios/late")
+        server.call("GET", "/comparison?scenario=full&scenario=early")
         time.sleep(0.5)
     restore("--section=data", "--use-list=last")
     restore("--section=post-data")
 
-    expect_out_of_range("late", 4, 36)
-    expect_plan("full", 87_900, 100)
-    assert settled("early")["plan"]["score"] == 87_900
+    expect_out_of_range(server, "late", 4, 36)
+    expect_plan(server, "full", 87_900, 100)
+    assert settled(server, "early")["plan"]["score"] == 87_900
 
 
-def run():
-    ok("PUT", "/curves/asphalt", {"conditions": [100, 95, 90, 84, 78, 70, 62, 54, 46, 38, 30]})
-    ok("PUT", "/treatments/overlay", {"cost_per_m2": 20, "min_condition": 40, "max_condition": 70, "reset_age": 1})
-    save_main_street(100)
-    ok("PUT", "/scenarios/full", {"budgets": EVERY_YEAR})
-    expect_plan("full", 87_900, 100)
-    check_changes_after_a_restore()
+def run(server):
+    server.ok("PUT", "/curves/asphalt", {"conditions": [100, 95, 90, 84, 78, 70, 62, 54, 46, 38, 30]})
+    server.ok("PUT", "/treatments/overlay", {"cost_per_m2": 20, "min_condition": 40, "max_condition": 70, "reset_age": 1})
+    save_main_street(server, 100)
+    server.ok("PUT", "/scenarios/full", {"budgets": EVERY_YEAR})
+    expect_plan(server, "full", 87_900, 100)
+    check_changes_after_a_restore(server)
     for table in ["segment", "treatment"]:
-        check_slow_restore(table)
+        check_slow_restore(server, table)
 
 
-with_server(run)
+with_servers(run)
