@@ -40,8 +40,21 @@ def paused(server):
         server.resume()
 
 
+def restore_empty_tables(server):
+    """Does the first part of a plain --clean, which leaves the tables with no rows and no keys."""
+    script = subprocess.run(["pg_restore", "--clean", "--file=-", "backup"], check=True, capture_output=True, text=True).stdout
+    drops = "\n".join(line for line in script.splitlines() if line.startswith(("DROP ", "ALTER ")) and "DROP " in line)
+    with paused(server):
+        subprocess.run(["psql", "--quiet", "--set=ON_ERROR_STOP=1", DATABASE], input=drops, text=True, check=True)
+        restore("--section=pre-data")
+
+
+def main_street(area):
+    return {"pavement_type": "asphalt", "area_m2": area, "condition": 60, "age": 5}
+
+
 def save_main_street(server, area):
-    server.ok("PUT", "/segments/Main St", {"pavement_type": "asphalt", "area_m2": area, "condition": 60, "age": 5})
+    server.ok("PUT", "/segments/Main St", main_street(area))
 
 
 def promise(server, name, year):
@@ -66,6 +79,35 @@ def expect_plan(server, name, score, area):
 def expect_out_of_range(server, name, year, condition):
     conflicts = settled(server, name)["conflicts"]
     assert conflicts == [{"reason": "out_of_range", "segment": "Main St", "year": year, "condition": condition}], conflicts
+
+
+def check_ended_token_comes_back(server):
+    account = server.json("POST", "/accounts", {"name": "ann", "role": "planner"})["id"]
+    token = server.json("POST", f"/accounts/{account}/token")["token"]
+    back_up()
+    server.ok("DELETE", f"/accounts/{account}")
+    assert server.call("GET", "/segments", token=token)[0] == 401
+
+    with paused(server):
+        restore("--clean")
+    assert server.call("GET", "/segments", token=token)[0] == 200
+    server.ok("DELETE", f"/accounts/{account}")
+    assert server.call("GET", "/segments", token=token)[0] == 401
+
+
+def check_changes_during_a_restore(server):
+    """Stops a restore once the tables have their rows, before they get their keys."""
+    back_up()
+    restore_empty_tables(server)
+    restore("--section=data")
+    for change in [
+        ("PUT", "/segments/Main St", main_street(50)),
+        ("PUT", "/scenarios/full", {"budgets": [0] * 10}),
+        ("DELETE", "/scenarios/full"),
+    ]:
+        assert server.call(*change)[0] == 503, change
+    restore("--section=post-data")
+    expect_plan(server, "full", 87_900, 100)
 
 
 def check_changes_after_a_restore(server):
@@ -103,12 +145,7 @@ def check_slow_restore(server, late_table):
         with open(name, "w") as file:
             file.write("\n".join(listed))
 
-    # This leaves the tables empty, as the first part of a plain --clean does.
-    script = subprocess.run(["pg_restore", "--clean", "--file=-", "backup"], check=True, capture_output=True, text=True).stdout
-    drops = "\n".join(line for line in script.splitlines() if line.startswith(("DROP ", "ALTER ")) and "DROP " in line)
-    with paused(server):
-        subprocess.run(["psql", "--quiet", "--set=ON_ERROR_STOP=1", DATABASE], input=drops, text=True, check=True)
-        restore("--section=pre-data")
+    restore_empty_tables(server)
     restore("--section=data", "--use-list=first")
     for _ in range(8):
         server.call("GET", "/scenarios/late")
@@ -128,6 +165,8 @@ def run(server):
     save_main_street(server, 100)
     server.ok("PUT", "/scenarios/full", {"budgets": EVERY_YEAR})
     expect_plan(server, "full", 87_900, 100)
+    check_ended_token_comes_back(server)
+    check_changes_during_a_restore(server)
     check_changes_after_a_restore(server)
     for table in ["segment", "treatment"]:
         check_slow_restore(server, table)
