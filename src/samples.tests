@@ -20,6 +20,25 @@ pub fn road(area_m2: Area, condition: Condition, age: Age) -> Segment {
   Segment { name: "road", area_m2, condition, age, curve: long_asphalt() }
 }
 
+pub fn on_curve(conditions: ConditionsByAge, segments: [Segment]) -> List<Segment> {
+  curve = Frozen.of(Curve { pavement_type: "asphalt", conditions })
+  segments.map(segment => Segment { ..segment, curve })
+}
+
+pub fn alike_streets(count: Size, condition: Condition) -> List<Segment> {
+  on_curve(asphalt_conditions, List.filled(count, road(100, condition, 5)))
+}
+
+pub fn held(take segment: Segment, from: Year, to: Year) -> Segment {
+  for year in from..=to { segment.is_held[year] = true }
+  segment
+}
+
+pub fn promised(take segment: Segment, year: Year, job: Frozen<Treatment>) -> Segment {
+  segment.committed[year] = job
+  segment
+}
+
 pub fn treatment(
   name: Str,
   cost_per_m2: UnitCost,

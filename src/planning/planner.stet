@@ -14,7 +14,7 @@ pub data Solution { plan: Plan, upper_bound: Int }
 
 // The search of a small network is cut short if a step has more states than this. That can happen
 // with as few as six roads.
-const full_width = 20_000
+pub const full_width = 20_000
 
 // The segments' committed jobs have to keep the rules by themselves. This then only fails if the
 // search has a bug, and proposes work that breaks one.

@@ -1,7 +1,13 @@
 import random
-import ../pavement { Condition, Curve, Money, Schedule }
+import ../pavement { Curve, Money }
 import ../samples {
-  all_years, county, funded, only_for, overlay, road, schedule, seal, treatment, usual_treatments,
+  alike_streets, all_years, county, funded, held, on_curve, only_for, overlay, promised, road,
+  schedule, seal, treatment, usual_treatments,
+}
+import ./drawn { Drawn, draw_network, expect_honest, expect_order_is_ignored, random_curve }
+import ./models {
+  ModelRoad, best_by_roads, best_by_years, best_of_all, best_with_one_overlay, expect_no_waste,
+  expect_nothing_left_out,
 }
 
 test "with no money, no treatments or no segments, no work is planned" {
@@ -84,99 +90,6 @@ test "odd curves, treatments and budgets still get a plan, with no waste" (seed:
   for entry in solution.plan.entries { expect_no_waste(entry) }
 }
 
-// ## A plain model
-// It's written from the spec, tries every schedule, and calls nothing of the planner's.
-
-data ModelRoad {
-  pavement_type: Text,
-  area: Int,
-  condition: Int,
-  age: Int,
-  curve: List<Int>,
-  is_treated: Bool = false,
-  lost: Int = 0,
-}
-
-fn ModelRoad.of(segment: Segment) -> ModelRoad {
-  ModelRoad {
-    pavement_type: segment.curve.pavement_type,
-    area: segment.area_m2,
-    condition: segment.condition,
-    age: segment.age,
-    curve: segment.curve.conditions.map(condition => Int(condition)),
-  }
-}
-
-fn ModelRoad.may_get(self, work: Treatment) -> Bool {
-  listed = work.pavement_types else return true
-  listed.any(name => name == @pavement_type)
-}
-
-fn ModelRoad.curve_now(self) -> Int { @curve[min(@age, @curve.size - 1)] }
-
-fn ModelRoad.now(self) -> Int {
-  if @is_treated { @curve_now() } else { max(@condition - @lost, 0) }
-}
-
-fn ModelRoad.a_year_on(self) -> ModelRoad {
-  older = ModelRoad { ..self, age: @age + 1 }
-  ModelRoad { ..older, lost: @lost + @curve_now() - older.curve_now() }
-}
-
-// The road's score with this work, or none if any of it is out of range or for other pavements.
-fn ModelRoad.score_with(self, work: Schedule) -> Int? {
-  var aging = copy self, score = 0
-  for choice in work {
-    if choice is some(chosen) {
-      if not @may_get(chosen) { return none }
-      if not (chosen.min_condition <= aging.now() <= chosen.max_condition) { return none }
-      aging = ModelRoad { ..aging, age: chosen.reset_age, is_treated: true }
-    }
-
-    score += aging.area * aging.now()
-    aging = aging.a_year_on()
-  }
-
-  score
-}
-
-// The best score from the road `at` in the first of these years on, with `left` cents for that
-// year.
-fn best_score(
-  roads: [ModelRoad],
-  treatments: [Frozen<Treatment>],
-  budgets: [Money],
-  at: Size,
-  left: Int,
-) -> Int {
-  if at == roads.size {
-    score = roads.sum(each => each.area * each.now())
-    if budgets.size == 1 { return score }
-    older = roads.map(each => each.a_year_on())
-    return score + best_score(older, treatments, budgets[1..], 0, budgets[1].units)
-  }
-
-  var best = best_score(roads, treatments, budgets, at + 1, left)
-  for offered in treatments {
-    if not roads[at].may_get(offered) { continue }
-    cost = roads[at].area * offered.cost_per_m2.units
-    if cost > left or not (offered.min_condition <= roads[at].now() <= offered.max_condition) {
-      continue
-    }
-
-    var treated = copy roads
-    treated[at] = ModelRoad { ..roads[at], age: offered.reset_age, is_treated: true }
-    best = max(best, best_score(treated, treatments, budgets, at + 1, left - cost))
-  }
-
-  best
-}
-
-fn random_curve(edit rng: random.Rng, name: Str) -> Frozen<Curve> {
-  conditions: List<Condition> = List.filled_by(rng.between(1, 12), _ => rng.below(101))
-  Frozen.of(Curve { pavement_type: name, conditions: conditions.sorted().reversed() })
-}
-
 // Four years have money, so that the model can try everything.
 test "a small network's score is the best that any schedule reaches" (seed: u32) {
   var rng = random.new(seed), segments = List<Segment>(), treatments = List<Frozen<Treatment>>()
@@ -194,20 +107,13 @@ test "a small network's score is the best that any schedule reaches" (seed: u32)
   var budgets: Budgets = [0.00; years]
   for _ in 0..4 { budgets[rng.below(years)] = Money.units(rng.below(30)) }
 
-  roads = segments.map(each => ModelRoad.of(each))
-  best = best_score(
-    roads,
-    treatments,
-    budgets.map(budget => Money.units(budget.units)),
-    0,
-    budgets[0].units,
-  )
+  network = Drawn { segments, treatments, budgets }
+  best = best_of_all(network)
   solution = solve(segments, treatments, budgets)
   expect solution.plan.score == best and solution.upper_bound == best
 
   // The tests of larger networks rely on this quicker model.
-  network = Drawn { segments, treatments, budgets }
-  expect network.best_by_years() == best and network.best_by_roads() == best
+  expect best_by_years(network) == best and best_by_roads(network) == best
 
   // A large network relies on the prices' bound, and on searches that begin from a poor plan.
   task = Problem(segments, treatments, budgets)
@@ -217,17 +123,6 @@ test "a small network's score is the best that any schedule reaches" (seed: u32)
 }
 
 // ## Waste
-
-fn expect_no_waste(entry: Entry) {
-  model = ModelRoad.of(entry.segment)
-  score = model.score_with(entry.schedule) else panic("the work is in range")
-  for year, choice in entry.schedule {
-    if choice is none or entry.segment.committed[year] is not none { continue }
-    var rest = copy entry.schedule
-    rest[year] = none
-    if model.score_with(rest) is some(reached) { expect reached < score }
-  }
-}
 
 // The search seldom proposes waste, so this draws the work itself.
 test "whatever work is proposed, none that could be dropped is kept" (seed: u32) {
@@ -245,41 +140,6 @@ test "whatever work is proposed, none that could be dropped is kept" (seed: u32)
   expect (model.score_with(kept.schedule) else -1) >= (model.score_with(work) else 0)
 }
 
-// ## Drawn networks
-
-data Drawn { segments: List<Segment>, treatments: List<Frozen<Treatment>>, budgets: Budgets }
-
-// Areas and costs come from so few values that many tie, and some treatments are free. Their units
-// are the smallest or about the largest allowed, where the floats' errors are greatest.
-fn draw_network(edit rng: random.Rng, size: Size, funded_years: Size = years) -> Drawn {
-  area_unit = if rng.chance(0.5) { 1 } else { 3_333_333 }
-  cost_unit = if rng.chance(0.5) { 1 } else { 3_999_999 }
-  curves = [random_curve(edit rng, "a"), random_curve(edit rng, "b")]
-  segments = List.filled_by(size, number => Segment {
-    name: "road {number}",
-    area_m2: area_unit * rng.between(1, 3),
-    condition: rng.below(101),
-    age: rng.below(8),
-    curve: curves[rng.below(2)],
-  })
-
-  treatments = List.filled_by(3, number => {
-    (cost, low) = (Money.units(cost_unit * rng.below(4)), rng.below(60))
-    treatment("work {number}", cost, low, rng.between(low, 100), rng.below(6))
-  })
-
-  var budgets: Budgets = [0.00; years]
-  for year in rng.sample(List.filled_by(years, year => year), funded_years) {
-    budgets[year] = Money.units(area_unit * cost_unit * rng.between(1, 7))
-  }
-
-  Drawn { segments, treatments, budgets }
-}
-
-fn Drawn.solve(self, width: Size = full_width) -> Solution {
-  solve(copy @segments, copy @treatments, @budgets, width)
-}
-
 // Databases differ in how they sort names, so the order of the rows mustn't decide a tie.
 test "the same inventory and budgets give the same plan, in any order" (seed: u32) {
   set_time_limit(120s)
@@ -288,96 +148,10 @@ test "the same inventory and budgets give the same plan, in any order" (seed: u3
   expect_order_is_ignored(network, edit rng)
 }
 
-fn expect_order_is_ignored(take network: Drawn, edit rng: random.Rng) {
-  first = network.solve()
-  rng.shuffle(edit network.segments)
-  rng.shuffle(edit network.treatments)
-  again = network.solve()
-  expect again.plan.entries == first.plan.entries and again.upper_bound == first.upper_bound
-}
-
-// ## The true best of a larger network
-// This model decides one road in one year at a time, and merges the ways to reach a position. It
-// has no prices and no bounds, and drops nothing else.
-
-// A road has an age from its first treatment until its last year has been decided.
-data Position { ages: List<Int?>, cents_left: List<Int> }
-
-// This suits a few roads, however many years have money.
-fn Drawn.best_by_years(self) -> Int {
-  size = @segments.size
-  @best_in_order(List.filled_by(size * years, turn => (turn % size, turn / size)))
-}
-
-// This suits many roads, if few years have money.
-fn Drawn.best_by_roads(self) -> Int {
-  @best_in_order(List.filled_by(@segments.size * years, turn => (turn / years, turn % years)))
-}
-
-fn Drawn.best_in_order(self, turns: [(Int, Int)]) -> Int {
-  var untreated = @segments.map(each => ModelRoad.of(each))
-  start = Position {
-    ages: List.filled(@segments.size, none),
-    cents_left: List.filled_by(years, year => {
-      // The jobs are paid for first, so that no position is kept that can't afford them.
-      @budgets[year].units
-        - @segments.sum(each => each.area_m2 * (each.committed[year]?.cost_per_m2.units else 0))
-    }),
-  }
-
-  var scores = Map.of_pairs([(start, 0)])
-  for (at, year) in turns {
-    model = untreated[at]
-    (last_age, job) = (model.curve.size - 1, @segments[at].committed[year])
-    var next = Map<Position, Int>()
-    for position, score in scores {
-      before = if position.ages[at] is some(age) { model.curve[age] } else { model.now() }
-      var choices = List<(Int?, Int)>()
-      if job is none { choices.push((position.ages[at], 0)) }
-      for offered in @treatments {
-        if @segments[at].is_held[year] or (job is not none and job != offered) { continue }
-        if not model.may_get(offered) { continue }
-        if not (offered.min_condition <= before <= offered.max_condition) { continue }
-        cost = if job is none { model.area * offered.cost_per_m2.units } else { 0 }
-        choices.push((min(offered.reset_age, last_age), cost))
-      }
-
-      for (age, cost) in choices {
-        if cost > position.cents_left[year] { continue }
-        var moved = copy position
-        moved.ages[at] = if year == years - 1 {
-          none
-        } else {
-          age.map(now => min(now + 1, last_age))
-        }
-
-        moved.cents_left[year] = if at == @segments.size - 1 {
-          0
-        } else {
-          moved.cents_left[year] - cost
-        }
-
-        reached = score + model.area * (age.map(now => model.curve[now]) else before)
-        edit best = next.get_or_insert(moved, reached)
-        best = max(best, reached)
-      }
-    }
-
-    scores = next
-    untreated[at] = model.a_year_on()
-  }
-
-  scores.values().max() else panic("it's always possible to add nothing")
-}
-
-fn expect_honest(solution: Solution, best: Int) {
-  expect solution.plan.score <= best <= solution.upper_bound
-}
-
 test "four segments with money in every year get the best plan" (seed: u32) {
   var rng = random.new(seed)
   network = draw_network(edit rng, 4)
-  best = network.best_by_years()
+  best = best_by_years(network)
   solution = network.solve()
   expect solution.plan.score == best and solution.upper_bound == best
 
@@ -388,7 +162,7 @@ test "four segments with money in every year get the best plan" (seed: u32) {
 test "no plan beats the bound of a search that was cut short" (seed: u32) {
   var rng = random.new(seed)
   network = draw_network(edit rng, rng.between(5, joint.max_roads), funded_years: 3)
-  expect_honest(network.solve(width: rng.between(1, 20)), network.best_by_roads())
+  expect_honest(network.solve(width: rng.between(1, 20)), best_by_roads(network))
 }
 
 test "no plan beats the bound of a network that's searched in groups" (seed: u32) {
@@ -398,7 +172,7 @@ test "no plan beats the bound of a network that's searched in groups" (seed: u32
 
   // Beside a huge road, the rest gain so little that the search stops before it finds the best.
   if rng.chance(0.5) { network.segments.push(road(10_000_000, 100, 100)) }
-  expect_honest(network.solve(), network.best_by_roads())
+  expect_honest(network.solve(), best_by_roads(network))
 }
 
 // ## Large jobs among small ones
@@ -433,7 +207,7 @@ fn first_and_best_gain(seed: Int) -> (Int, Int) {
   task = Problem(network.segments, network.treatments, network.budgets)
   untreated = task.score(List.filled(task.roads.size, [none; years]))
   chosen = yearly.share_out(copy task, pricing.find_prices(task, 0.001).prices)
-  (task.score(chosen) - untreated, network.best_by_roads() - untreated)
+  (task.score(chosen) - untreated, best_by_roads(network) - untreated)
 }
 
 test "one year's money always gains at least half of what it could" (seed: u32) {
@@ -458,11 +232,6 @@ test "over ten years, the budgets do no worse than rebuilding one highway in eac
 
 // ## Work that's already decided
 
-fn held(take segment: Segment, from: Year, to: Year) -> Segment {
-  for year in from..=to { segment.is_held[year] = true }
-  segment
-}
-
 test "work waits for the end of a hold, and the bound knows that it has to" {
   solution = solve([held(road(100, 60, 5), 0, 1)], [overlay()], [2_000.00; years])
   expect solution.plan.spent_cents[..3] == [0, 0, 200_000]
@@ -470,11 +239,6 @@ test "work waits for the end of a hold, and the bound knows that it has to" {
   // These are too many to search whole, so the bound is from the prices.
   shut = solve(List.filled(20, held(road(100, 60, 5), 0, 2)), [overlay()], [2_000.00; years])
   expect shut.plan.spent_cents == [0; years] and shut.upper_bound == shut.plan.score
-}
-
-fn promised(take segment: Segment, year: Year, job: Frozen<Treatment>) -> Segment {
-  segment.committed[year] = job
-  segment
 }
 
 test "a job is paid for first, even if it gains nothing" {
@@ -509,34 +273,11 @@ test "work that would put a job out of range is bought only with the work that b
   expect chosen.all(choices => choices[0] == choices[5])
 }
 
-// Holds some of the segments for some years, and commits jobs that keep the rules by themselves.
-// Their cost is added to the budgets, so the same years have money to spare.
-fn Drawn.decide(edit self, edit rng: random.Rng) {
-  for edit segment in @segments {
-    for _ in 0..rng.below(3) {
-      from = rng.below(years)
-      segment = held(copy segment, from, rng.between(from, min(from + 3, years - 1)))
-    }
-
-    model = ModelRoad.of(segment)
-    untreated = model.score_with(pavement.no_work()) else panic("no work is out of range")
-    for _ in 0..rng.below(6) {
-      (year, job) = (rng.below(years), @treatments[rng.below(@treatments.size)])
-      if segment.is_held[year] or segment.committed[year] is not none { continue }
-      tried = promised(copy segment, year, job)
-      budget = plans.Budget.of(@budgets[year] + job.cost_per_m2 * segment.area_m2) else continue
-      if model.score_with(tried.committed) is some(score) and score >= untreated {
-        (segment, @budgets[year]) = (tried, budget)
-      }
-    }
-  }
-}
-
 test "four segments get the best plan that keeps what's decided" (seed: u32) {
   var rng = random.new(seed)
   var network = draw_network(edit rng, 4)
   network.decide(edit rng)
-  best = network.best_by_years()
+  best = best_by_years(network)
   solution = network.solve()
   expect solution.plan.score == best and solution.upper_bound == best
   expect_honest(network.solve(width: rng.between(1, 4)), best)
@@ -552,7 +293,7 @@ test "no plan that keeps what's decided beats the bound of a larger network" (se
   var network = draw_network(edit rng, rng.between(5, joint.max_roads + 8), funded_years: 2)
   network.decide(edit rng)
   solution = network.solve(width: rng.between(1, 20))
-  expect_honest(solution, network.best_by_roads())
+  expect_honest(solution, best_by_roads(network))
   for entry in solution.plan.entries { expect_no_waste(entry) }
 }
 
@@ -615,20 +356,12 @@ test "a county's plan that keeps to the types is within half a percent of the bo
   expect solution.upper_bound * 995 / 1_000 <= solution.plan.score <= solution.upper_bound
 }
 
-// The drawn segments are of the types a and b. Call this before `decide`.
-fn Drawn.limit_types(edit self, edit rng: random.Rng) {
-  lists: List<List<Text>> = [["a"], ["b"], ["a", "b"], ["b", "c"], ["c"]]
-  for edit work in @treatments {
-    if rng.chance(0.8) { work = only_for(lists[rng.below(lists.size)], work) }
-  }
-}
-
 test "four segments get the best plan that keeps to the types" (seed: u32) {
   var rng = random.new(seed)
   var network = draw_network(edit rng, 4)
   network.limit_types(edit rng)
   if rng.chance(0.5) { network.decide(edit rng) }
-  best = network.best_by_years()
+  best = best_by_years(network)
   solution = network.solve()
   expect solution.plan.score == best and solution.upper_bound == best
   expect_honest(network.solve(width: rng.between(1, 4)), best)
@@ -645,7 +378,7 @@ test "no plan that keeps to the types beats the bound of a larger network" (seed
   network.limit_types(edit rng)
   if rng.chance(0.5) { network.decide(edit rng) }
   solution = network.solve(width: rng.between(1, 20))
-  expect_honest(solution, network.best_by_roads())
+  expect_honest(solution, best_by_roads(network))
   for entry in solution.plan.entries { expect_no_waste(entry) }
 }
 
@@ -667,15 +400,6 @@ test "listing every type is like having no list, and listing none in use is like
 }
 
 // ## Money that's left over
-
-fn on_curve(conditions: pavement.ConditionsByAge, segments: [Segment]) -> List<Segment> {
-  curve = Frozen.of(Curve { pavement_type: "asphalt", conditions })
-  segments.map(segment => Segment { ..segment, curve })
-}
-
-fn alike_streets(count: Size, condition: Condition) -> List<Segment> {
-  on_curve(samples.asphalt_conditions, List.filled(count, road(100, condition, 5)))
-}
 
 test "alike streets aren't left untreated while their money lapses" {
   set_time_limit(120s)
@@ -700,27 +424,6 @@ test "money does lapse in a year when every street is held" {
   streets = alike_streets(16, 60).map(street => held(street, 0, 0))
   plan = solve(streets, [overlay()], funded([1, 2, 3], 12_000.00)).plan
   expect plan.score == 948_800 and plan.spent_cents[..3] == [0, 1_200_000, 1_200_000]
-}
-
-// Tries each treatment in each free year of each segment.
-fn expect_nothing_left_out(plan: Plan, treatments: [Frozen<Treatment>]) {
-  for year in 0..years {
-    spent = plan.entries.sum(entry => {
-      entry.segment.area_m2 * (entry.schedule[year]?.cost_per_m2.units else 0)
-    })
-
-    for entry in plan.entries {
-      if entry.schedule[year] is not none or entry.segment.is_held[year] { continue }
-      model = ModelRoad.of(entry.segment)
-      score = model.score_with(entry.schedule) else panic("the work is in range")
-      for work in treatments {
-        if spent + model.area * work.cost_per_m2.units > plan.budgets[year].units { continue }
-        var more = copy entry.schedule
-        more[year] = work
-        if model.score_with(more) is some(reached) { expect reached <= score }
-      }
-    }
-  }
 }
 
 // A narrow search leaves more out, as the full one does in a harder network.
@@ -789,43 +492,6 @@ test "the largest highways are planned well among many lesser ones" {
   segments = highways + List.filled(13, road(3_000, 59, 4))
   expect solve(segments, usual_treatments(), funded([1, 2, 3], 965_000.00)).plan.score
     >= 110_000_000
-}
-
-// The road's score with one overlay in this year, if that's in range.
-fn overlaid_in(segment: Segment, year: Year) -> Int? {
-  ModelRoad.of(segment).score_with(schedule([(year, overlay())]))
-}
-
-fn left_alone(segment: Segment) -> Int {
-  ModelRoad.of(segment).score_with(pavement.no_work()) else panic("no work is out of range")
-}
-
-// The true best, if no road can have two overlays. It tries every year for each highway. Alike
-// streets then take the years that gain most.
-fn best_with_one_overlay(highways: [Segment], streets: [Segment], cents: [Int]) -> Int {
-  if highways.first() is some(highway) {
-    var best = left_alone(highway) + best_with_one_overlay(highways[1..], streets, cents)
-    for year in 0..years {
-      var left = copy cents
-      left[year] -= 2_000 * highway.area_m2
-      if left[year] < 0 { continue }
-      score = overlaid_in(highway, year) else continue
-      best = max(best, score + best_with_one_overlay(highways[1..], streets, left))
-    }
-
-    return best
-  }
-
-  untreated = left_alone(streets[0])
-  var scores = List.filled(streets.size, untreated)
-  for year in 0..years {
-    room = cents[year] / (2_000 * streets[0].area_m2)
-    if room > 0 {
-      scores.append(List.filled(room, overlaid_in(streets[0], year) else continue))
-    }
-  }
-
-  scores.sorted().reversed()[..streets.size].sum()
 }
 
 // The true best never falls as the budgets rise, so more money can't lose 1% either. An overlaid
