@@ -71,6 +71,20 @@ pub fn Drawn.limit_types(edit self, edit rng: random.Rng) {
   }
 }
 
+// What a plan has to keep to, besides its budgets. Half of those with `types` have decisions too.
+pub type Limits = nothing | decisions | types
+
+pub fn Drawn.add_limits(edit self, limits: Limits, edit rng: random.Rng) {
+  match limits {
+    :nothing => {}
+    :decisions => @decide(edit rng)
+    :types => {
+      @limit_types(edit rng)
+      if rng.chance(0.5) { @decide(edit rng) }
+    }
+  }
+}
+
 pub fn Drawn.solve(self, width: Size = full_width) -> Solution {
   solve(copy @segments, copy @treatments, @budgets, width)
 }

@@ -4,7 +4,7 @@ import ../samples {
   alike_streets, all_years, county, funded, held, on_curve, only_for, overlay, promised, road,
   schedule, seal, treatment, usual_treatments,
 }
-import ./drawn { Drawn, draw_network, expect_honest, expect_order_is_ignored, random_curve }
+import ./drawn { Drawn, Limits, draw_network, expect_honest, expect_order_is_ignored, random_curve }
 import ./models {
   ModelRoad, best_by_roads, best_by_years, best_of_all, best_with_one_overlay, expect_no_waste,
   expect_nothing_left_out,
@@ -141,38 +141,50 @@ test "whatever work is proposed, none that could be dropped is kept" (seed: u32)
 }
 
 // Databases differ in how they sort names, so the order of the rows mustn't decide a tie.
-test "the same inventory and budgets give the same plan, in any order" (seed: u32) {
+test "the same inventory and scenario give the same plan, in any order" (seed: u32) {
   set_time_limit(120s)
   var rng = random.new(seed)
-  network = draw_network(edit rng, if rng.chance(0.1) { 17 } else { rng.between(2, 6) })
+  var network = draw_network(edit rng, if rng.chance(0.1) { 17 } else { rng.between(2, 6) })
+  network.add_limits(each(Limits.nothing, :decisions), edit rng)
   expect_order_is_ignored(network, edit rng)
 }
 
-test "four segments with money in every year get the best plan" (seed: u32) {
+test "four segments with money in every year get the best plan within their limits" (seed: u32) {
   var rng = random.new(seed)
-  network = draw_network(edit rng, 4)
+  var network = draw_network(edit rng, 4)
+  network.add_limits(each(Limits.all), edit rng)
   best = best_by_years(network)
   solution = network.solve()
   expect solution.plan.score == best and solution.upper_bound == best
 
   // So narrow a search is cut short, as a larger network's is at the full width.
   expect_honest(network.solve(width: rng.between(1, 4)), best)
+
+  // A large network relies on the prices' bound.
+  task = Problem(network.segments, network.treatments, network.budgets)
+  expect round_bound(pricing.find_prices(task, 0.001).bound) >= best
 }
 
-test "no plan beats the bound of a search that was cut short" (seed: u32) {
-  var rng = random.new(seed)
-  network = draw_network(edit rng, rng.between(5, joint.max_roads), funded_years: 3)
-  expect_honest(network.solve(width: rng.between(1, 20)), best_by_roads(network))
+// Up to `joint.max_roads`, a search of the whole network is cut short. More are searched in groups.
+table Larger | fewest: Size        | most: Size          | funded_years: Size | limits: Limits {
+  cut_short  | 5                   | joint.max_roads     | 3                  | :nothing
+  in_groups  | joint.max_roads + 1 | joint.max_roads + 8 | 2                  | :nothing
+  decided    | 5                   | joint.max_roads + 8 | 2                  | :decisions
+  typed      | 5                   | joint.max_roads + 8 | 2                  | :types
 }
 
-test "no plan beats the bound of a network that's searched in groups" (seed: u32) {
+test "no plan beats the bound of a larger network" (seed: u32) {
   set_time_limit(120s)
   var rng = random.new(seed)
-  var network = draw_network(edit rng, joint.max_roads + rng.between(1, 8), funded_years: 2)
+  kind = each(Larger.all)
+  var network = draw_network(edit rng, rng.between(kind.fewest, kind.most), kind.funded_years)
+  network.add_limits(kind.limits, edit rng)
 
   // Beside a huge road, the rest gain so little that the search stops before it finds the best.
-  if rng.chance(0.5) { network.segments.push(road(10_000_000, 100, 100)) }
-  expect_honest(network.solve(), best_by_roads(network))
+  if kind == :in_groups and rng.chance(0.5) { network.segments.push(road(10_000_000, 100, 100)) }
+  solution = network.solve(width: rng.between(1, 20))
+  expect_honest(solution, best_by_roads(network))
+  for entry in solution.plan.entries { expect_no_waste(entry) }
 }
 
 // ## Large jobs among small ones
@@ -273,38 +285,6 @@ test "work that would put a job out of range is bought only with the work that b
   expect chosen.all(choices => choices[0] == choices[5])
 }
 
-test "four segments get the best plan that keeps what's decided" (seed: u32) {
-  var rng = random.new(seed)
-  var network = draw_network(edit rng, 4)
-  network.decide(edit rng)
-  best = best_by_years(network)
-  solution = network.solve()
-  expect solution.plan.score == best and solution.upper_bound == best
-  expect_honest(network.solve(width: rng.between(1, 4)), best)
-
-  // A large network relies on the prices' bound.
-  task = Problem(network.segments, network.treatments, network.budgets)
-  expect round_bound(pricing.find_prices(task, 0.001).bound) >= best
-}
-
-test "no plan that keeps what's decided beats the bound of a larger network" (seed: u32) {
-  set_time_limit(120s)
-  var rng = random.new(seed)
-  var network = draw_network(edit rng, rng.between(5, joint.max_roads + 8), funded_years: 2)
-  network.decide(edit rng)
-  solution = network.solve(width: rng.between(1, 20))
-  expect_honest(solution, best_by_roads(network))
-  for entry in solution.plan.entries { expect_no_waste(entry) }
-}
-
-test "the same jobs and holds give the same plan, in any order of the rows" (seed: u32) {
-  set_time_limit(120s)
-  var rng = random.new(seed)
-  var network = draw_network(edit rng, if rng.chance(0.1) { 17 } else { rng.between(2, 6) })
-  network.decide(edit rng)
-  expect_order_is_ignored(network, edit rng)
-}
-
 // The later searches could hide a fault in this one, by replacing its work.
 test "sharing out the budgets keeps the jobs in range and paid for" (seed: u32) {
   var rng = random.new(seed)
@@ -354,32 +334,6 @@ test "a county's plan that keeps to the types is within half a percent of the bo
 
   solution = solve(county(300, 1), treatments, [2_340_000.00; years])
   expect solution.upper_bound * 995 / 1_000 <= solution.plan.score <= solution.upper_bound
-}
-
-test "four segments get the best plan that keeps to the types" (seed: u32) {
-  var rng = random.new(seed)
-  var network = draw_network(edit rng, 4)
-  network.limit_types(edit rng)
-  if rng.chance(0.5) { network.decide(edit rng) }
-  best = best_by_years(network)
-  solution = network.solve()
-  expect solution.plan.score == best and solution.upper_bound == best
-  expect_honest(network.solve(width: rng.between(1, 4)), best)
-
-  // A large network relies on the prices' bound.
-  task = Problem(network.segments, network.treatments, network.budgets)
-  expect round_bound(pricing.find_prices(task, 0.001).bound) >= best
-}
-
-test "no plan that keeps to the types beats the bound of a larger network" (seed: u32) {
-  set_time_limit(120s)
-  var rng = random.new(seed)
-  var network = draw_network(edit rng, rng.between(5, joint.max_roads + 8), funded_years: 2)
-  network.limit_types(edit rng)
-  if rng.chance(0.5) { network.decide(edit rng) }
-  solution = network.solve(width: rng.between(1, 20))
-  expect_honest(solution, best_by_roads(network))
-  for entry in solution.plan.entries { expect_no_waste(entry) }
 }
 
 fn work_by_name(plan: Plan) -> List<List<Text?>> {
