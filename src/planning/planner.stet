@@ -166,7 +166,7 @@ fn best_addition(entry: Entry, treatments: [Frozen<Treatment>], unspent: Cents) 
 }
 
 // Drops added work that gains nothing, as when it prepared for a treatment that then wasn't funded.
-fn without_waste(take entry: Entry) -> Entry {
+pub fn without_waste(take entry: Entry) -> Entry {
   claim has_no_waste(result)
   claim result.segment == old entry.segment
   claim every year in 0..years {

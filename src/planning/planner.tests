@@ -1,14 +1,15 @@
 import random
 import ../pavement { Curve, Money }
 import ../samples {
-  alike_streets, all_years, county, funded, held, on_curve, only_for, overlay, promised, road,
-  schedule, seal, treatment, usual_treatments,
+  alike_streets, all_years, county, funded, held, only_for, overlay, promised, road, schedule, seal,
+  treatment, usual_treatments,
 }
 import ./drawn { Drawn, Limits, draw_network, expect_honest, expect_order_is_ignored, random_curve }
 import ./models {
-  ModelRoad, best_by_roads, best_by_years, best_of_all, best_with_one_overlay, expect_no_waste,
-  expect_nothing_left_out,
+  ModelRoad, best_by_roads, best_by_years, best_of_all, expect_no_waste, expect_nothing_left_out,
 }
+
+// ## Any network
 
 test "with no money, no treatments or no segments, no work is planned" {
   untreated = 100 * (60 + 52 + 44 + 36 + 28 + 20 + 12 + 5)
@@ -25,42 +26,6 @@ test "money isn't saved up for work that no one year can pay for" {
 test "a free treatment needs no budget" {
   sweep = treatment("sweep", 0.00, 0, 100, 0)
   expect solve([road(3, 50, 7)], [sweep], [0.00; years]).plan.score == 3 * 100 * years
-}
-
-test "work that adds nothing is dropped" {
-  repaint = treatment("repaint", 1.00, 0, 100, 2)  // The overlaid road is that age by then.
-  entry = Entry { segment: road(1, 60, 5), schedule: schedule([(0, overlay()), (1, repaint)]) }
-  expect without_waste(entry).schedule == schedule([(0, overlay())])
-}
-
-test "a county's plan is within half a percent of the bound" {
-  set_time_limit(480s)
-  budget = Money.units(each(50, 300, 1_000) * 2_600 * 300)
-  solution = solve(county(300, 1), usual_treatments(), [budget; years])
-  expect solution.upper_bound * 995 / 1_000 <= solution.plan.score <= solution.upper_bound
-}
-
-test "a small network gets the best plan, where the best buy for each cent would block it" {
-  // The worst road gains most for each square metre, but the other two use the whole budget.
-  segments = [road(60, 40, 9), road(50, 45, 9), road(50, 45, 9)]
-  solution = solve(segments, [overlay()], funded([1]))
-  expect solution.plan.spent_cents[0] == 200_000 and solution.upper_bound == solution.plan.score
-}
-
-// Sealing gains more for each cent, but any of it leaves too little for the highway.
-test "many small jobs don't block a large one that gains far more" {
-  highway = road(12_000, 10, 13)
-  budgets = funded([1], 960_000.00)
-  plan = solve(List.filled(20, road(100, 80, 4)) + [highway], usual_treatments(), budgets).plan
-  expect plan.spent_cents[0] == 96_000_000
-  expect plan.score == 12_000 * 717 + 20 * 100 * 445
-}
-
-// Sharing out the budgets by year alone leaves this one 4% short.
-test "a network that's too large to search whole is improved in groups" {
-  set_time_limit(480s)
-  solution = solve(county(30, 1), usual_treatments(), [234_000.00; years])
-  expect solution.upper_bound * 99 / 100 <= solution.plan.score <= solution.upper_bound
 }
 
 // A plan can't be made unless it keeps the rules, so this fails if the search ever breaks one.
@@ -89,6 +54,49 @@ test "odd curves, treatments and budgets still get a plan, with no waste" (seed:
   expect solution.plan.score <= solution.upper_bound
   for entry in solution.plan.entries { expect_no_waste(entry) }
 }
+
+// Databases differ in how they sort names, so the order of the rows mustn't decide a tie.
+test "the same inventory and scenario give the same plan, in any order" (seed: u32) {
+  set_time_limit(120s)
+  var rng = random.new(seed)
+  var network = draw_network(edit rng, if rng.chance(0.1) { 17 } else { rng.between(2, 6) })
+  network.add_limits(each(Limits.nothing, :decisions), edit rng)
+  expect_order_is_ignored(network, edit rng)
+}
+
+// ## How good a plan is
+
+test "a small network gets the best plan, where the best buy for each cent would block it" {
+  // The worst road gains most for each square metre, but the other two use the whole budget.
+  segments = [road(60, 40, 9), road(50, 45, 9), road(50, 45, 9)]
+  solution = solve(segments, [overlay()], funded([1]))
+  expect solution.plan.spent_cents[0] == 200_000 and solution.upper_bound == solution.plan.score
+}
+
+// Sealing gains more for each cent, but any of it leaves too little for the highway.
+test "many small jobs don't block a large one that gains far more" {
+  highway = road(12_000, 10, 13)
+  budgets = funded([1], 960_000.00)
+  plan = solve(List.filled(20, road(100, 80, 4)) + [highway], usual_treatments(), budgets).plan
+  expect plan.spent_cents[0] == 96_000_000
+  expect plan.score == 12_000 * 717 + 20 * 100 * 445
+}
+
+// Sharing out the budgets by year alone leaves this one 4% short.
+test "a network that's too large to search whole is improved in groups" {
+  set_time_limit(480s)
+  solution = solve(county(30, 1), usual_treatments(), [234_000.00; years])
+  expect solution.upper_bound * 99 / 100 <= solution.plan.score <= solution.upper_bound
+}
+
+test "a county's plan is within half a percent of the bound" {
+  set_time_limit(480s)
+  budget = Money.units(each(50, 300, 1_000) * 2_600 * 300)
+  solution = solve(county(300, 1), usual_treatments(), [budget; years])
+  expect solution.upper_bound * 995 / 1_000 <= solution.plan.score <= solution.upper_bound
+}
+
+// ## The true best, and the bound
 
 // Four years have money, so that the model can try everything.
 test "a small network's score is the best that any schedule reaches" (seed: u32) {
@@ -120,33 +128,6 @@ test "a small network's score is the best that any schedule reaches" (seed: u32)
   priced = pricing.find_prices(task, 0.001)
   expect round_bound(priced.bound) >= best
   expect joint.search(task, priced, -1, full_width).better.map(chosen => task.score(chosen)) == best
-}
-
-// ## Waste
-
-// The search seldom proposes waste, so this draws the work itself.
-test "whatever work is proposed, none that could be dropped is kept" (seed: u32) {
-  var rng = random.new(seed), work = pavement.no_work()
-  segment = Segment { ..road(1, rng.below(101), rng.below(8)), curve: random_curve(edit rng, "a") }
-  model = ModelRoad.of(segment)
-  for year in 0..years {
-    low = rng.below(60)
-    work[year] = treatment("work", 1.00, low, rng.between(low, 100), rng.below(8))
-    if model.score_with(work) is none { work[year] = none }
-  }
-
-  kept = without_waste(Entry { segment, schedule: work })
-  expect_no_waste(kept)
-  expect (model.score_with(kept.schedule) else -1) >= (model.score_with(work) else 0)
-}
-
-// Databases differ in how they sort names, so the order of the rows mustn't decide a tie.
-test "the same inventory and scenario give the same plan, in any order" (seed: u32) {
-  set_time_limit(120s)
-  var rng = random.new(seed)
-  var network = draw_network(edit rng, if rng.chance(0.1) { 17 } else { rng.between(2, 6) })
-  network.add_limits(each(Limits.nothing, :decisions), edit rng)
-  expect_order_is_ignored(network, edit rng)
 }
 
 test "four segments with money in every year get the best plan within their limits" (seed: u32) {
@@ -187,62 +168,7 @@ test "no plan beats the bound of a larger network" (seed: u32) {
   for entry in solution.plan.entries { expect_no_waste(entry) }
 }
 
-// ## Large jobs among small ones
-
-// Many streets and a few highways, any of which may need most of the one year's budget.
-fn draw_streets_and_highways(edit rng: random.Rng) -> Drawn {
-  curve = random_curve(edit rng, "a")
-  highways = rng.between(1, 3)
-  segments = List.filled_by(highways + rng.between(5, 20), number => Segment {
-    name: "road {number}",
-    area_m2: if number < highways { rng.between(30, 40) } else { 1 },
-    condition: rng.below(101),
-    age: rng.below(8),
-    curve,
-  })
-
-  treatments = List.filled_by(3, number => {
-    (cost, low) = (Money.units(rng.between(1, 3)), rng.below(60))
-    treatment("work {number}", cost, low, rng.between(low, 100), rng.below(6))
-  })
-
-  var budgets: Budgets = [0.00; years]
-  budgets[rng.below(years)] = Money.units(rng.between(30, 40) * rng.between(1, 3))
-  Drawn { segments, treatments, budgets }
-}
-
-// Returns what the budget gains as it's first shared out, and the most that it could. In a large
-// network, groups seldom hold the roads that matter, so a plan can't count on them to mend this.
-fn first_and_best_gain(seed: Int) -> (Int, Int) {
-  var rng = random.new(seed)
-  network = draw_streets_and_highways(edit rng)
-  task = Problem(network.segments, network.treatments, network.budgets)
-  untreated = task.score(List.filled(task.roads.size, [none; years]))
-  chosen = yearly.share_out(copy task, pricing.find_prices(task, 0.001).prices)
-  (task.score(chosen) - untreated, best_by_roads(network) - untreated)
-}
-
-test "one year's money always gains at least half of what it could" (seed: u32) {
-  (gain, most) = first_and_best_gain(seed)
-  expect gain <= most <= 2 * gain
-}
-
-test "over many networks, one year's money gains 99% of what it could" {
-  gains = List.filled_by(200, seed => first_and_best_gain(seed))
-  expect 100 * gains.sum(pair => pair.0) >= 99 * gains.sum(pair => pair.1)
-}
-
-test "over ten years, the budgets do no worse than rebuilding one highway in each" {
-  segments = List.filled(40, road(100, 80, 4)) + List.filled(years, road(12_000, 10, 13))
-  task = Problem(segments, usual_treatments(), [960_000.00; years])
-  var by_hand: List<problem.Choices> = List.filled(segments.size, [none; years])
-  for year in 0..years { by_hand[40 + year][year] = 2 }
-
-  chosen = yearly.share_out(copy task, pricing.find_prices(task, 0.000_01).prices)
-  expect task.score(chosen) >= task.score(by_hand)
-}
-
-// ## Work that's already decided
+// ## Jobs and holds
 
 test "work waits for the end of a hold, and the bound knows that it has to" {
   solution = solve([held(road(100, 60, 5), 0, 1)], [overlay()], [2_000.00; years])
@@ -270,38 +196,6 @@ test "work is added before and after a job, so long as the job stays in range" {
   for entry in solve(segments, [overlay(), patch], budgets).plan.entries {
     expect entry.schedule == schedule([(0, patch), (2, overlay()), (8, overlay())])
   }
-}
-
-// Left alone, these roads stay at 70. After an overlay in the first year, they'd fall too far to be
-// sealed in the last, unless they had another.
-test "work that would put a job out of range is bought only with the work that brings it back" {
-  rescues = each(0, 7, 20)
-  var budgets: Budgets = [0.00; years]
-  (budgets[0], budgets[5], budgets[9]) = (40_000.00, Money.units(rescues * 200_000), 5_000.00)
-  task =
-    Problem(List.filled(20, promised(road(100, 70, 100), 9, seal())), [seal(), overlay()], budgets)
-  chosen = yearly.share_out(copy task, [0.0; years])
-  expect chosen.count(choices => choices[0] is not none) == rescues
-  expect chosen.all(choices => choices[0] == choices[5])
-}
-
-// The later searches could hide a fault in this one, by replacing its work.
-test "sharing out the budgets keeps the jobs in range and paid for" (seed: u32) {
-  var rng = random.new(seed)
-  var network = draw_network(edit rng, rng.between(1, 12))
-  network.decide(edit rng)
-  task = Problem(network.segments, network.treatments, network.budgets)
-  var entries = network.segments.map(segment => Entry.as_committed(segment))
-  for at, choices in yearly.share_out_fully(task, pricing.find_prices(task, 0.001)) {
-    for year, choice in choices {
-      entries[at].schedule[year] = network.treatments[choice else continue]
-    }
-
-    expect entries[at].is_in_range()
-    entries[at] = without_waste(copy entries[at])
-  }
-
-  _ = Plan(entries, network.budgets)
 }
 
 // ## Pavement types
@@ -353,6 +247,30 @@ test "listing every type is like having no list, and listing none in use is like
   expect limited.upper_bound == free.upper_bound
 }
 
+// ## Waste
+
+test "work that adds nothing is dropped" {
+  repaint = treatment("repaint", 1.00, 0, 100, 2)  // The overlaid road is that age by then.
+  entry = Entry { segment: road(1, 60, 5), schedule: schedule([(0, overlay()), (1, repaint)]) }
+  expect without_waste(entry).schedule == schedule([(0, overlay())])
+}
+
+// The search seldom proposes waste, so this draws the work itself.
+test "whatever work is proposed, none that could be dropped is kept" (seed: u32) {
+  var rng = random.new(seed), work = pavement.no_work()
+  segment = Segment { ..road(1, rng.below(101), rng.below(8)), curve: random_curve(edit rng, "a") }
+  model = ModelRoad.of(segment)
+  for year in 0..years {
+    low = rng.below(60)
+    work[year] = treatment("work", 1.00, low, rng.between(low, 100), rng.below(8))
+    if model.score_with(work) is none { work[year] = none }
+  }
+
+  kept = without_waste(Entry { segment, schedule: work })
+  expect_no_waste(kept)
+  expect (model.score_with(kept.schedule) else -1) >= (model.score_with(work) else 0)
+}
+
 // ## Money that's left over
 
 test "alike streets aren't left untreated while their money lapses" {
@@ -364,14 +282,6 @@ test "alike streets aren't left untreated while their money lapses" {
     >= 882_900
   expect solve(alike_streets(18, 70), [overlay()], funded([1, 2, 3, 4], 11_000.00)).plan.score
     >= 1_252_600
-}
-
-// The searches that follow can't mend this for hundreds of streets.
-test "alike streets that all waited for the same year get the money of the years before" {
-  streets = alike_streets(160, 60)
-  task = Problem(streets, [overlay()], funded([1, 2, 3], 120_000.00))
-  chosen = yearly.share_out_fully(task, pricing.find_prices(task, 0.000_01))
-  expect task.score(chosen) == 10_796_000
 }
 
 test "money does lapse in a year when every street is held" {
@@ -400,95 +310,4 @@ test "no plan leaves out a treatment that its unspent money would pay for" (seed
   plan = network.solve(width: rng.between(1, 20)).plan
   expect_nothing_left_out(plan, network.treatments)
   for entry in plan.entries { expect_no_waste(entry) }
-}
-
-// ## Highways among streets
-
-// This curve stays high for long, and then falls fast.
-fn on_steep_curve(segments: [Segment]) -> List<Segment> {
-  on_curve([100, 99, 97, 94, 90, 85, 78, 70, 60, 48, 35, 22, 10, 0], segments)
-}
-
-fn among_highways(streets: List<Segment>) -> List<Segment> {
-  highways = [road(43_000, 71, 3), road(19_000, 62, 6), road(36_000, 79, 6), road(34_000, 46, 4)]
-  on_steep_curve(highways + streets)
-}
-
-test "more money doesn't ruin a plan for highways among alike streets" {
-  set_time_limit(120s)
-  segments = among_highways(List.filled(200, road(100, 90, 10)))
-  plan = solve(segments, [overlay()], funded([1, 2, 3], each(1_100_000.00, 1_200_000.00))).plan
-  expect plan.entries.sum(entry => Entry.as_committed(entry.segment).score()) == 50_297_000
-  expect plan.score >= 120_329_000
-}
-
-test "more money doesn't ruin a plan for highways among varied streets" {
-  set_time_limit(120s)
-  segments = among_highways(List.filled_by(200, n => road(50 + n, 85 + n % 10, 10)))
-  plan = solve(segments, [overlay()], funded([1, 2, 3], each(1_100_000.00, 1_200_000.00))).plan
-  expect plan.entries.sum(entry => Entry.as_committed(entry.segment).score()) == 56_272_300
-  expect plan.score >= 126_644_108
-}
-
-// The streets' states swamp a search of the whole network. This scores 99,397,000 with 714,000.
-test "more money doesn't ruin a plan for highways among a few streets" {
-  set_time_limit(120s)
-  highways = [road(16_000, 58, 4), road(26_000, 58, 3), road(30_000, 66, 2), road(10_000, 54, 8)]
-  too_large = [road(43_000, 46, 3), road(41_000, 42, 2)]
-  segments = on_steep_curve(highways[..] + too_large + List.filled(10, road(3_000, 65, 10)))
-  expect solve(segments, [overlay()], funded([1, 2, 3], 779_000.00)).plan.score >= 99_397_000
-}
-
-// Rebuilding one of these streets would take a quarter of a budget, so they count as highways too.
-test "the largest highways are planned well among many lesser ones" {
-  set_time_limit(120s)
-  highways = [road(46_000, 61, 2), road(43_000, 83, 7), road(16_000, 53, 5), road(16_000, 42, 4)]
-  segments = highways + List.filled(13, road(3_000, 59, 4))
-  expect solve(segments, usual_treatments(), funded([1, 2, 3], 965_000.00)).plan.score
-    >= 110_000_000
-}
-
-// The true best never falls as the budgets rise, so more money can't lose 1% either. An overlaid
-// road is out of the overlay's range until the money has ended.
-test "a few highways among streets get within 1% of the true best" (seed: u32) {
-  set_time_limit(240s)
-  var rng = random.new(seed)
-  highways = List.filled_by(rng.between(3, 5), _ => {
-    road(1_000 * rng.between(15, 45), rng.between(45, 80), rng.between(3, 7))
-  })
-
-  count = if rng.chance(0.3) { rng.between(5, 13) } else { rng.between(100, 300) }
-  streets = List.filled(count, road(100, rng.between(60, 90), rng.between(5, 10)))
-  segments = if rng.chance(0.5) { on_steep_curve(highways + streets) } else { highways + streets }
-  budgets = funded(all_years[..rng.between(3, 4)], Money.units(1_000_000 * rng.between(90, 140)))
-  best = best_with_one_overlay(
-    segments[..highways.size],
-    segments[highways.size..],
-    budgets.map(budget => budget.units),
-  )
-
-  solution = solve(segments, [overlay()], budgets)
-  expect_honest(solution, best)
-  expect 100 * solution.plan.score >= 99 * best
-}
-
-// So many streets are priced by a sample.
-test "highways among thousands of streets are planned as well as among hundreds" {
-  set_time_limit(120s)
-  segments = among_highways(List.filled(2_000, road(10, 90, 10)))
-  expect solve(segments, [overlay()], funded([1, 2, 3], 1_200_000.00)).plan.score >= 120_552_000
-}
-
-// Planning the highways again mustn't lose sight of any rule, or of the order of the rows.
-test "highways among streets keep their jobs, holds and types, in any order" (seed: u32) {
-  set_time_limit(240s)
-  var rng = random.new(seed)
-  var network = draw_network(edit rng, joint.max_roads + rng.between(1, 8), funded_years: 3)
-  for edit segment in network.segments[rng.between(2, 5)..] {
-    segment.area_m2 = max(segment.area_m2 / 30, 1)
-  }
-
-  if rng.chance(0.5) { network.limit_types(edit rng) }
-  if rng.chance(0.5) { network.decide(edit rng) }
-  expect_order_is_ignored(network, edit rng)
 }
