@@ -8,4 +8,5 @@ limits src/main.stet
   // One file says which rows a statement can reach. Plain SQL can reach any.
   only src/access may use server/tables
   only src/plan_job may use src/access.scenarios_for_job, src/access.plans_for_job
+  only src/revisions may use src/access.department
   nobody may use db.unchecked

@@ -10,6 +10,7 @@ import server/db { Tx }
 import server/http { SignedIn, Staff }
 import server/row
 import server/tables
+import ./revisions
 
 // ## Callers
 
@@ -82,37 +83,16 @@ pub fn accounts_to_change(
 }
 
 // This has one row, which is only there to be locked.
-type Department {}
+pub type Department {}
 Department is tables.Shared { name = "department" }
+
+// package.stet lets only revisions.stet call this.
+pub fn department() -> sql.Writable<Department, sql.Everyone> { Department.rows() }
 
 // Planners' writes take turns, so what one has checked is still true when it commits.
 fn take_turn(edit tx: Tx, caller: SignedIn<Caller>) {
-  if tx.all<Int>("select id from {once_restored(Department.rows())} for update").is_empty() {
-    fail restoring()
-  }
-
+  revisions.check_restored(edit tx, lock: "for update")
   hold_token(edit tx, caller)
-}
-
-// pg_restore fills the tables one by one, and gives each its primary key once it's full. Until then
-// a plan or a conflict could be worked out from half an inventory, and would outlast the restore.
-// So this has no rows until the restore has got that far.
-pub fn once_restored<T: sql.Named>(
-  take rows: sql.Writable<T, sql.Everyone>,
-) -> sql.Writable<T, sql.Everyone> {
-  rows.where("""
-    not exists (
-      select 1 from unnest(array['curve', 'treatment', 'segment', 'scenario', 'plan']) filled
-      where to_regclass(filled || '_pkey') is null)
-    """)
-}
-
-fn restoring() -> error.Error { error.unavailable("a backup is being restored") }
-
-pub fn check_restored(edit tx: Tx) {
-  if tx.all<Int>("select id from {once_restored(Department.rows())}").is_empty() {
-    fail restoring()
-  }
 }
 
 pub type Curves {}
@@ -138,9 +118,7 @@ pub fn scenarios() -> sql.Rows<Scenarios> { Scenarios.rows().read_only() }
 
 // The plans that were made for their scenarios and the inventory as they are now.
 pub fn current_plans() -> sql.Rows<Plans> {
-  Plans.rows()
-    .where("(scenario_id, revision) in (select s.id, s.revision from {scenarios()} s)")
-    .read_only()
+  Plans.rows().where(revisions.plan_is_current()).read_only()
 }
 
 pub fn scenarios_to_change(
@@ -154,15 +132,6 @@ pub fn scenarios_to_change(
 // The job locks just the scenario that it's working on. package.stet lets only it call these.
 pub fn scenarios_for_job() -> sql.Writable<Scenarios, sql.Everyone> { Scenarios.rows() }
 pub fn plans_for_job() -> sql.Writable<Plans, sql.Everyone> { Plans.rows() }
-
-// A restore winds back anything that's counted, so that an id and a revision would come round again
-// for other data. So a revision is the time of its change, in microseconds.
-pub const new_revision: Sql = "(extract(epoch from now()) * 1000000)::bigint"
-
-// Ends a scenario's plan, and asks for a new one.
-pub fn plan_again(after: Duration) -> sql.Assign<Scenarios, sql.Everyone> {
-  "revision = greatest(revision + 1, {new_revision}), status = 'waiting', attempts = 0, due_at = now() + {after}"
-}
 
 pub data Inventory {
   curves: sql.Writable<Curves, sql.Everyone>,
@@ -185,7 +154,7 @@ pub fn change_inventory(
   })
 
   if count > 0 {
-    tx.execute("update {Scenarios.rows()} set {plan_again(after: 2s)} where true")
+    tx.execute("update {Scenarios.rows()} set {revisions.plan_again(after: 2s)} where true")
   }
 
   count

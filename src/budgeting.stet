@@ -1,4 +1,5 @@
-// The routes for budget scenarios. Saving one asks for its plan, which plan_job.stet makes.
+// Budget scenarios: their routes, and how other modules read and judge one. Saving one asks for its
+// plan, which plan_job.stet makes.
 import error
 import json { Json }
 import sql { Row }
@@ -12,6 +13,7 @@ import ./decided { Decided }
 import ./inventory
 import ./names
 import ./plans { Budgets }
+import ./revisions { Stamped }
 
 pub const max_scenarios = 100
 
@@ -30,23 +32,14 @@ pub Status is Json
 pub Status is Row
 
 // A scenario's lists can take megabytes, so they're only read where they're needed.
-//
-// What's worked out for a scenario is good for as long as it has the same `stamp`. That's its
-// revision and its table's identity, which pg_restore replaces. The second tells apart backups from
-// earlier releases, whose revisions were only counted.
 pub data Scenario is Row { id: Int, name: Text, budgets: Budgets, status: Status, stamp: Text }
 
-fn without_lists() -> sql.Rows<Scenario> {
-  """
-    select id, name, budgets, status, concat_ws(' ', revision, to_regclass('scenario')::oid) as stamp
-    from {access.scenarios()}
-    """
-}
+pub fn Scenario.stamped(self) -> Stamped { Stamped { id: @id, budgets: @budgets, stamp: @stamp } }
 
 data Listed is Json, Row { name: Text, budgets: Budgets, status: Status }
 
 fn list(_: SignedIn<Caller>, paging: owned.Wanted<100>) -> Page<Listed> {
-  db.page<Listed>(without_lists(), "name", paging.page())
+  db.page<Listed>(revisions.with_stamps(), "name", paging.page())
 }
 
 data ScenarioBody is Json {
@@ -64,7 +57,7 @@ fn put(caller: SignedIn<Caller>, edit tx: Tx, name: WithSlashes, body: ScenarioB
   _ = lists.by_segment() catch clash { fail refusal(clash) }
 
   rows = access.scenarios_to_change(edit tx, caller)
-  if tx.one<Scenario>("select * from {without_lists()} where name = {key}") is some(saved) {
+  if tx.one<Scenario>("select * from {revisions.with_stamps()} where name = {key}") is some(saved) {
     if saved.budgets == body.budgets
         and saved.status != :failed
         and lists_of(edit tx, saved.id) == lists {
@@ -73,13 +66,13 @@ fn put(caller: SignedIn<Caller>, edit tx: Tx, name: WithSlashes, body: ScenarioB
 
     tx.execute("""
       update {rows}
-      set budgets = {body.budgets}::numeric[], decided = {json.AsText(lists)}, {access.plan_again(after: 0s)}
+      set budgets = {body.budgets}::numeric[], decided = {json.AsText(lists)}, {revisions.plan_again(after: 0s)}
       where id = {saved.id}
       """)
   } else {
     tx.execute("""
       insert into {rows} (name, budgets, decided, revision)
-      values ({key}, {body.budgets}::numeric[], {json.AsText(lists)}, {access.new_revision})
+      values ({key}, {body.budgets}::numeric[], {json.AsText(lists)}, {revisions.new_revision})
       """)
     inventory.check_quota(edit tx, access.scenarios(), max_scenarios)
   }
@@ -118,12 +111,7 @@ fn delete(caller: SignedIn<Caller>, edit tx: Tx, name: WithSlashes) {
 }
 
 pub fn find(edit tx: Tx, name: Str) -> Scenario {
-  error.found(tx.one<Scenario>("select * from {without_lists()} where name = {name}"))
-}
-
-// Returns none if the scenario has been deleted.
-pub fn stamp_of(edit tx: Tx, id: Int) -> Text? {
-  tx.one<Text>("select stamp from {without_lists()} where id = {id}")
+  error.found(tx.one<Scenario>("select * from {revisions.with_stamps()} where name = {name}"))
 }
 
 // Returns none if the scenario has been deleted.

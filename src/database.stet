@@ -63,8 +63,7 @@ pub Migrations is db.Schema {
         create index segment_by_pavement_type on segment (pavement_type)
         """,
     ),
-    // A revision goes up whenever the scenario or the inventory changes. A plan only counts while
-    // it has its scenario's revision.
+    // revisions.stet says what a revision is.
     db.step(
       "create_scenario",
       """

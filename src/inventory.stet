@@ -10,6 +10,7 @@ import server/verbs { Verbs }
 import ./access { Caller }
 import ./names { Name }
 import ./pavement { Age, Area, Condition, ConditionsByAge, Curve, Segment, Treatment, UnitCost }
+import ./revisions
 
 // These keep the time that a plan takes to minutes.
 pub const max_curves = 50
@@ -230,7 +231,7 @@ pub data Network { segments: List<Segment>, treatments: List<Frozen<Treatment>> 
 
 // `tx` has to be a snapshot, so that the three tables agree.
 pub fn load(edit tx: Tx) -> Network {
-  access.check_restored(edit tx)
+  revisions.check_restored(edit tx)
   var curves = Map<Text, Frozen<Curve>>()
   for curve in tx.all<Curve>("select * from {access.curves()}") {
     curves[curve.pavement_type] = Frozen.of(curve)

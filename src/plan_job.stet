@@ -11,6 +11,7 @@ import ./access
 import ./budgeting
 import ./planning/planner
 import ./plans { Budgets }
+import ./revisions { Stamped }
 import ./saved_plans
 
 // A restart uses up an attempt too.
@@ -25,44 +26,38 @@ pub fn run() {
 
   jobs_sql.run_due(
     "plans",
-    () => access.once_restored(access.scenarios_for_job()).where("due_at is not null"),
+    () => revisions.once_restored(access.scenarios_for_job()).where("due_at is not null"),
     "due_at",
     once_per: "revision",
     begin,
-    job => Outcome { stamp: job.value.stamp, ending: make_plan(job.value) },
+    job => Outcome { scenario: job.value, ending: make_plan(job.value) },
     save,
     options,
   )
 }
 
-data Wanted is Row { id: Int, revision: Int, budgets: Budgets, attempts: Int }
-
-// `stamp` is the scenario's as the attempt began.
-data Attempt { id: Int, budgets: Budgets, stamp: Text }
+// The row of a scenario that's due to be planned. Its plan is saved under its revision.
+data Due is Row { id: Int, revision: Int, budgets: Budgets, attempts: Int }
 
 type Ending = planned(contents: Text) | blocked | stopped
-data Outcome { stamp: Text, ending: Ending }
+data Outcome { scenario: Stamped, ending: Ending }
 
-fn begin(edit tx: Tx, wanted: Wanted, _was_cut_short: Bool) -> Attempt? {
+fn begin(edit tx: Tx, due: Due, _was_cut_short: Bool) -> Stamped? {
   rows = access.scenarios_for_job()
-  if wanted.attempts >= max_attempts {
-    tx.execute("update {rows} set status = 'failed', due_at = null where id = {wanted.id}")
+  if due.attempts >= max_attempts {
+    tx.execute("update {rows} set status = 'failed', due_at = null where id = {due.id}")
     return none
   }
 
-  tx.execute("update {rows} set status = 'running', attempts = attempts + 1 where id = {wanted.id}")
-  Attempt {
-    id: wanted.id,
-    budgets: wanted.budgets,
-    stamp: try budgeting.stamp_of(edit tx, wanted.id),
-  }
+  tx.execute("update {rows} set status = 'running', attempts = attempts + 1 where id = {due.id}")
+  Stamped { id: due.id, budgets: due.budgets, stamp: try revisions.stamp_of(edit tx, due.id) }
 }
 
-// A restore can undo a change, so the stamp has to be the same both here and in `save`.
-fn make_plan(wanted: Attempt) -> Ending {
+// A restore can undo a change, so the scenario has to be current both here and in `save`.
+fn make_plan(scenario: Stamped) -> Ending {
   verdict = db.snapshot(tx => {
-    if budgeting.stamp_of(edit tx, wanted.id) != wanted.stamp { return none }
-    budgeting.judge(edit tx, wanted.id, wanted.budgets)
+    if not scenario.is_current(edit tx) { return none }
+    budgeting.judge(edit tx, scenario.id, scenario.budgets)
   }) else return :stopped
 
   :possible(network) = verdict else return :blocked
@@ -71,37 +66,37 @@ fn make_plan(wanted: Attempt) -> Ending {
       solution = planner.solve(
         copy network.segments,
         copy network.treatments,
-        wanted.budgets,
+        scenario.budgets,
       ) catch broken {
         fail error.other("the planner's work broke a rule: {broken}")
       }
 
       saved_plans.encode(solution, network)
     }),
-    () => wait_until_outdated(wanted),
+    () => wait_until_outdated(scenario),
   )
 
   :planned(contents else return :stopped)
 }
 
 // This only saves time, so it carries on if the database can't be asked.
-fn wait_until_outdated(wanted: Attempt) {
+fn wait_until_outdated(scenario: Stamped) {
   while tasks.sleep(2s) is :woke {
-    stamp = db.snapshot(tx => budgeting.stamp_of(edit tx, wanted.id)) catch _ { continue }
-    if stamp != wanted.stamp { return }
+    is_current = db.snapshot(tx => scenario.is_current(edit tx)) catch _ { continue }
+    if not is_current { return }
   }
 }
 
-fn save(edit tx: Tx, found: Wanted?, outcome: Outcome) {
-  scenario = found else return
+fn save(edit tx: Tx, found: Due?, outcome: Outcome) {
+  due = found else return
 
   // If it still needs a plan, it's still due.
-  if budgeting.stamp_of(edit tx, scenario.id) != outcome.stamp { return }
+  if not outcome.scenario.is_current(edit tx) { return }
   status: budgeting.Status = match outcome.ending {
     :planned(contents) => {
       tx.execute("""
         insert into {access.plans_for_job()} (scenario_id, revision, contents)
-        values ({scenario.id}, {scenario.revision}, {contents})
+        values ({due.id}, {due.revision}, {contents})
         on conflict (scenario_id) do update set revision = excluded.revision, contents = excluded.contents
         """)
       :ready
@@ -111,6 +106,6 @@ fn save(edit tx: Tx, found: Wanted?, outcome: Outcome) {
   }
 
   tx.execute(
-    "update {access.scenarios_for_job()} set status = {status}, due_at = null where id = {scenario.id}"
+    "update {access.scenarios_for_job()} set status = {status}, due_at = null where id = {due.id}"
   )
 }

@@ -12,6 +12,7 @@ import ./conflicts { Conflict }
 import ./decided { Decided }
 import ./names { Name }
 import ./plans { Budgets }
+import ./revisions { Stamped }
 import ./saved_plans
 import ./summary { Summary }
 
@@ -23,8 +24,12 @@ pub fn add_routes(edit router: http.Router<Caller>) {
   })
 }
 
-// Every change that ends a plan gives its scenario a stamp that it has never had, and so a new key.
-data PlanSummary is Json { scenario_id: Int, stamp: Text, budgets: Budgets }
+// The cache keeps each owner's entries apart. Everyone here shares the same data, so there's just
+// one owner, and any name would do.
+const only_owner: Text = "department"
+
+// Both caches have the scenario's stamp in their key, so an entry never has to be ended.
+data PlanSummary is Json { scenario: Stamped }
 
 PlanSummary is cached.Question<Text> {
   name = "plan_summaries"
@@ -32,14 +37,14 @@ PlanSummary is cached.Question<Text> {
   ends_at_changes = false
 
   fn answer(self, _: Text, edit tx: Tx) -> Summary {
-    solution = saved_plans.load(edit tx, @scenario_id, @budgets)
+    solution = saved_plans.load(edit tx, @scenario.id, @scenario.budgets)
       else fail error.other("a scenario that's ready has no plan")
     Summary.of(solution.plan, solution.upper_bound)
   }
 }
 
 // These are worked out again too, so they're only ever those that the scenario has now.
-data Conflicts is Json { scenario_id: Int, stamp: Text, budgets: Budgets }
+data Conflicts is Json { scenario: Stamped }
 
 Conflicts is cached.Question<Text> {
   name = "conflicts"
@@ -47,7 +52,7 @@ Conflicts is cached.Question<Text> {
   ends_at_changes = false
 
   fn answer(self, _: Text, edit tx: Tx) -> List<Conflict> {
-    :blocked(found) = error.found(budgeting.judge(edit tx, @scenario_id, @budgets))
+    :blocked(found) = error.found(budgeting.judge(edit tx, @scenario.id, @scenario.budgets))
       else fail error.other("a scenario that's blocked has no conflicts")
     found
   }
@@ -56,14 +61,8 @@ Conflicts is cached.Question<Text> {
 data Report is Json { name: Text, budgets: Budgets, status: Status, plan: Summary? }
 
 fn report(edit tx: Tx, scenario: Scenario) -> Report {
-  question = PlanSummary {
-    scenario_id: scenario.id,
-    stamp: scenario.stamp,
-    budgets: scenario.budgets,
-  }
-
   plan = if scenario.status == :ready {
-    some(cached.get(edit tx, Text("department"), question))
+    some(cached.get(edit tx, only_owner, PlanSummary { scenario: scenario.stamped() }))
   } else {
     none
   }
@@ -75,17 +74,11 @@ data FullReport is Json { report: Flat<Report>, lists: Flat<Decided>, conflicts:
 
 fn show(_: SignedIn<Caller>, edit tx: Tx, name: WithSlashes) -> FullReport {
   scenario = budgeting.find(edit tx, names.from_path(name))
-  question = Conflicts {
-    scenario_id: scenario.id,
-    stamp: scenario.stamp,
-    budgets: scenario.budgets,
-  }
-
   FullReport {
     report: Flat(report(edit tx, scenario)),
     lists: Flat(error.found(budgeting.lists_of(edit tx, scenario.id))),
     conflicts: if scenario.status == :blocked {
-      cached.get(edit tx, Text("department"), question)
+      cached.get(edit tx, only_owner, Conflicts { scenario: scenario.stamped() })
     } else {
       []
     },
