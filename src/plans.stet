@@ -1,8 +1,8 @@
 // A plan that keeps the rules. Whatever proposes the work, this module decides whether it stands,
 // and works out the figures that planners see.
 import ./pavement {
-  Condition, Money, Schedule, Segment, Year, condition_before, condition_in, is_meant_for,
-  untreated_condition, years,
+  Condition, Money, Schedule, Segment, Treatment, Year, condition_before, condition_in,
+  is_meant_for, untreated_condition, years,
 }
 
 pub type Budget = Money where 0 <= it <= 1_000_000_000_000
@@ -137,6 +137,14 @@ fn cents_within(entries: [Entry], year: Year, budget: Budget) -> Int? {
   if total > budget.units { none } else { Int(total) }
 }
 
+// A plan counts on no gain, and spends nothing, on a segment that no contract could be let for.
+pub proof fn counts_on_no_false_gain(plan: Plan, entry: Entry, treatments: [Frozen<Treatment>]) {
+  require plan.entries.has(entry), uses_only(entry, treatments)
+  require every treatment in treatments { not is_meant_for(treatment, entry.segment) }
+  claim score_of(entry) == untreated_score_of(entry)
+  claim every year in 0..years { entry.cents_in(year) == 0 }
+}
+
 // ## The rules, as claims state them
 
 spec fn cost_of(entry: Entry, year: Int) -> Int {
@@ -160,6 +168,12 @@ pub spec fn score_of(entry: Entry) -> Int {
 
 pub spec fn untreated_score_of(entry: Entry) -> Int {
   entry.segment.area_m2 * range_list(0, years).sum(year => untreated_condition(entry.segment, year))
+}
+
+pub spec fn uses_only(entry: Entry, treatments: [Frozen<Treatment>]) -> Bool {
+  every year in 0..years {
+    if entry.schedule[year] is some(treatment) { treatments.has(treatment) }
+  }
 }
 
 pub spec fn keeps_ranges(entry: Entry) -> Bool {

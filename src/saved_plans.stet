@@ -9,8 +9,8 @@ import ./access
 import ./budgeting
 import ./inventory { Network }
 import ./pavement { Schedule, Segment, Treatment, years }
-import ./planning/planner { Solution, uses_only }
-import ./plans { Budgets, Entry, Plan }
+import ./planning/planner { Solution }
+import ./plans { Budgets, Entry, Plan, uses_only }
 
 // Each year's treatment is a position in the saved plan's `treatments`.
 data SavedWork { segment: Text, treatments: [Int?; years] }

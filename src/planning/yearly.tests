@@ -5,8 +5,8 @@ import ../samples {
   alike_streets, funded, overlay, promised, road, seal, treatment, usual_treatments,
 }
 import ./drawn { Drawn, draw_network, random_curve }
+import ./finishing { without_waste }
 import ./models { best_by_roads }
-import ./planner { without_waste }
 
 // ## Large jobs among small ones
 
