@@ -5,6 +5,7 @@
 // The search knows the streets only by their bounds at a few sets of prices. Each round adds the
 // prices for the money that the last round left them. This is Benders decomposition.
 import ../pavement { years }
+import ./drafts { Draft }
 import ./joint { Others }
 import ./outlook { Prices }
 import ./pricing { Priced }
@@ -17,31 +18,32 @@ const max_rounds = 20
 const max_sample = 1_000
 
 // `priced` is for the whole network.
-pub fn improve(task: Problem, priced: Priced, edit chosen: List<Choices>) {
+pub fn improve(task: Problem, priced: Priced, edit draft: Draft) {
   var large = task.positions(index => is_highway(task, task.roads[index]))
   large.sort_by(index => -task.roads[index].area)
 
   // A search of many is cut short, and may then miss what's best for the largest.
-  if large.size > few { replan(task, priced, large[..few], edit chosen) }
-  replan(task, priced, large.first_items(joint.max_roads), edit chosen)
+  if large.size > few { replan(task, priced, large[..few], edit draft) }
+  replan(task, priced, large.first_items(joint.max_roads), edit draft)
 }
 
-fn replan(task: Problem, priced: Priced, large: [Size], edit chosen: List<Choices>) {
-  score = task.score(chosen)
+fn replan(task: Problem, priced: Priced, large: [Size], edit draft: Draft) {
   small = task.positions(index => not large.has(index))
-  if large.is_empty() or small.is_empty() or priced.is_nearly_met_by(score) { return }
+  if large.is_empty() or small.is_empty() or priced.is_nearly_met_by(draft.score) { return }
 
   (highways, streets) = (task.only(large, task.budgets), task.only(small, task.budgets))
+  left = highways.unspent(large.map(index => draft.chosen[index]))
+  on_highways = choose(highways, streets, priced.prices, left, draft.score) else return
 
-  left = highways.unspent(large.map(index => chosen[index]))
-  on_highways = choose(highways, streets, priced.prices, left, score) else return
-  rest = Problem { ..streets, budgets: highways.unspent(on_highways) }
-  on_streets = yearly.share_out_fully(rest, pricing.find_prices(rest, 0.000_1))
+  // The highways take their money first, and the streets then have to fit in what's left.
+  var tried = copy draft
+  tried.put_back(draft.take_out(task, large), on_highways)
+  rest = tried.take_out(task, small)
+  on_streets = yearly.share_out_fully(rest.task, pricing.find_prices(rest.task, 0.000_1))
+  tried.put_back(rest, on_streets.chosen)
 
   // The streets can fall short of their bound.
-  if highways.score(on_highways) + streets.score(on_streets) <= score { return }
-  for at, index in large { chosen[index] = on_highways[at] }
-  for at, index in small { chosen[index] = on_streets[at] }
+  if tried.score > draft.score { draft = tried }
 }
 
 fn is_highway(task: Problem, road: Road) -> Bool {

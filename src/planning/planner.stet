@@ -2,6 +2,7 @@
 // plan, so `solve` may not read a clock or draw a fresh seed.
 import ../pavement { Segment, Treatment }
 import ../plans { Budgets, Entry, Plan, uses_only }
+import ./drafts { Draft }
 import ./finishing { has_no_waste, leaves_nothing_out }
 import ./groups
 import ./highways
@@ -69,18 +70,18 @@ data Proposal { chosen: List<Choices>, upper_bound: Int }
 // Each step after the first keeps the work that it's given, unless it finds better.
 fn search(task: Problem, width: Size) -> Proposal {
   priced = pricing.find_prices(task, 0.000_01)
-  var chosen = yearly.share_out_fully(task, priced), upper_bound = round_bound(priced.bound)
-  highways.improve(task, priced, edit chosen)
+  var draft = yearly.share_out_fully(task, priced), upper_bound = round_bound(priced.bound)
+  highways.improve(task, priced, edit draft)
   if task.roads.size <= joint.max_roads {
-    found = joint.search(task, priced, task.score(chosen), width)
-    if found.better is some(better) { chosen = copy better }
-    if found.is_complete { upper_bound = task.score(chosen) }
+    found = joint.search(task, priced, draft.score, width)
+    if found.better is some(better) { draft = Draft(task, better) }
+    if found.is_complete { upper_bound = draft.score }
   } else {
     // It isn't worth searching on for the last hundredth of a percent.
-    groups.improve(task, edit chosen, good_enough: upper_bound - upper_bound / 10_000)
+    groups.improve(task, edit draft, good_enough: upper_bound - upper_bound / 10_000)
   }
 
-  Proposal { chosen, upper_bound }
+  Proposal { chosen: draft.chosen, upper_bound }
 }
 
 // Gives each segment its jobs and the work that was chosen for it, less any that gains nothing.

@@ -6,7 +6,21 @@ import ../plans { Budgets }
 // done without being chosen.
 pub type Choice = Size?
 pub type Choices = [Choice; years]
+
+// An amount for each year.
 pub type Cents = [Int; years]
+
+pub fn plus(cents: Cents, more: Cents) -> Cents {
+  var total = cents
+  for year in 0..years { total[year] += more[year] }
+  total
+}
+
+pub fn minus(cents: Cents, less: Cents) -> Cents {
+  var rest = cents
+  for year in 0..years { rest[year] -= less[year] }
+  rest
+}
 
 // What's already decided for a road in one year. Work can only be added in a year that's open. A
 // job has a position in the problem's treatments.
@@ -114,14 +128,16 @@ pub fn Problem.positions(self, is_wanted: fn(Size) -> Bool) -> List<Size> {
   everyone.filter(is_wanted)
 }
 
-pub fn Problem.unspent(self, chosen: [Choices]) -> Cents {
-  var cents = @budgets
+pub fn Problem.spending(self, chosen: [Choices]) -> Cents {
+  var cents = [0; years]
   for index, road in @roads {
-    for year, choice in chosen[index] { cents[year] -= @cost(road, choice) }
+    for year, choice in chosen[index] { cents[year] += @cost(road, choice) }
   }
 
   cents
 }
+
+pub fn Problem.unspent(self, chosen: [Choices]) -> Cents { minus(@budgets, @spending(chosen)) }
 
 // The age a year later. Ages past a curve's last point are all alike, so they count as that one.
 pub fn next_age(curve: Curve, age: Age) -> Age { min(age + 1, curve.conditions.size - 1) }

@@ -1,25 +1,24 @@
 // Shares out the budgets one year at a time. Each year's money goes to the work that gains most for
 // each cent, where a gain includes what the road's outlook says about the later years.
 import ../pavement { Year, years }
+import ./drafts { Draft }
 import ./outlook { Outlook, Prices }
 import ./pricing { Priced }
-import ./problem { Cents, Choices, Problem, Road, next_age }
+import ./problem { Cents, Choices, Problem, Road, minus, next_age, plus }
 
 // At the prices, alike roads can gain the same now or later. Then they all wait, and the later
 // money runs out. So the roads that got nothing share what's left, for as long as that helps.
-pub fn share_out_fully(task: Problem, priced: Priced) -> List<Choices> {
-  var chosen = share_out(copy task, priced.prices), score = task.score(chosen)
-  while not priced.is_nearly_met_by(score) {
-    passed_over = task.positions(index => chosen[index].all(choice => choice is none))
-    rest = task.only(passed_over, task.unspent(chosen))
-    more = share_out(copy rest, pricing.find_prices(rest, 0.000_1).prices)
-    gain = rest.score(more) - rest.score(passed_over.map(index => chosen[index]))
-    if gain <= score / 10_000 { break }
-    for at, index in passed_over { chosen[index] = more[at] }
-    score += gain
+pub fn share_out_fully(task: Problem, priced: Priced) -> Draft {
+  var draft = Draft(task, share_out(copy task, priced.prices))
+  while not priced.is_nearly_met_by(draft.score) {
+    passed_over = task.positions(index => draft.chosen[index].all(choice => choice is none))
+    rest = draft.take_out(task, passed_over)
+    more = share_out(copy rest.task, pricing.find_prices(rest.task, 0.000_1).prices)
+    if rest.task.score(more) - rest.score <= draft.score / 10_000 { break }
+    draft.put_back(rest, more)
   }
 
-  chosen
+  draft
 }
 
 // Returns each road's choices, which are within the budgets and the treatments' ranges.
@@ -57,10 +56,12 @@ data Upgrade {
   gain: F64,
 }
 
-fn Upgrade.add_costs(self, edit cents: Cents, task: Problem, sign: Int) {
+fn Upgrade.costs(self, task: Problem) -> Cents {
   road = task.roads[@road]
-  cents[task.first_year] += sign * task.cost(road, @treatment)
-  for (year, treatment) in @follow_up { cents[year] += sign * task.cost(road, treatment) }
+  var cents = [0; years]
+  cents[task.first_year] = task.cost(road, @treatment)
+  for (year, treatment) in @follow_up { cents[year] += task.cost(road, treatment) }
+  cents
 }
 
 // How many blocked upgrades are tried in a round, and how many rounds there can be.
@@ -119,9 +120,8 @@ fn Spending.consider(edit self, task: Problem, upgrade: Upgrade) {
   extra_gain = upgrade.gain - (held?.gain else 0.0)
   if extra_gain <= 0.0 { return }
 
-  var left = @cents_left
-  if held is some(replaced) { replaced.add_costs(edit left, task, 1) }
-  upgrade.add_costs(edit left, task, -1)
+  var left = minus(@cents_left, upgrade.costs(task))
+  if held is some(replaced) { left = plus(left, replaced.costs(task)) }
   if left.all(cents => cents >= 0) {
     @bought[upgrade.road] = upgrade
     @cents_left = left

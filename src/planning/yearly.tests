@@ -69,7 +69,7 @@ test "over ten years, the budgets do no worse than rebuilding one highway in eac
 test "alike streets that all waited for the same year get the money of the years before" {
   streets = alike_streets(160, 60)
   task = Problem(streets, [overlay()], funded([1, 2, 3], 120_000.00))
-  chosen = share_out_fully(task, pricing.find_prices(task, 0.000_01))
+  chosen = share_out_fully(task, pricing.find_prices(task, 0.000_01)).chosen
   expect task.score(chosen) == 10_796_000
 }
 
@@ -95,7 +95,7 @@ test "sharing out the budgets keeps the jobs in range and paid for" (seed: u32) 
   network.decide(edit rng)
   task = Problem(network.segments, network.treatments, network.budgets)
   var entries = network.segments.map(segment => Entry.as_committed(segment))
-  for at, choices in share_out_fully(task, pricing.find_prices(task, 0.001)) {
+  for at, choices in share_out_fully(task, pricing.find_prices(task, 0.001)).chosen {
     for year, choice in choices {
       entries[at].schedule[year] = network.treatments[choice else continue]
     }
