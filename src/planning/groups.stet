@@ -4,6 +4,7 @@ import ./drafts { Draft }
 import ./joint
 import ./pricing
 import ./problem { Problem }
+import ./tolerances
 
 const width = 300
 const tries_for_each_road = 10
@@ -18,7 +19,8 @@ pub fn improve(task: Problem, edit draft: Draft, good_enough: Int) {
   for _ in 0..min(tries_for_each_road * task.roads.size, max_tries) {
     if draft.score >= good_enough { return }
     group = draft.take_out(task, rng.sample(everyone, joint.max_roads))
-    found = joint.search(group.task, pricing.find_prices(group.task, 0.01), group.score, width)
+    priced = pricing.find_prices(group.task, tolerances.group_prices)
+    found = joint.search(group.task, priced, group.score, width)
     draft.put_back(group, found.better else continue)
   }
 }

@@ -10,6 +10,7 @@ import ./joint { Others }
 import ./outlook { Prices }
 import ./pricing { Priced }
 import ./problem { Cents, Choices, Problem, Road }
+import ./tolerances { nearly_meets, negligible_part_of, working_prices }
 import ./yearly
 
 const few = 6
@@ -29,7 +30,7 @@ pub fn improve(task: Problem, priced: Priced, edit draft: Draft) {
 
 fn replan(task: Problem, priced: Priced, large: [Size], edit draft: Draft) {
   small = task.positions(index => not large.has(index))
-  if large.is_empty() or small.is_empty() or priced.is_nearly_met_by(draft.score) { return }
+  if large.is_empty() or small.is_empty() or nearly_meets(draft.score, priced.bound) { return }
 
   (highways, streets) = (task.only(large, task.budgets), task.only(small, task.budgets))
   left = highways.unspent(large.map(index => draft.chosen[index]))
@@ -39,13 +40,15 @@ fn replan(task: Problem, priced: Priced, large: [Size], edit draft: Draft) {
   var tried = copy draft
   tried.put_back(draft.take_out(task, large), on_highways)
   rest = tried.take_out(task, small)
-  on_streets = yearly.share_out_fully(rest.task, pricing.find_prices(rest.task, 0.000_1))
+  on_streets =
+    yearly.share_out_repeatedly(rest.task, pricing.find_prices(rest.task, working_prices))
   tried.put_back(rest, on_streets.chosen)
 
   // The streets can fall short of their bound.
   if tried.score > draft.score { draft = tried }
 }
 
+// Some work on it would fit in a year's budget, but take over a tenth of it.
 fn is_highway(task: Problem, road: Road) -> Bool {
   task.suitable[road.curve].any(treatment => {
     task.budgets.any(budget => budget / 10 < task.cost(road, treatment) <= budget)
@@ -67,7 +70,7 @@ fn choose(
   }
 
   priced = pricing.at_prices(highways, highways.budgets, prices)
-  var best: List<Choices>? = none, to_beat = score + score / 10_000
+  var best: List<Choices>? = none, to_beat = score + negligible_part_of(score)
   for _ in 0..max_rounds {
     work = joint.search(highways, priced, -1, width, others).better else break
     (own_score, unspent) = (highways.score(work), highways.unspent(work))
@@ -76,7 +79,7 @@ fn choose(
     others.bounds.push(pricing.at_prices(streets, [0; years], prices_near(streets, unspent)))
     promised = own_score + others.score_with(unspent)
     if promised > to_beat {
-      (best, to_beat) = (work, promised + promised / 10_000)
+      (best, to_beat) = (work, promised + negligible_part_of(promised))
       others.expected = unspent
     }
   }
@@ -92,11 +95,12 @@ fn prices_near(streets: Problem, left: Cents) -> Prices {
   share = F64(sample.roads.sum(road => road.area)) / F64(streets.roads.sum(road => road.area))
 
   // With no money at all, a price could be so high that it says nothing about having a little.
+  // So each year has at least a thousandth of its budget.
   var cents = left
   for year, budget in streets.budgets {
     amount = share * F64(max(left[year], budget / 1_000))
     cents[year] = amount.floor().to_int() else panic("it's a part of the budget")
   }
 
-  pricing.find_prices_for(sample, cents, 0.000_1).prices
+  pricing.find_prices(sample, working_prices, to_spend: cents).prices
 }

@@ -9,6 +9,7 @@ import ./highways
 import ./joint
 import ./pricing
 import ./problem { Choices, Problem }
+import ./tolerances
 import ./yearly
 
 // No plan within the same budgets, jobs, holds and pavement types scores more than `upper_bound`.
@@ -69,16 +70,16 @@ data Proposal { chosen: List<Choices>, upper_bound: Int }
 
 // Each step after the first keeps the work that it's given, unless it finds better.
 fn search(task: Problem, width: Size) -> Proposal {
-  priced = pricing.find_prices(task, 0.000_01)
-  var draft = yearly.share_out_fully(task, priced), upper_bound = round_bound(priced.bound)
+  priced = pricing.find_prices(task, tolerances.network_prices)
+  var draft = yearly.share_out_repeatedly(task, priced), upper_bound = priced.upper_bound()
   highways.improve(task, priced, edit draft)
   if task.roads.size <= joint.max_roads {
     found = joint.search(task, priced, draft.score, width)
     if found.better is some(better) { draft = Draft(task, better) }
     if found.is_complete { upper_bound = draft.score }
   } else {
-    // It isn't worth searching on for the last hundredth of a percent.
-    groups.improve(task, edit draft, good_enough: upper_bound - upper_bound / 10_000)
+    good_enough = upper_bound - tolerances.negligible_part_of(upper_bound)
+    groups.improve(task, edit draft, good_enough)
   }
 
   Proposal { chosen: draft.chosen, upper_bound }
@@ -105,9 +106,4 @@ fn entries_for(
   }
 
   entries
-}
-
-// Scores are whole numbers, so a bound rounds down, after an allowance for the floats' errors.
-fn round_bound(bound: F64) -> Int {
-  (bound * (1.0 + 1e-10)).floor().to_int() else panic("a bound is about as large as a score")
 }

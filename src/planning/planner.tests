@@ -124,7 +124,7 @@ test "a small network's score is the best that any schedule reaches" (seed: u32)
   // A large network relies on the prices' bound, and on searches that begin from a poor plan.
   task = Problem(segments, treatments, budgets)
   priced = pricing.find_prices(task, 0.001)
-  expect round_bound(priced.bound) >= best
+  expect priced.upper_bound() >= best
   expect joint.search(task, priced, -1, full_width).better.map(chosen => task.score(chosen)) == best
 }
 
@@ -141,7 +141,7 @@ test "four segments with money in every year get the best plan within their limi
 
   // A large network relies on the prices' bound.
   task = Problem(network.segments, network.treatments, network.budgets)
-  expect round_bound(pricing.find_prices(task, 0.001).bound) >= best
+  expect pricing.find_prices(task, 0.001).upper_bound() >= best
 }
 
 // Up to `joint.max_roads`, a search of the whole network is cut short. More are searched in groups.

@@ -9,19 +9,20 @@ import ./problem { Cents, Problem }
 // holds at any prices, and the best prices are those that make it lowest.
 pub data Priced { prices: Prices, bound: F64 }
 
-// The last tenth of a percent isn't worth planning most of the roads again.
-pub fn Priced.is_nearly_met_by(self, score: Int) -> Bool { F64(score) >= 0.999 * @bound }
+// The share of a bound by which the floats' errors could have lowered it.
+const float_error = 1e-10
+
+// Scores are whole numbers, so the bound rounds down.
+pub fn Priced.upper_bound(self) -> Int {
+  (@bound * (1.0 + float_error)).floor().to_int() else panic("a bound is about as large as a score")
+}
 
 const max_rounds = 4_000
 
-// `tolerance` is how far the bound may be from its lowest, as a share of itself.
-pub fn find_prices(task: Problem, tolerance: F64) -> Priced {
-  find_prices_for(task, task.budgets, tolerance)
-}
-
-// The same if there are only `cents` to spend. Any work that the budgets could pay for still
-// counts.
-pub fn find_prices_for(task: Problem, cents: Cents, tolerance: F64) -> Priced {
+// `tolerance` is how far the bound may be from its lowest, as a share of itself. With `to_spend`,
+// the roads have only that much, but any work that the budgets could pay for still counts.
+pub fn find_prices(task: Problem, tolerance: F64, to_spend: Cents? = none) -> Priced {
+  cents = to_spend else task.budgets
   var best = at_prices(task, cents, [0.0; years])
 
   // The search is over what each open year's whole budget is worth, so that budgets of any size are

@@ -5,29 +5,32 @@ import ./drafts { Draft }
 import ./outlook { Outlook, Prices }
 import ./pricing { Priced }
 import ./problem { Cents, Choices, Problem, Road, minus, next_age, plus }
+import ./tolerances { is_clearly_more, nearly_meets, negligible_part_of, working_prices }
 
 // At the prices, alike roads can gain the same now or later. Then they all wait, and the later
-// money runs out. So the roads that got nothing share what's left, for as long as that helps.
-pub fn share_out_fully(task: Problem, priced: Priced) -> Draft {
-  var draft = Draft(task, share_out(copy task, priced.prices))
-  while not priced.is_nearly_met_by(draft.score) {
+// money runs out. So this goes through the years again, for the roads that got nothing and the
+// money that's left, for as long as that helps.
+pub fn share_out_repeatedly(task: Problem, priced: Priced) -> Draft {
+  var draft = Draft(task, share_out_once(copy task, priced.prices))
+  while not nearly_meets(draft.score, priced.bound) {
     passed_over = task.positions(index => draft.chosen[index].all(choice => choice is none))
     rest = draft.take_out(task, passed_over)
-    more = share_out(copy rest.task, pricing.find_prices(rest.task, 0.000_1).prices)
-    if rest.task.score(more) - rest.score <= draft.score / 10_000 { break }
+    more = share_out_once(copy rest.task, pricing.find_prices(rest.task, working_prices).prices)
+    if rest.task.score(more) - rest.score <= negligible_part_of(draft.score) { break }
     draft.put_back(rest, more)
   }
 
   draft
 }
 
-// Returns each road's choices, which are within the budgets and the treatments' ranges.
-pub fn share_out(take task: Problem, first_prices: Prices) -> List<Choices> {
+// Goes through the years once. Returns each road's choices, which are within the budgets and the
+// treatments' ranges.
+pub fn share_out_once(take task: Problem, first_prices: Prices) -> List<Choices> {
   var chosen: List<Choices> = List.filled(task.roads.size, [none; years]), prices = first_prices
   for year in 0..years {
     // What was bought so far isn't quite what the old prices foresaw.
     task.first_year = year
-    if year > 0 { prices = pricing.find_prices(task, 0.000_1).prices }
+    if year > 0 { prices = pricing.find_prices(task, working_prices).prices }
     for index, bought in fill_budget(task, prices) {
       task.roads[index] = task.after(task.roads[index], year, bought?.treatment)
       upgrade = bought else continue
@@ -86,8 +89,7 @@ fn fill_budget(task: Problem, prices: Prices) -> List<Upgrade?> {
       if tried.gain > best.gain { best = tried }
     }
 
-    // It isn't worth another round for a hundredth of a percent.
-    if best.gain <= last.gain * 1.000_1 { break }
+    if not is_clearly_more(best.gain, than: last.gain) { break }
   }
 
   take best.bought

@@ -39,7 +39,7 @@ fn first_and_best_gain(seed: Int) -> (Int, Int) {
   network = draw_streets_and_highways(edit rng)
   task = Problem(network.segments, network.treatments, network.budgets)
   untreated = task.score(List.filled(task.roads.size, [none; years]))
-  chosen = share_out(copy task, pricing.find_prices(task, 0.001).prices)
+  chosen = share_out_once(copy task, pricing.find_prices(task, 0.001).prices)
   (task.score(chosen) - untreated, best_by_roads(network) - untreated)
 }
 
@@ -59,7 +59,7 @@ test "over ten years, the budgets do no worse than rebuilding one highway in eac
   var by_hand: List<Choices> = List.filled(segments.size, [none; years])
   for year in 0..years { by_hand[40 + year][year] = 2 }
 
-  chosen = share_out(copy task, pricing.find_prices(task, 0.000_01).prices)
+  chosen = share_out_once(copy task, pricing.find_prices(task, tolerances.network_prices).prices)
   expect task.score(chosen) >= task.score(by_hand)
 }
 
@@ -69,7 +69,7 @@ test "over ten years, the budgets do no worse than rebuilding one highway in eac
 test "alike streets that all waited for the same year get the money of the years before" {
   streets = alike_streets(160, 60)
   task = Problem(streets, [overlay()], funded([1, 2, 3], 120_000.00))
-  chosen = share_out_fully(task, pricing.find_prices(task, 0.000_01)).chosen
+  chosen = share_out_repeatedly(task, pricing.find_prices(task, tolerances.network_prices)).chosen
   expect task.score(chosen) == 10_796_000
 }
 
@@ -83,7 +83,7 @@ test "work that would put a job out of range is bought only with the work that b
   (budgets[0], budgets[5], budgets[9]) = (40_000.00, Money.units(rescues * 200_000), 5_000.00)
   task =
     Problem(List.filled(20, promised(road(100, 70, 100), 9, seal())), [seal(), overlay()], budgets)
-  chosen = share_out(copy task, [0.0; years])
+  chosen = share_out_once(copy task, [0.0; years])
   expect chosen.count(choices => choices[0] is not none) == rescues
   expect chosen.all(choices => choices[0] == choices[5])
 }
@@ -95,7 +95,7 @@ test "sharing out the budgets keeps the jobs in range and paid for" (seed: u32) 
   network.decide(edit rng)
   task = Problem(network.segments, network.treatments, network.budgets)
   var entries = network.segments.map(segment => Entry.as_committed(segment))
-  for at, choices in share_out_fully(task, pricing.find_prices(task, 0.001)).chosen {
+  for at, choices in share_out_repeatedly(task, pricing.find_prices(task, 0.001)).chosen {
     for year, choice in choices {
       entries[at].schedule[year] = network.treatments[choice else continue]
     }
