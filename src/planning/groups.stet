@@ -20,7 +20,7 @@ pub fn improve(task: Problem, edit draft: Draft, good_enough: Int) {
     if draft.score >= good_enough { return }
     group = draft.take_out(task, rng.sample(everyone, joint.max_roads))
     priced = pricing.find_prices(group.task, tolerances.group_prices)
-    found = joint.search(group.task, priced, group.score, width)
+    found = joint.search_exactly(group.task, priced, group.score, width)
     draft.put_back(group, found.better else continue)
   }
 }

@@ -2,12 +2,14 @@
 // treating part of such a highway, so they can have it wait for a year in which it won't fit. Here
 // the highways are searched together, and the other roads, the streets, get what they leave.
 //
-// The search knows the streets only by their bounds at a few sets of prices. Each round adds the
-// prices for the money that the last round left them. This is Benders decomposition.
+// That search is a guess, since it knows the streets only by their bounds at a few sets of prices.
+// Each round adds the prices for the money that the last round left them, which is Benders
+// decomposition. The guess is only kept if it still scores more once the streets are planned.
 import ../pavement { years }
 import ./drafts { Draft }
-import ./joint { Others }
+import ./joint
 import ./outlook { Prices }
+import ./outsiders { Outsiders }
 import ./pricing { Priced }
 import ./problem { Cents, Choices, Problem, Road }
 import ./tolerances { nearly_meets, negligible_part_of, working_prices }
@@ -64,23 +66,24 @@ fn choose(
   left: Cents,
   score: Int,
 ) -> List<Choices>? {
-  var others = Others { expected: left }
-  for at in [[0.0; years], prices, prices_near(streets, left)] {
-    others.bounds.push(pricing.at_prices(streets, [0; years], at))
-  }
+  // These bounds suit the streets if they have all the money they want, the network's share, or
+  // `left`.
+  var outsiders = Outsiders(expected: left)
+  free = [0.0; years]
+  for at in [free, prices, prices_near(streets, left)] { outsiders.add_bound(streets, at) }
 
   priced = pricing.at_prices(highways, highways.budgets, prices)
   var best: List<Choices>? = none, to_beat = score + negligible_part_of(score)
   for _ in 0..max_rounds {
-    work = joint.search(highways, priced, -1, width, others).better else break
+    work = joint.guess(highways, priced, outsiders, width) else break
     (own_score, unspent) = (highways.score(work), highways.unspent(work))
-    if own_score + others.score_with(unspent) <= to_beat { break }
+    if own_score + outsiders.estimate(unspent) <= to_beat { break }
 
-    others.bounds.push(pricing.at_prices(streets, [0; years], prices_near(streets, unspent)))
-    promised = own_score + others.score_with(unspent)
+    outsiders.add_bound(streets, prices_near(streets, unspent))
+    promised = own_score + outsiders.estimate(unspent)
     if promised > to_beat {
       (best, to_beat) = (work, promised + negligible_part_of(promised))
-      others.expected = unspent
+      outsiders.expected = unspent
     }
   }
 

@@ -1,104 +1,126 @@
 // Dynamic programming for a few roads together, under real budgets. It decides one road in one year
 // at a time. Money doesn't carry over, so all that matters about the past is each road's age and
 // what's been spent this year, and of the ways to reach such a state only the best is kept.
+//
+// Two searches use it. `search_exactly` knows every road that shares the money, so it can show that
+// a plan is the best. `guess` also counts an estimate for roads outside it, and can show nothing.
 import ../pavement { Year, years }
 import ./outlook { Offer, Outlook, Steps }
+import ./outsiders { Outsiders }
 import ./pricing { Priced }
 import ./problem { Cents, Choice, Choices, Problem, next_age }
 
 pub const max_roads = 16
 
-// The age of a road that hasn't been treated.
-const untreated: u8 = 255
-
-data State { ages: [u8; max_roads], spent_this_year: Int }
-
-// Roads outside the search, which get the money that it leaves. Each of their `bounds` is for
-// having none, and rises by its prices. They're `expected` to get so much in the years not yet
-// decided.
-pub data Others { bounds: List<Priced> = [], expected: Cents = [0; years] }
-
-// The most that they could score.
-pub fn Others.score_with(self, cents: Cents) -> Int {
-  var least: F64? = none
-  for priced in @bounds {
-    var bound = priced.bound
-    for year, price in priced.prices { bound += price * F64(cents[year]) }
-    least = min(bound, least else bound)
-  }
-
-  (least else return 0).floor().to_int() else panic("a bound is about as large as a score")
-}
-
-// A way to reach a state. No plan that begins this way scores more than `bound`. Both that and
-// `score` include what any others could score with `left`.
-data Partial { state: State, score: Int, spent: Int, left: Cents, bound: F64, link: Link }
-
-// The latest choice, and the position of the partial plan that it extends.
-data Link { parent: Size, choice: Choice }
+// ## The two searches
 
 // `better` has each road's choices. If the search `is_complete`, no plan beats those, or if there
 // are none, the score that it was given.
 pub data Found { better: List<Choices>?, is_complete: Bool }
 
 // Looks for a plan that scores more than `to_beat`. If a step has more than `width` states, only
-// the most promising are kept. With `others`, the scores and bounds are only estimates, so even a
-// complete search may miss the best.
-pub fn search(
+// the most promising are kept, and the search isn't complete.
+pub fn search_exactly(task: Problem, priced: Priced, to_beat: Int, width: Size) -> Found {
+  explored = explore(task, priced, Outsiders(), to_beat, width)
+  Found { better: explored.best, is_complete: not explored.was_cut_short }
+}
+
+// Returns work that looks good for the roads and the outsiders together. It may miss the best at
+// any width, since two ways to reach a state can leave the outsiders different money.
+pub fn guess(task: Problem, priced: Priced, outsiders: Outsiders, width: Size) -> List<Choices>? {
+  // An estimate can rise as later years are decided, so a low one is no reason to give up on a
+  // partial plan. No plan is rated under 0, so any beats this.
+  below_any_rating = -1
+  explore(task, priced, outsiders, to_beat: below_any_rating, width).best
+}
+
+// ## What they share
+
+// The age of a road that hasn't been treated.
+const untreated: u8 = 255
+
+data State { ages: [u8; max_roads], spent_this_year: Int }
+
+// A way to reach a state. It's *rated* by its score plus the outsiders' estimate. With no
+// outsiders, its rating is a true score, and its `promise` is a true bound.
+data Partial {
+  state: State,
+  spent: Int,
+  score: Int,     // That of the searched roads, so far.
+  left: Cents,    // The outsiders' money.
+  estimate: Int,  // What they might score with it.
+  promise: F64,   // The highest rating that it could end with, if that estimate held.
+  link: Link,
+}
+
+fn Partial.rating(self) -> Int { @score + @estimate }
+
+// Of two with the same rating, the cheaper is better.
+fn Partial.rank(self) -> (Int, Int) { (@rating(), -@spent) }
+
+// The latest choice, and the position of the partial plan that it extends.
+data Link { parent: Size, choice: Choice }
+
+// `best` is the best-rated plan that was reached, if that's over the rating to beat.
+data Explored { best: List<Choices>?, was_cut_short: Bool }
+
+fn explore(
   task: Problem,
   priced: Priced,
+  outsiders: Outsiders,
   to_beat: Int,
   width: Size,
-  others: Others = Others {},
-) -> Found {
+) -> Explored {
   require task.roads.size <= max_roads, task.first_year == 0
 
   outlooks = task.roads.map(road => Outlook(task, priced.prices, road))
   idle_steps = List.filled_by(task.roads.size, at => outlooks[at].idle_steps(task, task.roads[at]))
+  estimate = outsiders.estimate(outsiders.expected)
   var partials: List<Partial> = [
     Partial {
       state: State { ages: [untreated; max_roads], spent_this_year: 0 },
-      score: others.score_with(others.expected),
       spent: 0,
-      left: others.expected,
-      bound: priced.bound + F64(others.score_with(others.expected)),
+      score: 0,
+      left: outsiders.expected,
+      estimate,
+      promise: priced.bound + F64(estimate),
       link: Link { parent: 0, choice: none },
     },
   ]
 
-  var links = List<List<Link>>(), is_complete = true
+  var links = List<List<Link>>(), was_cut_short = false
   for year in 0..years {
     for at in 0..task.roads.size {
-      // Scores are whole numbers, so half a point leaves room for the floats' errors.
+      // Ratings are whole numbers, so half a point leaves room for the floats' errors.
       turn = Turn {
         year,
         at,
         price: priced.prices[year],
-        least_bound: F64(to_beat) + 0.5,
-        others: copy others,
+        least_promise: F64(to_beat) + 0.5,
+        outsiders: copy outsiders,
       }
 
       partials = turn.extend(partials, task, outlooks[at], idle_steps[at])
       if partials.size > width {
-        partials.sort_by(partial => -partial.bound)
+        partials.sort_by(partial => -partial.promise)
         partials.truncate(width)
-        is_complete = false
+        was_cut_short = true
       }
 
       links.push(partials.map(partial => partial.link))
     }
   }
 
-  best = partials.find_max_by(partial => (partial.score, -partial.spent))
-  if best is some(last) and partials[last].score > to_beat {
-    return Found { better: trace_back(links, last, task.roads.size), is_complete }
+  best = partials.find_max_by(partial => partial.rank())
+  if best is some(last) and partials[last].rating() > to_beat {
+    return Explored { best: trace_back(links, last, task.roads.size), was_cut_short }
   }
 
-  Found { better: none, is_complete }
+  Explored { best: none, was_cut_short }
 }
 
 // The decision for the road `at` in one year.
-data Turn { year: Year, at: Size, price: F64, least_bound: F64, others: Others }
+data Turn { year: Year, at: Size, price: F64, least_promise: F64, outsiders: Outsiders }
 
 fn Turn.extend(
   self,
@@ -115,15 +137,16 @@ fn Turn.extend(
     steps = if age == untreated { idle_steps } else { ahead.by_age[age] }
     condition = if age == untreated { road.idle[@year] } else { curve.at(age) }
 
-    // The bound counted on the road's best step, and falls by whatever a choice gives up.
-    others_bound = partial.bound - F64(road.area) * steps[@year].worth
+    // The promise counted on this road's best step. Each choice adds its own worth in place of
+    // that.
+    without_road = partial.promise - F64(road.area) * steps[@year].worth
 
     if ahead.jobs[@year] is some(job) {
       if job.is_open_at(condition) {
         @keep(
           edit next,
           task,
-          @treat(task, partial, Link { parent, choice: none }, job, others_bound),
+          @treat(task, partial, Link { parent, choice: none }, job, without_road),
         )
       }
 
@@ -138,27 +161,28 @@ fn Turn.extend(
     }
 
     left_alone.score += road.area * condition
-    left_alone.bound = others_bound + F64(road.area) * (F64(condition) + later)
+    left_alone.promise = without_road + F64(road.area) * (F64(condition) + later)
     @keep(edit next, task, left_alone)
 
     for offer in ahead.offers[@year] {
       if not offer.is_open_at(condition) { continue }
       link = Link { parent, choice: offer.treatment }
-      @keep(edit next, task, @treat(task, partial, link, offer, others_bound))
+      @keep(edit next, task, @treat(task, partial, link, offer, without_road))
     }
   }
 
   take next.partials
 }
 
-// Extends a partial plan by a job, or by the work that `link` chooses.
+// Extends a partial plan by a job, or by the work that `link` chooses. `without_road` is its
+// promise apart from this road's remaining years.
 fn Turn.treat(
   self,
   task: Problem,
   partial: Partial,
   link: Link,
   work: Offer,
-  others_bound: F64,
+  without_road: F64,
 ) -> Partial {
   road = task.roads[@at]
   curve = task.curves[road.curve]
@@ -169,7 +193,7 @@ fn Turn.treat(
   treated.state.spent_this_year += cost
   treated.spent += cost
   treated.score += road.area * curve.at(reset_age)
-  treated.bound = others_bound + F64(road.area) * work.worth
+  treated.promise = without_road + F64(road.area) * work.worth
   treated
 }
 
@@ -178,25 +202,24 @@ fn Turn.keep(self, edit next: Frontier, task: Problem, reached: Partial) {
   unspent = task.budgets[@year] - partial.state.spent_this_year
   if unspent < 0 { return }
   if @at == task.roads.size - 1 {
-    // The year ends, and what's left of its budget is lost, or goes to the others.
+    // The year ends, and what's left of its budget is lost, or goes to the outsiders.
     partial.left[@year] = unspent
-    gain = @others.score_with(partial.left) - @others.score_with(reached.left)
-    partial.score += gain
-    partial.bound += F64(gain) - @price * F64(unspent)
+    partial.estimate = @outsiders.estimate(partial.left)
+    partial.promise += F64(partial.estimate - reached.estimate) - @price * F64(unspent)
     partial.state.spent_this_year = 0
   }
 
-  if partial.bound >= @least_bound { next.add(partial) }
+  if partial.promise >= @least_promise { next.add(partial) }
 }
 
-// The best way found to each state. Of two that score the same, that's the cheaper.
+// The best way found to each state.
 type Frontier { partials: List<Partial> = [], positions: Map<State, Size> = Map() }
 
 fn Frontier.add(edit self, partial: Partial) {
   at = @positions.get_or_insert(partial.state, @partials.size)
   if at == @partials.size {
     @partials.push(partial)
-  } else if (partial.score, -partial.spent) > (@partials[at].score, -@partials[at].spent) {
+  } else if partial.rank() > @partials[at].rank() {
     @partials[at] = partial
   }
 }

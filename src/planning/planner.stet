@@ -50,8 +50,8 @@ pub fn solve(
   Solution { plan: finishing.top_up(plan, treatments), upper_bound: proposal.upper_bound }
 }
 
-// Similar roads can then share an outlook, and the cheaper treatment wins a tie. Names settle the
-// rest, so that the order in which the rows were read doesn't matter.
+// In this order, similar roads can share an outlook, and the cheaper treatment wins a tie. Names
+// settle the rest, so that the order in which the rows were read doesn't matter.
 fn sort_inventory(edit segments: List<Segment>, edit treatments: List<Frozen<Treatment>>) {
   claim is_permutation(segments, old segments) and is_permutation(treatments, old treatments)
 
@@ -74,7 +74,7 @@ fn search(task: Problem, width: Size) -> Proposal {
   var draft = yearly.share_out_repeatedly(task, priced), upper_bound = priced.upper_bound()
   highways.improve(task, priced, edit draft)
   if task.roads.size <= joint.max_roads {
-    found = joint.search(task, priced, draft.score, width)
+    found = joint.search_exactly(task, priced, draft.score, width)
     if found.better is some(better) { draft = Draft(task, better) }
     if found.is_complete { upper_bound = draft.score }
   } else {

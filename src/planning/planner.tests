@@ -125,7 +125,8 @@ test "a small network's score is the best that any schedule reaches" (seed: u32)
   task = Problem(segments, treatments, budgets)
   priced = pricing.find_prices(task, 0.001)
   expect priced.upper_bound() >= best
-  expect joint.search(task, priced, -1, full_width).better.map(chosen => task.score(chosen)) == best
+  expect joint.search_exactly(task, priced, -1, full_width).better.map(chosen => task.score(chosen))
+    == best
 }
 
 test "four segments with money in every year get the best plan within their limits" (seed: u32) {
