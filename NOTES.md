@@ -16,16 +16,15 @@
 ## Other rules
 
 ### The inventory
-- Conditions, ages (0 to 100) and areas (1 to 10,000,000 m²) are whole numbers. Money has two decimal places, up to 1,000,000 a square metre and 1,000,000,000,000 a year.
+- Money has two decimal places, up to 1,000,000 a square metre and 1,000,000,000,000 a year.
 - There can be 50 curves, 25 treatments, 50,000 segments and 100 scenarios. An import or a scenario can be 64 MiB.
 - A name has 1 to 100 printable characters, and has to work in a path, where its slashes are written as %2F. So no part of it between `/`, `\` or `;` is `.` or `..`, and it isn't just U+FFFD. A segment that's already saved under such a name is still planned, and can only be deleted in SQL.
-- A curve has 1 to 101 points, never rises, and stays level after its last point. One that a segment uses can't be deleted.
+- A curve that a segment uses can't be deleted.
 - The limit of 50 on a treatment's `pavement_types` counts repeats, and the field can't be null. A treatment that lists every curve still isn't for one that's added later, so adding or lifting such a list is a change.
 - Saving something unchanged keeps the plans. After a real change to the inventory, new plans wait two seconds for more changes.
 
 ### Plans
-- Until it's first treated, a segment starts from its measured condition, even if that's off its curve, and loses as many points each year as the curve does at that age, stopping at 0.
-- Work is done as a year opens, on a whole segment, and at most once a year. The condition before it has to be in the treatment's range, ends included, and the condition after it counts for that year. Year 1 opens with the measured condition.
+- A segment gets at most one treatment in a year.
 - A treatment may lower a segment's condition, if its range takes in conditions above the curve's at its reset age. Rule 4 still applies.
 - The same inventory, budgets, jobs and holds always give the same plan within one release, but another release may choose differently.
 - A mean is weighted by area, and rounded to a hundredth, with a half going up.
